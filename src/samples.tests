@@ -1,0 +1,18 @@
+// Short ways to write the values that several modules' tests need.
+import time
+import ./billing { Card, Payment, Terms }
+import ./days { Day }
+
+pub fn date(text: Str) -> time.Date { time.Date.parse(text) else panic("that's a date") }
+
+pub fn day(text: Str) -> Day { date(text).day_number() }
+
+pub fn card(expires: Str, id: Str = "c1") -> Card {
+  month = time.YearMonth.parse(expires) else panic("that's a month")
+  Card { id, label: "Visa {id}", expires: month }
+}
+
+// Charged on the day of the renewal, with ten days of grace.
+pub fn yearly(renews_on: Str, payment: Payment) -> Terms {
+  Terms { renews_on: date(renews_on), months: 12, charge_days_before: 0, grace_days: 10, payment }
+}
