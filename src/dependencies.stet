@@ -1,0 +1,98 @@
+// Follows each lapse to everything that it takes down.
+import ./billing { Lapse }
+import ./days { Day }
+import ./services { Service }
+
+// For each service, those that need it directly. Cycles are allowed, since two mailboxes can
+// forward to each other.
+pub type Dependencies { dependents: Map<Service, List<Service>> = Map() }
+
+pub fn Dependencies.new() -> Dependencies { Dependencies {} }
+
+pub spec fn Dependencies.needs(self, service: Service, needed: Service) -> Bool {
+  @dependents.get(needed) is some(dependents) and dependents.has(service)
+}
+
+pub fn Dependencies.add(edit self, service: Service, needs: Service) {
+  claim every a: Service {
+    every b: Service {
+      @needs(a, b) == ((old self).needs(a, b) or (a == service and b == needs))
+    }
+  }
+
+  @dependents.get_or_insert(needs, []).push(service)
+}
+
+// A lapse of one subscription.
+pub data Threat { service: Service, lapse: Lapse }
+
+// Why a service stops. `chain` leads from the subscription that lapses to that service.
+pub data Stop { threat: Threat, chain: List<Service> }
+
+pub fn Stop.day(self) -> Day { @threat.lapse.renewal.stops }
+
+pub type Stops = Map<Service, Stop>
+
+pub spec fn stops_by(stops: Stops, service: Service, day: Day) -> Bool {
+  stops.get(service) is some(stop) and stop.day() <= day
+}
+
+spec fn Dependencies.explains(self, stop: Stop, service: Service) -> Bool {
+  stop.chain.first() == stop.threat.service
+    and stop.chain.last() == service
+    and every i in 1..stop.chain.size { @needs(stop.chain[i], stop.chain[i - 1]) }
+}
+
+// Records the stop and returns true, unless the service already stops by then.
+fn bring_forward(edit stops: Stops, service: Service, stop: Stop) -> Bool {
+  if stops.get(service) is some(known) and known.day() <= stop.day() { return false }
+  stops[service] = stop
+  true
+}
+
+// Returns every service that these threats would stop, each with the threat that reaches it first.
+pub fn Dependencies.stops(self, threats: [Threat]) -> Stops {
+  // A service never outlasts its own lapse, or something that it depends on.
+  claim every threat in threats { stops_by(result, threat.service, threat.lapse.renewal.stops) }
+  claim every needed, stop in result {
+    every service: Service {
+      if @needs(service, needed) { stops_by(result, service, stop.day()) }
+    }
+  }
+
+  // Nothing stops without a real lapse, and a real chain of dependencies that leads to it.
+  claim every service, stop in result { threats.has(stop.threat) and @explains(stop, service) }
+
+  var stops = Map<Service, Stop>(), pending = List<Service>()
+  for threat in threats {
+    invariant every service, _ in stops { pending.has(service) }
+
+    stop = Stop { threat, chain: [threat.service] }
+    if bring_forward(edit stops, threat.service, stop) { pending.push(threat.service) }
+  }
+
+  while pending.pop() is some(needed) {
+    invariant every other, stop in stops { pending.has(other) or @has_spread(stops, other, stop) }
+
+    cause = copy (stops.get(needed) else panic("only a service that stops is pending"))
+    dependents = @dependents.get(needed) else continue
+    for at, service in dependents {
+      invariant stops.get(needed) == cause
+      invariant every done in dependents[..at] { stops_by(stops, done, cause.day()) }
+      invariant every other, stop in stops {
+        other == needed or pending.has(other) or @has_spread(stops, other, stop)
+      }
+
+      stop = Stop { threat: cause.threat, chain: (copy cause.chain) + [service] }
+      if bring_forward(edit stops, service, stop) { pending.push(service) }
+    }
+  }
+
+  stops
+}
+
+spec fn Dependencies.has_spread(self, stops: Stops, needed: Service, stop: Stop) -> Bool {
+  every service: Service {
+    if @needs(service, needed) { stops_by(stops, service, stop.day()) }
+  }
+}
