@@ -1,7 +1,9 @@
 // Short ways to write the values that several modules' tests need.
 import time
+import ./accounts { Plan, Snapshot, Subscription }
 import ./billing { Card, Payment, Terms }
 import ./days { Day }
+import ./inventory { Inventory }
 
 pub fn date(text: Str) -> time.Date { time.Date.parse(text) else panic("that's a date") }
 
@@ -15,4 +17,16 @@ pub fn card(expires: Str, id: Str = "c1") -> Card {
 // Charged on the day of the renewal, with ten days of grace.
 pub fn yearly(renews_on: Str, payment: Payment) -> Terms {
   Terms { renews_on: date(renews_on), months: 12, charge_days_before: 0, grace_days: 10, payment }
+}
+
+pub fn domain(name: Str, terms: Terms) -> Subscription {
+  Subscription { product: :domain(name), terms }
+}
+
+pub fn hosting(plan: Plan, terms: Terms) -> Subscription {
+  Subscription { product: :plan(plan), terms }
+}
+
+pub fn inventory_of(subscriptions: List<Subscription>) -> Inventory {
+  Inventory.of([Snapshot { read_at: date("2027-01-07").start_of_day(), subscriptions }])
 }

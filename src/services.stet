@@ -5,6 +5,7 @@ pub type Provider = registrar | host
 pub table Kind | label: Str | provider: Provider {
   domain       | "domain"   | :registrar
   plan         | "plan"     | :host
+  dns_zone     | "DNS zone" | :host
   website      | "website"  | :host
   mailbox      | "mailbox"  | :host
 }

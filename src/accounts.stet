@@ -1,0 +1,27 @@
+// What a provider's account holds, in a form that's the same for both providers.
+import ./billing { Terms }
+import ./names
+import ./services { Service }
+
+pub data Mailbox { address: Text, forwards_to: Text? = none }
+
+pub data Plan {
+  name: Text,
+  dns_zones: List<Text> = [],
+  websites: List<Text> = [],
+  mailboxes: List<Mailbox> = [],
+}
+
+pub type Product = domain(Text) | plan(Plan)
+
+pub data Subscription { product: Product, terms: Terms }
+
+pub fn Subscription.service(self) -> Service {
+  match @product {
+    :domain(name) => Service { kind: :domain, name: names.canonical(name) }
+    :plan(plan) => Service { kind: :plan, name: plan.name }
+  }
+}
+
+// A whole account, as it was when it was read.
+pub data Snapshot { read_at: Moment, subscriptions: List<Subscription> }

@@ -1,0 +1,90 @@
+// Joins the accounts, by working out from their names which services need which.
+import ./accounts { Plan, Snapshot }
+import ./days
+import ./dependencies { Dependencies, Threat }
+import ./names
+import ./services { Kind, Service }
+
+// Something that a service needs and that neither account has, so its future is unknown.
+pub type Gap = domain_of(Service) | mailbox(address: Text, needed_by: Service)
+
+pub type Inventory {
+  pub readonly dependencies: Dependencies = Dependencies.new(),
+  pub readonly threats: List<Threat> = [],
+  pub readonly gaps: Set<Gap> = Set(),
+  services: Set<Service> = Set(),
+}
+
+pub fn Inventory.of(snapshots: [Snapshot]) -> Inventory {
+  var inventory = Inventory { threats: threats_in(snapshots) }
+  subscriptions = snapshots.flat_map(snapshot => snapshot.subscriptions)
+
+  // Every service is listed before any name is looked up, so the order of entries doesn't matter.
+  for subscription in subscriptions {
+    inventory.services.add(subscription.service())
+    if subscription.product is :plan(plan) { inventory.services.extend(hosted_on(plan)) }
+  }
+
+  for subscription in subscriptions {
+    if subscription.product is :plan(plan) { inventory.link_plan(subscription.service(), plan) }
+  }
+
+  inventory
+}
+
+fn threats_in(snapshots: [Snapshot]) -> List<Threat> {
+  var threats = List<Threat>()
+  for snapshot in snapshots {
+    for subscription in snapshot.subscriptions {
+      for lapse in subscription.terms.lapses(days.of(snapshot.read_at)) {
+        threats.push(Threat { service: subscription.service(), lapse })
+      }
+    }
+  }
+
+  threats
+}
+
+fn named(kind: Kind, name: Str) -> Service { Service { kind, name: names.canonical(name) } }
+
+fn hosted_on(plan: Plan) -> List<Service> {
+  plan.dns_zones.map(zone => named(:dns_zone, zone))
+    + plan.websites.map(website => named(:website, website))
+    + plan.mailboxes.map(mailbox => named(:mailbox, mailbox.address))
+}
+
+fn Inventory.link_plan(edit self, subscription: Service, plan: Plan) {
+  for service in hosted_on(plan) {
+    @dependencies.add(service, needs: subscription)
+    host = if service.kind is :mailbox { names.mail_host(service.name) } else { service.name[..] }
+    @link_host(service, host)
+    if not names.enclosing(host).any(name => @services.has(Service { kind: :domain, name })) {
+      @gaps.add(:domain_of(service))
+    }
+  }
+
+  for mailbox in plan.mailboxes {
+    if mailbox.forwards_to is some(target) {
+      @link_address(named(:mailbox, mailbox.address), target)
+    }
+  }
+}
+
+// A host name needs each domain and each DNS zone that it's in.
+fn Inventory.link_host(edit self, service: Service, host: Str) {
+  for name in names.enclosing(host) {
+    for kind in [Kind.domain, Kind.dns_zone] {
+      needed = Service { kind, name }
+      if needed != service and @services.has(needed) { @dependencies.add(service, needs: needed) }
+    }
+  }
+}
+
+// An address whose mailbox is with some other provider still needs its domain.
+fn Inventory.link_address(edit self, service: Service, address: Str) {
+  mailbox = named(:mailbox, address)
+  if @services.has(mailbox) { return @dependencies.add(service, needs: mailbox) }
+
+  @link_host(service, names.mail_host(mailbox.name))
+  @gaps.add(:mailbox(address: mailbox.name, needed_by: service))
+}

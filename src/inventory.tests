@@ -1,0 +1,63 @@
+import ./accounts { Mailbox }
+import ./samples { domain, hosting, inventory_of, yearly }
+
+const early = yearly("2027-02-01", :manual)
+const late = yearly("2030-02-01", :manual)
+
+// The chain of services that ends in this one's stop, by name.
+fn chain(inventory: Inventory, kind: Kind, name: Str) -> List<Text> {
+  inventory.dependencies.stops(inventory.threats)[Service { kind, name }].chain
+    .map(link => link.name)
+}
+
+test "a mailbox needs both its plan and its domain, however they're spelled" {
+  plan = Plan { name: "Mail", mailboxes: [Mailbox { address: "Ann@Harbor.org" }] }
+  by_domain = inventory_of([hosting(plan, late), domain("HARBOR.org.", early)])
+  expect chain(by_domain, :mailbox, "ann@harbor.org") == ["harbor.org", "ann@harbor.org"]
+  expect by_domain.gaps.is_empty()
+
+  by_plan = inventory_of([hosting(plan, early), domain("harbor.org", late)])
+  expect chain(by_plan, :mailbox, "ann@harbor.org") == ["Mail", "ann@harbor.org"]
+}
+
+test "a website needs the domain that it's under, and not one that only ends the same way" {
+  plan = Plan { name: "Web", websites: ["give.harbor.org", "safeharbor.org"] }
+  inventory = inventory_of([domain("harbor.org", early), hosting(plan, late)])
+  expect chain(inventory, :website, "give.harbor.org") == ["harbor.org", "give.harbor.org"]
+  expect chain(inventory, :website, "safeharbor.org") == ["Web", "safeharbor.org"]
+  expect inventory.gaps.keys() == [Gap.domain_of(named(:website, "safeharbor.org"))]
+}
+
+test "a website needs the plan that serves its DNS" {
+  inventory = inventory_of([
+    domain("harbor.org", late),
+    hosting(Plan { name: "Web", websites: ["www.harbor.org"] }, late),
+    hosting(Plan { name: "Old", dns_zones: ["harbor.org"] }, early),
+  ])
+  expect chain(inventory, :website, "www.harbor.org") == ["Old", "harbor.org", "www.harbor.org"]
+  expect chain(inventory, :domain, "harbor.org") == ["harbor.org"]
+}
+
+test "a forwarder needs its target, or the domain of a target that's hosted elsewhere" {
+  mailboxes: List<Mailbox> = [
+    Mailbox { address: "info@new.org", forwards_to: "Ann@old.org" },
+    Mailbox { address: "jobs@new.org", forwards_to: "bo@old.org" },
+    Mailbox { address: "ann@old.org" },
+  ]
+  inventory = inventory_of([
+    domain("old.org", early),
+    domain("new.org", late),
+    hosting(Plan { name: "Mail", mailboxes }, late),
+  ])
+  expect chain(inventory, :mailbox, "info@new.org") == ["old.org", "ann@old.org", "info@new.org"]
+  expect chain(inventory, :mailbox, "jobs@new.org") == ["old.org", "jobs@new.org"]
+  expect inventory.gaps.keys() == [Gap.mailbox("bo@old.org", named(:mailbox, "jobs@new.org"))]
+}
+
+test "a website that's on two plans needs both" {
+  inventory = inventory_of([
+    hosting(Plan { name: "New", websites: ["harbor.org"] }, late),
+    hosting(Plan { name: "Old", websites: ["harbor.org"] }, early),
+  ])
+  expect chain(inventory, :website, "harbor.org") == ["Old", "harbor.org"]
+}
