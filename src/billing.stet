@@ -11,6 +11,13 @@ pub data Card { id: Text, label: Text, expires: time.YearMonth }
 // `no_card` is a subscription that's set to renew automatically, but has nothing to charge.
 pub type Payment = manual | no_card | automatic(Card)
 
+// If two cards have the same id, only the one that expires first is counted on.
+pub fn payment(auto_renews: Bool, card_id: Str?, cards: [Card]) -> Payment {
+  if not auto_renews { return :manual }
+  id = card_id else return :no_card
+  :automatic(cards.filter(card => card.id == id).min_by(card => card.expires) else return :no_card)
+}
+
 pub data Terms {
   renews_on: time.Date,  // The first day that isn't paid for.
   months: TermMonths,

@@ -13,9 +13,9 @@ test "with nothing to charge, a service stops when its grace period ends" {
 }
 
 test "a card pays through the last day of its month, and no later" {
-  payment = Payment.automatic(card("2028-02"))
-  expect dates(yearly("2028-02-29", payment)) == ["2029-02-28 2029-03-10"]
-  expect dates(yearly("2028-03-01", payment)) == ["2028-03-01 2028-03-11"]
+  by_card = Payment.automatic(card("2028-02"))
+  expect dates(yearly("2028-02-29", by_card)) == ["2029-02-28 2029-03-10"]
+  expect dates(yearly("2028-03-01", by_card)) == ["2028-03-01 2028-03-11"]
 }
 
 test "the charging date decides, and not the renewal date" {
@@ -45,6 +45,14 @@ test "dates at the ends of the calendar" {
   expect dates(ancient)[0] == "0000-01-01 0000-01-11"
 }
 
+test "only a card that's in the account can be charged" {
+  cards = [card("2030-01", id: "a"), card("2029-01", id: "b"), card("2028-01", id: "b")]
+  expect payment(true, "a", cards) == :automatic(cards[0])
+  expect payment(true, "b", cards) == :automatic(cards[2])
+  expect payment(true, "removed", cards) == :no_card and payment(true, none, cards) == :no_card
+  expect payment(false, "a", cards) == :manual
+}
+
 type Offset = Int where 0 <= it <= 900
 type Few = Int where 1 <= it <= 28
 
@@ -63,8 +71,8 @@ test "agrees with living through the days" (start: Offset, life: Offset, months:
     today = today.plus_days(1) else panic("in range")
   }
 
-  payment = Payment.automatic(Card { id: "c", label: "", expires })
-  terms = Terms { renews_on, months, charge_days_before: lead, grace_days: 3, payment }
+  by_card = Payment.automatic(Card { id: "c", label: "", expires })
+  terms = Terms { renews_on, months, charge_days_before: lead, grace_days: 3, payment: by_card }
   expect terms.lapses(read_on.day_number()).map(lapse => lapse.renewal.stops)
     == [today.day_number() + 3]
 }

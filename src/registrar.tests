@@ -1,0 +1,50 @@
+import ./samples { date }
+
+const account =
+  `{"cards": [{"id": "c1", "brand": "Visa", "last4": "4242", "exp_year": 2027, "exp_month": 4}]}`
+
+fn page(total: Int, domain_names: [Str]) -> Text {
+  rest = `"expires_on": "2027-06-01", "period_years": 2, "auto_renew": true, "card_id": "c1",`
+    + `"charge_days_before": 30, "grace_days": 25`
+  domains = domain_names.map(name => "\{\"name\": \"{name}\", {rest}\}")
+  "\{\"total\": {total}, \"domains\": [{domains.join(", ")}]\}"
+}
+
+fn read_from(bodies: [Str]) -> List<Subscription> {
+  var http = web.FakeHttp { replies: bodies.map(body => web.reply(200, body)) }
+  with Http = edit http {
+    subscriptions(web.Client { site: web.site("https://registrar.example") })
+  }
+}
+
+test "every page is read, and each domain gets its card" {
+  found = read_from([account, page(3, ["a.org", "b.org"]), page(3, ["c.org"])])
+  expect found.map(subscription => subscription.service().name) == ["a.org", "b.org", "c.org"]
+  visa = Card { id: "c1", label: "Visa 4242", expires: time.YearMonth { year: 2027, month: 4 } }
+  expect found[2].terms == Terms {
+    renews_on: date("2027-06-01"),
+    months: 24,
+    charge_days_before: 30,
+    grace_days: 25,
+    payment: :automatic(visa),
+  }
+}
+
+test "an account may have no domains" { expect read_from([account, page(0, [])]).is_empty() }
+
+test "a list that's short, repeats itself or changes as it's read is refused" {
+  second = each(page(2, []), page(2, ["A.org"]), page(3, ["b.org"]), page(2, ["b.org", "c.org"]))
+  expect read_from([account, page(2, ["a.org"]), second]) fails error.Error { status: 502, .. }
+}
+
+test "a value that's missing or out of range is refused" {
+  (good, bad) = each(
+    (`"period_years": 2`, `"period_years": 0`),
+    (`"grace_days": 25`, `"grace_days": -1`),
+    (`"auto_renew": true,`, ""),
+    ("2027-06-01", "2027-02-30"),
+    (`"exp_year": 2027`, `"exp_year": 27`),
+  )
+  bodies: [Str] = [account.replace(good, bad), page(1, ["a.org"]).replace(good, bad)]
+  expect read_from(bodies) fails error.Error { .. }
+}
