@@ -1,0 +1,59 @@
+// The hosting company's API.
+import json { Json }
+import time
+import web
+import ./accounts { Mailbox, Plan, Subscription }
+import ./billing { Card, DayCount, TermMonths, Terms }
+
+data PaymentMethod is Json { id: Text, label: Text, expires: time.YearMonth }
+data Account is Json { payment_methods: List<PaymentMethod> }
+
+data HostedMailbox is Json { address: Text, forwards_to: Text? }
+
+// The lists have no defaults, because one that was left out would hide what depends on the plan.
+data HostingPlan is Json {
+  id: Text,
+  name: Text,
+  renews_on: time.Date,
+  cycle_months: TermMonths,
+  auto_renew: Bool,
+  payment_method: Text?,
+  charge_days_before: DayCount,
+  grace_days: DayCount,
+  dns_zones: List<Text>,
+  websites: List<Text>,
+  mailboxes: List<HostedMailbox>,
+}
+
+data Plans is Json { plans: List<HostingPlan> }
+
+fn HostingPlan.subscription(self, cards: [Card]) -> Subscription {
+  plan = Plan {
+    name: "{@name} #{@id}",  // Plans of the same size often have the same name.
+    dns_zones: @dns_zones,
+    websites: @websites,
+    mailboxes: @mailboxes.map(box => Mailbox {
+      address: box.address,
+      forwards_to: box.forwards_to,
+    }),
+  }
+
+  terms = Terms {
+    renews_on: @renews_on,
+    months: @cycle_months,
+    charge_days_before: @charge_days_before,
+    grace_days: @grace_days,
+    payment: billing.payment(@auto_renew, @payment_method, cards),
+  }
+
+  Subscription { product: :plan(plan), terms }
+}
+
+pub fn subscriptions(api: web.Client) -> List<Subscription> {
+  account = api.get_json<Account>("/billing")
+  cards = account.payment_methods.map(method => {
+    Card { id: method.id, label: method.label, expires: method.expires }
+  })
+
+  api.get_json<Plans>("/plans").plans.map(plan => plan.subscription(cards))
+}
