@@ -40,3 +40,22 @@ pub fn needed(threats: [Threat], dependencies: Dependencies) -> List<Action> {
   actions.sort_by(action => action.deadline)
   actions
 }
+
+// For each service, the position of each action that saves it, and the day that it would stop on.
+pub type Savers { by_service: Map<Service, List<(Int, Day)>> }
+
+pub fn Savers.of(actions: [Action]) -> Savers {
+  var by_service = Map<Service, List<(Int, Day)>>()
+  for at, action in actions {
+    for service, stop in action.saves {
+      by_service.get_or_insert(service, []).push((at, stop.day()))
+    }
+  }
+
+  Savers { by_service }
+}
+
+// Returns the positions of the actions that it takes to keep the service running on this day.
+pub fn Savers.needed_on(self, service: Service, day: Day) -> List<Int> {
+  (@by_service.get(service) else return []).filter(saver => saver.1 <= day).map(saver => saver.0)
+}

@@ -1,0 +1,143 @@
+// Puts the forecast into words.
+import printf
+import ./actions { Action }
+import ./billing { Card, Lapse }
+import ./days { Day }
+import ./dependencies { Stop, Stops }
+import ./inventory { Gap, Inventory }
+import ./services { Service }
+import ./sources { Source }
+
+type Report { sources: [Source], now: Moment, text: Text = "" }
+
+pub fn text(sources: [Source], now: Moment) -> Text {
+  inventory = Inventory.of(sources.filter_map(source => source.snapshot()))
+  var report = Report { sources, now }
+  report.line("What will lapse first, as of {days.text(days.of(now))}")
+  for source in sources { report.add_source(source) }
+
+  report.add_stops(inventory.dependencies.stops(inventory.threats))
+  report.add_actions(actions.needed(inventory.threats, inventory.dependencies))
+  report.add_gaps(inventory.gaps.keys())
+  take report.text
+}
+
+// Names come from the providers, and mustn't be able to forge a line or control the terminal.
+fn Report.line(edit self, line: Str) { @text.add("{printf.replace_control_chars(line)}\n") }
+
+fn Report.heading(edit self, title: Str) { @text.add("\n{title}\n") }
+
+fn Report.name(self, service: Service) -> Text { "{service.kind.label} {service.name}" }
+
+fn Report.date(self, day: Day) -> Text {
+  ahead = day - days.of(@now)
+  distance = ahead.abs().with_noun("day")
+  relative = if ahead > 0 {
+    "in {distance}"
+  } else if ahead < 0 {
+    "{distance} ago"
+  } else {
+    "today"
+  }
+
+  "{days.text(day)} ({relative})"
+}
+
+fn Report.add_source(edit self, source: Source) {
+  provider = source.provider.name
+  match source.knowledge {
+    :current(snapshot) => {
+      @line("The {provider} lists {snapshot.subscriptions.size.with_noun("subscription")}.")
+    }
+    :nothing(why) => {
+      @line("The {provider} couldn't be read: {why}")
+      @line("  Its services are MISSING from this list.")
+    }
+  }
+}
+
+// By date, and then with each subscription ahead of what it takes down.
+fn in_order(stops: Stops) -> List<(Service, Stop)> {
+  stops.map((service, stop) => (service, stop)).sorted_by(((_, stop)) => {
+    (stop.day(), stop.chain.map(link => (Int(link.kind), link.name)))
+  })
+}
+
+fn Report.add_stops(edit self, stops: Stops) {
+  @heading("WHAT STOPS IF NOTHING IS DONE")
+  if stops.is_empty() { @line("Nothing that's listed is due to stop.") }
+
+  var previous: Day? = none
+  for (service, stop) in in_order(stops) {
+    if previous != stop.day() { @line(@date(stop.day())) }
+    previous = stop.day()
+    @line("  {@name(service)}: {@reason(stop)}")
+  }
+}
+
+fn Report.reason(self, stop: Stop) -> Text {
+  if stop.chain.size == 1 { return lapse_reason(stop.threat.lapse) }
+  stop.chain.reversed()[1..].map(needed => "needs {@name(needed)}").join(", which ")
+}
+
+fn lapse_reason(lapse: Lapse) -> Text {
+  due = days.text(lapse.renewal.due)
+  charged = days.text(lapse.renewal.charged)
+  match lapse.cause {
+    :not_automatic => "it's due on {due}, and doesn't renew automatically"
+    :no_card => "it's due on {due}, and has no card to charge"
+    :charge_missed(card) => "the charge to {described(card)} on {charged} hasn't renewed it"
+    :card_expired(card) => "{described(card)} isn't valid for the charge on {charged}"
+  }
+}
+
+fn described(card: Card) -> Text { "{card.label} (expiry {card.expires})" }
+
+fn Report.add_actions(edit self, needed: [Action]) {
+  if needed.is_empty() { return }
+  @heading("WHAT TO DO")
+  savers = actions.Savers.of(needed)
+  for at, action in needed {
+    if at > 0 { @line("") }
+    @add_action(at + 1, action)
+    if not action.saves.is_empty() { @line("   This saves, from stopping on:") }
+    for (service, stop) in in_order(action.saves) {
+      others = savers.needed_on(service, stop.day())
+        .filter(other => other != at)
+        .map(other => "{other + 1}")
+      condition = if others.is_empty() { "" } else { " (if you also do {others.join(" and ")})" }
+      @line("     {days.text(stop.day())}  {@name(service)}{condition}")
+    }
+  }
+}
+
+fn Report.add_action(edit self, number: Int, action: Action) {
+  is_late = action.deadline <= days.of(@now)
+  date = @date(action.deadline)
+  start = if is_late {
+    "{number}. NOW, since it was needed before {date}"
+  } else {
+    "{number}. Before {date}"
+  }
+
+  match action.remedy {
+    :renew(service) => @line("{start}: renew {@name(service)} by hand.")
+    :replace_card(provider, card) => {
+      @line("{start}: replace {described(card)} at the {provider.name}.")
+      if is_late {
+        @line("   A charge to it may have failed already, so pay what's owed too.")
+      }
+    }
+  }
+}
+
+fn Report.add_gaps(edit self, gaps: [Gap]) {
+  if gaps.is_empty() { return }
+  @heading("WHAT COULDN'T BE CHECKED")
+  for gap in gaps {
+    @line(match gap {
+      :domain_of(service) => "  {@name(service)}: its domain isn't among the registrar's"
+      :mailbox(address, service) => "  {@name(service)}: {address} isn't among the host's mailboxes"
+    })
+  }
+}

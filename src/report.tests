@@ -1,0 +1,86 @@
+import ./accounts { Mailbox, Plan, Snapshot, Subscription }
+import ./samples { card, date, domain, hosting, yearly }
+import ./services { Provider }
+
+const now = date("2027-01-07").start_of_day() + 9h
+
+fn current(provider: Provider, subscriptions: List<Subscription>) -> Source {
+  Source { provider, knowledge: :current(Snapshot { read_at: now, subscriptions }) }
+}
+
+test "the report says what stops, why, what to do and what's unknown" {
+  plan = Plan { name: "Mail", websites: ["b.org"], mailboxes: [Mailbox { address: "ann@a.org" }] }
+  sources = [
+    current(:registrar, [domain("a.org", yearly("2027-02-01", :automatic(card("2027-01"))))]),
+    current(:host, [hosting(plan, yearly("2027-03-01", :manual))]),
+  ]
+  expect text(sources, now) == """
+    What will lapse first, as of 2027-01-07
+    The registrar lists 1 subscription.
+    The host lists 1 subscription.
+
+    WHAT STOPS IF NOTHING IS DONE
+    2027-02-11 (in 35 days)
+      domain a.org: Visa c1 (expiry 2027-01) isn't valid for the charge on 2027-02-01
+      mailbox ann@a.org: needs domain a.org
+    2027-03-11 (in 63 days)
+      plan Mail: it's due on 2027-03-01, and doesn't renew automatically
+      website b.org: needs plan Mail
+
+    WHAT TO DO
+    1. Before 2027-02-01 (in 25 days): replace Visa c1 (expiry 2027-01) at the registrar.
+       This saves, from stopping on:
+         2027-02-11  domain a.org
+         2027-02-11  mailbox ann@a.org
+
+    2. Before 2027-03-01 (in 53 days): renew plan Mail by hand.
+       This saves, from stopping on:
+         2027-03-11  plan Mail
+         2027-03-11  website b.org
+         2027-03-11  mailbox ann@a.org (if you also do 1)
+
+    WHAT COULDN'T BE CHECKED
+      website b.org: its domain isn't among the registrar's
+
+    """
+}
+
+test "in a tie, each action says that it needs the other" {
+  terms = yearly("2027-02-01", :no_card)
+  plan = Plan { name: "Web", websites: ["a.org"] }
+  report = text(
+    [current(:registrar, [domain("a.org", terms)]), current(:host, [hosting(plan, terms)])],
+    now,
+  )
+  expect report.contains("website a.org (if you also do 1)")
+  expect report.contains("website a.org (if you also do 2)")
+}
+
+test "what's overdue stays on the list" {
+  terms = yearly("2026-12-20", :automatic(card("2026-11")))
+  report = text([current(:registrar, [domain("a.org", terms)])], now)
+  expect report.contains("2026-12-30 (8 days ago)\n  domain a.org: the charge to Visa c1")
+  expect report.contains(
+    "1. NOW, since it was needed before 2026-12-20 (18 days ago): renew domain"
+  )
+}
+
+test "a charge that fails today is urgent" {
+  terms = yearly("2027-01-07", :automatic(card("2026-12")))
+  report = text([current(:registrar, [domain("a.org", terms)])], now)
+  expect report.contains("1. NOW, since it was needed before 2027-01-07 (today): replace Visa c1")
+  expect report.contains("pay what's owed")
+}
+
+test "a provider's text can't forge a line or control the terminal" {
+  plan = Plan { name: "x\nWHAT TO DO\u{1b}[2J" }
+  report = text([current(:host, [hosting(plan, yearly("2027-02-01", :manual))])], now)
+  expect report.count("\nWHAT TO DO") == 1 and not report.contains("\u{1b}")
+}
+
+test "any accounts at all can be reported" (
+  domains: List<Subscription>,
+  plans: List<Subscription>,
+) {
+  expect text([current(:registrar, domains), current(:host, plans)], now).contains("WHAT STOPS")
+}
