@@ -4,3 +4,4 @@ stet 55 sha384:26ddffcae810c9e652173bd82c143449b901fbec22662ef3d37be99e9c436ea6b
 limits src/main.stet
   may run nothing
   may connect to $HOST_URL with HOST_TOKEN, $REGISTRAR_URL with REGISTRAR_TOKEN
+  may edit $LAPSE_DATA, $XDG_STATE_HOME/lapse, $HOME/.local/state/lapse

@@ -1,4 +1,5 @@
 // What a provider's account holds, in a form that's the same for both providers.
+import json { Json }
 import ./billing { Terms }
 import ./names
 import ./services { Service }
@@ -25,3 +26,4 @@ pub fn Subscription.service(self) -> Service {
 
 // A whole account, as it was when it was read.
 pub data Snapshot { read_at: Moment, subscriptions: List<Subscription> }
+pub Snapshot is Json { is_saved = true }

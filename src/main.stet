@@ -3,16 +3,14 @@ import client
 import io
 import tasks
 import web
-import ./accounts { Snapshot }
-import ./host
-import ./registrar
+import ./memory { Memory }
 import ./report
-import ./services { Provider }
-import ./sources { Source }
+import ./sources { consult }
 
 // Shows which domains, plans, websites and mailboxes will stop first, and what would save them.
 //
 // REGISTRAR_URL, REGISTRAR_TOKEN, HOST_URL and HOST_TOKEN say where the two accounts are.
+// LAPSE_DATA is the folder for their last known entries, by default ~/.local/state/lapse.
 data Options is cli.Cli {}
 
 fn patient(api: web.Client) -> web.Client {
@@ -26,31 +24,17 @@ fn clients() -> (web.Client, web.Client) {
   )
 }
 
-fn fetch(provider: Provider, api: web.Client) -> Snapshot {
-  read_at = Clock.now()
-  subscriptions = match provider {
-    :registrar => registrar.subscriptions(api)
-    :host => host.subscriptions(api)
-  }
-
-  Snapshot { read_at, subscriptions }
-}
-
-fn consult(provider: Provider, api: web.Client) -> Source {
-  snapshot = fetch(provider, api) catch e {
-    return Source { provider, knowledge: :nothing(e.operator_message()) }
-  }
-
-  Source { provider, knowledge: :current(snapshot) }
-}
-
 fn main() -> u8 {
   _ = cli.read<Options>("lapse") catch e { return cli.report(e) }
   (registrar_api, host_api) = clients() catch e { return io.report(2, "lapse: {e}") }
+  memory = Memory.from_settings() catch e { return io.report(2, "lapse: {e}") }
 
   // The report says why a call failed, so the client needn't log it too.
   (from_registrar, from_host) = with Http = client.new_pool(quiet: true) {
-    tasks.all(() => consult(:registrar, registrar_api), () => consult(:host, host_api))
+    tasks.all(
+      () => consult(:registrar, registrar_api, memory),
+      () => consult(:host, host_api, memory),
+    )
   }
 
   found = [from_registrar, from_host]
@@ -59,5 +43,5 @@ fn main() -> u8 {
     return io.report(3, "lapse: the report wasn't printed: {e}")
   }
 
-  if found.all(source => source.knowledge is :current(_)) { 0 } else { 1 }
+  if found.all(source => source.knowledge is :current(_, none)) { 0 } else { 1 }
 }

@@ -1,7 +1,8 @@
 // These tests run the real main against two fake providers. Each begins on 2027-03-01 at 09:00 UTC.
+import tasks
 import server/scenarios {
   Behavior, CommandResult, FakeResponse, PeerRequest, PeerResponse, Peers, checkpoint, peer_address,
-  run_command, set_peer, set_peer_behavior,
+  move_clock, read_file, run_command, set_disk_fault, set_peer, set_peer_behavior, write_file,
 }
 
 with scenarios
@@ -48,6 +49,7 @@ fn with_providers(scene: fn()) {
     "REGISTRAR_TOKEN=registrar-placeholder",
     "HOST_URL={peer_address("host")}",
     "HOST_TOKEN=host-placeholder",
+    "LAPSE_DATA=saved",
   ]
   scenarios.run(main, autostart: false, settings: variables, scene)
 }
@@ -108,5 +110,104 @@ test "a missing setting is named" {
   scenarios.run(main, autostart: false, () => {
     run = run_command("")
     expect run.exit_code == 2 and run.stdout == "" and run.stderr.contains("REGISTRAR_URL")
+  })
+}
+
+// ## The last known entries
+
+test "a provider that can't be reached keeps its entries, each with its age" {
+  with_providers(() => {
+    expect run_command("").exit_code == 0
+    move_clock(73h)
+    set_peer("host", each(PeerResponse.down, :stall, :status(401), :status(503)))
+    _ = run_command("")  // A failed read mustn't make the entries any younger.
+    run = run_command("")
+    expect run.exit_code == 1
+    expect run.stdout.contains("Its entries are the last known, from 2027-03-01 [3 days old].")
+    expect run.stdout.contains("mailbox ann@harbor.org [3 days old]: needs domain harbor.org\n")
+
+    // The charge on March 3 came after the reading, on a valid card, so it's still trusted.
+    expect run.stdout.contains("2027-10-10 (in 220 days)\n  plan Mail #7 [3 days old]: Amex")
+  })
+}
+
+test "a current entry shows the age of one that it needs" {
+  with_providers(() => {
+    _ = run_command("")
+    move_clock(2h)
+    set_peer("registrar", :down)
+    expect run_command("").stdout.contains("ann@harbor.org: needs domain harbor.org [2 hours old]")
+  })
+}
+
+test "half an answer doesn't replace the last whole one" {
+  with_providers(() => {
+    _ = run_command("")
+    saved = read_file("saved/registrar.json")
+    Peers.card_year = 2030
+    body = each("<html>", "\{\}", `{"total": 1, "domains": []}`, domains[..60])
+    set_peer_behavior("registrar", Behavior { path: "/domains", body })
+    run = run_command("")
+    expect run.exit_code == 1 and run.stdout.contains("[0 minutes old]: Visa 4242 (expiry 2027-05)")
+    expect read_file("saved/registrar.json") == saved
+  })
+}
+
+test "a whole answer does" {
+  with_providers(() => {
+    _ = run_command("")
+    Peers.card_year = 2030
+    _ = run_command("")
+    set_peer("registrar", :down)
+    report = run_command("").stdout
+    expect report.contains("(expiry 2030-05)") and not report.contains("(expiry 2027-05)")
+  })
+}
+
+test "damaged saved entries are reported, and replaced by the next answer" {
+  with_providers(() => {
+    _ = run_command("")
+    write_file("saved/host.json", `{"read_at": "2027`)
+    set_peer("host", :down)
+    run = run_command("")
+    expect run.exit_code == 1 and run.stdout.contains("Nor could its saved entries: ")
+    expect run.stdout.contains("MISSING")
+
+    set_peer("host", :ok)
+    expect run_command("").exit_code == 0
+    expect_entries_remain()
+  })
+}
+
+test "a full disk doesn't hold back the report" {
+  with_providers(() => {
+    set_disk_fault(:full)
+    run = run_command("")
+    expect run.exit_code == 1 and run.stdout.contains("Its entries couldn't be saved: ")
+    expect run.stdout.contains("mailbox ann@harbor.org: needs domain harbor.org")
+  })
+}
+
+fn expect_entries_remain() {
+  for provider in ["registrar", "host"] { set_peer(provider, :down) }
+  report = run_command("").stdout
+  expect report.count("Its entries are the last known") == 2
+  expect report.contains("2027-06-25  domain harbor.org [")
+    and report.contains("2027-10-10  plan Mail #7 [")
+}
+
+test "no crash, power cut or failed call loses the last known entries" {
+  with_providers(() => {
+    expect run_command("").exit_code == 0
+    _ = simulate(() => run_command(""))
+    expect_entries_remain()
+  })
+}
+
+test "several runs at once each print the report, and leave the entries whole" {
+  with_providers(() => {
+    runs = simulate(only: [], () => tasks.map_index(3, _ => run_command("")))
+    expect runs.all(run => run == CommandResult { stdout: full_report })
+    expect_entries_remain()
   })
 }

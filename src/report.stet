@@ -27,7 +27,25 @@ fn Report.line(edit self, line: Str) { @text.add("{printf.replace_control_chars(
 
 fn Report.heading(edit self, title: Str) { @text.add("\n{title}\n") }
 
-fn Report.name(self, service: Service) -> Text { "{service.kind.label} {service.name}" }
+// An entry that isn't current has its age beside it wherever it's named.
+fn Report.name(self, service: Service) -> Text {
+  name = "{service.kind.label} {service.name}"
+  for source in @sources {
+    if source.provider == service.kind.provider and source.knowledge is :last_known(snapshot, _) {
+      return "{name} [{age(@now - snapshot.read_at)}]"
+    }
+  }
+
+  name
+}
+
+fn age(elapsed: Duration) -> Text {
+  if elapsed < 0s { return "age unknown, as the clock has gone back" }
+  minutes = elapsed.seconds() / 60
+  if elapsed < 1h { return "{minutes.with_noun("minute")} old" }
+  if elapsed < 24h { return "{(minutes / 60).with_noun("hour")} old" }
+  "{(minutes / (24 * 60)).with_noun("day")} old"
+}
 
 fn Report.date(self, day: Day) -> Text {
   ahead = day - days.of(@now)
@@ -46,11 +64,18 @@ fn Report.date(self, day: Day) -> Text {
 fn Report.add_source(edit self, source: Source) {
   provider = source.provider.name
   match source.knowledge {
-    :current(snapshot) => {
+    :current(snapshot, save_failure) => {
       @line("The {provider} lists {snapshot.subscriptions.size.with_noun("subscription")}.")
+      if save_failure is some(failure) { @line("  Its entries couldn't be saved: {failure}") }
     }
-    :nothing(why) => {
+    :last_known(snapshot, why) => {
       @line("The {provider} couldn't be read: {why}")
+      read_on = days.text(days.of(snapshot.read_at))
+      @line("  Its entries are the last known, from {read_on} [{age(@now - snapshot.read_at)}].")
+    }
+    :nothing(why, load_failure) => {
+      @line("The {provider} couldn't be read: {why}")
+      if load_failure is some(failure) { @line("  Nor could its saved entries: {failure}") }
       @line("  Its services are MISSING from this list.")
     }
   }

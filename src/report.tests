@@ -5,7 +5,7 @@ import ./services { Provider }
 const now = date("2027-01-07").start_of_day() + 9h
 
 fn current(provider: Provider, subscriptions: List<Subscription>) -> Source {
-  Source { provider, knowledge: :current(Snapshot { read_at: now, subscriptions }) }
+  Source { provider, knowledge: :current(Snapshot { read_at: now, subscriptions }, none) }
 }
 
 test "the report says what stops, why, what to do and what's unknown" {
@@ -83,4 +83,14 @@ test "any accounts at all can be reported" (
   plans: List<Subscription>,
 ) {
   expect text([current(:registrar, domains), current(:host, plans)], now).contains("WHAT STOPS")
+}
+
+test age {
+  59s       => "0 minutes old"
+  3_599s    => "59 minutes old"
+  1h        => "1 hour old"
+  86_399s   => "23 hours old"
+  24h       => "1 day old"
+  24h * 400 => "400 days old"
+  0s - 1s   => "age unknown, as the clock has gone back"
 }

@@ -1,14 +1,58 @@
-// What is known of each provider's account.
+// Finds out what can be known of each provider's account.
+import web
 import ./accounts { Snapshot }
+import ./host
+import ./memory { Memory }
+import ./registrar
 import ./services { Provider }
 
-pub type Knowledge = current(Snapshot) | nothing(why: Text)
+// `why` says what kept the provider from being read.
+pub type Knowledge =
+  | current(Snapshot, save_failure: Text?)
+  | last_known(Snapshot, why: Text)
+  | nothing(why: Text, load_failure: Text?)
 
 pub data Source { provider: Provider, knowledge: Knowledge }
 
 pub fn Source.snapshot(self) -> Snapshot? {
   match @knowledge {
-    :current(snapshot) => snapshot
-    :nothing(_) => none
+    :current(snapshot, _) | :last_known(snapshot, _) => snapshot
+    :nothing(_, _) => none
   }
+}
+
+fn fetch(provider: Provider, api: web.Client) -> Snapshot {
+  read_at = Clock.now()
+  subscriptions = match provider {
+    :registrar => registrar.subscriptions(api)
+    :host => host.subscriptions(api)
+  }
+
+  Snapshot { read_at, subscriptions }
+}
+
+fn recall(provider: Provider, memory: Memory, why: Str) -> Knowledge {
+  saved = memory.load(provider) catch e { return :nothing(why, load_failure: "{e}") }
+  :last_known(saved else return :nothing(why, load_failure: none), why)
+}
+
+fn learn(provider: Provider, api: web.Client, memory: Memory) -> Knowledge {
+  // The last known entries are only ever replaced by a whole answer from the same provider.
+  claim before Memory.save(_, saved_as, saved) {
+    any fetch(asked, _) returned fetched { asked == saved_as and fetched == saved }
+  }
+
+  // Entries are current only if they were just read. Otherwise they're what was saved, if any were.
+  claim if result is :current(_, _) { fetch returned _ } else { Memory.load(_, provider) called }
+  claim every Memory.load(_, _) returned loaded {
+    if loaded is some(saved) { result is :last_known(listed, _) and listed == saved }
+  }
+
+  snapshot = fetch(provider, api) catch e { return recall(provider, memory, e.operator_message()) }
+  memory.save(provider, snapshot) catch e { return :current(snapshot, save_failure: "{e}") }
+  :current(snapshot, save_failure: none)
+}
+
+pub fn consult(provider: Provider, api: web.Client, memory: Memory) -> Source {
+  Source { provider, knowledge: learn(provider, api, memory) }
 }
