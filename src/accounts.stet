@@ -2,7 +2,7 @@
 import json { Json }
 import ./billing { Terms }
 import ./names
-import ./services { Service }
+import ./services { Kind, Service }
 
 pub data Mailbox { address: Text, forwards_to: Text? = none }
 
@@ -15,13 +15,22 @@ pub data Plan {
 
 pub type Product = domain(Text) | plan(Plan)
 
-pub data Subscription { product: Product, terms: Terms }
+pub data Subscription { product: Product, terms: Terms, reminders_to: Text }
 
 pub fn Subscription.service(self) -> Service {
   match @product {
     :domain(name) => Service { kind: :domain, name: names.canonical(name) }
     :plan(plan) => Service { kind: :plan, name: plan.name }
   }
+}
+
+pub fn Subscription.reminders(self) -> Service {
+  kind: Kind = match @product {
+    :domain(_) => :registrar_reminders
+    :plan(_) => :host_reminders
+  }
+
+  Service { kind, name: names.canonical(@reminders_to) }
 }
 
 // A whole account, as it was when it was read.

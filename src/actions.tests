@@ -1,12 +1,17 @@
+import ./days
 import ./accounts { Mailbox, Plan, Subscription }
 import ./samples { card, day, domain, hosting, inventory_of, yearly }
 
 fn actions_for(subscriptions: List<Subscription>) -> List<Action> {
-  inventory = inventory_of(subscriptions)
-  needed(inventory.threats, inventory.dependencies)
+  needed(inventory_of(subscriptions))
 }
 
-fn Action.saved(self) -> List<Text> { @saves.keys().map(service => service.name).sorted() }
+fn Action.rescue(self) -> Rescue {
+  :rescue(rescue) = @task else panic("this action isn't a rescue")
+  rescue
+}
+
+fn Action.saved(self) -> List<Text> { @rescue().saves.keys().map(service => service.name).sorted() }
 
 const visa = card("2027-01")
 const mail = Plan { name: "Mail", mailboxes: [Mailbox { address: "ann@a.org" }] }
@@ -18,16 +23,16 @@ test "one new card saves all that it pays for, and is due before its first charg
     hosting(mail, yearly("2027-02-01", :manual)),
   ])
   expect actions.map(action => action.deadline) == [day("2027-02-01"), day("2027-03-01")]
-  expect actions[0].remedy == :renew(Service { kind: :plan, name: "Mail" })
+  expect actions[0].rescue().remedy == :renew(Service { kind: :plan, name: "Mail" })
   expect actions[0].saved() == ["Mail", "ann@a.org"]
-  expect actions[1].remedy == :replace_card(:registrar, visa)
+  expect actions[1].rescue().remedy == :replace_card(:registrar, visa)
   expect actions[1].saved() == ["a.org", "ann@a.org", "b.org"]
 }
 
 test "a card is replaced at each provider, and a tie hides nothing from either action" {
   terms = yearly("2027-03-01", :automatic(visa))
   actions = actions_for([domain("a.org", terms), hosting(mail, terms)])
-  expect actions.map(action => action.remedy)
+  expect actions.map(action => action.rescue().remedy)
     == [Remedy.replace_card(:registrar, visa), Remedy.replace_card(:host, visa)]
   expect actions.all(action => action.saved().has("ann@a.org"))
 }
@@ -42,10 +47,31 @@ test "the order is by when to act, and not by when the service stops" {
 test "after a missed charge, the renewal has to be paid and the card replaced" {
   expired = card("2026-11")
   actions = actions_for([domain("a.org", yearly("2027-01-02", :automatic(expired)))])
-  expect actions.map(action => (action.remedy, action.deadline)) == [
+  expect actions.map(action => (action.rescue().remedy, action.deadline)) == [
     (Remedy.renew(Service { kind: :domain, name: "a.org" }), day("2027-01-02")),
     (Remedy.replace_card(:registrar, expired), day("2028-01-02")),
   ]
 }
 
 test "empty accounts need no action" { expect actions_for([]).is_empty() }
+
+// Each move of reminders, as its deadline and the subscriptions that they're about.
+fn moves(subscriptions: List<Subscription>) -> List<Text> {
+  actions_for(subscriptions).filter_map(action => {
+    :move(lost) = action.task else return none
+    "{days.text(action.deadline)} {lost.about.map(service => service.name).join(" ")}"
+  })
+}
+
+test "reminders have to move if their address stops first, and not if it outlasts the lapse" {
+  mail_setup: List<Subscription> = [hosting(mail, yearly("2027-03-01", :manual))]
+  expect moves(mail_setup + [domain("b.org", yearly("2027-03-02", :manual), "ann@a.org")])
+    == ["2027-03-01 b.org"]
+  expect moves(mail_setup + [domain("b.org", yearly("2027-02-28", :manual), "ann@a.org")])
+    .is_empty()
+}
+
+test "reminders have to move if they go to the domain that they're about" {
+  expect moves([domain("a.org", yearly("2027-03-01", :manual), "ann@a.org")])
+    == ["2027-03-01 a.org"]
+}

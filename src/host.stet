@@ -6,7 +6,7 @@ import ./accounts { Mailbox, Plan, Subscription }
 import ./billing { Card, DayCount, TermMonths, Terms }
 
 data PaymentMethod is Json { id: Text, label: Text, expires: time.YearMonth }
-data Account is Json { payment_methods: List<PaymentMethod> }
+data Account is Json { billing_email: Text, payment_methods: List<PaymentMethod> }
 
 data HostedMailbox is Json { address: Text, forwards_to: Text? }
 
@@ -27,7 +27,7 @@ data HostingPlan is Json {
 
 data Plans is Json { plans: List<HostingPlan> }
 
-fn HostingPlan.subscription(self, cards: [Card]) -> Subscription {
+fn HostingPlan.subscription(self, cards: [Card], reminders_to: Str) -> Subscription {
   plan = Plan {
     name: "{@name} #{@id}",  // Plans of the same size often have the same name.
     dns_zones: @dns_zones,
@@ -46,7 +46,7 @@ fn HostingPlan.subscription(self, cards: [Card]) -> Subscription {
     payment: billing.payment(@auto_renew, @payment_method, cards),
   }
 
-  Subscription { product: :plan(plan), terms }
+  Subscription { product: :plan(plan), terms, reminders_to }
 }
 
 pub fn subscriptions(api: web.Client) -> List<Subscription> {
@@ -55,5 +55,5 @@ pub fn subscriptions(api: web.Client) -> List<Subscription> {
     Card { id: method.id, label: method.label, expires: method.expires }
   })
 
-  api.get_json<Plans>("/plans").plans.map(plan => plan.subscription(cards))
+  api.get_json<Plans>("/plans").plans.map(plan => plan.subscription(cards, account.billing_email))
 }

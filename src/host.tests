@@ -1,7 +1,8 @@
 import error
 import ./samples { card, date }
 
-const account = `{"payment_methods": [{"id": "c1", "label": "Visa c1", "expires": "2027-04"}]}`
+const account = `{"billing_email": "ann@a.org",`
+  + `"payment_methods": [{"id": "c1", "label": "Visa c1", "expires": "2027-04"}]}`
 
 const plans = `{"plans": [{"id": "41", "name": "Shared", "renews_on": "2027-02-15",`
   + `"cycle_months": 3, "auto_renew": true, "payment_method": "c1", "charge_days_before": 5,`
@@ -31,7 +32,8 @@ test "a plan is read with its card and all that it hosts" {
     payment: :automatic(card("2027-04")),
   }
 
-  expect read_from([account, plans]) == [Subscription { product: :plan(plan), terms }]
+  expect read_from([account, plans])
+    == [Subscription { product: :plan(plan), terms, reminders_to: "ann@a.org" }]
 }
 
 test "a reply that leaves out a list isn't taken for an empty account" {

@@ -12,6 +12,8 @@ pub type Inventory {
   pub readonly dependencies: Dependencies = Dependencies.new(),
   pub readonly threats: List<Threat> = [],
   pub readonly gaps: Set<Gap> = Set(),
+  // For the reminder mail to each address, the subscriptions that it's about.
+  pub readonly reminders: Map<Service, Set<Service>> = Map(),
   services: Set<Service> = Set(),
 }
 
@@ -27,7 +29,10 @@ pub fn Inventory.of(snapshots: [Snapshot]) -> Inventory {
 
   for subscription in subscriptions {
     if subscription.product is :plan(plan) { inventory.link_plan(subscription.service(), plan) }
+    inventory.reminders.get_or_insert(subscription.reminders(), Set()).add(subscription.service())
   }
+
+  for mail in inventory.reminders.keys() { inventory.link_address(mail, mail.name) }
 
   inventory
 }

@@ -4,6 +4,11 @@ import ./samples { domain, hosting, inventory_of, yearly }
 const early = yearly("2027-02-01", :manual)
 const late = yearly("2030-02-01", :manual)
 
+// Every sample sends its reminders to an address that's in neither account.
+const reminder_gaps = [Kind.registrar_reminders, Kind.host_reminders].map(kind => {
+  Gap.mailbox("me@mail.example", named(kind, "me@mail.example"))
+})
+
 // The chain of services that ends in this one's stop, by name.
 fn chain(inventory: Inventory, kind: Kind, name: Str) -> List<Text> {
   inventory.dependencies.stops(inventory.threats)[Service { kind, name }].chain
@@ -14,7 +19,7 @@ test "a mailbox needs both its plan and its domain, however they're spelled" {
   plan = Plan { name: "Mail", mailboxes: [Mailbox { address: "Ann@Harbor.org" }] }
   by_domain = inventory_of([hosting(plan, late), domain("HARBOR.org.", early)])
   expect chain(by_domain, :mailbox, "ann@harbor.org") == ["harbor.org", "ann@harbor.org"]
-  expect by_domain.gaps.is_empty()
+  expect by_domain.gaps == Set.of(reminder_gaps)
 
   by_plan = inventory_of([hosting(plan, early), domain("harbor.org", late)])
   expect chain(by_plan, :mailbox, "ann@harbor.org") == ["Mail", "ann@harbor.org"]
@@ -25,7 +30,8 @@ test "a website needs the domain that it's under, and not one that only ends the
   inventory = inventory_of([domain("harbor.org", early), hosting(plan, late)])
   expect chain(inventory, :website, "give.harbor.org") == ["harbor.org", "give.harbor.org"]
   expect chain(inventory, :website, "safeharbor.org") == ["Web", "safeharbor.org"]
-  expect inventory.gaps.keys() == [Gap.domain_of(named(:website, "safeharbor.org"))]
+  expect inventory.gaps
+    == Set.of(reminder_gaps + [Gap.domain_of(named(:website, "safeharbor.org"))])
 }
 
 test "a website needs the plan that serves its DNS" {
@@ -51,7 +57,8 @@ test "a forwarder needs its target, or the domain of a target that's hosted else
   ])
   expect chain(inventory, :mailbox, "info@new.org") == ["old.org", "ann@old.org", "info@new.org"]
   expect chain(inventory, :mailbox, "jobs@new.org") == ["old.org", "jobs@new.org"]
-  expect inventory.gaps.keys() == [Gap.mailbox("bo@old.org", named(:mailbox, "jobs@new.org"))]
+  expect inventory.gaps
+    == Set.of(reminder_gaps + [Gap.mailbox("bo@old.org", named(:mailbox, "jobs@new.org"))])
 }
 
 test "a website that's on two plans needs both" {
@@ -60,4 +67,15 @@ test "a website that's on two plans needs both" {
     hosting(Plan { name: "Old", websites: ["harbor.org"] }, early),
   ])
   expect chain(inventory, :website, "harbor.org") == ["Old", "harbor.org"]
+}
+
+test "reminders need the mailbox that they go to, or else its domain" {
+  plan = Plan { name: "Mail", mailboxes: [Mailbox { address: "ann@a.org" }] }
+  inventory = inventory_of([
+    domain("a.org", early, reminders_to: "Ann@A.org"),
+    hosting(plan, late, reminders_to: "gone@a.org"),
+  ])
+  expect chain(inventory, :registrar_reminders, "ann@a.org") == ["a.org", "ann@a.org", "ann@a.org"]
+  expect chain(inventory, :host_reminders, "gone@a.org") == ["a.org", "gone@a.org"]
+  expect inventory.gaps.keys() == [Gap.mailbox("gone@a.org", named(:host_reminders, "gone@a.org"))]
 }

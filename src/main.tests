@@ -13,15 +13,16 @@ const domains = `{"total": 1, "domains": [{"name": "harbor.org", "expires_on": "
   + `"period_years": 1, "auto_renew": true, "card_id": "v", "charge_days_before": 15,`
   + `"grace_days": 5}]}`
 
-const host_account =
-  `{"payment_methods": [{"id": "m", "label": "Amex 0005", "expires": "2027-09"}]}`
+const host_account = `{"billing_email": "ann@harbor.org",`
+  + `"payment_methods": [{"id": "m", "label": "Amex 0005", "expires": "2027-09"}]}`
 
 const plans = `{"plans": [{"id": "7", "name": "Mail", "renews_on": "2027-03-03", "cycle_months": 1,`
   + `"auto_renew": true, "payment_method": "m", "charge_days_before": 0, "grace_days": 7,`
   + `"dns_zones": [], "websites": [], "mailboxes": [{"address": "ann@harbor.org"}]}]}`
 
 fn registrar_account(card_year: Int) -> Text {
-  `{"cards": [{"id": "v", "brand": "Visa", "last4": "4242", "exp_month": 5,`
+  `{"contact_email": "ann@harbor.org",`
+    + `"cards": [{"id": "v", "brand": "Visa", "last4": "4242", "exp_month": 5,`
     + "\"exp_year\": {card_year}\}]\}"
 }
 
@@ -63,6 +64,8 @@ const full_report = """
   2027-06-25 (in 116 days)
     domain harbor.org: Visa 4242 (expiry 2027-05) isn't valid for the charge on 2027-06-05
     mailbox ann@harbor.org: needs domain harbor.org
+    registrar's reminder mail to ann@harbor.org: needs mailbox ann@harbor.org, which needs domain harbor.org
+    host's reminder mail to ann@harbor.org: needs mailbox ann@harbor.org, which needs domain harbor.org
   2027-10-10 (in 223 days)
     plan Mail #7: Amex 0005 (expiry 2027-09) isn't valid for the charge on 2027-10-03
 
@@ -71,11 +74,26 @@ const full_report = """
      This saves, from stopping on:
        2027-06-25  domain harbor.org
        2027-06-25  mailbox ann@harbor.org
+       2027-06-25  registrar's reminder mail to ann@harbor.org
+       2027-06-25  host's reminder mail to ann@harbor.org
 
-  2. Before 2027-10-03 (in 216 days): replace Amex 0005 (expiry 2027-09) at the host.
+  2. Before 2027-06-20 (in 111 days): find a safer address for the registrar's reminder mail to ann@harbor.org.
+     That address stops on 2027-06-25 if domain harbor.org lapses.
+     So news of that lapse would be lost with it.
+     An address outside these accounts saves the reminders for:
+       domain harbor.org
+
+  3. Before 2027-06-20 (in 111 days): find a safer address for the host's reminder mail to ann@harbor.org.
+     That address stops on 2027-06-25 if domain harbor.org lapses.
+     An address outside these accounts saves the reminders for:
+       plan Mail #7
+
+  4. Before 2027-10-03 (in 216 days): replace Amex 0005 (expiry 2027-09) at the host.
      This saves, from stopping on:
        2027-10-10  plan Mail #7
        2027-10-10  mailbox ann@harbor.org (if you also do 1)
+       2027-10-10  registrar's reminder mail to ann@harbor.org (if you also do 1)
+       2027-10-10  host's reminder mail to ann@harbor.org (if you also do 1)
 
   """
 

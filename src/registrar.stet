@@ -19,7 +19,7 @@ data StoredCard is Json {
   exp_month: time.Month,
 }
 
-data Account is Json { cards: List<StoredCard> }
+data Account is Json { contact_email: Text, cards: List<StoredCard> }
 
 data Domain is Json {
   name: Text,
@@ -29,6 +29,7 @@ data Domain is Json {
   card_id: Text?,
   charge_days_before: DayCount,
   grace_days: DayCount,
+  contact_email: Text?,  // This takes the place of the account's.
 }
 
 data Page is Json { total: Size, domains: List<Domain> }
@@ -38,7 +39,7 @@ fn StoredCard.card(self) -> Card {
   Card { id: @id, label: "{@brand} {@last4}", expires }
 }
 
-fn Domain.subscription(self, cards: [Card]) -> Subscription {
+fn Domain.subscription(self, cards: [Card], account_email: Str) -> Subscription {
   terms = Terms {
     renews_on: @expires_on,
     months: @period_years * 12,
@@ -47,18 +48,19 @@ fn Domain.subscription(self, cards: [Card]) -> Subscription {
     payment: billing.payment(@auto_renew, @card_id, cards),
   }
 
-  Subscription { product: :domain(@name), terms }
+  Subscription { product: :domain(@name), terms, reminders_to: @contact_email else account_email }
 }
 
 // Returns every domain or fails, since a part of the list would pass for the whole.
 pub fn subscriptions(api: web.Client) -> List<Subscription> {
-  cards = api.get_json<Account>("/account").cards.map(stored => stored.card())
+  account = api.get_json<Account>("/account")
+  cards = account.cards.map(stored => stored.card())
   var found = Map<Service, Subscription>(), number = 1
   var page = api.get_json<Page>("/domains?page={number}")
   total = page.total
   loop {
     for domain in page.domains {
-      subscription = domain.subscription(cards)
+      subscription = domain.subscription(cards, account.contact_email)
       if found.has(subscription.service()) { fail error.new(502, "it listed a domain twice") }
       found[subscription.service()] = subscription
     }

@@ -1,7 +1,7 @@
 import ./samples { date }
 
-const account =
-  `{"cards": [{"id": "c1", "brand": "Visa", "last4": "4242", "exp_year": 2027, "exp_month": 4}]}`
+const account = `{"contact_email": "ann@a.org",`
+  + `"cards": [{"id": "c1", "brand": "Visa", "last4": "4242", "exp_year": 2027, "exp_month": 4}]}`
 
 fn page(total: Int, domain_names: [Str]) -> Text {
   rest = `"expires_on": "2027-06-01", "period_years": 2, "auto_renew": true, "card_id": "c1",`
@@ -28,6 +28,12 @@ test "every page is read, and each domain gets its card" {
     grace_days: 25,
     payment: :automatic(visa),
   }
+}
+
+test "a domain's own contact address takes the place of the account's" {
+  own = page(2, ["b.org"]).replace(`"name"`, `"contact_email": "bo@b.org", "name"`)
+  found = read_from([account, page(2, ["a.org"]), own])
+  expect found.map(subscription => subscription.reminders_to) == ["ann@a.org", "bo@b.org"]
 }
 
 test "an account may have no domains" { expect read_from([account, page(0, [])]).is_empty() }

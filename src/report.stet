@@ -1,6 +1,6 @@
 // Puts the forecast into words.
 import printf
-import ./actions { Action }
+import ./actions { Action, LostReminders, Remedy, Savers }
 import ./billing { Card, Lapse }
 import ./days { Day }
 import ./dependencies { Stop, Stops }
@@ -17,7 +17,7 @@ pub fn text(sources: [Source], now: Moment) -> Text {
   for source in sources { report.add_source(source) }
 
   report.add_stops(inventory.dependencies.stops(inventory.threats))
-  report.add_actions(actions.needed(inventory.threats, inventory.dependencies))
+  report.add_actions(actions.needed(inventory))
   report.add_gaps(inventory.gaps.keys())
   take report.text
 }
@@ -121,31 +121,24 @@ fn described(card: Card) -> Text { "{card.label} (expiry {card.expires})" }
 fn Report.add_actions(edit self, needed: [Action]) {
   if needed.is_empty() { return }
   @heading("WHAT TO DO")
-  savers = actions.Savers.of(needed)
+  savers = Savers.of(needed)
   for at, action in needed {
     if at > 0 { @line("") }
-    @add_action(at + 1, action)
-    if not action.saves.is_empty() { @line("   This saves, from stopping on:") }
-    for (service, stop) in in_order(action.saves) {
-      others = savers.needed_on(service, stop.day())
-        .filter(other => other != at)
-        .map(other => "{other + 1}")
-      condition = if others.is_empty() { "" } else { " (if you also do {others.join(" and ")})" }
-      @line("     {days.text(stop.day())}  {@name(service)}{condition}")
+    is_late = action.deadline <= days.of(@now)
+    urgency = if is_late { "NOW, since it was needed before" } else { "Before" }
+    start = "{at + 1}. {urgency} {@date(action.deadline)}"
+    match action.task {
+      :rescue(rescue) => {
+        @add_remedy(start, rescue.remedy, is_late)
+        @add_saves(at, rescue.saves, savers)
+      }
+      :move(lost) => @add_move(start, lost)
     }
   }
 }
 
-fn Report.add_action(edit self, number: Int, action: Action) {
-  is_late = action.deadline <= days.of(@now)
-  date = @date(action.deadline)
-  start = if is_late {
-    "{number}. NOW, since it was needed before {date}"
-  } else {
-    "{number}. Before {date}"
-  }
-
-  match action.remedy {
+fn Report.add_remedy(edit self, start: Str, remedy: Remedy, is_late: Bool) {
+  match remedy {
     :renew(service) => @line("{start}: renew {@name(service)} by hand.")
     :replace_card(provider, card) => {
       @line("{start}: replace {described(card)} at the {provider.name}.")
@@ -156,13 +149,34 @@ fn Report.add_action(edit self, number: Int, action: Action) {
   }
 }
 
+fn Report.add_saves(edit self, at: Size, saves: Stops, savers: Savers) {
+  @line("   This saves, from stopping on:")
+  for (service, stop) in in_order(saves) {
+    others = savers.needed_on(service, stop.day()).filter(other => other != at)
+    numbers = others.map(other => "{other + 1}").join(" and ")
+    condition = if others.is_empty() { "" } else { " (if you also do {numbers})" }
+    @line("     {days.text(stop.day())}  {@name(service)}{condition}")
+  }
+}
+
+fn Report.add_move(edit self, start: Str, lost: LostReminders) {
+  cause = lost.stop.threat.service
+  @line("{start}: find a safer address for the {@name(lost.mail)}.")
+  @line("   That address stops on {days.text(lost.stop.day())} if {@name(cause)} lapses.")
+  if lost.about.has(cause) { @line("   So news of that lapse would be lost with it.") }
+  @line("   An address outside these accounts saves the reminders for:")
+  for service in lost.about { @line("     {@name(service)}") }
+}
+
 fn Report.add_gaps(edit self, gaps: [Gap]) {
   if gaps.is_empty() { return }
   @heading("WHAT COULDN'T BE CHECKED")
   for gap in gaps {
     @line(match gap {
       :domain_of(service) => "  {@name(service)}: its domain isn't among the registrar's"
-      :mailbox(address, service) => "  {@name(service)}: {address} isn't among the host's mailboxes"
+      :mailbox(address, service) => {
+        "  {@name(service)}: the host has no mailbox {address}, so check that someone reads it"
+      }
     })
   }
 }

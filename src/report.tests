@@ -41,6 +41,8 @@ test "the report says what stops, why, what to do and what's unknown" {
 
     WHAT COULDN'T BE CHECKED
       website b.org: its domain isn't among the registrar's
+      registrar's reminder mail to me@mail.example: the host has no mailbox me@mail.example, so check that someone reads it
+      host's reminder mail to me@mail.example: the host has no mailbox me@mail.example, so check that someone reads it
 
     """
 }

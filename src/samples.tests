@@ -19,12 +19,12 @@ pub fn yearly(renews_on: Str, payment: Payment) -> Terms {
   Terms { renews_on: date(renews_on), months: 12, charge_days_before: 0, grace_days: 10, payment }
 }
 
-pub fn domain(name: Str, terms: Terms) -> Subscription {
-  Subscription { product: :domain(name), terms }
+pub fn domain(name: Str, terms: Terms, reminders_to: Str = "me@mail.example") -> Subscription {
+  Subscription { product: :domain(name), terms, reminders_to }
 }
 
-pub fn hosting(plan: Plan, terms: Terms) -> Subscription {
-  Subscription { product: :plan(plan), terms }
+pub fn hosting(plan: Plan, terms: Terms, reminders_to: Str = "me@mail.example") -> Subscription {
+  Subscription { product: :plan(plan), terms, reminders_to }
 }
 
 pub fn inventory_of(subscriptions: List<Subscription>) -> Inventory {

@@ -2,12 +2,16 @@
 
 pub type Provider = registrar | host
 
-pub table Kind | label: Str | provider: Provider {
-  domain       | "domain"   | :registrar
-  plan         | "plan"     | :host
-  dns_zone     | "DNS zone" | :host
-  website      | "website"  | :host
-  mailbox      | "mailbox"  | :host
+// All the reminders that one provider sends to one address count as a service, named by the
+// address.
+pub table Kind        | label: Str                     | provider: Provider {
+  domain              | "domain"                       | :registrar
+  plan                | "plan"                         | :host
+  dns_zone            | "DNS zone"                     | :host
+  website             | "website"                      | :host
+  mailbox             | "mailbox"                      | :host
+  registrar_reminders | "registrar's reminder mail to" | :registrar
+  host_reminders      | "host's reminder mail to"      | :host
 }
 
 pub data Service { kind: Kind, name: Text }
