@@ -1,0 +1,60 @@
+#!/usr/bin/env python3
+# Runs the built program over real sockets, on accounts far larger than a nonprofit's, and then with
+# both providers gone.
+import os
+import pathlib
+import re
+import sys
+
+sys.dont_write_bytecode = True
+sys.path.insert(0, str(pathlib.Path(__file__).resolve().parent.parent / "demo"))
+from providers import Provider, card, day, domain, plan, run
+
+COUNT = 2000
+names = [f"d{n}.example" for n in range(COUNT)]
+registrar = Provider({
+    "/account": dict(contact_email="a@d0.example", cards=[card("v", "Visa", "4242", 900)]),
+    "/domains": [
+        domain(name, 20 + n % 300, "v" if n % 2 else None, contact_email=f"a@{name}")
+        for n, name in enumerate(names)
+    ],
+})
+host = Provider({
+    "/billing": dict(billing_email="a@d0.example", payment_methods=[
+        dict(id="m", label="Amex 0005", expires=str(day(2000))[:7]),
+    ]),
+    "/plans": dict(plans=[
+        plan(str(n), "Shared", 5 + n % 20, 1, "m", [name], [name], [
+            dict(address=f"a@{name}"), dict(address=f"b@{name}", forwards_to=f"a@{name}"),
+        ])
+        for n, name in enumerate(names)
+    ]),
+})
+
+current = run(os.environ["PROGRAM"], registrar, host, "saved")
+assert current.returncode == 0, current.stdout[:500]
+stops, actions = current.stdout.split("WHAT STOPS IF NOTHING IS DONE\n")[1].split("WHAT TO DO\n")
+for kind, count in [("domain", COUNT), ("plan", COUNT), ("website", COUNT), ("mailbox", 2 * COUNT)]:
+    assert stops.count(f"\n  {kind} ") == count, kind
+assert stops.startswith(str(day(30)))
+
+# Half of the domains are renewed by hand. There are two cards, and an address for each domain and
+# for the host.
+deadlines = re.findall(r"^\d+\. Before (\S+)", actions, re.MULTILINE)
+assert len(deadlines) == COUNT // 2 + 2 + COUNT + 1 and deadlines == sorted(deadlines)
+assert os.stat("saved/host.json").st_mode & 0o077 == 0
+
+registrar.stop()
+host.stop()
+last_known = run(os.environ["PROGRAM"], registrar, host, "saved")
+assert last_known.returncode == 1
+
+
+def entries(report):
+    """Leaves out the header and the countdowns, which change if the runs straddle midnight."""
+    return re.sub(r" \(in [\d,]+ days\)", "", report[report.index("WHAT STOPS"):])
+
+
+age = r" \[\d+ minutes? old\]"
+assert re.sub(age, "", entries(last_known.stdout)) == entries(current.stdout)
+assert all(re.search(age, line) for line in last_known.stdout.splitlines() if ".example" in line)
