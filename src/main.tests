@@ -111,7 +111,9 @@ test "a provider that can't be read is named, and the other is still listed" {
     expect run.stdout.contains("The registrar couldn't be read: ")
     expect run.stdout.contains("Its services are MISSING from this list.")
     expect run.stdout.contains("mailbox ann@harbor.org: needs plan Mail #7")
-    expect run.stdout.contains("mailbox ann@harbor.org: its domain isn't among the registrar's")
+    expect run.stdout.contains(
+      "mailbox ann@harbor.org: its domain isn't on this list, so check who renews it"
+    )
     expect not run.stdout.contains("placeholder")
   })
 }
@@ -227,5 +229,15 @@ test "several runs at once each print the report, and leave the entries whole" {
     runs = simulate(only: [], () => tasks.map_index(3, _ => run_command("")))
     expect runs.all(run => run == CommandResult { stdout: full_report })
     expect_entries_remain()
+  })
+}
+
+test "with nothing saved, the report says nothing of what an unread provider has" {
+  with_providers(() => {
+    set_peer("host", :down)
+    report = run_command("").stdout
+    expect report.contains("Its services are MISSING from this list.")
+    expect report.contains("ann@harbor.org isn't a mailbox on this list")
+    expect report.contains("reminder mail to ann@harbor.org: needs domain harbor.org\n")
   })
 }

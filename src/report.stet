@@ -153,7 +153,7 @@ fn Report.add_saves(edit self, at: Size, saves: Stops, savers: Savers) {
   @line("   This saves, from stopping on:")
   for (service, stop) in in_order(saves) {
     others = savers.needed_on(service, stop.day()).filter(other => other != at)
-    numbers = others.map(other => "{other + 1}").join(" and ")
+    numbers = others.map(other => "{other + 1}").join(", ")
     condition = if others.is_empty() { "" } else { " (if you also do {numbers})" }
     @line("     {days.text(stop.day())}  {@name(service)}{condition}")
   }
@@ -173,9 +173,10 @@ fn Report.add_gaps(edit self, gaps: [Gap]) {
   @heading("WHAT COULDN'T BE CHECKED")
   for gap in gaps {
     @line(match gap {
-      :domain_of(service) => "  {@name(service)}: its domain isn't among the registrar's"
+      :domain_of(service) =>
+        "  {@name(service)}: its domain isn't on this list, so check who renews it"
       :mailbox(address, service) => {
-        "  {@name(service)}: the host has no mailbox {address}, so check that someone reads it"
+        "  {@name(service)}: {address} isn't a mailbox on this list, so check that someone reads it"
       }
     })
   }

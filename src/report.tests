@@ -40,9 +40,9 @@ test "the report says what stops, why, what to do and what's unknown" {
          2027-03-11  mailbox ann@a.org (if you also do 1)
 
     WHAT COULDN'T BE CHECKED
-      website b.org: its domain isn't among the registrar's
-      registrar's reminder mail to me@mail.example: the host has no mailbox me@mail.example, so check that someone reads it
-      host's reminder mail to me@mail.example: the host has no mailbox me@mail.example, so check that someone reads it
+      website b.org: its domain isn't on this list, so check who renews it
+      registrar's reminder mail to me@mail.example: me@mail.example isn't a mailbox on this list, so check that someone reads it
+      host's reminder mail to me@mail.example: me@mail.example isn't a mailbox on this list, so check that someone reads it
 
     """
 }
