@@ -17,3 +17,31 @@
 4. The actions are in date order, and none is dated after the stop that it's meant to prevent.
 5. Each action lists everything that it would save, and nothing else.
 6. What the command couldn't check is named, and never passed off as safe.
+
+## Other rules
+- Days are in UTC. `expires_on` and `renews_on` are the first day that isn't paid for, and a stop
+  date is the first day without the service.
+- Later renewals are counted from the next one, so January 31 is followed by February 28 and March 31.
+- A charge that was already past when the account was read, and hasn't moved the renewal date, is
+  taken to have failed. It needs a renewal by hand, even if the card is valid.
+- A charge that falls after the account was last read is trusted if its card is valid, even once
+  its day has passed.
+- A card that the account doesn't list counts as no card. Of two with one id, the earlier expiry counts.
+- A card that both providers hold has to be replaced at each, before the first charge it would miss.
+- Only the next renewal by hand is listed, and not those of later years.
+- There's no horizon. Every card expires, so every service is listed, unless it's paid past 9999.
+- What's overdue, or has already stopped, stays on the list for as long as its provider lists it.
+- A website, mailbox or DNS zone needs every plan that lists it, and every domain and DNS zone that
+  its name is in. A forwarder also needs its target.
+- An address that isn't one of the host's mailboxes still needs its domain, and is named as unchecked.
+- Names are compared without case or a final dot. `ann+x@` isn't matched with `ann@`, nor a Unicode
+  domain with its `xn--` form, so those are named as unchecked.
+- Reminders need a safer address if theirs stops no later than a subscription that they're about.
+  That's due by the renewal date of whatever takes the address down.
+- A call has 10 s, and one that may work next time is tried up to three times.
+- A refused token, a malformed reply, or pages that don't add up count as not reaching the provider.
+  So does a term over 100 years, a grace period or charging lead over 3,650 days, a registrar's card
+  year that isn't four digits, or a reply over 16 MB.
+- The last known entries never expire, and belong to the folder and not to the URL. So each
+  organization needs its own `LAPSE_DATA`. Only their owner can read the files, and they hold no token.
+- A damaged file of entries is reported when it's needed, and replaced by the next whole answer.
