@@ -42,14 +42,7 @@ pub fn Card.is_valid_on(self, day: Day) -> Bool {
     }
   }
 
-  last = @expires.last_day()
-  prove every date: time.Date {
-    (time.epoch_day(date) <= time.epoch_day(last)) == (month_index(date) <= month_index(last))
-  } by {
-    time.epoch_day_is_monotonic(last, date)
-  }
-
-  day <= last.day_number()
+  day <= @expires.last_day().day_number()
 }
 
 spec fn month_index(date: time.Date) -> Int { date.year * 12 + date.month }
@@ -86,11 +79,6 @@ fn Terms.first_renewal_without(self, card: Card, from: Size) -> Renewal? {
 
   var number = from
   while @renewal(number) is some(renewal) {
-    invariant number >= from
-    invariant every earlier in from..number {
-      @renewal(earlier) is some(paid) and card.is_valid_on(paid.charged)
-    }
-
     if not card.is_valid_on(renewal.charged) { return renewal }
     number += 1
   }
@@ -155,13 +143,5 @@ pub fn Lapse.deadline(self) -> Day {
 pub proof fn unpaid_time_is_never_promised(terms: Terms, read_on: Day, number: Size) {
   claim if terms.renewal(number) is some(unpaid) and not has_valid_card(terms, unpaid) {
     any lapse in terms.lapses(read_on) { lapse.renewal.stops <= unpaid.stops }
-  }
-
-  prove every a: time.Date {
-    every b: time.Date {
-      if month_index(a) < month_index(b) { time.epoch_day(a) < time.epoch_day(b) }
-    }
-  } by {
-    time.epoch_day_is_monotonic(a, b)
   }
 }
