@@ -11,8 +11,24 @@ pub data Card { id: Text, label: Text, expires: time.YearMonth }
 // `no_card` is a subscription that's set to renew automatically, but has nothing to charge.
 pub type Payment = manual | no_card | automatic(Card)
 
-// If two cards have the same id, only the one that expires first is counted on.
+// A subscription is charged to the card that it names, and only if it renews automatically. If two
+// cards have the same id, only the one that expires first is counted on.
+pub spec fn is_own_payment(paid: Payment, auto_renews: Bool, card_id: Str?, cards: [Card]) -> Bool {
+  match paid {
+    :manual => not auto_renews
+    :no_card => auto_renews and every card in cards { card.id != card_id }
+    :automatic(charged) => auto_renews
+      and cards.has(charged)
+      and charged.id == card_id
+      and every card in cards {
+        card.id != card_id or charged.last_month() <= card.last_month()
+      }
+  }
+}
+
 pub fn payment(auto_renews: Bool, card_id: Str?, cards: [Card]) -> Payment {
+  claim is_own_payment(result, auto_renews, card_id, cards)
+
   if not auto_renews { return :manual }
   id = card_id else return :no_card
   :automatic(cards.filter(card => card.id == id).min_by(card => card.expires) else return :no_card)
@@ -37,15 +53,14 @@ pub data Lapse { renewal: Renewal, cause: Cause }
 // A card works through the last day of the month that's printed on it.
 pub fn Card.is_valid_on(self, day: Day) -> Bool {
   claim every date: time.Date {
-    if time.epoch_day(date) == day {
-      result == (month_index(date) <= @expires.year * 12 + @expires.month)
-    }
+    if time.epoch_day(date) == day { result == (month_index(date) <= @last_month()) }
   }
 
   day <= @expires.last_day().day_number()
 }
 
 spec fn month_index(date: time.Date) -> Int { date.year * 12 + date.month }
+spec fn Card.last_month(self) -> Int { @expires.year * 12 + @expires.month }
 
 // Each date is counted from `renews_on`, so a short month doesn't pull the later ones back. Returns
 // none past the end of the calendar, in 9999.
@@ -90,6 +105,22 @@ spec fn has_valid_card(terms: Terms, renewal: Renewal) -> Bool {
   terms.payment is :automatic(card) and card.is_valid_on(renewal.charged)
 }
 
+// A renewal can't be counted on if it has no valid card, or if its charge was already past when
+// the account was read.
+pub spec fn Terms.is_unpaid(self, renewal: Renewal, read_on: Day) -> Bool {
+  not has_valid_card(self, renewal) or renewal.charged < read_on
+}
+
+spec fn Terms.has_cause(self, lapse: Lapse, read_on: Day) -> Bool {
+  match lapse.cause {
+    :not_automatic => @payment is :manual
+    :no_card => @payment is :no_card
+    :charge_missed(card) => @payment == :automatic(card) and lapse.renewal.charged < read_on
+    :card_expired(card) =>
+      @payment == :automatic(card) and not card.is_valid_on(lapse.renewal.charged)
+  }
+}
+
 // Returns what will go wrong, soonest first, given the day on which the provider gave these terms.
 // A missed charge is followed by the card's expiry, since paying once by hand doesn't mend that.
 pub fn Terms.lapses(self, read_on: Day) -> List<Lapse> {
@@ -100,10 +131,32 @@ pub fn Terms.lapses(self, read_on: Day) -> List<Lapse> {
     }
   }
 
-  // There are no false alarms.
+  // Nor is a charge that was already past when the account was read, whatever its card.
+  claim every number: Size {
+    if @renewal(number) is some(renewal) and renewal.charged < read_on {
+      result.first() is some(lapse)
+        and lapse.renewal.number == 0
+        and lapse.cause is not :card_expired(_)
+    }
+  }
+
+  // Paying the next renewal by hand doesn't hide a card that's expired for a later one.
+  claim every number: Size {
+    if number > 0
+        and @renewal(number) is some(renewal)
+        and @payment is :automatic(card)
+        and not card.is_valid_on(renewal.charged) {
+      any lapse in result {
+        lapse.cause == :card_expired(card) and lapse.renewal.number <= number
+      }
+    }
+  }
+
+  // There are no false alarms, and the reason that's given is true.
   claim every lapse in result {
     @renewal(lapse.renewal.number) == lapse.renewal
-      and (not has_valid_card(self, lapse.renewal) or lapse.renewal.charged < read_on)
+      and @is_unpaid(lapse.renewal, read_on)
+      and @has_cause(lapse, read_on)
   }
 
   // Whoever acts before the deadline is in time, even with no grace period.
@@ -132,6 +185,9 @@ pub fn Terms.lapses(self, read_on: Day) -> List<Lapse> {
 
 // The first day on which it's too late to prevent this in the ordinary way.
 pub fn Lapse.deadline(self) -> Day {
+  // A new card has to be there for the charge, while a payment by hand can wait for the renewal.
+  claim result == if @cause is :card_expired(_) { @renewal.charged } else { @renewal.due }
+
   match @cause {
     :card_expired(_) => @renewal.charged
     :not_automatic | :no_card | :charge_missed(_) => @renewal.due
@@ -139,9 +195,9 @@ pub fn Lapse.deadline(self) -> Day {
 }
 
 // However long a card seems to last, a service isn't said to run past the end of the grace period
-// of any renewal that can't be charged.
+// of any renewal that can't be charged, or whose charge was missed.
 pub proof fn unpaid_time_is_never_promised(terms: Terms, read_on: Day, number: Size) {
-  claim if terms.renewal(number) is some(unpaid) and not has_valid_card(terms, unpaid) {
+  claim if terms.renewal(number) is some(unpaid) and terms.is_unpaid(unpaid, read_on) {
     any lapse in terms.lapses(read_on) { lapse.renewal.stops <= unpaid.stops }
   }
 }
