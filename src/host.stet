@@ -27,6 +27,34 @@ data HostingPlan is Json {
 
 data Plans is Json { plans: List<HostingPlan> }
 
+fn PaymentMethod.card(self) -> Card {
+  claim result.id == @id and result.expires == @expires
+
+  Card { id: @id, label: @label, expires: @expires }
+}
+
+// The subscription has this plan's own dates and card, and everything that it hosts.
+spec fn HostingPlan.is_read_as(self, entry: Subscription, account: Account) -> Bool {
+  entry.terms.renews_on == @renews_on
+    and entry.terms.months == @cycle_months
+    and entry.terms.charge_days_before == @charge_days_before
+    and entry.terms.grace_days == @grace_days
+    and billing.is_own_payment(
+      entry.terms.payment,
+      @auto_renew,
+      @payment_method,
+      account.payment_methods.map(method => method.card()),
+    )
+    and entry.reminders_to == account.billing_email
+    and entry.product is :plan(plan)
+    and plan.dns_zones == @dns_zones
+    and plan.websites == @websites
+    and plan.mailboxes.size == @mailboxes.size
+    and every i, box in @mailboxes {
+      plan.mailboxes[i].address == box.address and plan.mailboxes[i].forwards_to == box.forwards_to
+    }
+}
+
 fn HostingPlan.subscription(self, cards: [Card], reminders_to: Str) -> Subscription {
   plan = Plan {
     name: "{@name} #{@id}",  // Plans of the same size often have the same name.
@@ -50,10 +78,17 @@ fn HostingPlan.subscription(self, cards: [Card], reminders_to: Str) -> Subscript
 }
 
 pub fn subscriptions(api: web.Client) -> List<Subscription> {
-  account = api.get_json<Account>("/billing")
-  cards = account.payment_methods.map(method => {
-    Card { id: method.id, label: method.label, expires: method.expires }
-  })
+  // There's one subscription for each plan that the host answered with, and no other.
+  claim if succeeds {
+    any web.Client.get_json<Account>(_, _) returned account {
+      any web.Client.get_json<Plans>(_, _) returned reply {
+        result.size == reply.plans.size
+          and every i, plan in reply.plans { plan.is_read_as(result[i], account) }
+      }
+    }
+  }
 
+  account = api.get_json<Account>("/billing")
+  cards = account.payment_methods.map(method => method.card())
   api.get_json<Plans>("/plans").plans.map(plan => plan.subscription(cards, account.billing_email))
 }
