@@ -13,6 +13,10 @@ import ./sources { consult }
 // LAPSE_DATA is the folder for their last known entries, by default ~/.local/state/lapse.
 data Options is cli.Cli {}
 
+// The saved entries are only read and written by `consult`, whose claims say when.
+claim never uses files except [Memory.save, Memory.load]
+claim never uses Memory.save except [consult]
+
 fn patient(api: web.Client) -> web.Client {
   web.Client { ..api, timeout: 10s, retry: web.Retry { max_attempts: 3, time_limit: 30s } }
 }
@@ -25,6 +29,21 @@ fn clients() -> (web.Client, web.Client) {
 }
 
 fn main() -> u8 {
+  // Unless it can't start, it prints a whole report, made from what's known of both providers.
+  claim result == 2 or cli.read<Options> failed _ or report.text called
+  claim before report.text(found, _) {
+    found is [first, second]
+      and consult(:registrar) returned first
+      and consult(:host) returned second
+  }
+
+  claim after report.text(_, _) returned text { result == 3 or io.write_stdout(text) returned _ }
+
+  // The exit code is only 0 if both were read and saved.
+  claim every consult(_, _, _) returned source {
+    result != 0 or source.knowledge is :current(_, none)
+  }
+
   _ = cli.read<Options>("lapse") catch e { return cli.report(e) }
   (registrar_api, host_api) = clients() catch e { return io.report(2, "lapse: {e}") }
   memory = Memory.from_settings() catch e { return io.report(2, "lapse: {e}") }

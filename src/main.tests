@@ -44,15 +44,16 @@ Providers is Peers {
 
 with Peers = Providers {}
 
-fn with_providers(scene: fn()) {
+fn with_providers(scene: fn()) { with_settings("LAPSE_DATA=saved", scene) }
+
+fn with_settings(others: Str, scene: fn()) {
   variables: [Str] = [
     "REGISTRAR_URL={peer_address("registrar")}",
     "REGISTRAR_TOKEN=registrar-placeholder",
     "HOST_URL={peer_address("host")}",
     "HOST_TOKEN=host-placeholder",
-    "LAPSE_DATA=saved",
   ]
-  scenarios.run(main, autostart: false, settings: variables, scene)
+  scenarios.run(main, autostart: false, settings: variables + others.words().list(), scene)
 }
 
 const full_report = """
@@ -157,6 +158,33 @@ test "a current entry shows the age of one that it needs" {
     move_clock(2h)
     set_peer("registrar", :down)
     expect run_command("").stdout.contains("ann@harbor.org: needs domain harbor.org [2 hours old]")
+  })
+}
+
+test "the age counts from when the reading began" {
+  with_providers(() => {
+    set_peer_behavior("host", Behavior { delay: 8s })
+    expect run_command("").exit_code == 0
+    move_clock(50s)
+    set_peer("host", :down)
+    expect run_command("").stdout.contains("from 2027-03-01 [1 minute old].")
+  })
+}
+
+test "the entries are kept in LAPSE_DATA, or else under XDG_STATE_HOME or HOME" {
+  (settings, folder) = each(
+    ("LAPSE_DATA=/a XDG_STATE_HOME=/b HOME=/c", "/a"),
+    ("XDG_STATE_HOME=/b HOME=/c", "/b/lapse"),
+    ("HOME=/c", "/c/.local/state/lapse"),
+  )
+  with_settings(settings, () => {
+    expect run_command("").exit_code == 0
+    for provider in ["registrar", "host"] {
+      saved = read_file("{folder}/{provider}.json") else panic("nothing was saved")
+      expect not saved.contains("placeholder")
+    }
+
+    expect_entries_remain()
   })
 }
 

@@ -15,6 +15,12 @@ pub type Knowledge =
 pub data Source { provider: Provider, knowledge: Knowledge }
 
 pub fn Source.snapshot(self) -> Snapshot? {
+  claim if @knowledge is :current(known, _) | :last_known(known, _) {
+    result == known
+  } else {
+    result is none
+  }
+
   match @knowledge {
     :current(snapshot, _) | :last_known(snapshot, _) => snapshot
     :nothing(_, _) => none
@@ -22,6 +28,15 @@ pub fn Source.snapshot(self) -> Snapshot? {
 }
 
 fn fetch(provider: Provider, api: web.Client) -> Snapshot {
+  // The snapshot is all that this provider answered.
+  claim if succeeds {
+    match provider {
+      :registrar => registrar.subscriptions(api) returned result.subscriptions
+      :host => host.subscriptions(api) returned result.subscriptions
+    }
+  }
+
+  // The time is taken first, so that the entries never seem younger than they are.
   read_at = Clock.now()
   subscriptions = match provider {
     :registrar => registrar.subscriptions(api)
@@ -42,8 +57,24 @@ fn learn(provider: Provider, api: web.Client, memory: Memory) -> Knowledge {
     any fetch(asked, _) returned fetched { asked == saved_as and fetched == saved }
   }
 
+  // A whole answer is always listed as current, and saved. If saving it fails, that's reported.
+  claim fetch(provider, api) called
+  claim every fetch(_, _) returned fetched {
+    result is :current(listed, save_failure)
+      and listed == fetched
+      and (save_failure is none) == (Memory.save(memory, provider, fetched) returned _)
+  }
+
+  claim after fetch(_, _) returned fetched { Memory.save(memory, provider, fetched) called }
+
   // Entries are current only if they were just read. Otherwise they're what was saved, if any were.
-  claim if result is :current(_, _) { fetch returned _ } else { Memory.load(_, provider) called }
+  claim match result {
+    :current(listed, _) => fetch(provider, api) returned listed
+    :last_known(listed, _) => Memory.load(memory, provider) returned some(listed)
+    :nothing(_, none) => Memory.load(memory, provider) returned none
+    :nothing(_, some(_)) => Memory.load(memory, provider) failed _
+  }
+
   claim every Memory.load(_, _) returned loaded {
     if loaded is some(saved) { result is :last_known(listed, _) and listed == saved }
   }
@@ -54,5 +85,7 @@ fn learn(provider: Provider, api: web.Client, memory: Memory) -> Knowledge {
 }
 
 pub fn consult(provider: Provider, api: web.Client, memory: Memory) -> Source {
+  claim result.provider == provider and learn(provider, api, memory) returned result.knowledge
+
   Source { provider, knowledge: learn(provider, api, memory) }
 }
