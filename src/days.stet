@@ -4,7 +4,11 @@ import time
 // Counts from 1970-01-01, in UTC.
 pub type Day = Int
 
-pub fn of(moment: Moment) -> Day { time.date(moment).day_number() }
+pub fn of(moment: Moment) -> Day {
+  claim if 0 <= moment.seconds() < 250_000_000_000 { result == moment.seconds() / 86_400 }
+
+  time.date(moment).day_number()
+}
 
 pub fn text(day: Day) -> Text {
   number = time.DayNumber.of(day)

@@ -1,5 +1,5 @@
 // Joins the accounts, by working out from their names which services need which.
-import ./accounts { Plan, Snapshot }
+import ./accounts { Plan, Snapshot, Subscription }
 import ./days
 import ./dependencies { Dependencies, Threat }
 import ./names
@@ -18,6 +18,9 @@ pub type Inventory {
 }
 
 pub fn Inventory.of(snapshots: [Snapshot]) -> Inventory {
+  // Every lapse of every subscription is collected, and none is made up.
+  claim every threat: Threat { result.threats.has(threat) == has_threat(snapshots, threat) }
+
   var inventory = Inventory { threats: threats_in(snapshots) }
   subscriptions = snapshots.flat_map(snapshot => snapshot.subscriptions)
 
@@ -37,13 +40,45 @@ pub fn Inventory.of(snapshots: [Snapshot]) -> Inventory {
   inventory
 }
 
+// Each subscription is judged by the day on which its own account was read.
+pub spec fn has_threat(snapshots: [Snapshot], threat: Threat) -> Bool {
+  any snapshot in snapshots {
+    any subscription in snapshot.subscriptions {
+      is_threat_to(subscription, snapshot.read_at, threat)
+    }
+  }
+}
+
+spec fn is_threat_to(subscription: Subscription, read_at: Moment, threat: Threat) -> Bool {
+  threat.service == subscription.service()
+    and subscription.terms.lapses(days.of(read_at)).has(threat.lapse)
+}
+
+fn threats_to(subscription: Subscription, read_at: Moment) -> List<Threat> {
+  claim every threat: Threat {
+    result.has(threat) == is_threat_to(subscription, read_at, threat)
+  }
+
+  service = subscription.service()
+  subscription.terms.lapses(days.of(read_at)).map(lapse => Threat { service, lapse })
+}
+
 fn threats_in(snapshots: [Snapshot]) -> List<Threat> {
+  claim every threat: Threat { result.has(threat) == has_threat(snapshots, threat) }
+
   var threats = List<Threat>()
-  for snapshot in snapshots {
-    for subscription in snapshot.subscriptions {
-      for lapse in subscription.terms.lapses(days.of(snapshot.read_at)) {
-        threats.push(Threat { service: subscription.service(), lapse })
+  for at, snapshot in snapshots {
+    invariant every threat: Threat { threats.has(threat) == has_threat(snapshots[..at], threat) }
+
+    for done, subscription in snapshot.subscriptions {
+      invariant every threat: Threat {
+        threats.has(threat)
+          == (has_threat(snapshots[..at], threat) or any earlier in snapshot.subscriptions[..done] {
+            is_threat_to(earlier, snapshot.read_at, threat)
+          })
       }
+
+      threats += threats_to(subscription, snapshot.read_at)
     }
   }
 
