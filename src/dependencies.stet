@@ -7,7 +7,13 @@ import ./services { Service }
 // forward to each other.
 pub type Dependencies { dependents: Map<Service, List<Service>> = Map() }
 
-pub fn Dependencies.new() -> Dependencies { Dependencies {} }
+pub fn Dependencies.new() -> Dependencies {
+  claim every a: Service {
+    every b: Service { not result.needs(a, b) }
+  }
+
+  Dependencies {}
+}
 
 pub spec fn Dependencies.needs(self, service: Service, needed: Service) -> Bool {
   @dependents.get(needed) is some(dependents) and dependents.has(service)

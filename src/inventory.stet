@@ -1,5 +1,7 @@
 // Joins the accounts, by working out from their names which services need which.
-import ./accounts { Plan, Snapshot, Subscription }
+part inventory_rules
+
+import ./accounts { Mailbox, Plan, Snapshot, Subscription }
 import ./days
 import ./dependencies { Dependencies, Threat }
 import ./names
@@ -14,44 +16,107 @@ pub type Inventory {
   pub readonly gaps: Set<Gap> = Set(),
   // For the reminder mail to each address, the subscriptions that it's about.
   pub readonly reminders: Map<Service, Set<Service>> = Map(),
-  services: Set<Service> = Set(),
+  pub readonly services: Set<Service> = Set(),
 }
 
 pub fn Inventory.of(snapshots: [Snapshot]) -> Inventory {
   // Every lapse of every subscription is collected, and none is made up.
   claim every threat: Threat { result.threats.has(threat) == has_threat(snapshots, threat) }
 
-  var inventory = Inventory { threats: threats_in(snapshots) }
+  claim every service: Service {
+    result.services.has(service)
+      == any subscription in subscriptions_in(snapshots) { pays_for(subscription, service) }
+  }
+
+  claim every mail: Service {
+    every service: Service {
+      result.reminds(mail, service) == any subscription in subscriptions_in(snapshots) {
+        mail == subscription.reminders() and service == subscription.service()
+      }
+    }
+  }
+
+  // Every dependency that the names imply is found, and no other.
+  claim every service: Service {
+    every needed: Service {
+      result.dependencies.needs(service, needed)
+        == any subscription in subscriptions_in(snapshots) {
+          plan_needs(result.services, subscription, service, needed)
+            or (service == subscription.reminders()
+              and mail_needs(result.services, service, service.name, needed))
+        }
+    }
+  }
+
   subscriptions = snapshots.flat_map(snapshot => snapshot.subscriptions)
 
   // Every service is listed before any name is looked up, so the order of entries doesn't matter.
-  for subscription in subscriptions {
-    inventory.services.add(subscription.service())
-    if subscription.product is :plan(plan) { inventory.services.extend(hosted_on(plan)) }
+  var inventory = Inventory {
+    threats: threats_in(snapshots),
+    reminders: reminders_in(subscriptions),
+    services: services_in(subscriptions),
   }
 
-  for subscription in subscriptions {
-    if subscription.product is :plan(plan) { inventory.link_plan(subscription.service(), plan) }
-    inventory.reminders.get_or_insert(subscription.reminders(), Set()).add(subscription.service())
-  }
-
-  for mail in inventory.reminders.keys() { inventory.link_address(mail, mail.name) }
-
+  inventory.link_plans(subscriptions)
+  inventory.link_reminders()
   inventory
 }
 
-// Each subscription is judged by the day on which its own account was read.
-pub spec fn has_threat(snapshots: [Snapshot], threat: Threat) -> Bool {
-  any snapshot in snapshots {
-    any subscription in snapshot.subscriptions {
-      is_threat_to(subscription, snapshot.read_at, threat)
-    }
-  }
+pub spec fn Inventory.reminds(self, mail: Service, about: Service) -> Bool {
+  @reminders.get(mail) is some(subscriptions) and subscriptions.has(about)
 }
 
-spec fn is_threat_to(subscription: Subscription, read_at: Moment, threat: Threat) -> Bool {
-  threat.service == subscription.service()
-    and subscription.terms.lapses(days.of(read_at)).has(threat.lapse)
+fn services_in(subscriptions: [Subscription]) -> Set<Service> {
+  claim every service: Service {
+    result.has(service) == any subscription in subscriptions { pays_for(subscription, service) }
+  }
+
+  var services = Set<Service>()
+  for at, subscription in subscriptions {
+    invariant every service: Service {
+      services.has(service) == any done in subscriptions[..at] { pays_for(done, service) }
+    }
+
+    services.add(subscription.service())
+    if subscription.product is :plan(plan) { services.extend(hosted_on(plan)) }
+  }
+
+  services
+}
+
+fn reminders_in(subscriptions: [Subscription]) -> Map<Service, Set<Service>> {
+  claim every mail: Service {
+    result.has(mail) == any subscription in subscriptions { mail == subscription.reminders() }
+  }
+
+  claim every mail: Service {
+    every service: Service {
+      (result.get(mail) is some(about) and about.has(service))
+        == any subscription in subscriptions {
+          mail == subscription.reminders() and service == subscription.service()
+        }
+    }
+  }
+
+  var reminders = Map<Service, Set<Service>>()
+  for at, subscription in subscriptions {
+    invariant every mail: Service {
+      reminders.has(mail) == any done in subscriptions[..at] { mail == done.reminders() }
+    }
+
+    invariant every mail: Service {
+      every service: Service {
+        (reminders.get(mail) is some(about) and about.has(service))
+          == any done in subscriptions[..at] {
+            mail == done.reminders() and service == done.service()
+          }
+      }
+    }
+
+    reminders.get_or_insert(subscription.reminders(), Set()).add(subscription.service())
+  }
+
+  reminders
 }
 
 fn threats_to(subscription: Subscription, read_at: Moment) -> List<Threat> {
@@ -88,43 +153,156 @@ fn threats_in(snapshots: [Snapshot]) -> List<Threat> {
 fn named(kind: Kind, name: Str) -> Service { Service { kind, name: names.canonical(name) } }
 
 fn hosted_on(plan: Plan) -> List<Service> {
+  claim every service: Service { result.has(service) == hosts(plan, service) }
+
   plan.dns_zones.map(zone => named(:dns_zone, zone))
     + plan.websites.map(website => named(:website, website))
     + plan.mailboxes.map(mailbox => named(:mailbox, mailbox.address))
 }
 
-fn Inventory.link_plan(edit self, subscription: Service, plan: Plan) {
-  for service in hosted_on(plan) {
-    @dependencies.add(service, needs: subscription)
+fn Inventory.link_plans(edit self, subscriptions: [Subscription]) {
+  claim every a: Service {
+    every b: Service {
+      @dependencies.needs(a, b)
+        == ((old self).dependencies.needs(a, b)
+          or any subscription in subscriptions { plan_needs(@services, subscription, a, b) })
+    }
+  }
+
+  for at, subscription in subscriptions {
+    invariant every a: Service {
+      every b: Service {
+        @dependencies.needs(a, b)
+          == ((old self).dependencies.needs(a, b)
+            or any done in subscriptions[..at] { plan_needs(@services, done, a, b) })
+      }
+    }
+
+    :plan(plan) = subscription.product else continue
+    @link_hosted(subscription.service(), hosted_on(plan))
+    @link_forwarders(plan.mailboxes)
+  }
+}
+
+fn Inventory.link_hosted(edit self, plan: Service, hosted: [Service]) {
+  claim every a: Service {
+    every b: Service {
+      @dependencies.needs(a, b)
+        == ((old self).dependencies.needs(a, b)
+          or (hosted.has(a) and hosting_needs(@services, plan, a, b)))
+    }
+  }
+
+  for at, service in hosted {
+    invariant every a: Service {
+      every b: Service {
+        @dependencies.needs(a, b)
+          == ((old self).dependencies.needs(a, b)
+            or (hosted[..at].has(a) and hosting_needs(@services, plan, a, b)))
+      }
+    }
+
+    @dependencies.add(service, needs: plan)
     host = if service.kind is :mailbox { names.mail_host(service.name) } else { service.name[..] }
     @link_host(service, host)
     if not names.enclosing(host).any(name => @services.has(Service { kind: :domain, name })) {
       @gaps.add(:domain_of(service))
     }
   }
+}
 
-  for mailbox in plan.mailboxes {
-    if mailbox.forwards_to is some(target) {
-      @link_address(named(:mailbox, mailbox.address), target)
+fn Inventory.link_forwarders(edit self, mailboxes: [Mailbox]) {
+  claim every a: Service {
+    every b: Service {
+      @dependencies.needs(a, b)
+        == ((old self).dependencies.needs(a, b)
+          or any box in mailboxes { forwarding_needs(@services, box, a, b) })
     }
+  }
+
+  for at, mailbox in mailboxes {
+    invariant every a: Service {
+      every b: Service {
+        @dependencies.needs(a, b)
+          == ((old self).dependencies.needs(a, b)
+            or any box in mailboxes[..at] { forwarding_needs(@services, box, a, b) })
+      }
+    }
+
+    if mailbox.forwards_to is some(target) {
+      @link_address(named(:mailbox, mailbox.address), names.canonical(target))
+    }
+  }
+}
+
+fn Inventory.link_reminders(edit self) {
+  claim every a: Service {
+    every b: Service {
+      @dependencies.needs(a, b)
+        == ((old self).dependencies.needs(a, b)
+          or (@reminders.has(a) and mail_needs(@services, a, a.name, b)))
+    }
+  }
+
+  mails = @reminders.keys()
+  for at, mail in mails {
+    invariant every a: Service {
+      every b: Service {
+        @dependencies.needs(a, b)
+          == ((old self).dependencies.needs(a, b)
+            or (mails[..at].has(a) and mail_needs(@services, a, a.name, b)))
+      }
+    }
+
+    @link_address(mail, mail.name)
   }
 }
 
 // A host name needs each domain and each DNS zone that it's in.
 fn Inventory.link_host(edit self, service: Service, host: Str) {
-  for name in names.enclosing(host) {
-    for kind in [Kind.domain, Kind.dns_zone] {
-      needed = Service { kind, name }
-      if needed != service and @services.has(needed) { @dependencies.add(service, needs: needed) }
+  claim every a: Service {
+    every b: Service {
+      @dependencies.needs(a, b)
+        == ((old self).dependencies.needs(a, b)
+          or (a == service and b != service and host_needs(@services, host, b)))
     }
+  }
+
+  enclosing = names.enclosing(host)
+  for at, name in enclosing {
+    invariant every a: Service {
+      every b: Service {
+        @dependencies.needs(a, b)
+          == ((old self).dependencies.needs(a, b)
+            or (a == service
+              and b != service
+              and host_needs(@services, host, b)
+              and enclosing[..at].has(b.name)))
+      }
+    }
+
+    @link_if_listed(service, Service { kind: :domain, name })
+    @link_if_listed(service, Service { kind: :dns_zone, name })
   }
 }
 
+fn Inventory.link_if_listed(edit self, service: Service, needed: Service) {
+  if needed != service and @services.has(needed) { @dependencies.add(service, needs: needed) }
+}
+
 // An address whose mailbox is with some other provider still needs its domain.
-fn Inventory.link_address(edit self, service: Service, address: Str) {
-  mailbox = named(:mailbox, address)
+fn Inventory.link_address(edit self, service: Service, address: Text) {
+  claim every a: Service {
+    every b: Service {
+      @dependencies.needs(a, b)
+        == ((old self).dependencies.needs(a, b)
+          or (a == service and mail_needs(@services, service, address, b)))
+    }
+  }
+
+  mailbox = Service { kind: :mailbox, name: address }
   if @services.has(mailbox) { return @dependencies.add(service, needs: mailbox) }
 
-  @link_host(service, names.mail_host(mailbox.name))
-  @gaps.add(:mailbox(address: mailbox.name, needed_by: service))
+  @link_host(service, names.mail_host(address))
+  @gaps.add(:mailbox(address, needed_by: service))
 }

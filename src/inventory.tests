@@ -79,3 +79,11 @@ test "reminders need the mailbox that they go to, or else its domain" {
   expect chain(inventory, :host_reminders, "gone@a.org") == ["a.org", "gone@a.org"]
   expect inventory.gaps.keys() == [Gap.mailbox("gone@a.org", named(:host_reminders, "gone@a.org"))]
 }
+
+test "only one final dot is dropped from an address that gets reminders" {
+  plan = Plan { name: "Mail", mailboxes: [Mailbox { address: "ann@a.org" }] }
+  inventory =
+    inventory_of([domain("a.org", early, "ann@a.org."), hosting(plan, late, "ann@a.org..")])
+  mail = Service { kind: :host_reminders, name: "ann@a.org." }
+  expect inventory.gaps.keys() == [Gap.mailbox("ann@a.org.", mail)]
+}

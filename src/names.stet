@@ -6,12 +6,30 @@ pub fn canonical(name: Str) -> Text { unicode.lower(unicode.trim(name).trim_suff
 expect canonical(" Ann@Harbor.ORG. ") == "ann@harbor.org"
 
 // Returns the part of an address that follows the @.
-pub fn mail_host(address: Str) -> Str { address.cut_last('@').1 else "" }
+pub fn mail_host(address: Str) -> Str {
+  claim not result.has('@')
+  claim if address.has('@') { address.ends_with("@" + result) } else { result == "" }
+
+  address.cut_last('@').1 else ""
+}
+
+// Whether the host has this name, or ends in a dot and this name.
+pub spec fn is_within(host: [u8], name: [u8]) -> Bool {
+  start = host.size - name.size
+  start >= 0 and host[start..] == name and (start == 0 or host[start - 1] == '.')
+}
 
 // Returns the host name, and then each name that it's under.
 pub fn enclosing(host: Str) -> List<Text> {
+  claim every name: Text { result.has(name) == is_within(host, name) }
+
   var found = List<Text>(), rest = host
   loop {
+    invariant is_within(host, rest)
+    invariant every name: Text {
+      found.has(name) == (is_within(host, name) and name.size > rest.size)
+    }
+
     found.push(rest)
     rest = rest.cut('.').1 else return found
   }

@@ -1,0 +1,85 @@
+// What the inventory's claims mean. These are written apart from the code that they check.
+part of inventory
+
+// Each subscription is judged by the day on which its own account was read.
+pub spec fn has_threat(snapshots: [Snapshot], threat: Threat) -> Bool {
+  any snapshot in snapshots {
+    any subscription in snapshot.subscriptions {
+      is_threat_to(subscription, snapshot.read_at, threat)
+    }
+  }
+}
+
+spec fn is_threat_to(subscription: Subscription, read_at: Moment, threat: Threat) -> Bool {
+  threat.service == subscription.service()
+    and subscription.terms.lapses(days.of(read_at)).has(threat.lapse)
+}
+
+pub spec fn subscriptions_in(snapshots: [Snapshot]) -> [Subscription] {
+  snapshots.flat_map(snapshot => snapshot.subscriptions)
+}
+
+pub spec fn hosts(plan: Plan, service: Service) -> Bool {
+  match service.kind {
+    :dns_zone => any zone in plan.dns_zones { names.canonical(zone) == service.name }
+    :website => any website in plan.websites { names.canonical(website) == service.name }
+    :mailbox => any box in plan.mailboxes { names.canonical(box.address) == service.name }
+    :domain | :plan | :registrar_reminders | :host_reminders => false
+  }
+}
+
+pub spec fn pays_for(subscription: Subscription, service: Service) -> Bool {
+  service == subscription.service()
+    or (subscription.product is :plan(plan) and hosts(plan, service))
+}
+
+pub spec fn host_name(service: Service) -> Str {
+  if service.kind is :mailbox { names.mail_host(service.name) } else { service.name }
+}
+
+// A host name needs every listed domain and DNS zone that it's in.
+spec fn host_needs(listed: Set<Service>, host: Str, needed: Service) -> Bool {
+  listed.has(needed) and needed.kind is :domain | :dns_zone and names.is_within(host, needed.name)
+}
+
+// Mail needs the mailbox that it's sent to. If that isn't listed, it still needs its host name.
+spec fn mail_needs(listed: Set<Service>, service: Service, address: Text, needed: Service) -> Bool {
+  mailbox = Service { kind: :mailbox, name: address }
+  if listed.has(mailbox) {
+    needed == mailbox
+  } else {
+    needed != service and host_needs(listed, names.mail_host(address), needed)
+  }
+}
+
+// What's hosted on a plan needs that plan, and its own host name.
+spec fn hosting_needs(
+  listed: Set<Service>,
+  plan: Service,
+  service: Service,
+  needed: Service,
+) -> Bool {
+  needed == plan or (needed != service and host_needs(listed, host_name(service), needed))
+}
+
+spec fn forwarding_needs(
+  listed: Set<Service>,
+  box: Mailbox,
+  service: Service,
+  needed: Service,
+) -> Bool {
+  box.forwards_to is some(target)
+    and service == Service { kind: :mailbox, name: names.canonical(box.address) }
+    and mail_needs(listed, service, names.canonical(target), needed)
+}
+
+spec fn plan_needs(
+  listed: Set<Service>,
+  subscription: Subscription,
+  service: Service,
+  needed: Service,
+) -> Bool {
+  subscription.product is :plan(plan)
+    and ((hosts(plan, service) and hosting_needs(listed, subscription.service(), service, needed))
+      or any box in plan.mailboxes { forwarding_needs(listed, box, service, needed) })
+}
