@@ -48,6 +48,19 @@ pub fn Inventory.of(snapshots: [Snapshot]) -> Inventory {
     }
   }
 
+  // Every domain and every address that's needed and isn't listed is a gap, and nothing else is.
+  claim every gap: Gap {
+    result.gaps.has(gap) == any subscription in subscriptions_in(snapshots) {
+      is_plan_gap(result.services, subscription, gap)
+        or is_mail_gap(
+          result.services,
+          subscription.reminders(),
+          subscription.reminders().name,
+          gap,
+        )
+    }
+  }
+
   subscriptions = snapshots.flat_map(snapshot => snapshot.subscriptions)
 
   // Every service is listed before any name is looked up, so the order of entries doesn't matter.
@@ -169,6 +182,12 @@ fn Inventory.link_plans(edit self, subscriptions: [Subscription]) {
     }
   }
 
+  claim every gap: Gap {
+    @gaps.has(gap)
+      == ((old self).gaps.has(gap)
+        or any subscription in subscriptions { is_plan_gap(@services, subscription, gap) })
+  }
+
   for at, subscription in subscriptions {
     invariant every a: Service {
       every b: Service {
@@ -176,6 +195,12 @@ fn Inventory.link_plans(edit self, subscriptions: [Subscription]) {
           == ((old self).dependencies.needs(a, b)
             or any done in subscriptions[..at] { plan_needs(@services, done, a, b) })
       }
+    }
+
+    invariant every gap: Gap {
+      @gaps.has(gap)
+        == ((old self).gaps.has(gap)
+          or any done in subscriptions[..at] { is_plan_gap(@services, done, gap) })
     }
 
     :plan(plan) = subscription.product else continue
@@ -193,6 +218,12 @@ fn Inventory.link_hosted(edit self, plan: Service, hosted: [Service]) {
     }
   }
 
+  claim every gap: Gap {
+    @gaps.has(gap)
+      == ((old self).gaps.has(gap)
+        or any service in hosted { is_domain_gap(@services, service, gap) })
+  }
+
   for at, service in hosted {
     invariant every a: Service {
       every b: Service {
@@ -200,6 +231,12 @@ fn Inventory.link_hosted(edit self, plan: Service, hosted: [Service]) {
           == ((old self).dependencies.needs(a, b)
             or (hosted[..at].has(a) and hosting_needs(@services, plan, a, b)))
       }
+    }
+
+    invariant every gap: Gap {
+      @gaps.has(gap)
+        == ((old self).gaps.has(gap)
+          or any done in hosted[..at] { is_domain_gap(@services, done, gap) })
     }
 
     @dependencies.add(service, needs: plan)
@@ -220,6 +257,12 @@ fn Inventory.link_forwarders(edit self, mailboxes: [Mailbox]) {
     }
   }
 
+  claim every gap: Gap {
+    @gaps.has(gap)
+      == ((old self).gaps.has(gap)
+        or any box in mailboxes { is_forwarding_gap(@services, box, gap) })
+  }
+
   for at, mailbox in mailboxes {
     invariant every a: Service {
       every b: Service {
@@ -227,6 +270,12 @@ fn Inventory.link_forwarders(edit self, mailboxes: [Mailbox]) {
           == ((old self).dependencies.needs(a, b)
             or any box in mailboxes[..at] { forwarding_needs(@services, box, a, b) })
       }
+    }
+
+    invariant every gap: Gap {
+      @gaps.has(gap)
+        == ((old self).gaps.has(gap)
+          or any box in mailboxes[..at] { is_forwarding_gap(@services, box, gap) })
     }
 
     if mailbox.forwards_to is some(target) {
@@ -244,6 +293,12 @@ fn Inventory.link_reminders(edit self) {
     }
   }
 
+  claim every gap: Gap {
+    @gaps.has(gap)
+      == ((old self).gaps.has(gap)
+        or any mail, _ in @reminders { is_mail_gap(@services, mail, mail.name, gap) })
+  }
+
   mails = @reminders.keys()
   for at, mail in mails {
     invariant every a: Service {
@@ -252,6 +307,12 @@ fn Inventory.link_reminders(edit self) {
           == ((old self).dependencies.needs(a, b)
             or (mails[..at].has(a) and mail_needs(@services, a, a.name, b)))
       }
+    }
+
+    invariant every gap: Gap {
+      @gaps.has(gap)
+        == ((old self).gaps.has(gap)
+          or any done in mails[..at] { is_mail_gap(@services, done, done.name, gap) })
     }
 
     @link_address(mail, mail.name)
@@ -298,6 +359,10 @@ fn Inventory.link_address(edit self, service: Service, address: Text) {
         == ((old self).dependencies.needs(a, b)
           or (a == service and mail_needs(@services, service, address, b)))
     }
+  }
+
+  claim every gap: Gap {
+    @gaps.has(gap) == ((old self).gaps.has(gap) or is_mail_gap(@services, service, address, gap))
   }
 
   mailbox = Service { kind: :mailbox, name: address }

@@ -83,3 +83,33 @@ spec fn plan_needs(
     and ((hosts(plan, service) and hosting_needs(listed, subscription.service(), service, needed))
       or any box in plan.mailboxes { forwarding_needs(listed, box, service, needed) })
 }
+
+// Nobody is known to renew the domain of a hosted service, unless it's in a listed one.
+spec fn is_domain_gap(listed: Set<Service>, service: Service, gap: Gap) -> Bool {
+  gap == :domain_of(service) and every domain in listed {
+    domain.kind is not :domain or not names.is_within(host_name(service), domain.name)
+  }
+}
+
+// Nothing is known of an address that isn't a listed mailbox.
+spec fn is_mail_gap(listed: Set<Service>, service: Service, address: Text, gap: Gap) -> Bool {
+  gap == :mailbox(address, service) and not listed.has(Service { kind: :mailbox, name: address })
+}
+
+spec fn is_forwarding_gap(listed: Set<Service>, box: Mailbox, gap: Gap) -> Bool {
+  box.forwards_to is some(target)
+    and is_mail_gap(
+      listed,
+      Service { kind: :mailbox, name: names.canonical(box.address) },
+      names.canonical(target),
+      gap,
+    )
+}
+
+spec fn is_plan_gap(listed: Set<Service>, subscription: Subscription, gap: Gap) -> Bool {
+  subscription.product is :plan(plan)
+    and ((gap is :domain_of(service)
+        and hosts(plan, service)
+        and is_domain_gap(listed, service, gap))
+      or any box in plan.mailboxes { is_forwarding_gap(listed, box, gap) })
+}
