@@ -63,7 +63,7 @@ pub fn needed(inventory: Inventory) -> List<Action> {
 
 // A tie counts, since that's what happens to the reminders for a domain that go to that domain.
 fn lost_reminders(inventory: Inventory) -> List<LostReminders> {
-  stops = inventory.dependencies.stops(inventory.threats)
+  stops = inventory.stops()
   inventory.reminders.filter_map((mail, about) => {
     stop = try stops.get(mail)
     is_still_needed = inventory.threats.any(threat => {

@@ -1,9 +1,10 @@
 // Joins the accounts, by working out from their names which services need which.
-part inventory_rules
+part inventory_rules, inventory_harms
 
 import ./accounts { Mailbox, Plan, Snapshot, Subscription }
+import ./billing
 import ./days
-import ./dependencies { Dependencies, Threat }
+import ./dependencies { Dependencies, Stops, Threat, stops_by }
 import ./names
 import ./services { Kind, Service }
 
@@ -74,6 +75,9 @@ pub fn Inventory.of(snapshots: [Snapshot]) -> Inventory {
   inventory.link_reminders()
   inventory
 }
+
+// What stops if nothing is done.
+pub fn Inventory.stops(self) -> Stops { @dependencies.stops(@threats) }
 
 pub spec fn Inventory.reminds(self, mail: Service, about: Service) -> Bool {
   @reminders.get(mail) is some(subscriptions) and subscriptions.has(about)

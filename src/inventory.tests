@@ -11,8 +11,7 @@ const reminder_gaps = [Kind.registrar_reminders, Kind.host_reminders].map(kind =
 
 // The chain of services that ends in this one's stop, by name.
 fn chain(inventory: Inventory, kind: Kind, name: Str) -> List<Text> {
-  inventory.dependencies.stops(inventory.threats)[Service { kind, name }].chain
-    .map(link => link.name)
+  inventory.stops()[Service { kind, name }].chain.map(link => link.name)
 }
 
 test "a mailbox needs both its plan and its domain, however they're spelled" {

@@ -16,7 +16,7 @@ pub fn text(sources: [Source], now: Moment) -> Text {
   report.line("What will lapse first, as of {days.text(days.of(now))}")
   for source in sources { report.add_source(source) }
 
-  report.add_stops(inventory.dependencies.stops(inventory.threats))
+  report.add_stops(inventory.stops())
   report.add_actions(actions.needed(inventory))
   report.add_gaps(inventory.gaps.keys())
   take report.text
