@@ -19,6 +19,7 @@ pub type Inventory {
   pub readonly reminders: Map<Service, Set<Service>> = Map(),
   pub readonly services: Set<Service> = Set(),
 }
+  claim every threat in @threats { is_sound(threat) }
 
 pub fn Inventory.of(snapshots: [Snapshot]) -> Inventory {
   // Every lapse of every subscription is collected, and none is made up.
@@ -141,12 +142,15 @@ fn threats_to(subscription: Subscription, read_at: Moment) -> List<Threat> {
     result.has(threat) == is_threat_to(subscription, read_at, threat)
   }
 
+  claim every threat in result { is_sound(threat) }
+
   service = subscription.service()
   subscription.terms.lapses(days.of(read_at)).map(lapse => Threat { service, lapse })
 }
 
 fn threats_in(snapshots: [Snapshot]) -> List<Threat> {
   claim every threat: Threat { result.has(threat) == has_threat(snapshots, threat) }
+  claim every threat in result { is_sound(threat) }
 
   var threats = List<Threat>()
   for at, snapshot in snapshots {
