@@ -1,7 +1,7 @@
 // Turns the lapses into a list of things to do.
 import ./billing { Card }
 import ./days { Day }
-import ./dependencies { Stop, Stops, Threat }
+import ./dependencies { Stop, Stops, Threat, stops_by }
 import ./inventory { Inventory, is_sound }
 import ./services { Provider, Service }
 
@@ -59,6 +59,28 @@ spec fn Action.has_remedy(self, remedy: Remedy) -> Bool {
   @task is :rescue(rescue) and rescue.remedy == remedy
 }
 
+// Whether this reminder mail, which stops on this day, would still have a lapse to warn of.
+spec fn is_lost(inventory: Inventory, mail: Service, day: Day) -> Bool {
+  any threat in inventory.threats {
+    inventory.reminds(mail, threat.service) and day <= threat.lapse.renewal.stops
+  }
+}
+
+// A move names the mail's real stop and just the subscriptions that the mail is about. It's due by
+// the renewal that takes the address down.
+spec fn is_exact_move(action: Action, inventory: Inventory, stops: Stops) -> Bool {
+  action.task is :move(lost)
+    and stops.get(lost.mail) == lost.stop
+    and is_lost(inventory, lost.mail, lost.stop.day())
+    and action.deadline == lost.stop.threat.lapse.renewal.due
+    and action.deadline <= lost.stop.day()
+    and every service: Service {
+      lost.about.has(service) == inventory.reminds(lost.mail, service)
+    }
+}
+
+spec fn Action.moves(self, mail: Service) -> Bool { @task is :move(lost) and lost.mail == mail }
+
 // Returns every action, in date order.
 pub fn needed(inventory: Inventory) -> List<Action> {
   claim every i in 1..result.size { result[i - 1].deadline <= result[i].deadline }
@@ -88,11 +110,18 @@ pub fn needed(inventory: Inventory) -> List<Action> {
     }
   }
 
-  var actions = rescues(inventory)
-  for lost in lost_reminders(inventory) {
-    actions.push(Action { deadline: lost.stop.threat.lapse.renewal.due, task: :move(lost) })
+  // Reminders are to be moved if they'd be lost, and only then, and before their address stops.
+  claim every mail, stop in inventory.stops() {
+    if is_lost(inventory, mail, stop.day()) {
+      any action in result { action.moves(mail) }
+    }
   }
 
+  claim every action in result {
+    action.task is :rescue(_) or is_exact_move(action, inventory, inventory.stops())
+  }
+
+  var actions = rescues(inventory) + moves(inventory, inventory.stops())
   actions.sort_by(action => action.deadline)
   actions
 }
@@ -133,34 +162,93 @@ fn rescues(inventory: Inventory) -> List<Action> {
 }
 
 // A tie counts, since that's what happens to the reminders for a domain that go to that domain.
-fn lost_reminders(inventory: Inventory) -> List<LostReminders> {
-  stops = inventory.stops()
-  inventory.reminders.filter_map((mail, about) => {
-    stop = try stops.get(mail)
+fn moves(inventory: Inventory, stops: Stops) -> List<Action> {
+  proved require every _, stop in stops { is_sound(stop.threat) }
+  claim every action in result { is_exact_move(action, inventory, stops) }
+  claim every mail, stop in stops {
+    if is_lost(inventory, mail, stop.day()) {
+      any action in result { action.moves(mail) }
+    }
+  }
+
+  var actions = List<Action>()
+  for mail, about in inventory.reminders {
+    invariant every action in actions { is_exact_move(action, inventory, stops) }
+    invariant every other, stop in stops {
+      if is_lost(inventory, other, stop.day()) and not _rest.has(other) {
+        any action in actions { action.moves(other) }
+      }
+    }
+
+    stop = stops.get(mail) else continue
     is_still_needed = inventory.threats.any(threat => {
       threat.lapse.renewal.stops >= stop.day() and about.has(threat.service)
     })
 
-    if is_still_needed { LostReminders { mail, stop, about: about.keys() } } else { none }
-  })
+    if is_still_needed {
+      lost = LostReminders { mail, stop, about: about.keys() }
+      actions.push(Action { deadline: stop.threat.lapse.renewal.due, task: :move(lost) })
+    }
+  }
+
+  actions
 }
 
 // For each service, the position of each action that saves it, and the day that it would stop on.
 pub type Savers { by_service: Map<Service, List<(Int, Day)>> }
 
+pub spec fn Savers.is_needed(self, at: Int, service: Service, day: Day) -> Bool {
+  @by_service.get(service) is some(savers)
+    and any saver in savers { saver.0 == at and saver.1 <= day }
+}
+
+// Whether the service would have stopped by this day, without the action at this position.
+spec fn stops_without(actions: [Action], at: Int, service: Service, day: Day) -> Bool {
+  actions.get(at) is some(action)
+    and action.task is :rescue(rescue)
+    and stops_by(rescue.saves, service, day)
+}
+
 pub fn Savers.of(actions: [Action]) -> Savers {
-  var by_service = Map<Service, List<(Int, Day)>>()
-  for at, action in actions {
-    :rescue(rescue) = action.task else continue
-    for service, stop in rescue.saves {
-      by_service.get_or_insert(service, []).push((at, stop.day()))
+  claim every i: Int {
+    every s: Service {
+      every day: Day {
+        result.is_needed(i, s, day) == stops_without(actions, i, s, day)
+      }
     }
   }
 
-  Savers { by_service }
+  var savers = Savers { by_service: Map() }
+  for at, action in actions {
+    invariant every i: Int {
+      every s: Service {
+        every day: Day {
+          savers.is_needed(i, s, day) == (i < at and stops_without(actions, i, s, day))
+        }
+      }
+    }
+
+    :rescue(rescue) = action.task else continue
+    for service, stop in rescue.saves {
+      invariant every i: Int {
+        every s: Service {
+          every day: Day {
+            savers.is_needed(i, s, day)
+              == ((i < at or (i == at and not _rest.has(s))) and stops_without(actions, i, s, day))
+          }
+        }
+      }
+
+      savers.by_service.get_or_insert(service, []).push((at, stop.day()))
+    }
+  }
+
+  savers
 }
 
 // Returns the positions of the actions that it takes to keep the service running on this day.
 pub fn Savers.needed_on(self, service: Service, day: Day) -> List<Int> {
+  claim every at: Int { result.has(at) == @is_needed(at, service, day) }
+
   (@by_service.get(service) else return []).filter(saver => saver.1 <= day).map(saver => saver.0)
 }

@@ -56,7 +56,7 @@ test "after a missed charge, the renewal has to be paid and the card replaced" {
 test "empty accounts need no action" { expect actions_for([]).is_empty() }
 
 // Each move of reminders, as its deadline and the subscriptions that they're about.
-fn moves(subscriptions: List<Subscription>) -> List<Text> {
+fn moves_for(subscriptions: List<Subscription>) -> List<Text> {
   actions_for(subscriptions).filter_map(action => {
     :move(lost) = action.task else return none
     "{days.text(action.deadline)} {lost.about.map(service => service.name).join(" ")}"
@@ -65,13 +65,13 @@ fn moves(subscriptions: List<Subscription>) -> List<Text> {
 
 test "reminders have to move if their address stops first, and not if it outlasts the lapse" {
   mail_setup: List<Subscription> = [hosting(mail, yearly("2027-03-01", :manual))]
-  expect moves(mail_setup + [domain("b.org", yearly("2027-03-02", :manual), "ann@a.org")])
+  expect moves_for(mail_setup + [domain("b.org", yearly("2027-03-02", :manual), "ann@a.org")])
     == ["2027-03-01 b.org"]
-  expect moves(mail_setup + [domain("b.org", yearly("2027-02-28", :manual), "ann@a.org")])
+  expect moves_for(mail_setup + [domain("b.org", yearly("2027-02-28", :manual), "ann@a.org")])
     .is_empty()
 }
 
 test "reminders have to move if they go to the domain that they're about" {
-  expect moves([domain("a.org", yearly("2027-03-01", :manual), "ann@a.org")])
+  expect moves_for([domain("a.org", yearly("2027-03-01", :manual), "ann@a.org")])
     == ["2027-03-01 a.org"]
 }
