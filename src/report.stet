@@ -8,24 +8,26 @@ import ./inventory { Gap, Inventory }
 import ./services { Service }
 import ./sources { Source }
 
-type Report { sources: [Source], now: Moment, text: Text = "" }
+type Report { sources: [Source], now: Moment }
 
 pub fn text(sources: [Source], now: Moment) -> Text {
-  inventory = Inventory.of(sources.filter_map(source => source.snapshot()))
-  var report = Report { sources, now }
-  report.line("What will lapse first, as of {days.text(days.of(now))}")
-  for source in sources { report.add_source(source) }
-
-  report.add_stops(inventory.stops())
-  report.add_actions(actions.needed(inventory))
-  report.add_gaps(inventory.gaps.keys())
-  take report.text
+  Report { sources, now }.lines().map(line => printable(line)).join("")
 }
 
 // Names come from the providers, and mustn't be able to forge a line or control the terminal.
-fn Report.line(edit self, line: Str) { @text.add("{printf.replace_control_chars(line)}\n") }
+fn printable(line: Str) -> Text { "{printf.replace_control_chars(line)}\n" }
 
-fn Report.heading(edit self, title: Str) { @text.add("\n{title}\n") }
+fn Report.lines(self) -> List<Text> {
+  inventory = Inventory.of(@sources.filter_map(source => source.snapshot()))
+  var lines: List<Text> = ["What will lapse first, as of {days.text(days.of(@now))}"]
+  for source in @sources { lines += @source_lines(source) }
+
+  lines += @stop_lines(inventory.stops())
+  lines += @action_lines(actions.needed(inventory))
+  lines + @gap_lines(inventory.gaps.keys())
+}
+
+fn heading(title: Str) -> List<Text> { ["", title] }
 
 // An entry that isn't current has its age beside it wherever it's named.
 fn Report.name(self, service: Service) -> Text {
@@ -61,24 +63,29 @@ fn Report.date(self, day: Day) -> Text {
   "{days.text(day)} ({relative})"
 }
 
-fn Report.add_source(edit self, source: Source) {
+fn Report.source_lines(self, source: Source) -> List<Text> {
   provider = source.provider.name
+  var lines = List<Text>()
   match source.knowledge {
     :current(snapshot, save_failure) => {
-      @line("The {provider} lists {snapshot.subscriptions.size.with_noun("subscription")}.")
-      if save_failure is some(failure) { @line("  Its entries couldn't be saved: {failure}") }
+      lines.push("The {provider} lists {snapshot.subscriptions.size.with_noun("subscription")}.")
+      if save_failure is some(failure) { lines.push("  Its entries couldn't be saved: {failure}") }
     }
     :last_known(snapshot, why) => {
-      @line("The {provider} couldn't be read: {why}")
+      lines.push("The {provider} couldn't be read: {why}")
       read_on = days.text(days.of(snapshot.read_at))
-      @line("  Its entries are the last known, from {read_on} [{age(@now - snapshot.read_at)}].")
+      lines.push(
+        "  Its entries are the last known, from {read_on} [{age(@now - snapshot.read_at)}]."
+      )
     }
     :nothing(why, load_failure) => {
-      @line("The {provider} couldn't be read: {why}")
-      if load_failure is some(failure) { @line("  Nor could its saved entries: {failure}") }
-      @line("  Its services are MISSING from this list.")
+      lines.push("The {provider} couldn't be read: {why}")
+      if load_failure is some(failure) { lines.push("  Nor could its saved entries: {failure}") }
+      lines.push("  Its services are MISSING from this list.")
     }
   }
+
+  lines
 }
 
 // By date, and then with each subscription ahead of what it takes down.
@@ -88,16 +95,18 @@ fn in_order(stops: Stops) -> List<(Service, Stop)> {
   })
 }
 
-fn Report.add_stops(edit self, stops: Stops) {
-  @heading("WHAT STOPS IF NOTHING IS DONE")
-  if stops.is_empty() { @line("Nothing that's listed is due to stop.") }
+fn Report.stop_lines(self, stops: Stops) -> List<Text> {
+  var lines = heading("WHAT STOPS IF NOTHING IS DONE")
+  if stops.is_empty() { lines.push("Nothing that's listed is due to stop.") }
 
   var previous: Day? = none
   for (service, stop) in in_order(stops) {
-    if previous != stop.day() { @line(@date(stop.day())) }
+    if previous != stop.day() { lines.push(@date(stop.day())) }
     previous = stop.day()
-    @line("  {@name(service)}: {@reason(stop)}")
+    lines.push("  {@name(service)}: {@reason(stop)}")
   }
+
+  lines
 }
 
 fn Report.reason(self, stop: Stop) -> Text {
@@ -118,66 +127,78 @@ fn lapse_reason(lapse: Lapse) -> Text {
 
 fn described(card: Card) -> Text { "{card.label} (expiry {card.expires})" }
 
-fn Report.add_actions(edit self, needed: [Action]) {
-  if needed.is_empty() { return }
-  @heading("WHAT TO DO")
+fn Report.action_lines(self, needed: [Action]) -> List<Text> {
+  if needed.is_empty() { return [] }
+  var lines = heading("WHAT TO DO")
   savers = Savers.of(needed)
   for at, action in needed {
-    if at > 0 { @line("") }
+    if at > 0 { lines.push("") }
     is_late = action.deadline <= days.of(@now)
     urgency = if is_late { "NOW, since it was needed before" } else { "Before" }
     start = "{at + 1}. {urgency} {@date(action.deadline)}"
     match action.task {
       :rescue(rescue) => {
-        @add_remedy(start, rescue.remedy, is_late)
-        @add_saves(at, rescue.saves, savers)
+        lines += @remedy_lines(start, rescue.remedy, is_late)
+        lines += @saves_lines(at, rescue.saves, savers)
       }
-      :move(lost) => @add_move(start, lost)
+      :move(lost) => lines += @move_lines(start, lost)
     }
   }
+
+  lines
 }
 
-fn Report.add_remedy(edit self, start: Str, remedy: Remedy, is_late: Bool) {
+fn Report.remedy_lines(self, start: Str, remedy: Remedy, is_late: Bool) -> List<Text> {
   match remedy {
-    :renew(service) => @line("{start}: renew {@name(service)} by hand.")
+    :renew(service) => ["{start}: renew {@name(service)} by hand."]
     :replace_card(provider, card) => {
-      @line("{start}: replace {described(card)} at the {provider.name}.")
+      var lines: List<Text> = ["{start}: replace {described(card)} at the {provider.name}."]
       if is_late {
-        @line("   A charge to it may have failed already, so pay what's owed too.")
+        lines.push("   A charge to it may have failed already, so pay what's owed too.")
       }
+
+      lines
     }
   }
 }
 
-fn Report.add_saves(edit self, at: Size, saves: Stops, savers: Savers) {
-  @line("   This saves, from stopping on:")
+fn Report.saves_lines(self, at: Size, saves: Stops, savers: Savers) -> List<Text> {
+  var lines: List<Text> = ["   This saves, from stopping on:"]
   for (service, stop) in in_order(saves) {
     others = savers.needed_on(service, stop.day()).filter(other => other != at)
     numbers = others.map(other => "{other + 1}").join(", ")
     condition = if others.is_empty() { "" } else { " (if you also do {numbers})" }
-    @line("     {days.text(stop.day())}  {@name(service)}{condition}")
+    lines.push("     {days.text(stop.day())}  {@name(service)}{condition}")
   }
+
+  lines
 }
 
-fn Report.add_move(edit self, start: Str, lost: LostReminders) {
+fn Report.move_lines(self, start: Str, lost: LostReminders) -> List<Text> {
   cause = lost.stop.threat.service
-  @line("{start}: find a safer address for the {@name(lost.mail)}.")
-  @line("   That address stops on {days.text(lost.stop.day())} if {@name(cause)} lapses.")
-  if lost.about.has(cause) { @line("   So news of that lapse would be lost with it.") }
-  @line("   An address outside these accounts saves the reminders for:")
-  for service in lost.about { @line("     {@name(service)}") }
+  var lines: List<Text> = [
+    "{start}: find a safer address for the {@name(lost.mail)}.",
+    "   That address stops on {days.text(lost.stop.day())} if {@name(cause)} lapses.",
+  ]
+  if lost.about.has(cause) {
+    lines.push("   So news of that lapse would be lost with it.")
+  }
+
+  lines.push("   An address outside these accounts saves the reminders for:")
+  lines + lost.about.map(service => "     {@name(service)}")
 }
 
-fn Report.add_gaps(edit self, gaps: [Gap]) {
-  if gaps.is_empty() { return }
-  @heading("WHAT COULDN'T BE CHECKED")
-  for gap in gaps {
-    @line(match gap {
-      :domain_of(service) =>
-        "  {@name(service)}: its domain isn't on this list, so check who renews it"
-      :mailbox(address, service) => {
-        "  {@name(service)}: {address} isn't a mailbox on this list, so check that someone reads it"
-      }
-    })
+fn Report.gap_lines(self, gaps: [Gap]) -> List<Text> {
+  if gaps.is_empty() { return [] }
+  heading("WHAT COULDN'T BE CHECKED") + gaps.map(gap => @gap_line(gap))
+}
+
+fn Report.gap_line(self, gap: Gap) -> Text {
+  match gap {
+    :domain_of(service) =>
+      "  {@name(service)}: its domain isn't on this list, so check who renews it"
+    :mailbox(address, service) => {
+      "  {@name(service)}: {address} isn't a mailbox on this list, so check that someone reads it"
+    }
   }
 }
