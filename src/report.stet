@@ -1,5 +1,6 @@
 // Puts the forecast into words.
 import printf
+import ./accounts { Snapshot }
 import ./actions { Action, LostReminders, Remedy, Savers }
 import ./billing { Card, Lapse }
 import ./days { Day }
@@ -9,18 +10,74 @@ import ./services { Service }
 import ./sources { Source }
 
 type Report { sources: [Source], now: Moment }
+  claim has_each_provider_once(@sources)
+
+pub spec fn has_each_provider_once(sources: [Source]) -> Bool {
+  every i in 0..sources.size {
+    every j in 0..i { sources[i].provider != sources[j].provider }
+  }
+}
 
 pub fn text(sources: [Source], now: Moment) -> Text {
-  Report { sources, now }.lines().map(line => printable(line)).join("")
+  proved require has_each_provider_once(sources)
+
+  // No line is left out.
+  claim every line in Report { sources, now }.lines() { result.contains(printable(line)) }
+
+  printable_lines(Report { sources, now }.lines())
+}
+
+fn printable_lines(lines: [Text]) -> Text {
+  claim every line in lines { result.contains(printable(line)) }
+
+  var text = ""
+  for at, line in lines {
+    invariant every done in lines[..at] { text.contains(printable(done)) }
+
+    text.add(printable(line))
+  }
+
+  text
 }
 
 // Names come from the providers, and mustn't be able to forge a line or control the terminal.
-fn printable(line: Str) -> Text { "{printf.replace_control_chars(line)}\n" }
+fn printable(line: Str) -> Text {
+  claim result == line + "\n" or line.chars.remaining().any(c => c.is_unsafe_to_print())
+  claim result.bytes.last() == '\n'
+    and every i in 0..result.size - 1 { result[i] >= ' ' and result[i] != 127 }
+
+  "{printf.replace_control_chars(line)}\n"
+}
+
+const missing = "  Its services are MISSING from this list."
+
+fn Report.snapshots(self) -> List<Snapshot> {
+  // Last known entries count just as current ones do.
+  claim every snapshot: Snapshot {
+    result.has(snapshot) == any source in @sources {
+      source.knowledge is :current(known, _) | :last_known(known, _) and known == snapshot
+    }
+  }
+
+  @sources.filter_map(source => source.snapshot())
+}
 
 fn Report.lines(self) -> List<Text> {
-  inventory = Inventory.of(@sources.filter_map(source => source.snapshot()))
+  // Every service that stops has a line, and so does everything that couldn't be checked.
+  claim every service, stop in Inventory.of(@snapshots()).stops() {
+    result.has(@stop_line(service, stop))
+  }
+
+  claim every gap in Inventory.of(@snapshots()).gaps { result.has(@gap_line(gap)) }
+  claim every source in @sources { is_accounted_for(source, result) }
+
+  inventory = Inventory.of(@snapshots())
   var lines: List<Text> = ["What will lapse first, as of {days.text(days.of(@now))}"]
-  for source in @sources { lines += @source_lines(source) }
+  for at, source in @sources {
+    invariant every done in @sources[..at] { is_accounted_for(done, lines) }
+
+    lines += @source_lines(source)
+  }
 
   lines += @stop_lines(inventory.stops())
   lines += @action_lines(actions.needed(inventory))
@@ -30,7 +87,21 @@ fn Report.lines(self) -> List<Text> {
 fn heading(title: Str) -> List<Text> { ["", title] }
 
 // An entry that isn't current has its age beside it wherever it's named.
+spec fn Report.is_name_of(self, name: Text, service: Service) -> Bool {
+  plain = "{service.kind.label} {service.name}"
+  (name == plain or any source in @sources {
+    source.provider == service.kind.provider and source.knowledge is :last_known(_, _)
+  })
+    and every source in @sources {
+      if source.provider == service.kind.provider and source.knowledge is :last_known(snapshot, _) {
+        name == plain + " [" + age(@now - snapshot.read_at) + "]"
+      }
+    }
+}
+
 fn Report.name(self, service: Service) -> Text {
+  claim @is_name_of(result, service)
+
   name = "{service.kind.label} {service.name}"
   for source in @sources {
     if source.provider == service.kind.provider and source.knowledge is :last_known(snapshot, _) {
@@ -63,7 +134,19 @@ fn Report.date(self, day: Day) -> Text {
   "{days.text(day)} ({relative})"
 }
 
+// A provider that wasn't read is named, with the reason. If it has no entries, that's said too.
+spec fn is_accounted_for(source: Source, lines: [Text]) -> Bool {
+  match source.knowledge {
+    :current(_, _) => true
+    :last_known(_, why) => lines.has("The {source.provider.name} couldn't be read: {why}")
+    :nothing(why, _) =>
+      lines.has("The {source.provider.name} couldn't be read: {why}") and lines.has(missing)
+  }
+}
+
 fn Report.source_lines(self, source: Source) -> List<Text> {
+  claim is_accounted_for(source, result)
+
   provider = source.provider.name
   var lines = List<Text>()
   match source.knowledge {
@@ -81,7 +164,7 @@ fn Report.source_lines(self, source: Source) -> List<Text> {
     :nothing(why, load_failure) => {
       lines.push("The {provider} couldn't be read: {why}")
       if load_failure is some(failure) { lines.push("  Nor could its saved entries: {failure}") }
-      lines.push("  Its services are MISSING from this list.")
+      lines.push(missing)
     }
   }
 
@@ -90,12 +173,17 @@ fn Report.source_lines(self, source: Source) -> List<Text> {
 
 // By date, and then with each subscription ahead of what it takes down.
 fn in_order(stops: Stops) -> List<(Service, Stop)> {
+  claim result.size == stops.size
+  claim every service, stop in stops { result.has((service, stop)) }
+
   stops.map((service, stop) => (service, stop)).sorted_by(((_, stop)) => {
     (stop.day(), stop.chain.map(link => (Int(link.kind), link.name)))
   })
 }
 
 fn Report.stop_lines(self, stops: Stops) -> List<Text> {
+  claim every service, stop in stops { result.has(@stop_line(service, stop)) }
+
   var lines = heading("WHAT STOPS IF NOTHING IS DONE")
   if stops.is_empty() { lines.push("Nothing that's listed is due to stop.") }
 
@@ -103,10 +191,16 @@ fn Report.stop_lines(self, stops: Stops) -> List<Text> {
   for (service, stop) in in_order(stops) {
     if previous != stop.day() { lines.push(@date(stop.day())) }
     previous = stop.day()
-    lines.push("  {@name(service)}: {@reason(stop)}")
+    lines.push(@stop_line(service, stop))
   }
 
   lines
+}
+
+fn Report.stop_line(self, service: Service, stop: Stop) -> Text {
+  claim result.starts_with("  " + @name(service) + ": ")
+
+  "  {@name(service)}: {@reason(stop)}"
 }
 
 fn Report.reason(self, stop: Stop) -> Text {
@@ -189,11 +283,19 @@ fn Report.move_lines(self, start: Str, lost: LostReminders) -> List<Text> {
 }
 
 fn Report.gap_lines(self, gaps: [Gap]) -> List<Text> {
+  claim every gap in gaps { result.has(@gap_line(gap)) }
+
   if gaps.is_empty() { return [] }
   heading("WHAT COULDN'T BE CHECKED") + gaps.map(gap => @gap_line(gap))
 }
 
 fn Report.gap_line(self, gap: Gap) -> Text {
+  claim match gap {
+    :domain_of(service) => result.starts_with("  " + @name(service) + ": its domain isn't")
+    :mailbox(address, service) =>
+      result.starts_with("  " + @name(service) + ": " + address + " isn't")
+  }
+
   match gap {
     :domain_of(service) =>
       "  {@name(service)}: its domain isn't on this list, so check who renews it"

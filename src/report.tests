@@ -1,4 +1,4 @@
-import ./accounts { Mailbox, Plan, Snapshot, Subscription }
+import ./accounts { Mailbox, Plan, Subscription }
 import ./samples { card, date, domain, hosting, yearly }
 import ./services { Provider }
 
