@@ -347,3 +347,106 @@ test "all that couldn't be read or checked is named, and nothing else" (world: W
 
   expect text.cut_text("\n\n").0 == header.join("\n")
 }
+
+// ## The actions
+
+// An action as it's printed, without its number. `details` are its indented lines.
+data Printed { when: Text, task: Text, details: List<Text> }
+
+fn printed_actions(world: World) -> List<Printed> {
+  text = world.report()
+  var printed = List<Printed>()
+  for line in section(text, "WHAT TO DO", ["WHAT COULDN'T BE CHECKED"]).lines() {
+    if line.strip_prefix("{printed.size + 1}. ") is some(rest) {
+      (when, task) = rest.cut_text(": ")
+      printed.push(Printed { when, task: task else "", details: [] })
+    } else if not line.is_empty() {
+      printed[printed.size - 1].details.push(line.trim())
+    }
+  }
+
+  printed
+}
+
+fn is_late(deadline: Int) -> Bool { written(deadline) <= "2027-01-07" }
+
+fn due_by(deadline: Int) -> Text {
+  "{if is_late(deadline) { "NOW, since it was needed before" } else { "Before" }} {dated(deadline)}"
+}
+
+// What stops if every action but this one is taken.
+fn Model.stops_without(self, task: Str) -> Map<Text, Int> {
+  @stops(@failures.filter(failure => failure.remedy == task))
+}
+
+// Returns the day by which the action is due.
+fn Model.expect_rescue(self, action: Printed, all: [Printed]) -> Int {
+  mended = @failures.filter(failure => failure.remedy == action.task)
+  deadline = mended.map(failure => failure.act_by).min() else panic("it mends nothing")
+  var details: List<Text> = ["This saves, from stopping on:"]
+  if is_late(deadline) and action.task.starts_with("replace") {
+    details.push("A charge to it may have failed already, so pay what's owed too.")
+  }
+
+  at_risk = all.map(other => @stops_without(other.task))
+  for service, day in @stops_without(action.task) {
+    var also = List<Text>()
+    for at, other in all {
+      if other != action and at_risk[at].get(service) is some(stop) and stop <= day {
+        also.push("{at + 1}")
+      }
+    }
+
+    condition = if also.is_empty() { "" } else { " (if you also do {also.join(", ")})" }
+    details.push("{written(day)}  {service}{condition}")
+    expect deadline <= day
+  }
+
+  expect action.details.sorted() == details.sorted()
+  deadline
+}
+
+fn move_task(mail: Str) -> Text { "find a safer address for the {mail}." }
+
+// Returns the day by which the action is due. Where two causes tie, either may be given.
+fn Model.expect_move(self, action: Printed, mail: Text) -> Int {
+  day = @stops(@failures)[mail]
+  cause = @failures.first_where(failure => {
+    @stops([failure]).get(mail) == day
+      and action.when == due_by(failure.due)
+      and action.details[0] == "That address stops on {written(day)} if {failure.service} lapses."
+  }) else panic("no such lapse takes the address down")
+
+  about = Set.of(@reminders.filter(link => link.0 == mail).map(link => link.1))
+  var details: List<Text> = ["An address outside these accounts saves the reminders for:"]
+  if about.has(cause.service) { details.push("So news of that lapse would be lost with it.") }
+  expect action.details[1..].sorted() == (details + about.keys()).sorted()
+  cause.due
+}
+
+test "each action is listed once, in date order, with all that it saves and nothing else" (
+  world: World,
+) {
+  model = Model.of(world)
+  stops = model.stops(model.failures)
+  var tasks = Set.of(model.failures.map(failure => failure.remedy))
+  for (mail, service) in model.reminders {
+    day = stops.get(mail) else continue
+    if model.failures.any(failure => failure.service == service and failure.stops >= day) {
+      tasks.add(move_task(mail))
+    }
+  }
+
+  printed = printed_actions(world)
+  expect printed.map(action => action.task).sorted() == tasks.keys().sorted()
+
+  deadlines = printed.map(action => {
+    match model.reminders.first_where(link => move_task(link.0) == action.task) {
+      some(link) => model.expect_move(action, link.0)
+      none => model.expect_rescue(action, printed)
+    }
+  })
+
+  expect deadlines.is_sorted()
+  expect printed.map(action => action.when) == deadlines.map(deadline => due_by(deadline))
+}
