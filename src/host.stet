@@ -33,7 +33,7 @@ fn PaymentMethod.card(self) -> Card {
   Card { id: @id, label: @label, expires: @expires }
 }
 
-// The subscription has this plan's own dates and card, and everything that it hosts.
+// The subscription has this plan's own id, dates and card, and everything that it hosts.
 spec fn HostingPlan.is_read_as(self, entry: Subscription, account: Account) -> Bool {
   entry.terms.renews_on == @renews_on
     and entry.terms.months == @cycle_months
@@ -47,6 +47,7 @@ spec fn HostingPlan.is_read_as(self, entry: Subscription, account: Account) -> B
     )
     and entry.reminders_to == account.billing_email
     and entry.product is :plan(plan)
+    and plan.name == @name + " #" + @id
     and plan.dns_zones == @dns_zones
     and plan.websites == @websites
     and plan.mailboxes.size == @mailboxes.size
