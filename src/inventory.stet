@@ -154,8 +154,6 @@ fn threats_in(snapshots: [Snapshot]) -> List<Threat> {
 
   var threats = List<Threat>()
   for at, snapshot in snapshots {
-    invariant every threat: Threat { threats.has(threat) == has_threat(snapshots[..at], threat) }
-
     for done, subscription in snapshot.subscriptions {
       invariant every threat: Threat {
         threats.has(threat)
@@ -239,12 +237,6 @@ fn Inventory.link_hosted(edit self, plan: Service, hosted: [Service]) {
           == ((old self).dependencies.needs(a, b)
             or (hosted[..at].has(a) and hosting_needs(@services, plan, a, b)))
       }
-    }
-
-    invariant every gap: Gap {
-      @gaps.has(gap)
-        == ((old self).gaps.has(gap)
-          or any done in hosted[..at] { is_domain_gap(@services, done, gap) })
     }
 
     @dependencies.add(service, needs: plan)

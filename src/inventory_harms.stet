@@ -57,7 +57,6 @@ pub proof fn nothing_hosted_outlasts_its_plan_or_domain(
         stops_by(stops, service, stop.day())
       }
     } by {
-      prove plan_needs(inventory.services, hosting, service, needed)
       prove inventory.dependencies.needs(service, needed)
     }
   }

@@ -31,11 +31,7 @@ fn printable_lines(lines: [Text]) -> Text {
   claim every line in lines { result.contains(printable(line)) }
 
   var text = ""
-  for at, line in lines {
-    invariant every done in lines[..at] { text.contains(printable(done)) }
-
-    text.add(printable(line))
-  }
+  for line in lines { text.add(printable(line)) }
 
   text
 }
