@@ -38,6 +38,8 @@
   domain with its `xn--` form, so those are named as unchecked.
 - Reminders need a safer address if theirs stops no later than a subscription that they're about.
   That's due by the renewal date of whatever takes the address down.
+- If two lapses stop a service on the same day, either may be given as the reason, and may set the
+  date to move its reminders. Both lapses' actions list the service.
 - A call has 10 s, and one that may work next time is tried up to three times.
 - A refused token, a malformed reply, or pages that don't add up count as not reaching the provider.
   So does a term over 100 years, a grace period or charging lead over 3,650 days, a registrar's card

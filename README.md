@@ -61,18 +61,47 @@ The host:
                 "mailboxes": [{"address": "info@harbor.example", "forwards_to": "ann@mail.example"}]}]}
 
 ## What's proved
-- **Renewals.** An automatic renewal is trusted only if its card is valid on the charging date, and
-  a card is valid through its expiry month. A renewal is only called a lapse if it has no valid card
-  or its charging date has passed. Matching a subscription to its card is only tested.
-- **Dependencies.** A service never outlasts its own lapse or something it depends on, and it only
-  stops if a chain of dependencies leads to it from a lapse. Collecting the lapses from the accounts,
-  and finding the dependencies from the names in them, are only tested.
-- **Actions.** They're in date order. Every lapse has one, dated no later than the renewal, and it
-  saves just the services that its lapses would stop. Which lapses share an action, what it tells
-  you to do, and the actions that move reminders are only tested.
-- **Last known entries.** Reading a provider saves only what that provider has just answered. If
-  that reading fails and the saved entries can be loaded, they're the ones that are used. That an
-  answer is whole, and that the files survive crashes and simultaneous runs, are only tested.
+Each of these holds for any accounts, provided that the run finishes without a panic.
 
-The report's text, with its ages, is only tested too. Dates and numbers from a provider are checked
-as they're read. The built program is tested on 2,000 domains and 2,000 plans.
+- **Reading the accounts.** If a provider is read, every domain or plan in its replies becomes a
+  subscription, and none is made up. Each has its own dates, reminder address and hosted names, and
+  is charged to the card that it names. There are as many domains as each page's `total` says. That
+  a good reply is accepted, which paths are asked for, and the JSON's field names are only tested.
+- **Renewals.** An automatic renewal is trusted only if its card is valid on the charging date, and
+  a card is valid through its expiry month. A charge that was already past when its account was read
+  is never trusted. No other renewal is called a lapse, and the cause that a lapse records is true.
+- **Dependencies.** Every lapse of every subscription is collected. A website, DNS zone or mailbox
+  needs its plan, and each listed domain and zone that it's in. Forwarded mail and reminders need
+  their mailbox, or else its domain and zone. No other lapse or dependency is recorded. A service
+  never outlasts its own lapse or something it depends on, and only stops if a chain of dependencies
+  leads to it from a lapse. How names are spelled for comparing (case, spaces and a final dot) is
+  only tested.
+- **Actions.** They're in date order, and none is due after a stop that it's meant to prevent. Every
+  lapse has one. A new card covers just the lapses that the old one's expiry causes at that provider,
+  and a renewal by hand just that subscription's other lapses. Each is listed once, is due on its
+  first lapse's deadline, and saves just the services that those lapses would stop. Reminders are to
+  be moved exactly if their address stops no later than a lapse that they'd warn of. How the actions
+  are printed, with "if you also do", is only tested.
+- **Last known entries.** Entries are called current only if that provider has just answered with
+  them. A whole answer is always saved, or the failure is recorded, and nothing else is ever saved.
+  If a provider can't be read and its file can be, the entries in the file are used, and a file reads
+  back just as it was saved. That the two providers' files differ, that the time of reading is
+  right, and that the files survive crashes and simultaneous runs are only tested.
+- **The report.** It's made from both providers' entries, current or last known. It has a line for
+  every service that stops, and for every domain or address that's needed and isn't listed. Those
+  lines give the age of a service whose provider's entries are the last known. A provider that
+  couldn't be read is named, and is called missing if it has no entries. A run that consults the
+  providers only exits with 0 if both were read and saved. The printed dates and reasons, the order
+  of the lines, the wording of an age, and which provider each kind of service belongs to are only
+  tested.
+
+The claims and the code share three small helpers, which are only tested: `Subscription.service` and
+`Subscription.reminders`, which name a service, and `Stop.day`, which picks out its date.
+
+## What's tested, or checked as it runs
+- src/model.tests compares the printed report with a plain model, on drawn accounts that are current,
+  last known or missing. It covers every stop, reason, age, action and unchecked name.
+- src/main.tests runs the command against fake providers, with failed calls, half answers, damaged
+  files, a full disk, crashes, power cuts and simultaneous runs.
+- test/large_accounts.py runs the built program on 2,000 domains and 2,000 plans.
+- Dates and numbers from a provider or a saved file are checked as they're read.

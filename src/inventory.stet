@@ -25,6 +25,7 @@ pub fn Inventory.of(snapshots: [Snapshot]) -> Inventory {
   // Every lapse of every subscription is collected, and none is made up.
   claim every threat: Threat { result.threats.has(threat) == has_threat(snapshots, threat) }
 
+  // Every service is listed, and so is the address that gets each subscription's reminders.
   claim every service: Service {
     result.services.has(service)
       == any subscription in subscriptions_in(snapshots) { pays_for(subscription, service) }

@@ -15,7 +15,7 @@ spec fn is_threat_to(subscription: Subscription, read_at: Moment, threat: Threat
     and subscription.terms.lapses(days.of(read_at)).has(threat.lapse)
 }
 
-// Only a subscription lapses, and never before it's too late to act.
+// Only a subscription lapses, and its deadline is no later than its renewal or its stop.
 pub spec fn is_sound(threat: Threat) -> Bool {
   threat.service.kind is :domain | :plan
     and threat.lapse.deadline() <= threat.lapse.renewal.due <= threat.lapse.renewal.stops
