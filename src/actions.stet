@@ -149,12 +149,23 @@ fn rescues(inventory: Inventory) -> List<Action> {
   var actions = List<Action>()
   groups = inventory.threats.group_by(threat => remedy_for(threat))
   for remedy, threats in groups {
+    // The prover can find this by itself, but only after a long search.
+    invariant every threat in inventory.threats {
+      _rest.has(remedy_for(threat)) or any action in actions { is_prevented(threat, action) }
+    }
+
     invariant every other: Remedy {
       actions.count(action => action.has_remedy(other)) <= if _rest.has(other) { 0 } else { 1 }
     }
 
     action = rescue_by(remedy, threats, inventory)
     prove is_exact_rescue(action, inventory.threats)
+
+    // This shortens that search too.
+    prove every threat in inventory.threats {
+      remedy_for(threat) != remedy or is_prevented(threat, action)
+    }
+
     actions.push(action)
   }
 
