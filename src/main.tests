@@ -269,3 +269,52 @@ test "with nothing saved, the report says nothing of what an unread provider has
     expect report.contains("reminder mail to ann@harbor.org: needs domain harbor.org\n")
   })
 }
+
+// ## Accounts that change while they're read
+
+// Just before it answers the call with this number, the registrar drops one domain and adds one.
+data Change { call: Int, drops_at: Int?, adds_at: Int? }
+
+// Serves two domains to a page. `held` has each list of domains that it has had, oldest first.
+shared type ChangingRegistrar {
+  held: List<List<Text>> = [["a.org", "b.org", "c.org", "d.org"]],
+  changes: List<Change> = [],
+  calls: Int = 0,
+}
+
+ChangingRegistrar is Peers {
+  fn respond(edit self, request: PeerRequest) -> FakeResponse {
+    if request.route[1] == "account" { return FakeResponse { body: registrar_account(2027) } }
+    if request.peer != "registrar" { return FakeResponse { status: 404 } }
+
+    @calls += 1
+    var names = copy @held[@held.size - 1]
+    for number, change in @changes {
+      if change.call != @calls { continue }
+      if change.drops_at is some(at) and at < names.size { _ = names.remove(at) }
+      if change.adds_at is some(at) { names.insert(min(at, names.size), "new{number}.org") }
+    }
+
+    @held.push(names)
+    page = request.query["page"].to_int() else panic("a page has a number")
+    entries = names[min(2 * page - 2, names.size)..].first_items(2).map(name => {
+      `{"name": "`
+        + name
+        + `", "expires_on": "2027-06-20", "period_years": 1,`
+        + `"auto_renew": false, "charge_days_before": 0, "grace_days": 5}`
+    })
+
+    FakeResponse { body: "\{\"total\": {names.size}, \"domains\": [{entries.join(", ")}]\}" }
+  }
+}
+
+test "a domain isn't lost by moving to a page that has been read"
+    with Peers = ChangingRegistrar {} {
+  with_providers(() => {
+    _ = run_command("")
+    Peers.changes = [Change { call: Peers.calls + 2, drops_at: 0, adds_at: 3 }]
+    expect run_command("").stdout.contains("renew domain c.org")
+    set_peer("registrar", :down)
+    expect run_command("").stdout.contains("renew domain c.org")
+  })
+}
