@@ -272,8 +272,12 @@ test "with nothing saved, the report says nothing of what an unread provider has
 
 // ## Accounts that change while they're read
 
-// Just before it answers the call with this number, the registrar drops one domain and adds one.
-data Change { call: Int, drops_at: Int?, adds_at: Int? }
+type Few = Int where 0 <= it <= 7
+
+// Just before it serves a page for the time with this number, counting from 0, the registrar may
+// drop one domain and may add one.
+data Change { call: Few, drops_at: Few?, adds_at: Few? }
+type Changes = List<Change> where it.size <= 4
 
 // Serves two domains to a page. `held` has each list of domains that it has had, oldest first.
 shared type ChangingRegistrar {
@@ -287,7 +291,6 @@ ChangingRegistrar is Peers {
     if request.route[1] == "account" { return FakeResponse { body: registrar_account(2027) } }
     if request.peer != "registrar" { return FakeResponse { status: 404 } }
 
-    @calls += 1
     var names = copy @held[@held.size - 1]
     for number, change in @changes {
       if change.call != @calls { continue }
@@ -295,6 +298,7 @@ ChangingRegistrar is Peers {
       if change.adds_at is some(at) { names.insert(min(at, names.size), "new{number}.org") }
     }
 
+    @calls += 1
     @held.push(names)
     page = request.query["page"].to_int() else panic("a page has a number")
     entries = names[min(2 * page - 2, names.size)..].first_items(2).map(name => {
@@ -312,9 +316,31 @@ test "a domain isn't lost by moving to a page that has been read"
     with Peers = ChangingRegistrar {} {
   with_providers(() => {
     _ = run_command("")
-    Peers.changes = [Change { call: Peers.calls + 2, drops_at: 0, adds_at: 3 }]
+    Peers.calls = 0
+    Peers.changes = [Change { call: 1, drops_at: 0, adds_at: 3 }]
     expect run_command("").stdout.contains("renew domain c.org")
     set_peer("registrar", :down)
     expect run_command("").stdout.contains("renew domain c.org")
+  })
+}
+
+test "the domains that are called current are all that the registrar held at one moment" (
+  count: Few,
+  changes: Changes,
+) with Peers = ChangingRegistrar {} {
+  with_providers(() => {
+    first = List.filled_by(count, number => "old{number}.org")
+    Peers.held = [first]
+    Peers.changes = changes
+    report = run_command("").stdout
+    if report.contains("The registrar couldn't be read") {
+      expect Peers.held.any(names => names != first)
+      return
+    }
+
+    listed =
+      report.lines().filter_map(line => { "{(try line.strip_prefix("  domain ")).cut(':').0}" })
+
+    expect Peers.held.any(names => names.sorted() == listed.sorted())
   })
 }
