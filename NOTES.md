@@ -41,9 +41,9 @@
 - If two lapses stop a service on the same day, either may be given as the reason, and may set the
   date to move its reminders. Both lapses' actions list the service.
 - A call has 10 s, and one that may work next time is tried up to three times.
-- A refused token, a malformed reply, or pages that don't add up count as not reaching the provider.
-  So does a term over 100 years, a grace period or charging lead over 3,650 days, a registrar's card
-  year that isn't four digits, or a reply over 16 MB.
+- A refused token, a malformed reply, or pages that don't add up or that change as they're read count
+  as not reaching the provider. So does a term over 100 years, a grace period or charging lead over
+  3,650 days, a registrar's card year that isn't four digits, or a reply over 16 MB.
 - The last known entries never expire, and belong to the folder and not to the URL. So each
   organization needs its own `LAPSE_DATA`. Only their owner can read the files, and they hold no token.
 - A damaged file of entries is reported when it's needed, and replaced by the next whole answer.

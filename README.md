@@ -36,7 +36,8 @@ These two APIs are this project's own, and haven't been tried against a real com
 API, change src/registrar.stet or src/host.stet. Other fields are ignored. Only `card_id`,
 `payment_method`, `forwards_to` and a domain's own `contact_email` may be left out.
 
-The registrar, whose pages are read from 1 until `total` domains have come:
+The registrar, whose pages are read from 1 until `total` domains have come. If there's more than one
+page, they're all read twice, and the two readings have to agree:
 
     GET /account
     {"contact_email": "admin@harbor.example",

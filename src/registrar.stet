@@ -96,6 +96,46 @@ fn add_page(edit found: Found, page: Page, account: Account) {
   }
 }
 
+// Reads the list once, and returns its domains and the number of pages that they took.
+fn read_pages(api: web.Client, account: Account) -> (Found, Int) {
+  claim if succeeds {
+    web.Client.get_json<Page> returned _ and every web.Client.get_json<Page>(_, _) returned page {
+      result.0.size == page.total and has_all_of(result.0, page, account)
+    }
+  }
+
+  claim if succeeds {
+    every _, entry in result.0 {
+      any web.Client.get_json<Page>(_, _) returned page { page.lists(entry, account) }
+    }
+  }
+
+  var found = Map<Service, Subscription>(), number = 1
+  var page = api.get_json<Page>("/domains?page={number}")
+  total = page.total
+  loop {
+    invariant web.Client.get_json<Page> returned page
+    invariant every web.Client.get_json<Page>(_, _) returned earlier {
+      earlier == page or (earlier.total == total and has_all_of(found, earlier, account))
+    }
+
+    invariant every _, entry in found {
+      any web.Client.get_json<Page>(_, _) returned earlier { earlier.lists(entry, account) }
+    }
+
+    add_page(edit found, page, account)
+    if page.total != total
+        or found.size > total
+        or (found.size < total and page.domains.is_empty()) {
+      fail error.new(502, "its pages of domains don't add up to its total")
+    }
+
+    if found.size == total { return (found, number) }
+    number += 1
+    page = api.get_json<Page>("/domains?page={number}")
+  }
+}
+
 // Returns every domain or fails, since a part of the list would pass for the whole.
 pub fn subscriptions(api: web.Client) -> List<Subscription> {
   // There are as many domains as each page said, and they include all that were on any page.
@@ -124,28 +164,13 @@ pub fn subscriptions(api: web.Client) -> List<Subscription> {
   }
 
   account = api.get_json<Account>("/account")
-  var found = Map<Service, Subscription>(), number = 1
-  var page = api.get_json<Page>("/domains?page={number}")
-  total = page.total
-  loop {
-    invariant web.Client.get_json<Page> returned page
-    invariant every web.Client.get_json<Page>(_, _) returned earlier {
-      earlier == page or (earlier.total == total and has_all_of(found, earlier, account))
-    }
+  (found, page_count) = read_pages(api, account)
 
-    invariant every _, entry in found {
-      any web.Client.get_json<Page>(_, _) returned earlier { earlier.lists(entry, account) }
-    }
-
-    add_page(edit found, page, account)
-    if page.total != total
-        or found.size > total
-        or (found.size < total and page.domains.is_empty()) {
-      fail error.new(502, "its pages of domains don't add up to its total")
-    }
-
-    if found.size == total { return found.values() }
-    number += 1
-    page = api.get_json<Page>("/domains?page={number}")
+  // If one domain goes and another comes between two pages, the total still adds up, though a third
+  // may have moved to a page that was already read. Only a second reading shows that.
+  if page_count > 1 and read_pages(api, account).0 != found {
+    fail error.new(502, "its domains changed while they were read")
   }
+
+  found.values()
 }

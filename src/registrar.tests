@@ -18,7 +18,9 @@ fn read_from(bodies: [Str]) -> List<Subscription> {
 }
 
 test "every page is read, and each domain gets its card" {
-  found = read_from([account, page(3, ["a.org", "b.org"]), page(3, ["c.org"])])
+  first = page(3, ["a.org", "b.org"])
+  second = page(3, ["c.org"])
+  found = read_from([account, first, second, first, second])
   expect found.map(subscription => subscription.service().name) == ["a.org", "b.org", "c.org"]
   visa = Card { id: "c1", label: "Visa 4242", expires: time.YearMonth { year: 2027, month: 4 } }
   expect found[2].terms == Terms {
@@ -32,7 +34,7 @@ test "every page is read, and each domain gets its card" {
 
 test "a domain's own contact address takes the place of the account's" {
   own = page(2, ["b.org"]).replace(`"name"`, `"contact_email": "bo@b.org", "name"`)
-  found = read_from([account, page(2, ["a.org"]), own])
+  found = read_from([account, page(2, ["a.org"]), own, page(2, ["a.org"]), own])
   expect found.map(subscription => subscription.reminders_to) == ["ann@a.org", "bo@b.org"]
 }
 
