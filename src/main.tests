@@ -2,7 +2,8 @@
 import tasks
 import server/scenarios {
   Behavior, CommandResult, FakeResponse, PeerRequest, PeerResponse, Peers, checkpoint, peer_address,
-  move_clock, read_file, run_command, set_disk_fault, set_peer, set_peer_behavior, write_file,
+  move_clock, read_file, run_command, set_disk_fault, set_peer, set_peer_behavior, start_command,
+  wait, write_file,
 }
 
 with scenarios
@@ -257,6 +258,21 @@ test "several runs at once each print the report, and leave the entries whole" {
     runs = simulate(only: [], () => tasks.map_index(3, _ => run_command("")))
     expect runs.all(run => run == CommandResult { stdout: full_report })
     expect_entries_remain()
+  })
+}
+
+test "a slow run doesn't put back entries that a later run has replaced" {
+  with_providers(() => {
+    set_peer_behavior("registrar", Behavior { path: "/domains", delay: 8s })
+    slow = start_command("")
+    wait(1s)
+    set_peer("registrar", :ok)
+    Peers.card_year = 2030
+    expect run_command("").stdout.contains("(expiry 2030-05)")
+    expect slow.wait_for_exit(1m) == 0
+
+    set_peer("registrar", :down)
+    expect run_command("").stdout.contains("(expiry 2030-05)")
   })
 }
 
