@@ -360,3 +360,43 @@ test "the domains that are called current are all that the registrar held at one
     expect Peers.held.any(names => names.sorted() == listed.sorted())
   })
 }
+
+// Each reading of an account gets a card that lasts a year longer than the one before. The calls
+// take these numbers of seconds, in turn.
+shared type SlowProviders { seconds: List<Few> = [], readings: Map<Text, Int> = Map() }
+
+SlowProviders is Peers {
+  fn respond(edit self, request: PeerRequest) -> FakeResponse {
+    path = request.route[1]
+    if path == "account" or path == "billing" { @readings.increment(request.peer) }
+    year = 2030 + @readings[request.peer]
+    body: Text = match path[..] {
+      "account" => registrar_account(year)
+      "billing" => host_account.replace("2027", "{year}")
+      "domains" => domains
+      else => plans
+    }
+
+    FakeResponse { body, delay_ms: 1_000 * (@seconds.pop() else 0) }
+  }
+}
+
+test "however runs overlap, each provider's latest answer is the one that's kept" (
+  pauses: [Few; 3],
+  seconds: [Few; 12],
+) with Peers = SlowProviders {} {
+  with_providers(() => {
+    Peers.seconds = seconds.map(delay => delay)
+    runs = pauses.map(pause => {
+      wait(1s * pause)
+      start_command("")
+    })
+
+    for run in runs { expect run.wait_for_exit(2m) == 0 }
+
+    for provider in ["registrar", "host"] { set_peer(provider, :down) }
+    report = run_command("").stdout
+    expect report.contains("Visa 4242 (expiry 2033-05)")
+    expect report.contains("Amex 0005 (expiry 2033-09)")
+  })
+}
