@@ -46,4 +46,6 @@
   3,650 days, a registrar's card year that isn't four digits, or a reply over 16 MB.
 - The last known entries never expire, and belong to the folder and not to the URL. So each
   organization needs its own `LAPSE_DATA`. Only their owner can read the files, and they hold no token.
+- Runs take turns to read and save each provider. One that can't get its turn within a minute still
+  reads the provider and prints the report, but saves nothing for it, and says so.
 - A damaged file of entries is reported when it's needed, and replaced by the next whole answer.

@@ -14,7 +14,7 @@ import ./sources { consult }
 data Options is cli.Cli {}
 
 // The saved entries are only read and written by `consult`, whose claims say when.
-claim never uses files except [Memory.save, Memory.load]
+claim never uses files except [Memory.wait_for_turn, Memory.save, Memory.load]
 claim never uses Memory.save except [consult]
 
 fn patient(api: web.Client) -> web.Client {

@@ -276,6 +276,23 @@ test "a slow run doesn't put back entries that a later run has replaced" {
   })
 }
 
+test "a run that's stuck doesn't hold back another's report" {
+  with_providers(() => {
+    set_peer_behavior("host", Behavior { delay: 8s })
+    stuck = start_command("")
+    wait(1s)
+    stuck.signal(:stop)
+    set_peer("host", :ok)
+    run = run_command("")
+    expect run.exit_code == 1
+    expect run.stdout.contains("The host lists 1 subscription.\n  Its entries couldn't be saved: ")
+    expect run.stdout.contains("mailbox ann@harbor.org: needs domain harbor.org")
+
+    stuck.signal(:kill)
+    expect run_command("") == CommandResult { stdout: full_report }
+  })
+}
+
 test "with nothing saved, the report says nothing of what an unread provider has" {
   with_providers(() => {
     set_peer("host", :down)

@@ -17,16 +17,29 @@ pub fn Memory.from_settings() -> Memory {
 
 fn Memory.file(self, provider: Provider) -> Path { "{@folder}/{provider.name}.json" }
 
-pub fn Memory.save(self, provider: Provider, snapshot: Snapshot) {
+// Runs take turns to read a provider and save its answer. Otherwise a slow one could put back
+// entries that a later one had replaced. A turn lasts until it's dropped.
+pub type Turn = held(io.Lock) | missed(io.Error)
+
+// This gives up after a minute, so that a run that's stuck can't hold back another's report.
+pub fn Memory.wait_for_turn(self, provider: Provider) -> Turn {
+  claim if result is :held(_) { io.lock returned _ }
+  claim never uses files except [io.make_private_folders, io.lock]
+
+  io.make_private_folders(@folder) catch e { return :missed(e) }
+  :held(io.lock("{@folder}/{provider.name}.lock", wait: 1m) catch e { return :missed(e) })
+}
+
+pub fn Memory.save(self, provider: Provider, snapshot: Snapshot, turn: Turn) {
   // The whole snapshot goes to the provider's own file, in one step, and no other file is changed.
   claim before io.save_private(path, saved) {
-    path == @file(provider) and json.spells(saved, snapshot)
+    turn is :held(_) and path == @file(provider) and json.spells(saved, snapshot)
   }
 
   claim if succeeds { io.save_private returned _ }
-  claim never uses files except [io.make_private_folders, io.save_private]
+  claim never uses files except [io.save_private]
 
-  io.make_private_folders(@folder)
+  if turn is :missed(reason) { fail reason }
   io.save_private(@file(provider), json.encode(snapshot))
 }
 

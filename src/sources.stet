@@ -53,7 +53,7 @@ fn recall(provider: Provider, memory: Memory, why: Str) -> Knowledge {
 
 fn learn(provider: Provider, api: web.Client, memory: Memory) -> Knowledge {
   // The last known entries are only ever replaced by a whole answer from the same provider.
-  claim before Memory.save(_, saved_as, saved) {
+  claim before Memory.save(_, saved_as, saved, _) {
     any fetch(asked, _) returned fetched { asked == saved_as and fetched == saved }
   }
 
@@ -79,8 +79,12 @@ fn learn(provider: Provider, api: web.Client, memory: Memory) -> Knowledge {
     if loaded is some(saved) { result is :last_known(listed, _) and listed == saved }
   }
 
+  // The turn is taken before the provider is asked, so answers are saved in the order they came.
+  claim before fetch(asked, _) { Memory.wait_for_turn(memory, asked) called }
+
+  turn = memory.wait_for_turn(provider)
   snapshot = fetch(provider, api) catch e { return recall(provider, memory, e.operator_message()) }
-  memory.save(provider, snapshot) catch e { return :current(snapshot, save_failure: "{e}") }
+  memory.save(provider, snapshot, turn) catch e { return :current(snapshot, save_failure: "{e}") }
   :current(snapshot, save_failure: none)
 }
 
