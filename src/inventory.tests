@@ -24,6 +24,14 @@ test "a mailbox needs both its plan and its domain, however they're spelled" {
   expect chain(by_plan, :mailbox, "ann@harbor.org") == ["Mail", "ann@harbor.org"]
 }
 
+test "a name with an accent is the same as its xn-- form" {
+  spellings = ["bücher.org", "xn--bcher-kva.org", "bu\u{308}cher.org"]
+  plan = Plan { name: "Mail", mailboxes: [Mailbox { address: "ann@{each(spellings)}" }] }
+  inventory = inventory_of([hosting(plan, late), domain(each(spellings), early)])
+  expect inventory.gaps == Set.of(reminder_gaps)
+  expect chain(inventory, :mailbox, "ann@bücher.org") == ["bücher.org", "ann@bücher.org"]
+}
+
 test "a website needs the domain that it's under, and not one that only ends the same way" {
   plan = Plan { name: "Web", websites: ["give.harbor.org", "safeharbor.org"] }
   inventory = inventory_of([domain("harbor.org", early), hosting(plan, late)])
