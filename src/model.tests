@@ -11,11 +11,13 @@ import ./sources { Knowledge, Source }
 // ## Drawn accounts
 // There are few names and dates, so that they often meet and tie.
 
-table Host | listed: Str | printed: Str {
-  a        | "a.org"     | "a.org"
-  a_upper  | "A.Org."    | "a.org"
-  under_a  | "www.a.org" | "www.a.org"
-  b        | "ba.org"    | "ba.org"
+table Host | listed: Str       | printed: Str {
+  a        | "a.org"           | "a.org"
+  a_upper  | "A.Org."          | "a.org"
+  under_a  | "www.a.org"       | "www.a.org"
+  b        | "ba.org"          | "ba.org"
+  accented | "bu\u{308}.a.org" | "bü.a.org"
+  encoded  | "XN--B-EHA.a.org" | "bü.a.org"
 }
 
 data Address { is_ann: Bool, host: Host }
