@@ -34,8 +34,8 @@
 - A website, mailbox or DNS zone needs every plan that lists it, and every domain and DNS zone that
   its name is in. A forwarder also needs its target.
 - An address that isn't one of the host's mailboxes still needs its domain, and is named as unchecked.
-- Names are compared without case or a final dot. `ann+x@` isn't matched with `ann@`, nor a Unicode
-  domain with its `xn--` form, so those are named as unchecked.
+- Names are compared without case or a final dot. `xn--bcher-kva.org` is `bücher.org`, and is printed
+  that way. `ann+x@` isn't matched with `ann@`, so it's named as unchecked.
 - Reminders need a safer address if theirs stops no later than a subscription that they're about.
   That's due by the renewal date of whatever takes the address down.
 - If two lapses stop a service on the same day, either may be given as the reason, and may set the

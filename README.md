@@ -75,8 +75,8 @@ Each of these holds for any accounts, provided that the run finishes without a p
   needs its plan, and each listed domain and zone that it's in. Forwarded mail and reminders need
   their mailbox, or else its domain and zone. No other lapse or dependency is recorded. A service
   never outlasts its own lapse or something it depends on, and only stops if a chain of dependencies
-  leads to it from a lapse. How names are spelled for comparing (case, spaces and a final dot) is
-  only tested.
+  leads to it from a lapse. How names are spelled for comparing (case, spaces, accents, `xn--` forms
+  and a final dot) is only tested.
 - **Actions.** They're in date order, and none is due after a stop that it's meant to prevent. Every
   lapse has one. A new card covers just the lapses that the old one's expiry causes at that provider,
   and a renewal by hand just that subscription's other lapses. Each is listed once, is due on its

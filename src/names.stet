@@ -1,9 +1,22 @@
 // Host names and email addresses, which two providers may spell differently.
 import unicode
+import ./punycode
 
-pub fn canonical(name: Str) -> Text { unicode.lower(unicode.trim(name).trim_suffix(".")) }
+// Returns the one spelling by which a name is compared and printed.
+pub fn canonical(name: Str) -> Text {
+  lower = unicode.lower(unicode.trim(name).trim_suffix("."))
+  unicode.nfc(match lower.cut_last('@') {
+    (user, some(host)) => "{user}@{readable(host)}"
+    (host, none) => readable(host)
+  })
+}
+
+fn readable(host: Str) -> Text {
+  host.split('.').map(label => punycode.decode(label) else "{label}").join(".")
+}
 
 expect canonical(" Ann@Harbor.ORG. ") == "ann@harbor.org"
+expect canonical("xn--p1ai@xn--p1ai") == "xn--p1ai@рф"
 
 // Returns the part of an address that follows the @.
 pub fn mail_host(address: Str) -> Str {

@@ -18,7 +18,10 @@ test "every spelling of a host name comes to the one that people read" (
   labels = [first, second].map(label => "x{label.map(at => "{letters[at]}").join("")}x")
   host = "{labels.join(".")}.org"
   ascii = in_ascii(host)
-  expect ascii.is_ascii()
+
+  // A label with hyphens in its third and fourth places is reserved, and has no xn-- form.
+  expect ascii.is_ascii() or labels.any(label => label.char_list() is [_, _, '-', '-', ..])
+
   for spelling in [host, unicode.nfd(host), ascii, ascii.upper_ascii()] {
     expect canonical(spelling) == host
     expect canonical(" Ann@{spelling}.") == "ann@{host}"
