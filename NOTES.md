@@ -9,6 +9,26 @@
   the grace period.
 - **Does a service depend on the address that gets its reminders?** Here it doesn't: losing the
   address loses the warnings, and not the service. Moving those reminders is an action of its own.
+- **Should later renewals by hand be listed?** Here only the next one is, and it's counted as lasting.
+  So an action in July may save a website "if you also do 1", where 1 only pays for a month in
+  January. The other way is to list every such renewal up to some horizon, or to advise turning on
+  automatic renewal.
+- **Should moving reminders count on a grace period?** Here it's due by the renewal date of the lapse
+  that stops the address first, even if another that the address needs is due sooner and has more
+  grace. In a tie, the order of a provider's list picks the lapse, which can shift the date by weeks.
+  The other way is the earliest renewal date of anything that the address needs.
+- **Should the last known entries belong to the URL?** Here they belong to the folder, so that they
+  survive a change of address. But if two organizations share a folder, one can be shown the other's
+  entries while its provider is down.
+- **Is an empty account believed?** Here it is, so a provider that wrongly answers with no entries
+  erases the last known ones. The other way is to keep vanished entries listed, with their age.
+- **Should one malformed entry keep the rest from being read?** Here it does, so with nothing saved,
+  one domain without a date hides them all. The other way is to name just that one as unchecked.
+- **How does the host deliver mail?** Here `ann+x@` isn't `ann@`, and a blank address isn't one that
+  was left out. Both are named as unchecked, and neither is tied to a mail plan. Mailboxes that forward
+  to each other in a circle are taken to keep a copy, and get no warning.
+- **Should DNS that neither provider serves be named as unchecked?** Here it isn't, since a registrar
+  often serves it with the domain. If a third company does, its bill isn't mentioned.
 
 ## Rules that must always hold
 1. An automatic renewal is trusted only if its card is valid on the charging date.
@@ -28,7 +48,7 @@
   its day has passed.
 - A card that the account doesn't list counts as no card. Of two with one id, the earlier expiry counts.
 - A card that both providers hold has to be replaced at each, before the first charge it would miss.
-- Only the next renewal by hand is listed, and not those of later years.
+- Only the next renewal by hand is listed, even if later ones are overdue too.
 - There's no horizon. Every card expires, so every service is listed, unless it's paid past 9999.
 - What's overdue, or has already stopped, stays on the list for as long as its provider lists it.
 - A website, mailbox or DNS zone needs every plan that lists it, and every domain and DNS zone that

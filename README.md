@@ -11,6 +11,7 @@ action would save. It changes nothing at either provider. Here's a part of a rep
          2027-05-17  mailbox tickets@gala.example (if you also do 1)
 
 "If you also do 1" means that the mailbox stops by that day anyway, unless action 1 is taken too.
+Only the next renewal by hand is listed, so run the command again after you've paid one.
 
 ## Running it
 Build it, and try it on a made-up nonprofit:
@@ -67,10 +68,12 @@ Each of these holds for any accounts, provided that the run finishes without a p
 - **Reading the accounts.** If a provider is read, every domain or plan in its replies becomes a
   subscription, and none is made up. Each has its own dates, reminder address and hosted names, and
   is charged to the card that it names. There are as many domains as each page's `total` says. That
-  a good reply is accepted, which paths are asked for, and the JSON's field names are only tested.
+  none is missed if the list changes between pages, that a good reply is accepted, which paths are
+  asked for, and the JSON's field names are only tested.
 - **Renewals.** An automatic renewal is trusted only if its card is valid on the charging date, and
-  a card is valid through its expiry month. A charge that was already past when its account was read
-  is never trusted. No other renewal is called a lapse, and the cause that a lapse records is true.
+  a card is valid through its expiry month. If a charge was already past when its account was read,
+  the next renewal is a lapse. No other renewal is called one, and the cause that a lapse records is
+  true.
 - **Dependencies.** Every lapse of every subscription is collected. A website, DNS zone or mailbox
   needs its plan, and each listed domain and zone that it's in. Forwarded mail and reminders need
   their mailbox, or else its domain and zone. No other lapse or dependency is recorded. A service
@@ -87,7 +90,8 @@ Each of these holds for any accounts, provided that the run finishes without a p
   them. A whole answer is always saved, or the failure is recorded, and nothing else is ever saved.
   If a provider can't be read and its file can be, the entries in the file are used, and a file reads
   back just as it was saved. That the two providers' files differ, that the time of reading is
-  right, and that the files survive crashes and simultaneous runs are only tested.
+  right, that the files survive crashes, and that runs which overlap keep the latest answer are only
+  tested.
 - **The report.** It's made from both providers' entries, current or last known. It has a line for
   every service that stops, and for every domain or address that's needed and isn't listed. Those
   lines give the age of a service whose provider's entries are the last known. A provider that
@@ -103,6 +107,7 @@ The claims and the code share three small helpers, which are only tested: `Subsc
 - src/model.tests compares the printed report with a plain model, on drawn accounts that are current,
   last known or missing. It covers every stop, reason, age, action and unchecked name.
 - src/main.tests runs the command against fake providers, with failed calls, half answers, damaged
-  files, a full disk, crashes, power cuts and simultaneous runs.
+  files, a full disk, crashes, power cuts, simultaneous runs and accounts that change as they're read.
+- src/names.tests draws host names in several alphabets, and compares their spellings.
 - test/large_accounts.py runs the built program on 2,000 domains and 2,000 plans.
 - Dates and numbers from a provider or a saved file are checked as they're read.
