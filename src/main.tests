@@ -402,6 +402,7 @@ test "however runs overlap, each provider's latest answer is the one that's kept
   pauses: [Few; 3],
   seconds: [Few; 12],
 ) with Peers = SlowProviders {} {
+  set_time_limit(120s)
   with_providers(() => {
     Peers.seconds = seconds.map(delay => delay)
     runs = pauses.map(pause => {
