@@ -2,8 +2,8 @@
 import tasks
 import server/scenarios {
   Behavior, CommandResult, FakeResponse, PeerRequest, PeerResponse, Peers, checkpoint, peer_address,
-  move_clock, read_file, run_command, set_disk_fault, set_peer, set_peer_behavior, start_command,
-  wait, write_file,
+  move_clock, read_file, remove_file, run_command, set_disk_fault, set_peer, set_peer_behavior,
+  start_command, wait, write_file,
 }
 
 with scenarios
@@ -416,5 +416,78 @@ test "however runs overlap, each provider's latest answer is the one that's kept
     report = run_command("").stdout
     expect report.contains("Visa 4242 (expiry 2033-05)")
     expect report.contains("Amex 0005 (expiry 2033-09)")
+  })
+}
+
+// ## Lists with entries missing or malformed
+// These tests begin on 2027-01-07.
+
+// Serves these entries, each of which is JSON. The registrar has two to a page.
+shared type Lists {
+  domains: List<Text> = [domain_entry("a.org")],
+  plans: List<Text> = [plan_entry("Web")],
+}
+
+fn domain_entry(name: Str) -> Text {
+  "\{\"name\": \"{name}\", "
+    + `"expires_on": "2027-07-26", "period_years": 1, "auto_renew": true, "card_id": "v",`
+    + `"charge_days_before": 14, "grace_days": 10}`
+}
+
+fn plan_entry(name: Str) -> Text {
+  "\{\"name\": \"{name}\", "
+    + `"id": "1", "renews_on": "2027-01-12", "cycle_months": 1, "auto_renew": false,`
+    + `"charge_days_before": 0, "grace_days": 7,`
+    + `"dns_zones": [], "websites": ["a.org"], "mailboxes": []}`
+}
+
+Lists is Peers {
+  fn respond(edit self, request: PeerRequest) -> FakeResponse {
+    body: Text = match request.route[1][..] {
+      "account" => `{"contact_email": "ann@mail.example", "cards": [`
+        + `{"id": "v", "brand": "Visa", "last4": "4242", "exp_year": 2027, "exp_month": 6}]}`
+      "billing" => `{"billing_email": "ann@mail.example", "payment_methods": []}`
+      "domains" => {
+        page = request.query["page"].to_int() else panic("a page has a number")
+        entries = @domains[min(2 * page - 2, @domains.size)..].first_items(2)
+        "\{\"total\": {@domains.size}, \"domains\": [{entries.join(", ")}]\}"
+      }
+      else => "\{\"plans\": [{@plans.join(", ")}]\}"
+    }
+
+    FakeResponse { body }
+  }
+}
+
+fn in_january(scene: fn()) {
+  with_providers(() => {
+    move_clock(24h * -53)
+    scene()
+  })
+}
+
+test "an empty list doesn't erase the last known entries, until their file is removed"
+    with Peers = Lists {} {
+  (provider, stop) = each(
+    ("registrar", "2027-08-05 (in 207 days)\n  domain a.org [3 days old]: "),
+    ("host", "2027-01-19 (in 9 days)\n  plan Web #1 [3 days old]: "),
+  )
+  in_january(() => {
+    expect run_command("").exit_code == 0
+    file = "saved/{provider}.json"
+    saved = read_file(file)
+    move_clock(72h)
+    if provider == "registrar" { Peers.domains = [] } else { Peers.plans = [] }
+    run = run_command("")
+    expect run.exit_code == 1 and run.stdout.contains(stop) and read_file(file) == saved
+    expect run.stdout.contains(
+      "The {provider} couldn't be read: it listed nothing. "
+        + "If the account really is empty, remove {file}\n"
+    )
+
+    remove_file(file)
+    believed = run_command("")
+    expect believed.exit_code == 0
+    expect believed.stdout.contains("The {provider} lists 0 subscriptions.\n")
   })
 }
