@@ -491,3 +491,49 @@ test "an empty list doesn't erase the last known entries, until their file is re
     expect believed.stdout.contains("The {provider} lists 0 subscriptions.\n")
   })
 }
+
+type EntryCount = Int where 0 <= it <= 3
+data Answer { count: EntryCount, is_down: Bool }
+
+// The names of the domains and plans that a report says will stop.
+fn subscriptions_in(report: Str) -> List<Text> {
+  report.lines()
+    .filter_map(line => {
+      rest = try (line.strip_prefix("  domain ") else line.strip_prefix("  plan "))
+      "{rest.cut(':').0.cut(' ').0}"
+    })
+    .sorted()
+}
+
+test "whatever the providers answer, entries only leave the report for a list that has others" (
+  answers: [Answer; 4],
+) with Peers = Lists {} {
+  set_time_limit(120s)
+  in_january(() => {
+    var known = List<Text>()
+    for round, answer in answers {
+      names = List.filled_by(answer.count, at => "n{round}{at}.org")
+      Peers.domains = names.map(name => domain_entry(name))
+      Peers.plans = names.map(name => plan_entry(name))
+      for provider in ["registrar", "host"] {
+        set_peer(provider, if answer.is_down { :status(401) } else { :ok })
+      }
+
+      is_believed = not answer.is_down and (answer.count > 0 or known.is_empty())
+      if is_believed { known = names }
+      run = run_command("")
+      expect run.exit_code == if is_believed { 0 } else { 1 }
+      expect subscriptions_in(run.stdout) == (known + known).sorted()
+    }
+  })
+}
+
+test "nor does a crash or a failing disk let an empty list replace them" with Peers = Lists {} {
+  in_january(() => {
+    _ = run_command("")
+    Peers.domains = []
+    Peers.plans = []
+    _ = simulate(() => run_command(""))
+    expect subscriptions_in(run_command("").stdout) == ["Web", "a.org"]
+  })
+}
