@@ -20,8 +20,6 @@
 - **Should the last known entries belong to the URL?** Here they belong to the folder, so that they
   survive a change of address. But if two organizations share a folder, one can be shown the other's
   entries while its provider is down.
-- **Is an empty account believed?** Here it is, so a provider that wrongly answers with no entries
-  erases the last known ones. The other way is to keep vanished entries listed, with their age.
 - **Should one malformed entry keep the rest from being read?** Here it does, so with nothing saved,
   one domain without a date hides them all. The other way is to name just that one as unchecked.
 - **How does the host deliver mail?** Here `ann+x@` isn't `ann@`, and a blank address isn't one that
@@ -37,6 +35,7 @@
 4. The actions are in date order, and none is dated after the stop that it's meant to prevent.
 5. Each action lists everything that it would save, and nothing else.
 6. What the command couldn't check is named, and never passed off as safe.
+7. An empty answer never replaces last known entries.
 
 ## Other rules
 - Days are in UTC. `expires_on` and `renews_on` are the first day that isn't paid for, and a stop
@@ -68,4 +67,5 @@
   organization needs its own `LAPSE_DATA`. Only their owner can read the files, and they hold no token.
 - Runs take turns to read and save each provider. One that can't get its turn within a minute still
   reads the provider and prints the report, but saves nothing for it, and says so.
-- A damaged file of entries is reported when it's needed, and replaced by the next whole answer.
+- A damaged file of entries is reported when it's needed, and replaced by the next whole answer, even
+  an empty one. A file that the disk won't give may still have entries, so an empty list leaves it be.

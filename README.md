@@ -28,6 +28,9 @@ For your own accounts, set these and run `out/lapse`.
 | `LAPSE_DATA` | The folder for the last known entries. By default it's `lapse` in `$XDG_STATE_HOME` or `~/.local/state` |
 
 If a provider can't be read, its last known entries stay on the list, marked as in `[3 days old]`.
+An empty list counts as not reaching a provider whose last known list has entries, and the report says
+which file to remove if the account really is empty. Any other whole list is believed, even a shorter
+one, so an entry that a provider wrongly leaves out of it is dropped with no warning.
 
 The exit code is 0 if both providers were read and their entries saved, 1 if the report was printed
 without that, 2 for a wrong setting, and 3 if the report couldn't be printed.
@@ -87,7 +90,8 @@ Each of these holds for any accounts, provided that the run finishes without a p
   be moved exactly if their address stops no later than a lapse that they'd warn of. How the actions
   are printed, with "if you also do", is only tested.
 - **Last known entries.** Entries are called current only if that provider has just answered with
-  them. A whole answer is always saved, or the failure is recorded, and nothing else is ever saved.
+  them. An empty list is saved only if the file was just found to be missing, damaged or without
+  entries. Any other whole answer is saved, or the failure is recorded, and nothing else ever is.
   If a provider can't be read and its file can be, the entries in the file are used, and a file reads
   back just as it was saved. That the two providers' files differ, that the time of reading is
   right, that the files survive crashes, and that runs which overlap keep the latest answer are only

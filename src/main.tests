@@ -2,8 +2,8 @@
 import tasks
 import server/scenarios {
   Behavior, CommandResult, FakeResponse, PeerRequest, PeerResponse, Peers, checkpoint, peer_address,
-  move_clock, read_file, remove_file, run_command, set_disk_fault, set_peer, set_peer_behavior,
-  start_command, wait, write_file,
+  main_host, move_clock, read_file, remove_file, run_command, set_disk_fault, set_peer,
+  set_peer_behavior, start_command, wait, write_file,
 }
 
 with scenarios
@@ -535,5 +535,24 @@ test "nor does a crash or a failing disk let an empty list replace them" with Pe
     Peers.plans = []
     _ = simulate(() => run_command(""))
     expect subscriptions_in(run_command("").stdout) == ["Web", "a.org"]
+  })
+}
+
+test "an empty list replaces a damaged file, but not one that can't be opened"
+    with Peers = Lists {} {
+  in_january(() => {
+    _ = run_command("")
+    Peers.plans = []
+    main_host().edit_disk(disk => disk.denied = ["saved/host.json"])
+    run = run_command("")
+    expect run.exit_code == 1
+      and run.stdout.contains("The host couldn't be read: it listed nothing")
+    expect run.stdout.contains("Nor could its saved entries: ")
+
+    main_host().edit_disk(disk => disk.denied = [])
+    expect subscriptions_in(run_command("").stdout) == ["Web", "a.org"]
+
+    write_file("saved/host.json", `{"read_at": "2027`)
+    expect run_command("").exit_code == 0
   })
 }

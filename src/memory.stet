@@ -15,7 +15,7 @@ pub fn Memory.from_settings() -> Memory {
   Memory { folder }
 }
 
-fn Memory.file(self, provider: Provider) -> Path { "{@folder}/{provider.name}.json" }
+pub fn Memory.file(self, provider: Provider) -> Path { "{@folder}/{provider.name}.json" }
 
 // Runs take turns to read a provider and save its answer. Otherwise a slow one could put back
 // entries that a later one had replaced. A turn lasts until it's dropped.

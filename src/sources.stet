@@ -1,4 +1,6 @@
 // Finds out what can be known of each provider's account.
+import io
+import json
 import web
 import ./accounts { Snapshot }
 import ./host
@@ -51,21 +53,52 @@ fn recall(provider: Provider, memory: Memory, why: Str) -> Knowledge {
   :last_known(saved else return :nothing(why, load_failure: none), why)
 }
 
+spec fn has_entries(saved: Snapshot?) -> Bool {
+  saved is some(known) and not known.subscriptions.is_empty()
+}
+
+// Returns none if an empty list can be believed, since it would replace no entries. A damaged file
+// has none to lose, but one that the disk won't give may have.
+fn instead_of_empty(provider: Provider, memory: Memory) -> Knowledge? {
+  why = "it listed nothing. If the account really is empty, remove {memory.file(provider)}"
+  saved = try (memory.load(provider) catch e {
+    return match e {
+      json.Error(_) => none
+      io.Error(failure) => :nothing(why, load_failure: "{failure}")
+    }
+  })
+
+  if saved.subscriptions.is_empty() { none } else { :last_known(saved, why) }
+}
+
 fn learn(provider: Provider, api: web.Client, memory: Memory) -> Knowledge {
   // The last known entries are only ever replaced by a whole answer from the same provider.
   claim before Memory.save(_, saved_as, saved, _) {
     any fetch(asked, _) returned fetched { asked == saved_as and fetched == saved }
   }
 
-  // A whole answer is always listed as current, and saved. If saving it fails, that's reported.
-  claim fetch(provider, api) called
-  claim every fetch(_, _) returned fetched {
-    result is :current(listed, save_failure)
-      and listed == fetched
-      and (save_failure is none) == (Memory.save(memory, provider, fetched) returned _)
+  // An empty list is only saved once the file has been seen to have no entries to lose.
+  claim before Memory.save(_, _, saved, _) {
+    not saved.subscriptions.is_empty()
+      or Memory.load(memory, provider) failed json.Error { .. }
+      or any Memory.load(_, loaded_as) returned loaded {
+        loaded_as == provider and not has_entries(loaded)
+      }
   }
 
-  claim after fetch(_, _) returned fetched { Memory.save(memory, provider, fetched) called }
+  // Any other whole answer is listed as current, and saved. If saving it fails, that's reported.
+  claim fetch(provider, api) called
+  claim after fetch(_, _) returned fetched {
+    if result is :current(listed, save_failure) {
+      listed == fetched
+        and Memory.save(memory, provider, fetched) called
+        and (save_failure is none) == (Memory.save(memory, provider, fetched) returned _)
+    } else {
+      fetched.subscriptions.is_empty()
+        and (Memory.load(memory, provider) failed io.Error { .. }
+          or (result is :last_known(known, _) and not known.subscriptions.is_empty()))
+    }
+  }
 
   // Entries are current only if they were just read. Otherwise they're what was saved, if any were.
   claim match result {
@@ -76,7 +109,9 @@ fn learn(provider: Provider, api: web.Client, memory: Memory) -> Knowledge {
   }
 
   claim every Memory.load(_, _) returned loaded {
-    if loaded is some(saved) { result is :last_known(listed, _) and listed == saved }
+    if loaded is some(saved) and (not saved.subscriptions.is_empty() or fetch failed _) {
+      result is :last_known(listed, _) and listed == saved
+    }
   }
 
   // The turn is taken before the provider is asked, so answers are saved in the order they came.
@@ -84,6 +119,10 @@ fn learn(provider: Provider, api: web.Client, memory: Memory) -> Knowledge {
 
   turn = memory.wait_for_turn(provider)
   snapshot = fetch(provider, api) catch e { return recall(provider, memory, e.operator_message()) }
+  if snapshot.subscriptions.is_empty() and instead_of_empty(provider, memory) is some(kept) {
+    return kept
+  }
+
   memory.save(provider, snapshot, turn) catch e { return :current(snapshot, save_failure: "{e}") }
   :current(snapshot, save_failure: none)
 }
