@@ -1,4 +1,5 @@
 import ./accounts { Mailbox, Plan, Subscription }
+import ./billing { Payment, Terms }
 import ./samples { card, date, domain, hosting, yearly }
 import ./services { Provider }
 
@@ -72,6 +73,41 @@ test "a charge that fails today is urgent" {
   report = text([current(:registrar, [domain("a.org", terms)])], now)
   expect report.contains("1. NOW, since it was needed before 2027-01-07 (today): replace Visa c1")
   expect report.contains("pay what's owed")
+}
+
+// A domain whose card expires in June, and a plan with these terms that has its website.
+fn report_with_plan(renews_on: Str, months: billing.TermMonths, payment: Payment) -> Text {
+  by_card = Terms { ..yearly("2027-07-26", :automatic(card("2027-06"))), charge_days_before: 14 }
+  terms = Terms { ..yearly(renews_on, payment), months, grace_days: 7 }
+  plan = hosting(Plan { name: "Web #1", websites: ["a.org"] }, terms)
+  text([current(:registrar, [domain("a.org", by_card)]), current(:host, [plan])], now)
+}
+
+test "what doesn't renew by itself is said to be due again, and to need paying every time" {
+  report = report_with_plan("2027-01-12", 1, each(Payment.manual, Payment.no_card))
+  expect report.contains(
+    "\n1. Before 2027-01-12 (in 5 days): renew plan Web #1 by hand.\n"
+      + "   It's due again on 2027-02-12, and each term after that, unless it's made automatic.\n"
+      + "   This saves"
+  )
+
+  expect report.contains("\n2. Before 2027-07-12 (in 186 days): replace Visa c1")
+  expect report.contains("2027-08-05  website a.org (if you also do 1 every time)\n")
+}
+
+test "one payment is enough if it lasts past the line's date, counting its grace period" {
+  (renews_on, again, condition) =
+    each(("2027-01-29", "2027-07-29", "1 every time"), ("2027-01-30", "2027-07-30", "1"))
+  report = report_with_plan(renews_on, 6, :manual)
+  expect report.contains("It's due again on {again},")
+  expect report.contains("2027-08-05  website a.org (if you also do {condition})\n")
+}
+
+test "a missed charge only has to be paid once" {
+  report = report_with_plan("2027-01-05", 1, :automatic(card("2029-12")))
+  expect report.contains("1. NOW, since it was needed before 2027-01-05 (2 days ago): renew plan")
+  expect not report.contains("due again")
+  expect report.contains("2027-08-05  website a.org (if you also do 1)\n")
 }
 
 test "a provider's text can't forge a line or control the terminal" {
