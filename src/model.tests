@@ -121,6 +121,8 @@ data Failure { service: Text, why: Text, remedy: Text, act_by: Int, due: Int, st
 
 data Model {
   failures: List<Failure> = [],
+  // For what never renews by itself, the failure that follows if it's paid just once.
+  repeats: List<Failure> = [],
   needs: List<(Text, Text)> = [],
   reminders: List<(Text, Text)> = [],
   unchecked: Set<Text> = Set(),
@@ -152,6 +154,8 @@ fn Model.add_bill(edit self, service: Str, bill: Bill, provider: Str, reading: R
         "has no card to charge"
       }
 
+      again: Int = (terms.renews_on.plus_months(terms.months) else panic("in range")).day_number()
+      @repeats.push(Failure { ..by_hand, due: again, stops: again + terms.grace_days })
       return @failures.push(Failure { ..by_hand, why: "it's due on {written(due)}, and {problem}" })
     }
 
@@ -390,12 +394,20 @@ fn Model.expect_rescue(self, action: Printed, all: [Printed]) -> Int {
     details.push("A charge to it may have failed already, so pay what's owed too.")
   }
 
+  if @repeats.filter(it => it.remedy == action.task).map(it => it.due).min() is some(again) {
+    details.push(
+      "It's due again on {written(again)}, and each term after that, unless it's made automatic."
+    )
+    expect action.details.first() == details.last()
+  }
+
   at_risk = all.map(other => @stops_without(other.task))
   for service, day in @stops_without(action.task) {
     var also = List<Text>()
     for at, other in all {
       if other != action and at_risk[at].get(service) is some(stop) and stop <= day {
-        also.push("{at + 1}")
+        stops_again = @repeats.any(it => it.remedy == other.task and it.stops <= day)
+        also.push(if stops_again { "{at + 1} every time" } else { "{at + 1}" })
       }
     }
 
