@@ -9,10 +9,6 @@
   the grace period.
 - **Does a service depend on the address that gets its reminders?** Here it doesn't: losing the
   address loses the warnings, and not the service. Moving those reminders is an action of its own.
-- **Should later renewals by hand be listed?** Here only the next one is, and it's counted as lasting.
-  So an action in July may save a website "if you also do 1", where 1 only pays for a month in
-  January. The other way is to list every such renewal up to some horizon, or to advise turning on
-  automatic renewal.
 - **Should moving reminders count on a grace period?** Here it's due by the renewal date of the lapse
   that stops the address first, even if another that the address needs is due sooner and has more
   grace. In a tie, the order of a provider's list picks the lapse, which can shift the date by weeks.
@@ -36,6 +32,7 @@
 5. Each action lists everything that it would save, and nothing else.
 6. What the command couldn't check is named, and never passed off as safe.
 7. An empty answer never replaces last known entries.
+8. What never renews by itself is never shown as needing just one payment.
 
 ## Other rules
 - Days are in UTC. `expires_on` and `renews_on` are the first day that isn't paid for, and a stop
@@ -47,7 +44,8 @@
   its day has passed.
 - A card that the account doesn't list counts as no card. Of two with one id, the earlier expiry counts.
 - A card that both providers hold has to be replaced at each, before the first charge it would miss.
-- Only the next renewal by hand is listed, even if later ones are overdue too.
+- Only the next renewal by hand is an action, even if later ones are overdue too. If it isn't
+  automatic, or has no card, the action gives the following renewal's date as well.
 - There's no horizon. Every card expires, so every service is listed, unless it's paid past 9999.
 - What's overdue, or has already stopped, stays on the list for as long as its provider lists it.
 - A website, mailbox or DNS zone needs every plan that lists it, and every domain and DNS zone that

@@ -11,7 +11,9 @@ action would save. It changes nothing at either provider. Here's a part of a rep
          2027-05-17  mailbox tickets@gala.example (if you also do 1)
 
 "If you also do 1" means that the mailbox stops by that day anyway, unless action 1 is taken too.
-Only the next renewal by hand is listed, so run the command again after you've paid one.
+Something that isn't automatic, or has no card, has to be renewed by hand each term. Only the next
+renewal is an action, and it says when the one after that is due. It's written `1 every time` where,
+paid only once, its subscription would have stopped again by that line's date, grace period included.
 
 ## Running it
 Build it, and try it on a made-up nonprofit:
@@ -76,7 +78,7 @@ Each of these holds for any accounts, provided that the run finishes without a p
 - **Renewals.** An automatic renewal is trusted only if its card is valid on the charging date, and
   a card is valid through its expiry month. If a charge was already past when its account was read,
   the next renewal is a lapse. No other renewal is called one, and the cause that a lapse records is
-  true.
+  true. The lapse of something that never renews by itself records the following renewal too.
 - **Dependencies.** Every lapse of every subscription is collected. A website, DNS zone or mailbox
   needs its plan, and each listed domain and zone that it's in. Forwarded mail and reminders need
   their mailbox, or else its domain and zone. No other lapse or dependency is recorded. A service
@@ -88,7 +90,7 @@ Each of these holds for any accounts, provided that the run finishes without a p
   and a renewal by hand just that subscription's other lapses. Each is listed once, is due on its
   first lapse's deadline, and saves just the services that those lapses would stop. Reminders are to
   be moved exactly if their address stops no later than a lapse that they'd warn of. How the actions
-  are printed, with "if you also do", is only tested.
+  are printed, with "due again", "if you also do" and "every time", is only tested.
 - **Last known entries.** Entries are called current only if that provider has just answered with
   them. An empty list is saved only if the file was just found to be missing, damaged or without
   entries. Any other whole answer is saved, or the failure is recorded, and nothing else ever is.

@@ -1,5 +1,5 @@
 // Turns the lapses into a list of things to do.
-import ./billing { Card }
+import ./billing { Card, Repeat }
 import ./days { Day }
 import ./dependencies { Stop, Stops, Threat, stops_by }
 import ./inventory { Inventory, is_sound }
@@ -14,9 +14,20 @@ pub data LostReminders { mail: Service, stop: Stop, about: List<Service> }
 // `saves` is what would stop if every other action were taken and this one weren't.
 pub data Rescue { remedy: Remedy, threats: List<Threat>, saves: Stops }
 
+// Empty unless it pays for something that never renews by itself. There's more than one only if the
+// host lists a plan twice.
+pub fn Rescue.repeats(self) -> List<Repeat> {
+  if @remedy is :renew(_) { @threats.filter_map(threat => threat.lapse.repeat) } else { [] }
+}
+
 pub type Task = rescue(Rescue) | move(LostReminders)
 
 pub data Action { deadline: Day, task: Task }
+
+// Whether its subscription would have stopped again by this day, if it were paid only once.
+pub fn Action.wears_off_by(self, day: Day) -> Bool {
+  @task is :rescue(rescue) and rescue.repeats().any(repeat => repeat.stops <= day)
+}
 
 // A new card mends every lapse that the old one's expiry causes at that provider. A payment by hand
 // mends any other lapse of that one subscription.

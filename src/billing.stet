@@ -47,8 +47,11 @@ pub data Renewal { number: Size, charged: Day, due: Day, stops: Day }
 
 pub type Cause = not_automatic | no_card | charge_missed(Card) | card_expired(Card)
 
+// When something that never renews by itself is due again after one payment, and would stop again.
+pub data Repeat { due: Day, stops: Day }
+
 // A renewal that won't happen unless someone acts.
-pub data Lapse { renewal: Renewal, cause: Cause }
+pub data Lapse { renewal: Renewal, cause: Cause, repeat: Repeat? = none }
 
 // A card works through the last day of the month that's printed on it.
 pub fn Card.is_valid_on(self, day: Day) -> Bool {
@@ -77,6 +80,12 @@ pub fn Terms.renewal(self, number: Size) -> Renewal? {
   date = try @renews_on.plus_months(try number.checked_mul(@months))
   due: Day = date.day_number()
   Renewal { number, charged: due - @charge_days_before, due, stops: due + @grace_days }
+}
+
+// A renewal after 9999 has no date, but still has to be paid.
+fn Terms.repeat(self) -> Repeat {
+  due = @renewal(1)?.due else days.past_calendar
+  Repeat { due, stops: due + @grace_days }
 }
 
 fn Terms.first_renewal_without(self, card: Card, from: Size) -> Renewal? {
@@ -159,13 +168,21 @@ pub fn Terms.lapses(self, read_on: Day) -> List<Lapse> {
       and @has_cause(lapse, read_on)
   }
 
+  // What never renews by itself is due again at the following renewal, and nothing else is.
+  claim every lapse in result { (lapse.repeat is none) == (@payment is :automatic(_)) }
+  claim every lapse in result {
+    if lapse.repeat is some(repeat) and @renewal(1) is some(following) {
+      repeat.due == following.due and repeat.stops == following.stops
+    }
+  }
+
   // Whoever acts before the deadline is in time, even with no grace period.
   claim every lapse in result { lapse.deadline() <= lapse.renewal.due <= lapse.renewal.stops }
 
   next = @renewal(0) else panic("the next renewal is on `renews_on`")
   card = match @payment {
-    :manual => return [Lapse { renewal: next, cause: :not_automatic }]
-    :no_card => return [Lapse { renewal: next, cause: :no_card }]
+    :manual => return [Lapse { renewal: next, cause: :not_automatic, repeat: @repeat() }]
+    :no_card => return [Lapse { renewal: next, cause: :no_card, repeat: @repeat() }]
     :automatic(card) => card
   }
 

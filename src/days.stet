@@ -4,6 +4,9 @@ import time
 // Counts from 1970-01-01, in UTC.
 pub type Day = Int
 
+// 10000-01-01, the first day that has no date.
+pub const past_calendar: Day = 2_932_897
+
 pub fn of(moment: Moment) -> Day {
   claim if 0 <= moment.seconds() < 250_000_000_000 { result == moment.seconds() / 86_400 }
 
@@ -17,4 +20,5 @@ pub fn text(day: Day) -> Text {
 }
 
 expect text(20_825) == "2027-01-07"
+expect text(past_calendar - 1) == "9999-12-31" and text(past_calendar) == "a day after 9999"
 expect text(3_000_000) == "a day after 9999"

@@ -1,7 +1,7 @@
 // Puts the forecast into words.
 import printf
 import ./accounts { Snapshot }
-import ./actions { Action, LostReminders, Remedy, Savers }
+import ./actions { Action, LostReminders, Rescue, Savers }
 import ./billing { Card, Lapse }
 import ./days { Day }
 import ./dependencies { Stop, Stops }
@@ -228,8 +228,8 @@ fn Report.action_lines(self, needed: [Action]) -> List<Text> {
     start = "{at + 1}. {urgency} {@date(action.deadline)}"
     match action.task {
       :rescue(rescue) => {
-        lines += @remedy_lines(start, rescue.remedy, is_late)
-        lines += @saves_lines(at, rescue.saves, savers)
+        lines += @remedy_lines(start, rescue, is_late)
+        lines += @saves_lines(at, rescue.saves, needed, savers)
       }
       :move(lost) => lines += @move_lines(start, lost)
     }
@@ -238,9 +238,19 @@ fn Report.action_lines(self, needed: [Action]) -> List<Text> {
   lines
 }
 
-fn Report.remedy_lines(self, start: Str, remedy: Remedy, is_late: Bool) -> List<Text> {
-  match remedy {
-    :renew(service) => ["{start}: renew {@name(service)} by hand."]
+fn Report.remedy_lines(self, start: Str, rescue: Rescue, is_late: Bool) -> List<Text> {
+  match rescue.remedy {
+    :renew(service) => {
+      var lines: List<Text> = ["{start}: renew {@name(service)} by hand."]
+      if rescue.repeats().map(repeat => repeat.due).min() is some(due) {
+        again = days.text(due)
+        lines.push(
+          "   It's due again on {again}, and each term after that, unless it's made automatic."
+        )
+      }
+
+      lines
+    }
     :replace_card(provider, card) => {
       var lines: List<Text> = ["{start}: replace {described(card)} at the {provider.name}."]
       if is_late {
@@ -252,12 +262,21 @@ fn Report.remedy_lines(self, start: Str, remedy: Remedy, is_late: Bool) -> List<
   }
 }
 
-fn Report.saves_lines(self, at: Size, saves: Stops, savers: Savers) -> List<Text> {
+fn Report.saves_lines(
+  self,
+  at: Size,
+  saves: Stops,
+  needed: [Action],
+  savers: Savers,
+) -> List<Text> {
   var lines: List<Text> = ["   This saves, from stopping on:"]
   for (service, stop) in in_order(saves) {
     others = savers.needed_on(service, stop.day()).filter(other => other != at)
-    numbers = others.map(other => "{other + 1}").join(", ")
-    condition = if others.is_empty() { "" } else { " (if you also do {numbers})" }
+    numbers = others.map(other => {
+      if needed[other].wears_off_by(stop.day()) { "{other + 1} every time" } else { "{other + 1}" }
+    })
+
+    condition = if others.is_empty() { "" } else { " (if you also do {numbers.join(", ")})" }
     lines.push("     {days.text(stop.day())}  {@name(service)}{condition}")
   }
 

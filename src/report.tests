@@ -35,6 +35,7 @@ test "the report says what stops, why, what to do and what's unknown" {
          2027-02-11  mailbox ann@a.org
 
     2. Before 2027-03-01 (in 53 days): renew plan Mail by hand.
+       It's due again on 2028-03-01, and each term after that, unless it's made automatic.
        This saves, from stopping on:
          2027-03-11  plan Mail
          2027-03-11  website b.org
@@ -101,6 +102,10 @@ test "one payment is enough if it lasts past the line's date, counting its grace
   report = report_with_plan(renews_on, 6, :manual)
   expect report.contains("It's due again on {again},")
   expect report.contains("2027-08-05  website a.org (if you also do {condition})\n")
+}
+
+test "the following renewal is due even if it's past the end of the calendar" {
+  expect report_with_plan("9999-12-01", 1, :manual).contains("due again on a day after 9999,")
 }
 
 test "a missed charge only has to be paid once" {
