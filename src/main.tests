@@ -556,3 +556,38 @@ test "an empty list replaces a damaged file, but not one that can't be opened"
     expect run_command("").exit_code == 0
   })
 }
+
+fn without_date(domain: Str) -> Text { domain.replace(`"2027-07-26"`, "null") }
+
+test "one malformed entry doesn't hide the others" with Peers = Lists {} {
+  in_january(() => {
+    Peers.domains = [domain_entry("a.org"), without_date(domain_entry("b.org"))]
+    run = run_command("")
+    expect run.exit_code == 1
+    expect run.stdout.contains("\nThe registrar lists 2 subscriptions, and 1 couldn't be read.\n")
+    expect read_file("saved/registrar.json") is none and read_file("saved/host.json") is not none
+
+    // Apart from the heading and that line, it's the report that a.org alone would get.
+    unchecked = "  the registrar's entry 2 (b.org) couldn't be read: expires_on: is null\n"
+    expect run.stdout.cut_text("WHAT COULDN'T BE CHECKED\n").1?.contains(unchecked) == true
+    Peers.domains = [domain_entry("a.org")]
+    expect run.stdout.replace(unchecked, "").cut_text("\n\n").1
+      == run_command("").stdout.cut_text("\n\n").1
+  })
+}
+
+test "the last known entries are used in place of a list with a malformed one"
+    with Peers = Lists {} {
+  in_january(() => {
+    _ = run_command("")
+    saved = read_file("saved/registrar.json")
+    Peers.domains = [domain_entry("c.org"), without_date(domain_entry("b.org"))]
+    run = run_command("")
+    expect run.exit_code == 1 and read_file("saved/registrar.json") == saved
+    expect subscriptions_in(run.stdout) == ["Web", "a.org"] and not run.stdout.contains("b.org")
+    expect run.stdout.contains(
+      "The registrar couldn't be read: domains[1].expires_on: "
+        + "the response isn't the expected JSON: is null\n  Its entries are the last known"
+    )
+  })
+}
