@@ -591,3 +591,80 @@ test "the last known entries are used in place of a list with a malformed one"
     )
   })
 }
+
+table Flaw     | good: Str            | bad: Str                | hides_name: Bool {
+  bad_date     | "2027-0"             | "2027-2"                | false
+  bad_number   | `"grace_days": `     | `"grace_days": -`       | false
+  bad_type     | `"auto_renew": `     | `"auto_renew": 1, "x":` | false
+  left_out     | "charge_days_before" | "charge"                | false
+  no_name      | `"name": `           | `"name": 5, "x": `      | true
+  not_a_record | ""                   | ""                      | true
+}
+
+fn flawed(entry: Str, flaw: Flaw?) -> Text {
+  match flaw {
+    none => entry
+    some(:not_a_record) => "null"
+    some(other) => entry.replace(other.good, other.bad)
+  }
+}
+
+type Flaws = List<Flaw?> where it.size <= 5
+type Saved = nothing | damaged | no_entries | entries
+
+test "with no entries to fall back on, each one is either used or named, and no part is saved" (
+  flaws: Flaws,
+  saved: Saved,
+) with Peers = Lists {} {
+  set_time_limit(120s)
+  if flaws.all(flaw => flaw is none) { return }
+  files = ["saved/registrar.json", "saved/host.json"]
+  in_january(() => {
+    if saved is :no_entries {
+      Peers.domains = []
+      Peers.plans = []
+    }
+
+    if saved is not :nothing { _ = run_command("") }
+    if saved is :damaged {
+      for file in files { write_file(file, "[") }
+    }
+
+    before = files.map(file => read_file(file))
+
+    Peers.domains = []
+    Peers.plans = []
+    var good = List<Text>(), bad = List<Text>()
+    for at, flaw in flaws {
+      Peers.domains.push(flawed(domain_entry("D{at}.org"), flaw))
+      Peers.plans.push(flawed(plan_entry("P{at}"), flaw))
+      found = flaw else {
+        good += ["d{at}.org", "P{at}"]
+        continue
+      }
+
+      bad.push(
+        "  the registrar's entry {at + 1}{if found.hides_name { "" } else { " (d{at}.org)" }}"
+      )
+      bad.push("  the host's entry {at + 1}{if found.hides_name { "" } else { " (P{at} #1)" }}")
+    }
+
+    run = run_command("")
+    expect run.exit_code == 1 and files.map(file => read_file(file)) == before
+    if saved is :entries {
+      expect subscriptions_in(run.stdout) == ["Web", "a.org"]
+        and not run.stdout.contains("'s entry")
+      return
+    }
+
+    counts = "{flaws.size.with_noun("subscription")}, and {bad.size / 2} couldn't be read.\n"
+    expect run.stdout.count(" lists {counts}") == 2
+    expect run.stdout.count("Nor could its saved entries: ")
+      == if saved is :damaged { 2 } else { 0 }
+    expect subscriptions_in(run.stdout) == good.sorted()
+    unchecked = (run.stdout.cut_text("WHAT COULDN'T BE CHECKED\n").1 else "").lines()
+    named =
+      unchecked.map(line => line.cut_text(" couldn't be read: ")).filter(cut => cut.1 is not none)
+    expect named.map(cut => "{cut.0}").sorted() == bad.sorted()
+  })
+}
