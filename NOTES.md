@@ -16,8 +16,6 @@
 - **Should the last known entries belong to the URL?** Here they belong to the folder, so that they
   survive a change of address. But if two organizations share a folder, one can be shown the other's
   entries while its provider is down.
-- **Should one malformed entry keep the rest from being read?** Here it does, so with nothing saved,
-  one domain without a date hides them all. The other way is to name just that one as unchecked.
 - **How does the host deliver mail?** Here `ann+x@` isn't `ann@`, and a blank address isn't one that
   was left out. Both are named as unchecked, and neither is tied to a mail plan. Mailboxes that forward
   to each other in a circle are taken to keep a copy, and get no warning.
@@ -31,7 +29,7 @@
 4. The actions are in date order, and none is dated after the stop that it's meant to prevent.
 5. Each action lists everything that it would save, and nothing else.
 6. What the command couldn't check is named, and never passed off as safe.
-7. An empty answer never replaces last known entries.
+7. An empty or partly read answer never replaces last known entries.
 8. What never renews by itself is never shown as needing just one payment.
 
 ## Other rules
@@ -59,8 +57,12 @@
   date to move its reminders. Both lapses' actions list the service.
 - A call has 10 s, and one that may work next time is tried up to three times.
 - A refused token, a malformed reply, or pages that don't add up or that change as they're read count
-  as not reaching the provider. So does a term over 100 years, a grace period or charging lead over
-  3,650 days, a registrar's card year that isn't four digits, or a reply over 16 MB.
+  as not reaching the provider. So does a registrar's card year that isn't four digits, a reply over
+  16 MB, or a domain that's listed twice, even if one copy is malformed.
+- A domain or plan is malformed if a field is missing or of the wrong kind, its term is over 100 years,
+  or its grace period or charging lead is over 3,650 days. It's named as the report would name it, so a
+  plan has its id too, if that can be read. A blank name is left out.
+- A saved list that's empty, or whose file can't be read, isn't used in place of a partly read answer.
 - The last known entries never expire, and belong to the folder and not to the URL. So each
   organization needs its own `LAPSE_DATA`. Only their owner can read the files, and they hold no token.
 - Runs take turns to read and save each provider. One that can't get its turn within a minute still

@@ -34,6 +34,10 @@ An empty list counts as not reaching a provider whose last known list has entrie
 which file to remove if the account really is empty. Any other whole list is believed, even a shorter
 one, so an entry that a provider wrongly leaves out of it is dropped with no warning.
 
+If some domains or plans are malformed, the provider's last known entries are used. If it has none, the
+good ones are, and each bad one is named under WHAT COULDN'T BE CHECKED, by its place in the whole
+list. Either way nothing is saved for that provider, and the exit code is 1.
+
 The exit code is 0 if both providers were read and their entries saved, 1 if the report was printed
 without that, 2 for a wrong setting, and 3 if the report couldn't be printed.
 
@@ -70,11 +74,12 @@ The host:
 ## What's proved
 Each of these holds for any accounts, provided that the run finishes without a panic.
 
-- **Reading the accounts.** If a provider is read, every domain or plan in its replies becomes a
-  subscription, and none is made up. Each has its own dates, reminder address and hosted names, and
-  is charged to the card that it names. There are as many domains as each page's `total` says. That
-  none is missed if the list changes between pages, that a good reply is accepted, which paths are
-  asked for, and the JSON's field names are only tested.
+- **Reading the accounts.** If a provider is read, every well-formed domain or plan in its replies
+  becomes a subscription, the others are counted as unreadable, and none is made up. Each has its own
+  dates, reminder address and hosted names, and is charged to the card that it names. There are as
+  many domains, good and bad, as each page's `total` says. That none is missed if the list changes
+  between pages, that a good reply is accepted, a bad entry's number, name and reason, which paths
+  are asked for, and the JSON's field names are only tested.
 - **Renewals.** An automatic renewal is trusted only if its card is valid on the charging date, and
   a card is valid through its expiry month. If a charge was already past when its account was read,
   the next renewal is a lapse. No other renewal is called one, and the cause that a lapse records is
@@ -94,17 +99,17 @@ Each of these holds for any accounts, provided that the run finishes without a p
 - **Last known entries.** Entries are called current only if that provider has just answered with
   them. An empty list is saved only if the file was just found to be missing, damaged or without
   entries. Any other whole answer is saved, or the failure is recorded, and nothing else ever is.
-  If a provider can't be read and its file can be, the entries in the file are used, and a file reads
-  back just as it was saved. That the two providers' files differ, that the time of reading is
-  right, that the files survive crashes, and that runs which overlap keep the latest answer are only
-  tested.
-- **The report.** It's made from both providers' entries, current or last known. It has a line for
-  every service that stops, and for every domain or address that's needed and isn't listed. Those
-  lines give the age of a service whose provider's entries are the last known. A provider that
-  couldn't be read is named, and is called missing if it has no entries. A run that consults the
-  providers only exits with 0 if both were read and saved. The printed dates and reasons, the order
-  of the lines, the wording of an age, and which provider each kind of service belongs to are only
-  tested.
+  If a provider can't be read, or lists nothing or a malformed entry, and its file is found to have
+  entries, those are used. Otherwise a partly read answer's good entries are. A file reads back just
+  as it was saved. That the two providers' files differ, that the time of reading is right, that the
+  files survive crashes, and that runs which overlap keep the latest answer are only tested.
+- **The report.** It's made from both providers' entries, current, partly read or last known. It has
+  a line for every service that stops, and for every domain or address that's needed and isn't listed.
+  Those lines give the age of a service whose provider's entries are the last known. Each bad entry of
+  a partly read answer that's used has a line too. A provider that couldn't be read is named, and is
+  called missing if it has no entries. A run that consults the providers only exits with 0 if both
+  were read and saved. The printed dates, counts and reasons, the order of the lines, the wording of
+  an age, and which provider each kind of service belongs to are only tested.
 
 The claims and the code share three small helpers, which are only tested: `Subscription.service` and
 `Subscription.reminders`, which name a service, and `Stop.day`, which picks out its date.
@@ -112,8 +117,9 @@ The claims and the code share three small helpers, which are only tested: `Subsc
 ## What's tested, or checked as it runs
 - src/model.tests compares the printed report with a plain model, on drawn accounts that are current,
   last known or missing. It covers every stop, reason, age, action and unchecked name.
-- src/main.tests runs the command against fake providers, with failed calls, half answers, damaged
-  files, a full disk, crashes, power cuts, simultaneous runs and accounts that change as they're read.
+- src/main.tests runs the command against fake providers, with failed calls, half answers, empty lists,
+  malformed entries, damaged files, a full disk, crashes, power cuts, simultaneous runs and accounts
+  that change as they're read.
 - src/names.tests draws host names in several alphabets, and compares their spellings.
 - test/large_accounts.py runs the built program on 2,000 domains and 2,000 plans.
 - Dates and numbers from a provider or a saved file are checked as they're read.

@@ -1,9 +1,10 @@
 // The hosting company's API.
-import json { Json }
+import json { Json, RawJson }
 import time
 import web
 import ./accounts { Mailbox, Plan, Subscription }
 import ./billing { Card, DayCount, TermMonths, Terms }
+import ./entries { Entries }
 
 data PaymentMethod is Json { id: Text, label: Text, expires: time.YearMonth }
 data Account is Json { billing_email: Text, payment_methods: List<PaymentMethod> }
@@ -25,7 +26,7 @@ data HostingPlan is Json {
   mailboxes: List<HostedMailbox>,
 }
 
-data Plans is Json { plans: List<HostingPlan> }
+data Plans is Json { plans: List<RawJson> }
 
 fn PaymentMethod.card(self) -> Card {
   claim result.id == @id and result.expires == @expires
@@ -78,18 +79,36 @@ fn HostingPlan.subscription(self, cards: [Card], reminders_to: Str) -> Subscript
   Subscription { product: :plan(plan), terms, reminders_to }
 }
 
-pub fn subscriptions(api: web.Client) -> List<Subscription> {
-  // There's one subscription for each plan that the host answered with, and no other.
+fn name_of(plan: RawJson) -> Text? {
+  name = try entries.text_in(plan, "name")
+  if entries.text_in(plan, "id") is some(id) { "{name} #{id}" } else { name }
+}
+
+fn get_plans(api: web.Client) -> Entries<HostingPlan> {
+  claim if succeeds {
+    any web.Client.get_json<Plans>(_, _) returned reply {
+      entries.are_read_from(result, reply.plans)
+    }
+  }
+
+  entries.read<HostingPlan>("plans", api.get_json<Plans>("/plans").plans, 0, name_of)
+}
+
+pub fn subscriptions(api: web.Client) -> Entries<Subscription> {
+  // There's one subscription for each good plan that the host answered with, and no other.
   claim if succeeds {
     any web.Client.get_json<Account>(_, _) returned account {
-      any web.Client.get_json<Plans>(_, _) returned reply {
-        result.size == reply.plans.size
-          and every i, plan in reply.plans { plan.is_read_as(result[i], account) }
+      any get_plans(_) returned plans {
+        result.unreadable == plans.unreadable
+          and result.good.size == plans.good.size
+          and every i, plan in plans.good { plan.is_read_as(result.good[i], account) }
       }
     }
   }
 
   account = api.get_json<Account>("/billing")
   cards = account.payment_methods.map(method => method.card())
-  api.get_json<Plans>("/plans").plans.map(plan => plan.subscription(cards, account.billing_email))
+  plans = get_plans(api)
+  good = plans.good.map(plan => plan.subscription(cards, account.billing_email))
+  Entries { good, unreadable: plans.unreadable }
 }

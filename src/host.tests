@@ -9,7 +9,7 @@ const plans = `{"plans": [{"id": "41", "name": "Shared", "renews_on": "2027-02-1
   + `"grace_days": 14, "dns_zones": ["a.org"], "websites": ["www.a.org"],`
   + `"mailboxes": [{"address": "info@a.org", "forwards_to": "ann@b.org"}]}]}`
 
-fn read_from(bodies: [Str]) -> List<Subscription> {
+fn read_from(bodies: [Str]) -> Entries<Subscription> {
   var http = web.FakeHttp { replies: bodies.map(body => web.reply(200, body)) }
   with Http = edit http {
     subscriptions(web.Client { site: web.site("https://host.example") })
@@ -33,10 +33,17 @@ test "a plan is read with its card and all that it hosts" {
   }
 
   expect read_from([account, plans])
-    == [Subscription { product: :plan(plan), terms, reminders_to: "ann@a.org" }]
+    == Entries { good: [Subscription { product: :plan(plan), terms, reminders_to: "ann@a.org" }] }
 }
 
 test "a reply that leaves out a list isn't taken for an empty account" {
-  reply = each("\{\}", `{"plans": null}`, plans.replace("websites", "sites"), "<html>")
+  reply = each("\{\}", `{"plans": null}`, "<html>")
   expect read_from([account, reply]) fails error.Error { .. }
+}
+
+test "a plan that leaves out a list isn't taken to host nothing" {
+  found = read_from([account, plans.replace("websites", "sites")])
+  expect found.good.is_empty()
+  expect found.unreadable.map(plan => (plan.name, plan.reason))
+    == [("Shared #41", "websites: is needed")]
 }

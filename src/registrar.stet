@@ -1,10 +1,12 @@
 // The domain registrar's API.
 import error
-import json { Json }
+import json { Json, RawJson }
 import time
 import web
 import ./accounts { Subscription }
 import ./billing { Card, DayCount, Terms }
+import ./entries { Entries, Unreadable }
+import ./names
 import ./services { Service }
 
 // A year of two digits is refused, since it would be read as long past.
@@ -32,7 +34,8 @@ data Domain is Json {
   contact_email: Text?,  // This takes the place of the account's.
 }
 
-data Page is Json { total: Size, domains: List<Domain> }
+data Reply is Json { total: Size, domains: List<RawJson> }
+data Page { total: Size, domains: Entries<Domain> }
 
 fn StoredCard.card(self) -> Card {
   claim result.id == @id and result.expires.year == @exp_year and result.expires.month == @exp_month
@@ -72,13 +75,13 @@ fn Domain.subscription(self, cards: [Card], account_email: Str) -> Subscription 
 type Found = Map<Service, Subscription>
 
 spec fn has_all_of(found: Found, page: Page, account: Account) -> Bool {
-  every domain in page.domains {
+  every domain in page.domains.good {
     any _, entry in found { domain.is_read_as(entry, account) }
   }
 }
 
 spec fn Page.lists(self, entry: Subscription, account: Account) -> Bool {
-  any domain in @domains { domain.is_read_as(entry, account) }
+  any domain in @domains.good { domain.is_read_as(entry, account) }
 }
 
 fn add_page(edit found: Found, page: Page, account: Account) {
@@ -89,66 +92,100 @@ fn add_page(edit found: Found, page: Page, account: Account) {
   }
 
   cards = account.cards.map(stored => stored.card())
-  for domain in page.domains {
+  for domain in page.domains.good {
     subscription = domain.subscription(cards, account.contact_email)
     if found.has(subscription.service()) { fail error.new(502, "it listed a domain twice") }
     found[subscription.service()] = subscription
   }
 }
 
-// Reads the list once, and returns its domains and the number of pages that they took.
-fn read_pages(api: web.Client, account: Account) -> (Found, Int) {
+fn name_of(domain: RawJson) -> Text? { names.canonical(try entries.text_in(domain, "name")) }
+
+fn get_page(api: web.Client, number: Int, earlier: Int) -> Page {
   claim if succeeds {
-    web.Client.get_json<Page> returned _ and every web.Client.get_json<Page>(_, _) returned page {
-      result.0.size == page.total and has_all_of(result.0, page, account)
+    any web.Client.get_json<Reply>(_, _) returned reply {
+      result.total == reply.total and entries.are_read_from(result.domains, reply.domains)
     }
   }
 
-  claim if succeeds {
-    every _, entry in result.0 {
-      any web.Client.get_json<Page>(_, _) returned page { page.lists(entry, account) }
-    }
-  }
-
-  var found = Map<Service, Subscription>(), number = 1
-  var page = api.get_json<Page>("/domains?page={number}")
-  total = page.total
-  loop {
-    invariant web.Client.get_json<Page> returned page
-    invariant every web.Client.get_json<Page>(_, _) returned earlier {
-      earlier == page or (earlier.total == total and has_all_of(found, earlier, account))
-    }
-
-    invariant every _, entry in found {
-      any web.Client.get_json<Page>(_, _) returned earlier { earlier.lists(entry, account) }
-    }
-
-    add_page(edit found, page, account)
-    if page.total != total
-        or found.size > total
-        or (found.size < total and page.domains.is_empty()) {
-      fail error.new(502, "its pages of domains don't add up to its total")
-    }
-
-    if found.size == total { return (found, number) }
-    number += 1
-    page = api.get_json<Page>("/domains?page={number}")
+  reply = api.get_json<Reply>("/domains?page={number}")
+  Page {
+    total: reply.total,
+    domains: entries.read<Domain>("domains", reply.domains, earlier, name_of),
   }
 }
 
-// Returns every domain or fails, since a part of the list would pass for the whole.
-pub fn subscriptions(api: web.Client) -> List<Subscription> {
-  // There are as many domains as each page said, and they include all that were on any page.
+// One reading of the whole list.
+data Reading { found: Found, unreadable: List<Unreadable>, page_count: Int }
+
+spec fn names_all_of(unreadable: [Unreadable], page: Page) -> Bool {
+  every entry in page.domains.unreadable { unreadable.has(entry) }
+}
+
+fn read_pages(api: web.Client, account: Account) -> Reading {
   claim if succeeds {
-    web.Client.get_json<Page> returned _
-      and every web.Client.get_json<Page>(_, _) returned page { result.size == page.total }
+    get_page returned _ and every get_page(_, _, _) returned page {
+      result.found.size + result.unreadable.size == page.total
+        and has_all_of(result.found, page, account)
+        and names_all_of(result.unreadable, page)
+    }
+  }
+
+  claim if succeeds {
+    every _, entry in result.found {
+      any get_page(_, _, _) returned page { page.lists(entry, account) }
+    }
+  }
+
+  var found = Map<Service, Subscription>(), unreadable = List<Unreadable>(), number = 1
+  var page = get_page(api, number, earlier: 0)
+  total = page.total
+  loop {
+    invariant get_page returned page
+    invariant every get_page(_, _, _) returned earlier {
+      earlier == page
+        or (earlier.total == total
+          and has_all_of(found, earlier, account)
+          and names_all_of(unreadable, earlier))
+    }
+
+    invariant every _, entry in found {
+      any get_page(_, _, _) returned earlier { earlier.lists(entry, account) }
+    }
+
+    add_page(edit found, page, account)
+    unreadable.extend(page.domains.unreadable)
+    count = found.size + unreadable.size
+    if page.total != total or count > total or (count < total and page.domains.size() == 0) {
+      fail error.new(502, "its pages of domains don't add up to its total")
+    }
+
+    if count == total { return Reading { found, unreadable, page_count: number } }
+    number += 1
+    page = get_page(api, number, earlier: count)
+  }
+}
+
+// A malformed entry that's a second copy of another may be taking some domain's place in the total.
+fn Reading.repeats_a_name(self) -> Bool {
+  named = @unreadable.filter_map(entry => entry.name)
+  Set.of(named).size < named.size or named.any(name => @found.has(Service { kind: :domain, name }))
+}
+
+// Accounts for every domain or fails, since a part of the list would pass for the whole.
+pub fn subscriptions(api: web.Client) -> Entries<Subscription> {
+  // There are as many entries as each page said, and they include all that were on any page.
+  claim if succeeds {
+    get_page returned _ and every get_page(_, _, _) returned page {
+      result.size() == page.total and names_all_of(result.unreadable, page)
+    }
   }
 
   claim if succeeds {
     any web.Client.get_json<Account>(_, _) returned account {
-      every web.Client.get_json<Page>(_, _) returned page {
-        every domain in page.domains {
-          any entry in result { domain.is_read_as(entry, account) }
+      every get_page(_, _, _) returned page {
+        every domain in page.domains.good {
+          any entry in result.good { domain.is_read_as(entry, account) }
         }
       }
     }
@@ -157,20 +194,24 @@ pub fn subscriptions(api: web.Client) -> List<Subscription> {
   // None is made up.
   claim if succeeds {
     any web.Client.get_json<Account>(_, _) returned account {
-      every entry in result {
-        any web.Client.get_json<Page>(_, _) returned page { page.lists(entry, account) }
+      every entry in result.good {
+        any get_page(_, _, _) returned page { page.lists(entry, account) }
       }
     }
   }
 
   account = api.get_json<Account>("/account")
-  (found, page_count) = read_pages(api, account)
+  reading = read_pages(api, account)
+  if reading.repeats_a_name() { fail error.new(502, "it listed a domain twice") }
 
   // If one domain goes and another comes between two pages, the total still adds up, though a third
   // may have moved to a page that was already read. Only a second reading shows that.
-  if page_count > 1 and read_pages(api, account).0 != found {
-    fail error.new(502, "its domains changed while they were read")
+  if reading.page_count > 1 {
+    second = read_pages(api, account)
+    if second.found != reading.found or second.unreadable != reading.unreadable {
+      fail error.new(502, "its domains changed while they were read")
+    }
   }
 
-  found.values()
+  Entries { good: reading.found.values(), unreadable: reading.unreadable }
 }

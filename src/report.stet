@@ -5,8 +5,9 @@ import ./actions { Action, LostReminders, Rescue, Savers }
 import ./billing { Card, Lapse }
 import ./days { Day }
 import ./dependencies { Stop, Stops }
+import ./entries { Unreadable }
 import ./inventory { Gap, Inventory }
-import ./services { Service }
+import ./services { Provider, Service }
 import ./sources { Source }
 
 type Report { sources: [Source], now: Moment }
@@ -48,10 +49,11 @@ fn printable(line: Str) -> Text {
 const missing = "  Its services are MISSING from this list."
 
 fn Report.snapshots(self) -> List<Snapshot> {
-  // Last known entries count just as current ones do.
+  // Last known entries, and the good ones of a partial answer, count just as current ones do.
   claim every snapshot: Snapshot {
     result.has(snapshot) == any source in @sources {
-      source.knowledge is :current(known, _) | :last_known(known, _) and known == snapshot
+      source.knowledge is :current(known, _) | :partial(known, _, _) | :last_known(known, _)
+        and known == snapshot
     }
   }
 
@@ -66,6 +68,7 @@ fn Report.lines(self) -> List<Text> {
 
   claim every gap in Inventory.of(@snapshots()).gaps { result.has(@gap_line(gap)) }
   claim every source in @sources { is_accounted_for(source, result) }
+  claim every source in @sources { names_unreadable(source, result) }
 
   inventory = Inventory.of(@snapshots())
   var lines: List<Text> = ["What will lapse first, as of {days.text(days.of(@now))}"]
@@ -133,7 +136,7 @@ fn Report.date(self, day: Day) -> Text {
 // A provider that wasn't read is named, with the reason. If it has no entries, that's said too.
 spec fn is_accounted_for(source: Source, lines: [Text]) -> Bool {
   match source.knowledge {
-    :current(_, _) => true
+    :current(_, _) | :partial(_, _, _) => true
     :last_known(_, why) => lines.has("The {source.provider.name} couldn't be read: {why}")
     :nothing(why, _) =>
       lines.has("The {source.provider.name} couldn't be read: {why}") and lines.has(missing)
@@ -149,6 +152,13 @@ fn Report.source_lines(self, source: Source) -> List<Text> {
     :current(snapshot, save_failure) => {
       lines.push("The {provider} lists {snapshot.subscriptions.size.with_noun("subscription")}.")
       if save_failure is some(failure) { lines.push("  Its entries couldn't be saved: {failure}") }
+    }
+    :partial(snapshot, unreadable, load_failure) => {
+      listed = (snapshot.subscriptions.size + unreadable.size).with_noun("subscription")
+      lines.push(
+        "The {provider} lists {listed}, and {unreadable.size.with_commas()} couldn't be read."
+      )
+      if load_failure is some(failure) { lines.push("  Nor could its saved entries: {failure}") }
     }
     :last_known(snapshot, why) => {
       lines.push("The {provider} couldn't be read: {why}")
@@ -299,9 +309,29 @@ fn Report.move_lines(self, start: Str, lost: LostReminders) -> List<Text> {
 
 fn Report.gap_lines(self, gaps: [Gap]) -> List<Text> {
   claim every gap in gaps { result.has(@gap_line(gap)) }
+  claim every source in @sources { names_unreadable(source, result) }
 
-  if gaps.is_empty() { return [] }
-  heading("WHAT COULDN'T BE CHECKED") + gaps.map(gap => @gap_line(gap))
+  lines = @sources.flat_map(source => unreadable_lines(source)) + gaps.map(gap => @gap_line(gap))
+  if lines.is_empty() { return [] }
+  heading("WHAT COULDN'T BE CHECKED") + lines
+}
+
+spec fn names_unreadable(source: Source, lines: [Text]) -> Bool {
+  if source.knowledge is :partial(_, unreadable, _) {
+    every entry in unreadable { lines.has(unreadable_line(source.provider, entry)) }
+  }
+}
+
+fn unreadable_lines(source: Source) -> List<Text> {
+  claim names_unreadable(source, result)
+
+  :partial(_, unreadable, _) = source.knowledge else return []
+  unreadable.map(entry => unreadable_line(source.provider, entry))
+}
+
+fn unreadable_line(provider: Provider, entry: Unreadable) -> Text {
+  name = if entry.name is some(known) { " ({known})" } else { "" }
+  "  the {provider.name}'s entry {entry.number}{name} couldn't be read: {entry.reason}"
 }
 
 fn Report.gap_line(self, gap: Gap) -> Text {
