@@ -115,6 +115,19 @@ test "a missed charge only has to be paid once" {
   expect report.contains("2027-08-05  website a.org (if you also do 1)\n")
 }
 
+test "reminders have to move by the first renewal that their address needs, in any order" {
+  with_grace = Terms { ..yearly("2027-03-01", :manual), grace_days: each(60, 90) }
+  no_grace = Terms { ..yearly("2027-04-30", :manual), grace_days: 0 }
+  mail = hosting(Plan { name: "Mail #1", mailboxes: [Mailbox { address: "it@a.org" }] }, with_grace)
+  dns = hosting(Plan { name: "DNS #2", dns_zones: ["a.org"] }, no_grace)
+  domains = current(:registrar, [domain("b.org", yearly("2027-09-01", :manual), "it@a.org")])
+  report = text([domains, current(:host, each([mail, dns], [dns, mail]))], now)
+  expect report.contains(
+    "Before 2027-03-01 (in 53 days): find a safer address for the registrar's reminder mail to "
+      + "it@a.org.\n   That address stops on 2027-04-30 if "
+  )
+}
+
 test "a provider's text can't forge a line or control the terminal" {
   plan = Plan { name: "x\nWHAT TO DO\u{1b}[2J" }
   report = text([current(:host, [hosting(plan, yearly("2027-02-01", :manual))])], now)
