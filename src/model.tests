@@ -1,5 +1,6 @@
 // Compares the printed report with a plain model of NOTES.md, on drawn accounts. The model uses
 // none of the program's logic, and knows each service only by the words that are printed for it.
+import random
 import time
 import ./accounts { Mailbox, Plan, Snapshot, Subscription }
 import ./billing { Card, Payment, Terms }
@@ -83,7 +84,8 @@ fn Reading.source(self, provider: Provider, subscriptions: List<Subscription>) -
   Source { provider, knowledge }
 }
 
-fn World.report(self) -> Text {
+// With a seed, each provider lists its entries in some other order.
+fn World.report(self, seed: u64? = none) -> Text {
   var domains = List<Subscription>(), plans = List<Subscription>()
   for Domain { host, bill, reminders_to } in @domains {
     domains.push(Subscription {
@@ -109,6 +111,12 @@ fn World.report(self) -> Text {
       terms: hosting.bill.terms(),
       reminders_to: hosting.reminders_to.listed(),
     })
+  }
+
+  if seed is some(number) {
+    var rng = random.new(number)
+    rng.shuffle(edit domains)
+    rng.shuffle(edit plans)
   }
 
   report.text([@registrar.source(:registrar, domains), @host.source(:host, plans)], now)
@@ -359,8 +367,7 @@ test "all that couldn't be read or checked is named, and nothing else" (world: W
 // An action as it's printed, without its number. `details` are its indented lines.
 data Printed { when: Text, task: Text, details: List<Text> }
 
-fn printed_actions(world: World) -> List<Printed> {
-  text = world.report()
+fn printed_actions(text: Str) -> List<Printed> {
   var printed = List<Printed>()
   for line in section(text, "WHAT TO DO", ["WHAT COULDN'T BE CHECKED"]).lines() {
     if line.strip_prefix("{printed.size + 1}. ") is some(rest) {
@@ -427,7 +434,6 @@ fn Model.expect_move(self, action: Printed, mail: Text) -> Int {
   day = @stops(@failures)[mail]
   cause = @failures.first_where(failure => {
     @stops([failure]).get(mail) == day
-      and action.when == due_by(failure.due)
       and action.details[0] == "That address stops on {written(day)} if {failure.service} lapses."
   }) else panic("no such lapse takes the address down")
 
@@ -435,7 +441,8 @@ fn Model.expect_move(self, action: Printed, mail: Text) -> Int {
   var details: List<Text> = ["An address outside these accounts saves the reminders for:"]
   if about.has(cause.service) { details.push("So news of that lapse would be lost with it.") }
   expect action.details[1..].sorted() == (details + about.keys()).sorted()
-  cause.due
+  stoppers = @failures.filter(failure => @stops([failure]).has(mail))
+  stoppers.map(failure => failure.due).min() else panic("its cause is one")
 }
 
 test "each action is listed once, in date order, with all that it saves and nothing else" (
@@ -451,7 +458,7 @@ test "each action is listed once, in date order, with all that it saves and noth
     }
   }
 
-  printed = printed_actions(world)
+  printed = printed_actions(world.report())
   expect printed.map(action => action.task).sorted() == tasks.keys().sorted()
 
   deadlines = printed.map(action => {
@@ -463,4 +470,12 @@ test "each action is listed once, in date order, with all that it saves and noth
 
   expect deadlines.is_sorted()
   expect printed.map(action => action.when) == deadlines.map(deadline => due_by(deadline))
+}
+
+test "no action's date depends on the order of a provider's list" (world: World, seed: u64) {
+  dates = [world.report(), world.report(seed)].map(text => {
+    printed_actions(text).map(action => (action.task, action.when)).sorted()
+  })
+
+  expect dates[0] == dates[1]
 }
