@@ -9,10 +9,6 @@
   the grace period.
 - **Does a service depend on the address that gets its reminders?** Here it doesn't: losing the
   address loses the warnings, and not the service. Moving those reminders is an action of its own.
-- **Should moving reminders count on a grace period?** Here it's due by the renewal date of the lapse
-  that stops the address first, even if another that the address needs is due sooner and has more
-  grace. In a tie, the order of a provider's list picks the lapse, which can shift the date by weeks.
-  The other way is the earliest renewal date of anything that the address needs.
 - **Should the last known entries belong to the URL?** Here they belong to the folder, so that they
   survive a change of address. But if two organizations share a folder, one can be shown the other's
   entries while its provider is down.
@@ -31,6 +27,7 @@
 6. What the command couldn't check is named, and never passed off as safe.
 7. An empty or partly read answer never replaces last known entries.
 8. What never renews by itself is never shown as needing just one payment.
+9. No action's date depends on the order of a provider's list.
 
 ## Other rules
 - Days are in UTC. `expires_on` and `renews_on` are the first day that isn't paid for, and a stop
@@ -52,9 +49,9 @@
 - Names are compared without case or a final dot. `xn--bcher-kva.org` is `bücher.org`, and is printed
   that way. `ann+x@` isn't matched with `ann@`, so it's named as unchecked.
 - Reminders need a safer address if theirs stops no later than a subscription that they're about.
-  That's due by the renewal date of whatever takes the address down.
-- If two lapses stop a service on the same day, either may be given as the reason, and may set the
-  date to move its reminders. Both lapses' actions list the service.
+  That's due by the earliest renewal date of any lapse that would stop the address.
+- If two lapses stop a service on the same day, either may be given as the reason. Both lapses'
+  actions list the service.
 - A call has 10 s, and one that may work next time is tried up to three times.
 - A refused token, a malformed reply, or pages that don't add up or that change as they're read count
   as not reaching the provider. So does a registrar's card year that isn't four digits, a reply over

@@ -94,8 +94,9 @@ Each of these holds for any accounts, provided that the run finishes without a p
   lapse has one. A new card covers just the lapses that the old one's expiry causes at that provider,
   and a renewal by hand just that subscription's other lapses. Each is listed once, is due on its
   first lapse's deadline, and saves just the services that those lapses would stop. Reminders are to
-  be moved exactly if their address stops no later than a lapse that they'd warn of. How the actions
-  are printed, with "due again", "if you also do" and "every time", is only tested.
+  be moved exactly if their address stops no later than a lapse that they'd warn of, and by the
+  earliest renewal date of any lapse that would stop the address. How the actions are printed, with
+  "due again", "if you also do" and "every time", is only tested.
 - **Last known entries.** Entries are called current only if that provider has just answered with
   them. An empty list is saved only if the file was just found to be missing, damaged or without
   entries. Any other whole answer is saved, or the failure is recorded, and nothing else ever is.
@@ -116,7 +117,8 @@ The claims and the code share three small helpers, which are only tested: `Subsc
 
 ## What's tested, or checked as it runs
 - src/model.tests compares the printed report with a plain model, on drawn accounts that are current,
-  last known or missing. It covers every stop, reason, age, action and unchecked name.
+  last known or missing. It covers every stop, reason, age, action and unchecked name. It also
+  shuffles the providers' lists, and checks that no action's date changes.
 - src/main.tests runs the command against fake providers, with failed calls, half answers, empty lists,
   malformed entries, damaged files, a full disk, crashes, power cuts, simultaneous runs and accounts
   that change as they're read.

@@ -78,12 +78,12 @@ spec fn is_lost(inventory: Inventory, mail: Service, day: Day) -> Bool {
 }
 
 // A move names the mail's real stop and just the subscriptions that the mail is about. It's due by
-// the renewal that takes the address down.
+// the earliest renewal of any lapse that would stop the address.
 spec fn is_exact_move(action: Action, inventory: Inventory, stops: Stops) -> Bool {
   action.task is :move(lost)
     and stops.get(lost.mail) == lost.stop
     and is_lost(inventory, lost.mail, lost.stop.day())
-    and action.deadline == lost.stop.threat.lapse.renewal.due
+    and inventory.dependencies.is_first_due(action.deadline, lost.mail, inventory.threats)
     and action.deadline <= lost.stop.day()
     and every service: Service {
       lost.about.has(service) == inventory.reminds(lost.mail, service)
@@ -185,7 +185,10 @@ fn rescues(inventory: Inventory) -> List<Action> {
 
 // A tie counts, since that's what happens to the reminders for a domain that go to that domain.
 fn moves(inventory: Inventory, stops: Stops) -> List<Action> {
-  proved require every _, stop in stops { is_sound(stop.threat) }
+  proved require every service, stop in stops {
+    inventory.threats.has(stop.threat) and inventory.dependencies.explains(stop, service)
+  }
+
   claim every action in result { is_exact_move(action, inventory, stops) }
   claim every mail, stop in stops {
     if is_lost(inventory, mail, stop.day()) {
@@ -194,6 +197,7 @@ fn moves(inventory: Inventory, stops: Stops) -> List<Action> {
   }
 
   var actions = List<Action>()
+  without_grace = inventory.dependencies.stops_without_grace(inventory.threats)
   for mail, about in inventory.reminders {
     invariant every action in actions { is_exact_move(action, inventory, stops) }
     invariant every other, stop in stops {
@@ -209,7 +213,8 @@ fn moves(inventory: Inventory, stops: Stops) -> List<Action> {
 
     if is_still_needed {
       lost = LostReminders { mail, stop, about: about.keys() }
-      actions.push(Action { deadline: stop.threat.lapse.renewal.due, task: :move(lost) })
+      earliest = without_grace.get(mail) else panic("the same services stop, with or without grace")
+      actions.push(Action { deadline: earliest.day(), task: :move(lost) })
     }
   }
 

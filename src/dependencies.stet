@@ -1,5 +1,5 @@
 // Follows each lapse to everything that it takes down.
-import ./billing { Lapse }
+import ./billing { Lapse, Renewal }
 import ./days { Day }
 import ./services { Service }
 
@@ -43,10 +43,14 @@ pub spec fn stops_by(stops: Stops, service: Service, day: Day) -> Bool {
   stops.get(service) is some(stop) and stop.day() <= day
 }
 
-spec fn Dependencies.explains(self, stop: Stop, service: Service) -> Bool {
-  stop.chain.first() == stop.threat.service
-    and stop.chain.last() == service
-    and every i in 1..stop.chain.size { @needs(stop.chain[i], stop.chain[i - 1]) }
+spec fn Dependencies.leads(self, chain: [Service], from: Service, to: Service) -> Bool {
+  chain.first() == from
+    and chain.last() == to
+    and every i in 1..chain.size { @needs(chain[i], chain[i - 1]) }
+}
+
+pub spec fn Dependencies.explains(self, stop: Stop, service: Service) -> Bool {
+  @leads(stop.chain, stop.threat.service, service)
 }
 
 // Records the stop and returns true, unless the service already stops by then.
@@ -100,5 +104,54 @@ pub fn Dependencies.stops(self, threats: [Threat]) -> Stops {
 spec fn Dependencies.has_spread(self, stops: Stops, needed: Service, stop: Stop) -> Bool {
   every service: Service {
     if @needs(service, needed) { stops_by(stops, service, stop.day()) }
+  }
+}
+
+// Whether this is the earliest renewal date of any of the threats that would stop the service.
+pub spec fn Dependencies.is_first_due(self, day: Day, service: Service, threats: [Threat]) -> Bool {
+  (any threat in threats {
+    threat.lapse.renewal.due == day
+      and any chain: List<Service> { @leads(chain, threat.service, service) }
+  })
+    and every threat in threats {
+      every chain: List<Service> {
+        if @leads(chain, threat.service, service) { day <= threat.lapse.renewal.due }
+      }
+    }
+}
+
+fn Threat.without_grace(self) -> Threat {
+  renewal = Renewal { ..@lapse.renewal, stops: @lapse.renewal.due }
+  Threat { service: @service, lapse: Lapse { ..@lapse, renewal } }
+}
+
+// Returns what would stop when, if no grace period could be counted on.
+pub fn Dependencies.stops_without_grace(self, threats: [Threat]) -> Stops {
+  claim every service, stop in result { @is_first_due(stop.day(), service, threats) }
+
+  stops = @stops(threats.map(threat => threat.without_grace()))
+  prove every threat in threats {
+    every chain: List<Service> {
+      every service: Service {
+        if @leads(chain, threat.service, service) {
+          stops_by(stops, service, threat.lapse.renewal.due)
+        }
+      }
+    }
+  } by {
+    spreads_along(self, stops, chain, threat.lapse.renewal.due)
+  }
+
+  stops
+}
+
+proof fn spreads_along(dependencies: Dependencies, stops: Stops, chain: [Service], day: Day) {
+  require every needed, stop in stops { dependencies.has_spread(stops, needed, stop) }
+  require chain.size > 0 and stops_by(stops, chain[0], day)
+  require every i in 1..chain.size { dependencies.needs(chain[i], chain[i - 1]) }
+  claim stops_by(stops, chain[chain.size - 1], day)
+
+  if chain.size > 1 {
+    spreads_along(dependencies, stops, chain[..chain.size - 1], day)
   }
 }
