@@ -426,6 +426,8 @@ test "however runs overlap, each provider's latest answer is the one that's kept
 shared type Lists {
   domains: List<Text> = [domain_entry("a.org")],
   plans: List<Text> = [plan_entry("Web")],
+  registrar_address: Text = "ann@mail.example",
+  host_address: Text = "ann@mail.example",
 }
 
 fn domain_entry(name: Str) -> Text {
@@ -444,9 +446,9 @@ fn plan_entry(name: Str) -> Text {
 Lists is Peers {
   fn respond(edit self, request: PeerRequest) -> FakeResponse {
     body: Text = match request.route[1][..] {
-      "account" => `{"contact_email": "ann@mail.example", "cards": [`
+      "account" => "\{\"contact_email\": \"{@registrar_address}\", \"cards\": ["
         + `{"id": "v", "brand": "Visa", "last4": "4242", "exp_year": 2027, "exp_month": 6}]}`
-      "billing" => `{"billing_email": "ann@mail.example", "payment_methods": []}`
+      "billing" => "\{\"billing_email\": \"{@host_address}\", \"payment_methods\": []\}"
       "domains" => {
         page = request.query["page"].to_int() else panic("a page has a number")
         entries = @domains[min(2 * page - 2, @domains.size)..].first_items(2)
@@ -666,5 +668,31 @@ test "with no entries to fall back on, each one is either used or named, and no 
     named =
       unchecked.map(line => line.cut_text(" couldn't be read: ")).filter(cut => cut.1 is not none)
     expect named.map(cut => "{cut.0}").sorted() == bad.sorted()
+  })
+}
+
+test "a blank address isn't taken for a real one" with Peers = Lists {} {
+  Peers.registrar_address = "it@a.org"
+  Peers.host_address = " "
+  Peers.domains = [
+    `{"name": "a.org", "expires_on": "2027-09-01", "period_years": 1, "auto_renew": false,`
+      + `"charge_days_before": 14, "grace_days": 10, "contact_email": ""}`,
+  ]
+  Peers.plans = [
+    `{"id": "1", "name": "Mail", "renews_on": "2028-03-01", "cycle_months": 12,`
+      + `"auto_renew": false, "charge_days_before": 0, "grace_days": 7, "dns_zones": [],`
+      + `"websites": [], "mailboxes": [{"address": "it@a.org", "forwards_to": ""}]}`,
+  ]
+  in_january(() => {
+    run = run_command("")
+    expect run.exit_code == 0 and not run.stdout.contains("host's reminder mail")
+    expect run.stdout.contains(
+      "Before 2027-09-01 (in 237 days): find a safer address for the registrar's reminder mail to "
+        + "it@a.org.\n   That address stops on 2027-09-11 if domain a.org lapses.\n"
+    )
+
+    expect run.stdout.ends_with(
+      "WHAT COULDN'T BE CHECKED\n  the host has no address for reminders, so set one\n"
+    )
   })
 }
