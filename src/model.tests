@@ -26,6 +26,18 @@ data Address { is_ann: Bool, host: Host }
 fn Address.listed(self) -> Text { "{if @is_ann { "Ann" } else { "bo" }}@{@host.listed}" }
 fn Address.printed(self) -> Text { "{if @is_ann { "ann" } else { "bo" }}@{@host.printed}" }
 
+// Where mail is sent on to, which is sometimes left blank.
+type OneInFour = Int where 1 <= it <= 4
+data Contact { to: Address, draw: OneInFour }
+
+fn Contact.address(self) -> Address? {
+  if @draw == 4 { none } else { @to }
+}
+
+fn Contact.listed(self) -> Text {
+  @address()?.listed() else if @to.is_ann { "" } else { " \t" }
+}
+
 table Due | day: Str {
   overdue | "2026-12-31"
   today   | "2027-01-07"
@@ -37,11 +49,11 @@ type Pays = manual | no_card | expired | january | june
 
 data Bill { due: Due, pays: Pays, is_monthly: Bool, charges_early: Bool, has_grace: Bool }
 
-data Domain { host: Host, bill: Bill, reminders_to: Address }
-data Inbox { address: Address, forwards_to: Address? }
+data Domain { host: Host, bill: Bill, reminders_to: Contact }
+data Inbox { address: Address, forwards_to: Contact? }
 type Hosts = List<Host> where it.size <= 2
 type Inboxes = List<Inbox> where it.size <= 3
-data Hosting { bill: Bill, zones: Hosts, websites: Hosts, inboxes: Inboxes, reminders_to: Address }
+data Hosting { bill: Bill, zones: Hosts, websites: Hosts, inboxes: Inboxes, reminders_to: Contact }
 
 table Reading | ago: Duration | age: Str {
   current     | 0s            | ""
@@ -219,10 +231,15 @@ fn Model.add_reminders(
   edit self,
   world: World,
   service: Str,
-  to: Address,
+  contact: Contact,
   provider: Str,
   reading: Reading,
 ) {
+  to = contact.address() else {
+    @unchecked.add("  the {provider} has no address for reminders, so set one")
+    return
+  }
+
   mail = "{provider}'s reminder mail to {to.printed()}{reading.age}"
   @reminders.push((mail, service))
   @add_mail(world, mail, to)
@@ -255,7 +272,7 @@ fn Model.of(drawn: World) -> Model {
     for inbox in hosting.inboxes {
       mailbox = "mailbox {inbox.address.printed()}{age}"
       model.add_hosted(world, plan, mailbox, inbox.address.host)
-      if inbox.forwards_to is some(target) { model.add_mail(world, mailbox, target) }
+      if inbox.forwards_to?.address() is some(target) { model.add_mail(world, mailbox, target) }
     }
   }
 

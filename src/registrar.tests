@@ -38,6 +38,19 @@ test "a domain's own contact address takes the place of the account's" {
   expect found.map(subscription => subscription.reminders_to) == ["ann@a.org", "bo@b.org"]
 }
 
+table Letter | written: Str {
+  space      | " "
+  tab        | `\t`
+  no_break   | "\u{a0}"
+  other      | "b"
+}
+
+test "a contact address of nothing but spaces counts as left out" (letters: List<Letter>) {
+  address = letters.map(letter => letter.written).join("")
+  own = page(1, ["b.org"]).replace(`"name"`, "\"contact_email\": \"{address}\", \"name\"")
+  expect (read_from([account, own]).good[0].reminders_to == "ann@a.org") == not letters.has(:other)
+}
+
 test "an account may have no domains" { expect read_from([account, page(0, [])]).size() == 0 }
 
 test "a list that's short, repeats itself or changes as it's read is refused" {
