@@ -12,8 +12,8 @@
 - **Should the last known entries belong to the URL?** Here they belong to the folder, so that they
   survive a change of address. But if two organizations share a folder, one can be shown the other's
   entries while its provider is down.
-- **How does the host deliver mail?** Here `ann+x@` isn't `ann@`, and a blank address isn't one that
-  was left out. Both are named as unchecked, and neither is tied to a mail plan. Mailboxes that forward
+- **How does the host deliver mail?** Here `ann+x@` isn't `ann@`, so it's named as unchecked, and
+  isn't tied to a mail plan. Mailboxes that forward
   to each other in a circle are taken to keep a copy, and get no warning.
 - **Should DNS that neither provider serves be named as unchecked?** Here it isn't, since a registrar
   often serves it with the domain. If a third company does, its bill isn't mentioned.
@@ -48,6 +48,9 @@
 - An address that isn't one of the host's mailboxes still needs its domain, and is named as unchecked.
 - Names are compared without case or a final dot. `xn--bcher-kva.org` is `bücher.org`, and is printed
   that way. `ann+x@` isn't matched with `ann@`, so it's named as unchecked.
+- A provider's missing address for reminders is named once, and only if some subscription's reminders
+  would go to it. It doesn't change the exit code. Entries that an older version saved don't have the
+  account's address for a domain whose own was blank, so they count as having none until the next reading.
 - Reminders need a safer address if theirs stops no later than a subscription that they're about.
   That's due by the earliest renewal date of any lapse that would stop the address.
 - If two lapses stop a service on the same day, either may be given as the reason. Both lapses'

@@ -44,7 +44,9 @@ without that, 2 for a wrong setting, and 3 if the report couldn't be printed.
 ## What the providers have to answer
 These two APIs are this project's own, and haven't been tried against a real company. To use another
 API, change src/registrar.stet or src/host.stet. Other fields are ignored. Only `card_id`,
-`payment_method`, `forwards_to` and a domain's own `contact_email` may be left out.
+`payment_method`, `forwards_to` and a domain's own `contact_email` may be left out. Those last two
+count as left out if they're empty or only spaces. If reminders would go to an account's own address,
+and that's blank, the report tells you to set one.
 
 The registrar, whose pages are read from 1 until `total` domains have come. If there's more than one
 page, they're all read twice, and the two readings have to agree:
@@ -86,10 +88,10 @@ Each of these holds for any accounts, provided that the run finishes without a p
   true. The lapse of something that never renews by itself records the following renewal too.
 - **Dependencies.** Every lapse of every subscription is collected. A website, DNS zone or mailbox
   needs its plan, and each listed domain and zone that it's in. Forwarded mail and reminders need
-  their mailbox, or else its domain and zone. No other lapse or dependency is recorded. A service
-  never outlasts its own lapse or something it depends on, and only stops if a chain of dependencies
-  leads to it from a lapse. How names are spelled for comparing (case, spaces, accents, `xn--` forms
-  and a final dot) is only tested.
+  their mailbox, or else its domain and zone, unless the address is blank. No other lapse or
+  dependency is recorded. A service never outlasts its own lapse or something it depends on, and only
+  stops if a chain of dependencies leads to it from a lapse. How names are spelled for comparing
+  (case, spaces, accents, `xn--` forms and a final dot) is only tested.
 - **Actions.** They're in date order, and none is due after a stop that it's meant to prevent. Every
   lapse has one. A new card covers just the lapses that the old one's expiry causes at that provider,
   and a renewal by hand just that subscription's other lapses. Each is listed once, is due on its
@@ -107,10 +109,11 @@ Each of these holds for any accounts, provided that the run finishes without a p
 - **The report.** It's made from both providers' entries, current, partly read or last known. It has
   a line for every service that stops, and for every domain or address that's needed and isn't listed.
   Those lines give the age of a service whose provider's entries are the last known. Each bad entry of
-  a partly read answer that's used has a line too. A provider that couldn't be read is named, and is
-  called missing if it has no entries. A run that consults the providers only exits with 0 if both
-  were read and saved. The printed dates, counts and reasons, the order of the lines, the wording of
-  an age, and which provider each kind of service belongs to are only tested.
+  a partly read answer that's used has a line too, and so does a provider whose reminders would go to
+  a blank address. A provider that couldn't be read is named, and is called missing if it has no
+  entries. A run that consults the providers only exits with 0 if both were read and saved. The
+  printed dates, counts and reasons, the order of the lines, the wording of an age, and which provider
+  each kind of service belongs to are only tested.
 
 The claims and the code share three small helpers, which are only tested: `Subscription.service` and
 `Subscription.reminders`, which name a service, and `Stop.day`, which picks out its date.

@@ -24,13 +24,15 @@ pub fn Subscription.service(self) -> Service {
   }
 }
 
-pub fn Subscription.reminders(self) -> Service {
+pub fn Subscription.reminders(self) -> Service? {
+  claim (result is none) == @reminders_to.is_blank()
+
   kind: Kind = match @product {
     :domain(_) => :registrar_reminders
     :plan(_) => :host_reminders
   }
 
-  Service { kind, name: names.canonical(@reminders_to) }
+  Service { kind, name: names.canonical(try names.unless_blank(@reminders_to)) }
 }
 
 // A whole account, as it was when it was read.

@@ -6,10 +6,13 @@ import ./billing
 import ./days
 import ./dependencies { Dependencies, Stops, Threat, stops_by }
 import ./names
-import ./services { Kind, Service }
+import ./services { Kind, Provider, Service }
 
 // Something that a service needs and that neither account has, so its future is unknown.
-pub type Gap = domain_of(Service) | mailbox(address: Text, needed_by: Service)
+pub type Gap =
+  | domain_of(Service)
+  | mailbox(address: Text, needed_by: Service)
+  | no_address(Provider)
 
 pub type Inventory {
   pub readonly dependencies: Dependencies = Dependencies.new(),
@@ -45,22 +48,18 @@ pub fn Inventory.of(snapshots: [Snapshot]) -> Inventory {
       result.dependencies.needs(service, needed)
         == any subscription in subscriptions_in(snapshots) {
           plan_needs(result.services, subscription, service, needed)
-            or (service == subscription.reminders()
-              and mail_needs(result.services, service, service.name, needed))
+            or reminders_need(result.services, subscription, service, needed)
         }
     }
   }
 
-  // Every domain and every address that's needed and isn't listed is a gap, and nothing else is.
+  // Every domain and every address that's needed and isn't listed is a gap, and so is a blank
+  // address for reminders. Nothing else is.
   claim every gap: Gap {
     result.gaps.has(gap) == any subscription in subscriptions_in(snapshots) {
       is_plan_gap(result.services, subscription, gap)
-        or is_mail_gap(
-          result.services,
-          subscription.reminders(),
-          subscription.reminders().name,
-          gap,
-        )
+        or is_address_gap(subscription, gap)
+        or is_reminder_gap(result.services, subscription, gap)
     }
   }
 
@@ -69,11 +68,28 @@ pub fn Inventory.of(snapshots: [Snapshot]) -> Inventory {
   // Every service is listed before any name is looked up, so the order of entries doesn't matter.
   var inventory = Inventory {
     threats: threats_in(snapshots),
+    gaps: missing_addresses(subscriptions),
     reminders: reminders_in(subscriptions),
     services: services_in(subscriptions),
   }
 
   inventory.link_plans(subscriptions)
+  prove every a: Service {
+    every b: Service {
+      (inventory.reminders.has(a) and mail_needs(inventory.services, a, a.name, b))
+        == any subscription in subscriptions {
+          reminders_need(inventory.services, subscription, a, b)
+        }
+    }
+  }
+
+  prove every gap: Gap {
+    (any mail, _ in inventory.reminders { is_mail_gap(inventory.services, mail, mail.name, gap) })
+      == any subscription in subscriptions {
+        is_reminder_gap(inventory.services, subscription, gap)
+      }
+  }
+
   inventory.link_reminders()
   inventory
 }
@@ -132,10 +148,20 @@ fn reminders_in(subscriptions: [Subscription]) -> Map<Service, Set<Service>> {
       }
     }
 
-    reminders.get_or_insert(subscription.reminders(), Set()).add(subscription.service())
+    mail = subscription.reminders() else continue
+    reminders.get_or_insert(mail, Set()).add(subscription.service())
   }
 
   reminders
+}
+
+fn missing_addresses(subscriptions: [Subscription]) -> Set<Gap> {
+  claim every gap: Gap {
+    result.has(gap) == any subscription in subscriptions { is_address_gap(subscription, gap) }
+  }
+
+  unwarned = subscriptions.filter(subscription => subscription.reminders() is none)
+  Set.of(unwarned.map(subscription => Gap.no_address(subscription.service().kind.provider)))
 }
 
 fn threats_to(subscription: Subscription, read_at: Moment) -> List<Threat> {
@@ -279,7 +305,7 @@ fn Inventory.link_forwarders(edit self, mailboxes: [Mailbox]) {
           or any box in mailboxes[..at] { is_forwarding_gap(@services, box, gap) })
     }
 
-    if mailbox.forwards_to is some(target) {
+    if names.unless_blank(mailbox.forwards_to) is some(target) {
       @link_address(named(:mailbox, mailbox.address), names.canonical(target))
     }
   }

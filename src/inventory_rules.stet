@@ -75,6 +75,7 @@ spec fn forwarding_needs(
   needed: Service,
 ) -> Bool {
   box.forwards_to is some(target)
+    and not target.is_blank()
     and service == Service { kind: :mailbox, name: names.canonical(box.address) }
     and mail_needs(listed, service, names.canonical(target), needed)
 }
@@ -90,6 +91,17 @@ spec fn plan_needs(
       or any box in plan.mailboxes { forwarding_needs(listed, box, service, needed) })
 }
 
+spec fn reminders_need(
+  listed: Set<Service>,
+  subscription: Subscription,
+  service: Service,
+  needed: Service,
+) -> Bool {
+  subscription.reminders() is some(mail)
+    and service == mail
+    and mail_needs(listed, mail, mail.name, needed)
+}
+
 // Nobody is known to renew the domain of a hosted service, unless it's in a listed one.
 spec fn is_domain_gap(listed: Set<Service>, service: Service, gap: Gap) -> Bool {
   gap == :domain_of(service) and every domain in listed {
@@ -102,8 +114,19 @@ spec fn is_mail_gap(listed: Set<Service>, service: Service, address: Text, gap: 
   gap == :mailbox(address, service) and not listed.has(Service { kind: :mailbox, name: address })
 }
 
+spec fn is_reminder_gap(listed: Set<Service>, subscription: Subscription, gap: Gap) -> Bool {
+  subscription.reminders() is some(mail) and is_mail_gap(listed, mail, mail.name, gap)
+}
+
+spec fn is_address_gap(subscription: Subscription, gap: Gap) -> Bool {
+  subscription.reminders_to.is_blank()
+    and gap is :no_address(provider)
+    and (provider is :registrar) == (subscription.product is :domain(_))
+}
+
 spec fn is_forwarding_gap(listed: Set<Service>, box: Mailbox, gap: Gap) -> Bool {
   box.forwards_to is some(target)
+    and not target.is_blank()
     and is_mail_gap(
       listed,
       Service { kind: :mailbox, name: names.canonical(box.address) },

@@ -18,6 +18,12 @@ fn readable(host: Str) -> Text {
 expect canonical(" Ann@Harbor.ORG. ") == "ann@harbor.org"
 expect canonical("xn--p1ai@xn--p1ai") == "xn--p1ai@рф"
 
+// An address that's empty or only spaces counts as left out.
+pub fn unless_blank(address: Str?) -> Str? {
+  given = try address
+  if given.is_blank() { none } else { given }
+}
+
 // Returns the part of an address that follows the @.
 pub fn mail_host(address: Str) -> Str {
   claim not result.has('@')

@@ -57,7 +57,12 @@ spec fn Domain.is_read_as(self, entry: Subscription, account: Account) -> Bool {
       @card_id,
       account.cards.map(stored => stored.card()),
     )
-    and entry.reminders_to == (@contact_email else account.contact_email)
+    and entry.reminders_to
+      == if @contact_email is some(own) and not own.is_blank() {
+        own
+      } else {
+        account.contact_email
+      }
 }
 
 fn Domain.subscription(self, cards: [Card], account_email: Str) -> Subscription {
@@ -69,7 +74,8 @@ fn Domain.subscription(self, cards: [Card], account_email: Str) -> Subscription 
     payment: billing.payment(@auto_renew, @card_id, cards),
   }
 
-  Subscription { product: :domain(@name), terms, reminders_to: @contact_email else account_email }
+  reminders_to = names.unless_blank(@contact_email) else account_email
+  Subscription { product: :domain(@name), terms, reminders_to }
 }
 
 type Found = Map<Service, Subscription>

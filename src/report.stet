@@ -339,6 +339,7 @@ fn Report.gap_line(self, gap: Gap) -> Text {
     :domain_of(service) => result.starts_with("  " + @name(service) + ": its domain isn't")
     :mailbox(address, service) =>
       result.starts_with("  " + @name(service) + ": " + address + " isn't")
+    :no_address(provider) => result.starts_with("  the " + provider.name + " has no address")
   }
 
   match gap {
@@ -347,5 +348,6 @@ fn Report.gap_line(self, gap: Gap) -> Text {
     :mailbox(address, service) => {
       "  {@name(service)}: {address} isn't a mailbox on this list, so check that someone reads it"
     }
+    :no_address(provider) => "  the {provider.name} has no address for reminders, so set one"
   }
 }
