@@ -1,22 +1,7 @@
 # Notes
 
 ## Open questions
-- **Which two providers?** The spec names none. The command reads one domain registrar and one
-  hosting company, through JSON APIs that this project defines. A real provider needs
-  src/registrar.stet or src/host.stet changed to fit its API.
-- **Does a service work during its grace period?** Here it does, and it stops when the grace period
-  ends. Many registrars switch a domain off sooner, so the date to act on a renewal never counts on
-  the grace period.
-- **Does a service depend on the address that gets its reminders?** Here it doesn't: losing the
-  address loses the warnings, and not the service. Moving those reminders is an action of its own.
-- **Should the last known entries belong to the URL?** Here they belong to the folder, so that they
-  survive a change of address. But if two organizations share a folder, one can be shown the other's
-  entries while its provider is down.
-- **How does the host deliver mail?** Here `ann+x@` isn't `ann@`, so it's named as unchecked, and
-  isn't tied to a mail plan. Mailboxes that forward
-  to each other in a circle are taken to keep a copy, and get no warning.
-- **Should DNS that neither provider serves be named as unchecked?** Here it isn't, since a registrar
-  often serves it with the domain. If a third company does, its bill isn't mentioned.
+None.
 
 ## Rules that must always hold
 1. An automatic renewal is trusted only if its card is valid on the charging date.
@@ -30,8 +15,11 @@
 9. No action's date depends on the order of a provider's list.
 
 ## Other rules
+- The command reads one domain registrar and one hosting company, through this project's own APIs.
 - Days are in UTC. `expires_on` and `renews_on` are the first day that isn't paid for, and a stop
   date is the first day without the service.
+- A service works through its grace period, and stops when that ends. Many registrars switch a domain
+  off sooner, so no action's date counts on a grace period.
 - Later renewals are counted from the next one, so January 31 is followed by February 28 and March 31.
 - A charge that was already past when the account was read, and hasn't moved the renewal date, is
   taken to have failed. It needs a renewal by hand, even if the card is valid.
@@ -44,13 +32,16 @@
 - There's no horizon. Every card expires, so every service is listed, unless it's paid past 9999.
 - What's overdue, or has already stopped, stays on the list for as long as its provider lists it.
 - A website, mailbox or DNS zone needs every plan that lists it, and every domain and DNS zone that
-  its name is in. A forwarder also needs its target.
+  its name is in. A forwarder also needs its target. Mailboxes that forward to each other in a circle
+  are taken to keep a copy, and get no warning.
+- DNS that neither provider serves isn't named as unchecked, so a third company's bill isn't mentioned.
 - An address that isn't one of the host's mailboxes still needs its domain, and is named as unchecked.
 - Names are compared without case or a final dot. `xn--bcher-kva.org` is `bücher.org`, and is printed
-  that way. `ann+x@` isn't matched with `ann@`, so it's named as unchecked.
+  that way. `ann+x@` isn't matched with `ann@`, so it's named as unchecked, and isn't tied to a plan.
 - A provider's missing address for reminders is named once, and only if some subscription's reminders
-  would go to it. It doesn't change the exit code. Entries that an older version saved don't have the
-  account's address for a domain whose own was blank, so they count as having none until the next reading.
+  would go to it. It doesn't change the exit code. A domain that was saved with a blank address counts
+  as having none, until the registrar is read again.
+- Losing the address that gets a service's reminders stops the warnings, and not the service.
 - Reminders need a safer address if theirs stops no later than a subscription that they're about.
   That's due by the earliest renewal date of any lapse that would stop the address.
 - If two lapses stop a service on the same day, either may be given as the reason. Both lapses'
