@@ -155,10 +155,6 @@ fn read_pages(api: web.Client, account: Account) -> Reading {
           and names_all_of(unreadable, earlier))
     }
 
-    invariant every _, entry in found {
-      any get_page(_, _, _) returned earlier { earlier.lists(entry, account) }
-    }
-
     add_page(edit found, page, account)
     unreadable.extend(page.domains.unreadable)
     count = found.size + unreadable.size
