@@ -179,7 +179,8 @@ pub fn subscriptions(api: web.Client) -> Entries<Subscription> {
   // There are as many entries as each page said, and they include all that were on any page.
   claim if succeeds {
     get_page returned _ and every get_page(_, _, _) returned page {
-      result.size() == page.total and names_all_of(result.unreadable, page)
+      result.good.size + result.unreadable.size == page.total
+        and names_all_of(result.unreadable, page)
     }
   }
 
