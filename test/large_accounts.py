@@ -1,6 +1,6 @@
 #!/usr/bin/env python3
-# Runs the built program over real sockets, on accounts far larger than a nonprofit's, and then with
-# both providers gone.
+# Runs the built program over real sockets, on accounts far larger than a nonprofit's, then with many
+# of the domains malformed, and then with both providers gone.
 import os
 import pathlib
 import re
@@ -12,12 +12,13 @@ from providers import Provider, card, day, domain, plan, run
 
 COUNT = 2000
 names = [f"d{n}.example" for n in range(COUNT)]
+domains = [
+    domain(name, 20 + n % 300, "v" if n % 2 else None, contact_email=f"a@{name}")
+    for n, name in enumerate(names)
+]
 registrar = Provider({
     "/account": dict(contact_email="a@d0.example", cards=[card("v", "Visa", "4242", 900)]),
-    "/domains": [
-        domain(name, 20 + n % 300, "v" if n % 2 else None, contact_email=f"a@{name}")
-        for n, name in enumerate(names)
-    ],
+    "/domains": domains,
 })
 host = Provider({
     "/billing": dict(billing_email="a@d0.example", payment_methods=[
@@ -43,6 +44,14 @@ assert stops.startswith(str(day(30)))
 deadlines = re.findall(r"^\d+\. Before (\S+)", actions, re.MULTILINE)
 assert len(deadlines) == COUNT // 2 + 2 + COUNT + 1 and deadlines == sorted(deadlines)
 assert os.stat("saved/host.json").st_mode & 0o077 == 0
+
+for entry in domains[1::2]:
+    entry["expires_on"] = None
+partial = run(os.environ["PROGRAM"], registrar, host, "first-run")
+assert partial.returncode == 1 and not os.path.exists("first-run/registrar.json")
+assert partial.stdout.count("\n  domain ") == COUNT // 2
+unreadable = re.findall(r"^  the registrar's entry (\d+) \((\S+)\)", partial.stdout, re.MULTILINE)
+assert unreadable == [(str(n + 1), names[n]) for n in range(1, COUNT, 2)]
 
 registrar.stop()
 host.stop()
