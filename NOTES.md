@@ -1,18 +1,25 @@
 # Notes
 
 ## Open questions
-None.
+- Should the decisions name a plan without regard to case? Plans have always been told apart by their
+  exact names, so `drop plan gala #3` doesn't drop `Gala #3`, and is named as not listed.
+- If everything that stops is let go, WHAT STOPS IF NOTHING IS DONE has its usual line for an empty
+  list, "Nothing that's listed is due to stop." Should that line mention what's let go?
 
 ## Rules that must always hold
 1. An automatic renewal is trusted only if its card is valid on the charging date.
 2. A service never outlasts something it depends on.
 3. When a provider can't be reached, its last known entries remain on the list with their age.
 4. The actions are in date order, and none is dated after the stop that it's meant to prevent.
-5. Each action lists everything that it would save, and nothing else.
-6. What the command couldn't check is named, and never passed off as safe.
+5. Each action lists every kept service that it would save, and nothing else.
+6. What the command couldn't check is named, and never passed off as safe, unless it's let go or the
+   decisions say that it was checked in the last 365 days.
 7. An empty or partly read answer never replaces last known entries.
 8. What never renews by itself is never shown as needing just one payment.
 9. No action's date depends on the order of a provider's list.
+10. Nothing that a kept service needs is ever let go.
+11. Dropping something never changes the day that any service stops if nothing is done.
+12. The decisions never change the saved entries, and the command never changes their file.
 
 ## Other rules
 - The command reads one domain registrar and one hosting company, through this project's own APIs.
@@ -35,14 +42,16 @@ None.
   its name is in. A forwarder also needs its target. Mailboxes that forward to each other in a circle
   are taken to keep a copy, and get no warning.
 - DNS that neither provider serves isn't named as unchecked, so a third company's bill isn't mentioned.
-- An address that isn't one of the host's mailboxes still needs its domain, and is named as unchecked.
-- Names are compared without case or a final dot. `xn--bcher-kva.org` is `bücher.org`, and is printed
-  that way. `ann+x@` isn't matched with `ann@`, so it's named as unchecked, and isn't tied to a plan.
-- A provider's missing address for reminders is named once, and only if some subscription's reminders
-  would go to it. It doesn't change the exit code. A domain that was saved with a blank address counts
-  as having none, until the registrar is read again.
+- An address that isn't a mailbox of the host's, or of an `elsewhere` line, still needs its domain, and
+  is named as unchecked.
+- Host names and addresses are compared without case or a final dot. `xn--bcher-kva.org` is
+  `bücher.org`, and is printed that way. `ann+x@` isn't matched with `ann@`, so it's named as unchecked,
+  and isn't tied to a plan.
+- A provider's missing address for reminders is named once, and only if some kept subscription's
+  reminders would go to it. It doesn't change the exit code. A domain that was saved with a blank address
+  counts as having none, until the registrar is read again.
 - Losing the address that gets a service's reminders stops the warnings, and not the service.
-- Reminders need a safer address if theirs stops no later than a subscription that they're about.
+- Reminders need a safer address if theirs stops no later than a kept subscription that they're about.
   That's due by the earliest renewal date of any lapse that would stop the address.
 - If two lapses stop a service on the same day, either may be given as the reason. Both lapses'
   actions list the service.
@@ -60,3 +69,14 @@ None.
   reads the provider and prints the report, but saves nothing for it, and says so.
 - A damaged file of entries is reported when it's needed, and replaced by the next whole answer, even
   an empty one. A file that the disk won't give may still have entries, so an empty list leaves it be.
+- The decisions are UTF-8. A byte-order mark, CR LF, and spaces around a line or between its words are
+  allowed. A host name or an address is one word, and a plan's name is all that follows `plan `. So a
+  comment can't follow a decision on its line.
+- Every bad line of the decisions is named, and not just the first. A checked date later than tomorrow
+  is refused even on a line that would be ignored.
+- A file of decisions that's also a provider's file of saved entries is refused, with exit code 2.
+- A name that isn't listed is unchecked once for each line that has it, even if the line's other
+  service is let go.
+- Any drop, even one that's ignored, gets "Nothing is let go until both accounts can be read."
+- What's let go and never stops, such as a mailbox elsewhere in nobody's listed domain, has no line.
+- A plan that's let go and is listed twice gets one action to turn it off, by the earlier charge.
