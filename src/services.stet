@@ -15,3 +15,6 @@ pub table Kind        | label: Str                     | provider: Provider {
 }
 
 pub data Service { kind: Kind, name: Text }
+
+// A key for sorting services, by kind and then by name.
+pub fn Service.order(self) -> (Int, Text) { (Int(@kind), @name) }
