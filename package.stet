@@ -5,3 +5,4 @@ limits src/main.stet
   may run nothing
   may connect to $HOST_URL with HOST_TOKEN, $REGISTRAR_URL with REGISTRAR_TOKEN
   may edit $LAPSE_DATA, $XDG_STATE_HOME/lapse, $HOME/.local/state/lapse
+  may read $--decisions

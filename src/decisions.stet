@@ -17,7 +17,7 @@ pub data Decisions {
   mentions: List<Mention> = [],
 }
 
-pub table Problem | message: Str {
+pub table Problem | message: LogLine {
   not_utf8        | "isn't UTF-8"
   unknown_form    | "isn't an elsewhere, needs or drop line, as --help describes them"
   checked_later   | "has a checked date that's later than tomorrow"

@@ -3,18 +3,37 @@ import client
 import io
 import tasks
 import web
+import ./days
+import ./decisions { BadLines, Decisions }
 import ./memory { Memory }
 import ./report
+import ./services { Provider }
 import ./sources { consult }
 
 // Shows which domains, plans, websites and mailboxes will stop first, and what would save them.
 //
 // REGISTRAR_URL, REGISTRAR_TOKEN, HOST_URL and HOST_TOKEN say where the two accounts are.
 // LAPSE_DATA is the folder for their last known entries, by default ~/.local/state/lapse.
-data Options is cli.Cli {}
+//
+// The file of decisions says what the providers don't know. Its lines have three forms:
+//
+//     elsewhere mailbox it@a.org checked 2027-01-05
+//     website a.org needs domain b.org
+//     drop plan Old gala #3
+//
+// "elsewhere" adds a mailbox or website that a third company hosts. Check it again within 365 days.
+// "needs" ties a website, mailbox or DNS zone to a domain, plan, website, mailbox or DNS zone.
+// "drop" lets any of those five go, unless something that you keep needs it.
+// Name services as the report does, without an age. Blank lines, and those that begin with #, are
+// skipped. The command never changes the file.
+data Options {
+  decisions: cli.File?,  // read your decisions from FILE
+}
+
+Options is cli.Cli { decisions as "--decisions FILE" }
 
 // The saved entries are only read and written by `consult`, whose claims say when.
-claim never uses files except [Memory.wait_for_turn, Memory.save, Memory.load]
+claim never uses files except [Memory.wait_for_turn, Memory.save, Memory.load, read_decisions]
 claim never uses Memory.save except [consult]
 
 fn patient(api: web.Client) -> web.Client {
@@ -26,6 +45,31 @@ fn clients() -> (web.Client, web.Client) {
     patient(web.from_env(url: "REGISTRAR_URL", bearer: "REGISTRAR_TOKEN")),
     patient(web.from_env(url: "HOST_URL", bearer: "HOST_TOKEN")),
   )
+}
+
+// A file of decisions that a provider's answer would be saved over.
+type HoldsEntries { provider: Provider }
+
+fn read_decisions(file: cli.File?, memory: Memory) -> Decisions {
+  claim never uses files except [files.read]
+
+  path = file?.path() else return Decisions {}
+  contents = io.read(path)
+  for provider in Provider.all {
+    // A folder that can't be looked into can't be saved in either, and the report says so.
+    is_same = io.is_same_file(path, memory.file(provider)) catch _ { false }
+    if is_same { fail HoldsEntries { provider } }
+  }
+
+  decisions.parse(contents, days.of(Clock.now()))
+}
+
+fn report_bad_lines(bad: BadLines) -> u8 {
+  for line in bad.lines {
+    Log.line("lapse: line {line.number} of your decisions {line.problem.message}")
+  }
+
+  2
 }
 
 fn main() -> u8 {
@@ -44,9 +88,20 @@ fn main() -> u8 {
     result != 0 or source.knowledge is :current(_, none)
   }
 
-  _ = cli.read<Options>("lapse") catch e { return cli.report(e) }
+  // No provider is called until the decisions have been read and accepted.
+  claim before consult(_, _, _) { read_decisions returned _ }
+
+  options = cli.read<Options>("lapse") catch e { return cli.report(e) }
   (registrar_api, host_api) = clients() catch e { return io.report(2, "lapse: {e}") }
   memory = Memory.from_settings() catch e { return io.report(2, "lapse: {e}") }
+  _ = read_decisions(options.decisions, memory) catch e {
+    return match e {
+      BadLines(bad) => report_bad_lines(bad)
+      io.Error(failure) => io.report(2, "lapse: your decisions can't be read: {failure}")
+      HoldsEntries(clash) =>
+        io.report(2, "lapse: your decisions are in the {clash.provider.name}'s file of entries")
+    }
+  }
 
   // The report says why a call failed, so the client needn't log it too.
   (from_registrar, from_host) = with Http = client.new_pool(quiet: true) {

@@ -428,6 +428,7 @@ shared type Lists {
   plans: List<Text> = [plan_entry("Web")],
   registrar_address: Text = "ann@mail.example",
   host_address: Text = "ann@mail.example",
+  card_month: Int = 6,
 }
 
 fn domain_entry(name: Str) -> Text {
@@ -447,7 +448,8 @@ Lists is Peers {
   fn respond(edit self, request: PeerRequest) -> FakeResponse {
     body: Text = match request.route[1][..] {
       "account" => "\{\"contact_email\": \"{@registrar_address}\", \"cards\": ["
-        + `{"id": "v", "brand": "Visa", "last4": "4242", "exp_year": 2027, "exp_month": 6}]}`
+        + `{"id": "v", "brand": "Visa", "last4": "4242", "exp_year": 2027, "exp_month": `
+        + "{@card_month}\}]\}"
       "billing" => "\{\"billing_email\": \"{@host_address}\", \"payment_methods\": []\}"
       "domains" => {
         page = request.query["page"].to_int() else panic("a page has a number")
@@ -694,5 +696,76 @@ test "a blank address isn't taken for a real one" with Peers = Lists {} {
     expect run.stdout.ends_with(
       "WHAT COULDN'T BE CHECKED\n  the host has no address for reminders, so set one\n"
     )
+  })
+}
+
+// ## The file of decisions
+// These tests begin on 2027-01-07 too. One card, which expires that month, pays for both domains.
+
+fn two_domains() -> Lists {
+  b_org = domain_entry("b.org").replace("2027-07-26", "2027-03-01")
+  Lists { domains: [domain_entry("a.org"), b_org], plans: [], card_month: 1 }
+}
+
+fn run_with(lines: [Str]) -> CommandResult {
+  write_file("decisions.txt", lines.join("\n"))
+  run_command("--decisions decisions.txt")
+}
+
+const drop_b = "drop domain B.org."
+
+// Runs the command, which has to refuse to start. Returns its message.
+fn refusal(run: fn() -> CommandResult) -> Text {
+  since = checkpoint()
+  refused = run()
+  expect refused.exit_code == 2 and refused.stdout == ""
+  expect ["GET /account", "GET /billing"].all(call => since.outgoing_calls(call).is_empty())
+  refused.stderr
+}
+
+test "a bad line is named before any provider is called" with Peers = two_domains() {
+  line = each(
+    "dorp domain a.org",
+    "domain a.org needs domain b.org",
+    "elsewhere domain c.org checked 2027-01-05",
+    "elsewhere mailbox it@b.org checked 2027-01-09",
+  )
+  in_january(() => {
+    message = refusal(() => run_with([drop_b, "", line]))
+    expect message.starts_with("lapse: line 3 of your decisions ") and message.lines().size == 1
+  })
+}
+
+test "decisions that can't be read are refused" with Peers = two_domains() {
+  in_january(() => {
+    write_file("folder/locked.txt", drop_b)
+    main_host().edit_disk(disk => disk.denied = ["folder/locked.txt"])
+    path = each("missing.txt", "folder", "folder/locked.txt")
+    expect refusal(() => run_command("--decisions {path}")).contains(path)
+  })
+}
+
+test "decisions are refused where a provider's entries would be saved over them"
+    with Peers = two_domains() {
+  path = "saved/{each("registrar", "host")}.json"
+  in_january(() => {
+    write_file(path, drop_b)
+    expect refusal(() => run_command("--decisions ./{path}")).contains("file of entries")
+    expect read_file(path) == drop_b
+  })
+}
+
+test "an empty file gives the same report as no option" with Peers = two_domains() {
+  in_january(() => {
+    expect run_with([]) == CommandResult { stdout: run_command("").stdout }
+  })
+}
+
+test "the help shows each form of decision" {
+  with_providers(() => {
+    help = run_command("--help").stdout
+    for form in ["--decisions FILE", "elsewhere mailbox ", " needs domain ", "drop plan "] {
+      expect help.contains(form)
+    }
   })
 }
