@@ -3,7 +3,8 @@ part inventory_rules, inventory_harms
 
 import ./accounts { Mailbox, Plan, Snapshot, Subscription }
 import ./billing
-import ./days
+import ./days { Day }
+import ./decisions { Decisions }
 import ./dependencies { Dependencies, Stops, Threat, stops_by }
 import ./names
 import ./services { Kind, Provider, Service }
@@ -13,6 +14,7 @@ pub type Gap =
   | domain_of(Service)
   | mailbox(address: Text, needed_by: Service)
   | no_address(Provider)
+  | checked_long_ago(Service, Day)
 
 pub type Inventory {
   pub readonly dependencies: Dependencies = Dependencies.new(),
@@ -21,17 +23,19 @@ pub type Inventory {
   // For the reminder mail to each address, the subscriptions that it's about.
   pub readonly reminders: Map<Service, Set<Service>> = Map(),
   pub readonly services: Set<Service> = Set(),
+  // The services that a third company hosts.
+  pub readonly elsewhere: Set<Service> = Set(),
 }
   claim every threat in @threats { is_sound(threat) }
 
-pub fn Inventory.of(snapshots: [Snapshot]) -> Inventory {
+pub fn Inventory.of(snapshots: [Snapshot], decisions: Decisions, today: Day) -> Inventory {
   // Every lapse of every subscription is collected, and none is made up.
   claim every threat: Threat { result.threats.has(threat) == has_threat(snapshots, threat) }
 
   // Every service is listed, and so is the address that gets each subscription's reminders.
   claim every service: Service {
     result.services.has(service)
-      == any subscription in subscriptions_in(snapshots) { pays_for(subscription, service) }
+      == (is_in_accounts(snapshots, service) or decisions.elsewhere.has(service))
   }
 
   claim every mail: Service {
@@ -42,35 +46,45 @@ pub fn Inventory.of(snapshots: [Snapshot]) -> Inventory {
     }
   }
 
+  // A service is only taken to be elsewhere if the host doesn't list it.
+  claim every service: Service {
+    result.elsewhere.has(service)
+      == (decisions.elsewhere.has(service) and not is_in_accounts(snapshots, service))
+  }
+
   // Every dependency that the names imply is found, and no other.
   claim every service: Service {
     every needed: Service {
       result.dependencies.needs(service, needed)
-        == any subscription in subscriptions_in(snapshots) {
+        == ((any subscription in subscriptions_in(snapshots) {
           plan_needs(result.services, subscription, service, needed)
             or reminders_need(result.services, subscription, service, needed)
-        }
+        }) or (result.elsewhere.has(service) and name_needs(result.services, service, needed)))
     }
   }
 
   // Every domain and every address that's needed and isn't listed is a gap, and so is a blank
-  // address for reminders. Nothing else is.
+  // address for reminders, and a service elsewhere that's due for a check. Nothing else is.
   claim every gap: Gap {
-    result.gaps.has(gap) == any subscription in subscriptions_in(snapshots) {
-      is_plan_gap(result.services, subscription, gap)
-        or is_address_gap(subscription, gap)
-        or is_reminder_gap(result.services, subscription, gap)
-    }
+    result.gaps.has(gap)
+      == ((any subscription in subscriptions_in(snapshots) {
+        is_plan_gap(result.services, subscription, gap)
+          or is_address_gap(subscription, gap)
+          or is_reminder_gap(result.services, subscription, gap)
+      }) or is_overdue_check(result.elsewhere, decisions, today, gap))
   }
 
   subscriptions = snapshots.flat_map(snapshot => snapshot.subscriptions)
+  in_accounts = services_in(subscriptions)
+  elsewhere = Set.of(decisions.elsewhere.keys()).difference(in_accounts)
 
   // Every service is listed before any name is looked up, so the order of entries doesn't matter.
   var inventory = Inventory {
     threats: threats_in(snapshots),
     gaps: missing_addresses(subscriptions),
     reminders: reminders_in(subscriptions),
-    services: services_in(subscriptions),
+    services: in_accounts.union(elsewhere),
+    elsewhere,
   }
 
   inventory.link_plans(subscriptions)
@@ -91,6 +105,7 @@ pub fn Inventory.of(snapshots: [Snapshot]) -> Inventory {
   }
 
   inventory.link_reminders()
+  inventory.link_elsewhere(decisions, today)
   inventory
 }
 
@@ -198,6 +213,10 @@ fn threats_in(snapshots: [Snapshot]) -> List<Threat> {
 
 fn named(kind: Kind, name: Str) -> Service { Service { kind, name: names.canonical(name) } }
 
+fn host_of(service: Service) -> Str {
+  if service.kind is :mailbox { names.mail_host(service.name) } else { service.name }
+}
+
 fn hosted_on(plan: Plan) -> List<Service> {
   claim every service: Service { result.has(service) == hosts(plan, service) }
 
@@ -267,7 +286,7 @@ fn Inventory.link_hosted(edit self, plan: Service, hosted: [Service]) {
     }
 
     @dependencies.add(service, needs: plan)
-    host = if service.kind is :mailbox { names.mail_host(service.name) } else { service.name[..] }
+    host = host_of(service)
     @link_host(service, host)
     if not names.enclosing(host).any(name => @services.has(Service { kind: :domain, name })) {
       @gaps.add(:domain_of(service))
@@ -343,6 +362,29 @@ fn Inventory.link_reminders(edit self) {
     }
 
     @link_address(mail, mail.name)
+  }
+}
+
+const days_between_checks = 365
+
+fn Inventory.link_elsewhere(edit self, decisions: Decisions, today: Day) {
+  claim every a: Service {
+    every b: Service {
+      @dependencies.needs(a, b)
+        == ((old self).dependencies.needs(a, b)
+          or (decisions.elsewhere.has(a) and @elsewhere.has(a) and name_needs(@services, a, b)))
+    }
+  }
+
+  claim every gap: Gap {
+    @gaps.has(gap)
+      == ((old self).gaps.has(gap) or is_overdue_check(@elsewhere, decisions, today, gap))
+  }
+
+  for service, checked in decisions.elsewhere {
+    if not @elsewhere.has(service) { continue }
+    @link_host(service, host_of(service))
+    if today - checked > days_between_checks { @gaps.add(:checked_long_ago(service, checked)) }
   }
 }
 

@@ -1,5 +1,5 @@
 import ./accounts { Mailbox }
-import ./samples { domain, hosting, inventory_of, yearly }
+import ./samples { day, domain, hosting, inventory_of, yearly }
 
 const early = yearly("2027-02-01", :manual)
 const late = yearly("2030-02-01", :manual)
@@ -93,4 +93,39 @@ test "only one final dot is dropped from an address that gets reminders" {
     inventory_of([domain("a.org", early, "ann@a.org."), hosting(plan, late, "ann@a.org..")])
   mail = Service { kind: :host_reminders, name: "ann@a.org." }
   expect inventory.gaps.keys() == [Gap.mailbox("ann@a.org.", mail)]
+}
+
+test "what's elsewhere needs its domain and zone, and mail to it needs it" {
+  forwarder = Mailbox { address: "info@a.org", forwards_to: "IT@b.org" }
+  inventory = inventory_of(
+    [
+      domain("a.org", late, "it@b.org"),
+      domain("b.org", early, "it@b.org"),
+      hosting(Plan { name: "Mail", mailboxes: [forwarder] }, late, "it@b.org"),
+      hosting(
+        Plan { name: "DNS", dns_zones: ["a.org"] },
+        yearly("2028-01-01", :manual),
+        "it@b.org",
+      ),
+    ],
+    "elsewhere mailbox it@b.org checked 2027-01-05\nelsewhere website w.a.org checked 2027-01-05",
+  )
+  expect chain(inventory, :mailbox, "info@a.org") == ["b.org", "it@b.org", "info@a.org"]
+  expect chain(inventory, :host_reminders, "it@b.org") == ["b.org", "it@b.org", "it@b.org"]
+  expect chain(inventory, :website, "w.a.org") == ["DNS", "a.org", "w.a.org"]
+  expect inventory.gaps.is_empty()
+}
+
+test "what's elsewhere is only unchecked after 365 days, even if its domain isn't listed" {
+  accounts: List<Subscription> = [domain("a.org", late)]
+  line = "elsewhere mailbox me@mail.example checked"
+  expect inventory_of(accounts, "{line} 2026-01-07").gaps.is_empty()
+  expect inventory_of(accounts, "{line} 2026-01-06").gaps.keys()
+    == [Gap.checked_long_ago(named(:mailbox, "me@mail.example"), day("2026-01-06"))]
+}
+
+test "an elsewhere line is ignored if the host lists the service too" {
+  accounts: List<Subscription> = [hosting(Plan { name: "Web", websites: ["a.org"] }, early)]
+  expect inventory_of(accounts, "elsewhere website a.org checked 2020-01-01")
+    == inventory_of(accounts)
 }

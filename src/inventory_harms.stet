@@ -5,6 +5,8 @@ part of inventory
 // No domain or plan is said to outlast a renewal that can't be paid.
 pub proof fn no_subscription_outlasts_its_payments(
   snapshots: [Snapshot],
+  decisions: Decisions,
+  today: Day,
   snapshot: Snapshot,
   subscription: Subscription,
   number: Size,
@@ -13,12 +15,13 @@ pub proof fn no_subscription_outlasts_its_payments(
 
   claim if subscription.terms.renewal(number) is some(unpaid)
       and subscription.terms.is_unpaid(unpaid, days.of(snapshot.read_at))
-      and Inventory.of(snapshots) returns inventory
+      and Inventory.of(snapshots, decisions, today) returns inventory
       and inventory.stops() returns stops {
     stops_by(stops, subscription.service(), unpaid.stops)
   }
 
-  if Inventory.of(snapshots) returns inventory and inventory.stops() returns stops {
+  if Inventory.of(snapshots, decisions, today) returns inventory
+      and inventory.stops() returns stops {
     read_on = days.of(snapshot.read_at)
     billing.unpaid_time_is_never_promised(subscription.terms, read_on, number)
     prove every lapse in subscription.terms.lapses(read_on) {
@@ -35,13 +38,16 @@ pub proof fn no_subscription_outlasts_its_payments(
 // in.
 pub proof fn nothing_hosted_outlasts_its_plan_or_domain(
   snapshots: [Snapshot],
+  decisions: Decisions,
+  today: Day,
   hosting: Subscription,
   service: Service,
 ) {
   require subscriptions_in(snapshots).has(hosting)
   require hosting.product is :plan(plan) and hosts(plan, service)
 
-  claim if Inventory.of(snapshots) returns inventory and inventory.stops() returns stops {
+  claim if Inventory.of(snapshots, decisions, today) returns inventory
+      and inventory.stops() returns stops {
     every needed, stop in stops {
       if needed == hosting.service() or host_needs(inventory.services, host_name(service), needed) {
         stops_by(stops, service, stop.day())
@@ -49,7 +55,8 @@ pub proof fn nothing_hosted_outlasts_its_plan_or_domain(
     }
   }
 
-  if Inventory.of(snapshots) returns inventory and inventory.stops() returns stops {
+  if Inventory.of(snapshots, decisions, today) returns inventory
+      and inventory.stops() returns stops {
     prove every needed, stop in stops {
       if needed != service
           and (needed == hosting.service()

@@ -39,6 +39,10 @@ pub spec fn pays_for(subscription: Subscription, service: Service) -> Bool {
     or (subscription.product is :plan(plan) and hosts(plan, service))
 }
 
+pub spec fn is_in_accounts(snapshots: [Snapshot], service: Service) -> Bool {
+  any subscription in subscriptions_in(snapshots) { pays_for(subscription, service) }
+}
+
 pub spec fn host_name(service: Service) -> Str {
   if service.kind is :mailbox { names.mail_host(service.name) } else { service.name }
 }
@@ -58,6 +62,10 @@ spec fn mail_needs(listed: Set<Service>, service: Service, address: Text, needed
   }
 }
 
+spec fn name_needs(listed: Set<Service>, service: Service, needed: Service) -> Bool {
+  needed != service and host_needs(listed, host_name(service), needed)
+}
+
 // What's hosted on a plan needs that plan, and its own host name.
 spec fn hosting_needs(
   listed: Set<Service>,
@@ -65,7 +73,7 @@ spec fn hosting_needs(
   service: Service,
   needed: Service,
 ) -> Bool {
-  needed == plan or (needed != service and host_needs(listed, host_name(service), needed))
+  needed == plan or name_needs(listed, service, needed)
 }
 
 spec fn forwarding_needs(
@@ -141,4 +149,16 @@ spec fn is_plan_gap(listed: Set<Service>, subscription: Subscription, gap: Gap) 
         and hosts(plan, service)
         and is_domain_gap(listed, service, gap))
       or any box in plan.mailboxes { is_forwarding_gap(listed, box, gap) })
+}
+
+spec fn is_overdue_check(
+  elsewhere: Set<Service>,
+  decisions: Decisions,
+  today: Day,
+  gap: Gap,
+) -> Bool {
+  gap is :checked_long_ago(service, checked)
+    and elsewhere.has(service)
+    and decisions.elsewhere.get(service) == checked
+    and checked + 365 < today
 }

@@ -75,13 +75,14 @@ fn report_bad_lines(bad: BadLines) -> u8 {
 fn main() -> u8 {
   // Unless it can't start, it prints a whole report, made from what's known of both providers.
   claim result == 2 or cli.read<Options> failed _ or report.text called
-  claim before report.text(found, _) {
+  claim before report.text(found, _, decided) {
     found is [first, second]
+      and read_decisions returned decided
       and consult(:registrar) returned first
       and consult(:host) returned second
   }
 
-  claim after report.text(_, _) returned text { result == 3 or io.write_stdout(text) returned _ }
+  claim after report.text(_, _, _) returned text { result == 3 or io.write_stdout(text) returned _ }
 
   // The exit code is only 0 if both were read and saved.
   claim every consult(_, _, _) returned source {
@@ -94,7 +95,7 @@ fn main() -> u8 {
   options = cli.read<Options>("lapse") catch e { return cli.report(e) }
   (registrar_api, host_api) = clients() catch e { return io.report(2, "lapse: {e}") }
   memory = Memory.from_settings() catch e { return io.report(2, "lapse: {e}") }
-  _ = read_decisions(options.decisions, memory) catch e {
+  decided = read_decisions(options.decisions, memory) catch e {
     return match e {
       BadLines(bad) => report_bad_lines(bad)
       io.Error(failure) => io.report(2, "lapse: your decisions can't be read: {failure}")
@@ -113,7 +114,7 @@ fn main() -> u8 {
 
   found = [from_registrar, from_host]
 
-  io.write_stdout(report.text(found, Clock.now())) catch e {
+  io.write_stdout(report.text(found, Clock.now(), decided)) catch e {
     return io.report(3, "lapse: the report wasn't printed: {e}")
   }
 

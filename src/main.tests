@@ -769,3 +769,18 @@ test "the help shows each form of decision" {
     }
   })
 }
+
+test "a mailbox elsewhere never has an age, though the mail to it may" with Peers = Lists {} {
+  in_january(() => {
+    Peers.host_address = "it@a.org"
+    _ = run_command("")
+    move_clock(72h)
+    set_peer("host", :down)
+    report = run_with(["elsewhere mailbox it@a.org checked 2026-01-09"]).stdout
+    expect report.contains(
+      "\n  mailbox it@a.org: needs domain a.org\n  host's reminder mail to it@a.org [3 days old]: "
+        + "needs mailbox it@a.org, which needs domain a.org\n"
+    )
+    expect report.ends_with("\n  mailbox it@a.org: you last checked it on 2026-01-09\n")
+  })
+}

@@ -4,13 +4,14 @@ import ./accounts { Snapshot }
 import ./actions { Action, LostReminders, Rescue, Savers }
 import ./billing { Card, Lapse }
 import ./days { Day }
+import ./decisions { Decisions }
 import ./dependencies { Stop, Stops }
 import ./entries { Unreadable }
 import ./inventory { Gap, Inventory }
 import ./services { Provider, Service }
 import ./sources { Source }
 
-type Report { sources: [Source], now: Moment }
+type Report { sources: [Source], now: Moment, inventory: Inventory }
   claim has_each_provider_once(@sources)
 
 pub spec fn has_each_provider_once(sources: [Source]) -> Bool {
@@ -19,13 +20,15 @@ pub spec fn has_each_provider_once(sources: [Source]) -> Bool {
   }
 }
 
-pub fn text(sources: [Source], now: Moment) -> Text {
+pub fn text(sources: [Source], now: Moment, decisions: Decisions = Decisions {}) -> Text {
   proved require has_each_provider_once(sources)
 
   // No line is left out.
-  claim every line in Report { sources, now }.lines() { result.contains(printable(line)) }
+  claim every line in Report.of(sources, now, decisions).lines() {
+    result.contains(printable(line))
+  }
 
-  printable_lines(Report { sources, now }.lines())
+  printable_lines(Report.of(sources, now, decisions).lines())
 }
 
 fn printable_lines(lines: [Text]) -> Text {
@@ -48,29 +51,35 @@ fn printable(line: Str) -> Text {
 
 const missing = "  Its services are MISSING from this list."
 
-fn Report.snapshots(self) -> List<Snapshot> {
+fn Report.of(sources: [Source], now: Moment, decisions: Decisions) -> Report {
+  proved require has_each_provider_once(sources)
+
+  claim result.sources == sources and result.now == now
+  claim identical(result.inventory, Inventory.of(snapshots_in(sources), decisions, days.of(now)))
+
+  Report { sources, now, inventory: Inventory.of(snapshots_in(sources), decisions, days.of(now)) }
+}
+
+fn snapshots_in(sources: [Source]) -> List<Snapshot> {
   // Last known entries, and the good ones of a partial answer, count just as current ones do.
   claim every snapshot: Snapshot {
-    result.has(snapshot) == any source in @sources {
+    result.has(snapshot) == any source in sources {
       source.knowledge is :current(known, _) | :partial(known, _, _) | :last_known(known, _)
         and known == snapshot
     }
   }
 
-  @sources.filter_map(source => source.snapshot())
+  sources.filter_map(source => source.snapshot())
 }
 
 fn Report.lines(self) -> List<Text> {
   // Every service that stops has a line, and so does everything that couldn't be checked.
-  claim every service, stop in Inventory.of(@snapshots()).stops() {
-    result.has(@stop_line(service, stop))
-  }
+  claim every service, stop in @inventory.stops() { result.has(@stop_line(service, stop)) }
 
-  claim every gap in Inventory.of(@snapshots()).gaps { result.has(@gap_line(gap)) }
+  claim every gap in @inventory.gaps { result.has(@gap_line(gap)) }
   claim every source in @sources { is_accounted_for(source, result) }
   claim every source in @sources { names_unreadable(source, result) }
 
-  inventory = Inventory.of(@snapshots())
   var lines: List<Text> = ["What will lapse first, as of {days.text(days.of(@now))}"]
   for at, source in @sources {
     invariant every done in @sources[..at] { is_accounted_for(done, lines) }
@@ -78,16 +87,18 @@ fn Report.lines(self) -> List<Text> {
     lines += @source_lines(source)
   }
 
-  lines += @stop_lines(inventory.stops())
-  lines += @action_lines(actions.needed(inventory))
-  lines + @gap_lines(inventory.gaps.keys())
+  lines += @stop_lines(@inventory.stops())
+  lines += @action_lines(actions.needed(@inventory))
+  lines + @gap_lines(@inventory.gaps.keys())
 }
 
 fn heading(title: Str) -> List<Text> { ["", title] }
 
-// An entry that isn't current has its age beside it wherever it's named.
+// An entry that isn't current has its age beside it wherever it's named. What's hosted elsewhere
+// is no provider's entry, and has none.
 spec fn Report.is_name_of(self, name: Text, service: Service) -> Bool {
   plain = "{service.kind.label} {service.name}"
+  if @inventory.elsewhere.has(service) { return name == plain }
   (name == plain or any source in @sources {
     source.provider == service.kind.provider and source.knowledge is :last_known(_, _)
   })
@@ -102,6 +113,7 @@ fn Report.name(self, service: Service) -> Text {
   claim @is_name_of(result, service)
 
   name = "{service.kind.label} {service.name}"
+  if @inventory.elsewhere.has(service) { return name }
   for source in @sources {
     if source.provider == service.kind.provider and source.knowledge is :last_known(snapshot, _) {
       return "{name} [{age(@now - snapshot.read_at)}]"
@@ -340,6 +352,7 @@ fn Report.gap_line(self, gap: Gap) -> Text {
     :mailbox(address, service) =>
       result.starts_with("  " + @name(service) + ": " + address + " isn't")
     :no_address(provider) => result.starts_with("  the " + provider.name + " has no address")
+    :checked_long_ago(service, _) => result.starts_with("  " + @name(service) + ": you last")
   }
 
   match gap {
@@ -349,5 +362,7 @@ fn Report.gap_line(self, gap: Gap) -> Text {
       "  {@name(service)}: {address} isn't a mailbox on this list, so check that someone reads it"
     }
     :no_address(provider) => "  the {provider.name} has no address for reminders, so set one"
+    :checked_long_ago(service, checked) =>
+      "  {@name(service)}: you last checked it on {days.text(checked)}"
   }
 }

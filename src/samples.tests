@@ -3,6 +3,7 @@ import time
 import ./accounts { Plan, Snapshot, Subscription }
 import ./billing { Card, Payment, Terms }
 import ./days { Day }
+import ./decisions
 import ./inventory { Inventory }
 
 pub fn date(text: Str) -> time.Date { time.Date.parse(text) else panic("that's a date") }
@@ -27,6 +28,9 @@ pub fn hosting(plan: Plan, terms: Terms, reminders_to: Str = "me@mail.example") 
   Subscription { product: :plan(plan), terms, reminders_to }
 }
 
-pub fn inventory_of(subscriptions: List<Subscription>) -> Inventory {
-  Inventory.of([Snapshot { read_at: date("2027-01-07").start_of_day(), subscriptions }])
+// `file` is the text of the decisions.
+pub fn inventory_of(subscriptions: List<Subscription>, file: Str = "") -> Inventory {
+  snapshot = Snapshot { read_at: date("2027-01-07").start_of_day(), subscriptions }
+  today = day("2027-01-07")
+  Inventory.of([snapshot], decisions.parse(file, today), today)
 }
