@@ -4,7 +4,7 @@ part inventory_rules, inventory_harms
 import ./accounts { Mailbox, Plan, Snapshot, Subscription }
 import ./billing
 import ./days { Day }
-import ./decisions { Decisions }
+import ./decisions { Decisions, Mention, Need }
 import ./dependencies { Dependencies, Stops, Threat, stops_by }
 import ./names
 import ./services { Kind, Provider, Service }
@@ -15,6 +15,7 @@ pub type Gap =
   | mailbox(address: Text, needed_by: Service)
   | no_address(Provider)
   | checked_long_ago(Service, Day)
+  | unlisted(Mention)
 
 pub type Inventory {
   pub readonly dependencies: Dependencies = Dependencies.new(),
@@ -52,26 +53,32 @@ pub fn Inventory.of(snapshots: [Snapshot], decisions: Decisions, today: Day) -> 
       == (decisions.elsewhere.has(service) and not is_in_accounts(snapshots, service))
   }
 
-  // Every dependency that the names imply is found, and no other.
+  // Every dependency that the names imply is found, and each that's declared between listed
+  // services, and no other.
   claim every service: Service {
     every needed: Service {
       result.dependencies.needs(service, needed)
         == ((any subscription in subscriptions_in(snapshots) {
           plan_needs(result.services, subscription, service, needed)
             or reminders_need(result.services, subscription, service, needed)
-        }) or (result.elsewhere.has(service) and name_needs(result.services, service, needed)))
+        })
+          or (result.elsewhere.has(service) and name_needs(result.services, service, needed))
+          or is_declared(result.services, decisions.needs, service, needed))
     }
   }
 
   // Every domain and every address that's needed and isn't listed is a gap, and so is a blank
-  // address for reminders, and a service elsewhere that's due for a check. Nothing else is.
+  // address for reminders, a service elsewhere that's due for a check, and a name in the decisions
+  // that isn't listed. Nothing else is.
   claim every gap: Gap {
     result.gaps.has(gap)
       == ((any subscription in subscriptions_in(snapshots) {
         is_plan_gap(result.services, subscription, gap)
           or is_address_gap(subscription, gap)
           or is_reminder_gap(result.services, subscription, gap)
-      }) or is_overdue_check(result.elsewhere, decisions, today, gap))
+      })
+        or is_overdue_check(result.elsewhere, decisions, today, gap)
+        or is_unlisted_name(result.services, decisions.mentions, gap))
   }
 
   subscriptions = snapshots.flat_map(snapshot => snapshot.subscriptions)
@@ -106,6 +113,8 @@ pub fn Inventory.of(snapshots: [Snapshot], decisions: Decisions, today: Day) -> 
 
   inventory.link_reminders()
   inventory.link_elsewhere(decisions, today)
+  inventory.link_declared(decisions.needs)
+  inventory.check_names(decisions.mentions)
   inventory
 }
 
@@ -385,6 +394,29 @@ fn Inventory.link_elsewhere(edit self, decisions: Decisions, today: Day) {
     if not @elsewhere.has(service) { continue }
     @link_host(service, host_of(service))
     if today - checked > days_between_checks { @gaps.add(:checked_long_ago(service, checked)) }
+  }
+}
+
+fn Inventory.link_declared(edit self, declared: [Need]) {
+  claim every a: Service {
+    every b: Service {
+      @dependencies.needs(a, b)
+        == ((old self).dependencies.needs(a, b) or is_declared(@services, declared, a, b))
+    }
+  }
+
+  for need in declared {
+    if @services.has(need.service) { @link_if_listed(need.service, need.needed) }
+  }
+}
+
+fn Inventory.check_names(edit self, mentions: [Mention]) {
+  claim every gap: Gap {
+    @gaps.has(gap) == ((old self).gaps.has(gap) or is_unlisted_name(@services, mentions, gap))
+  }
+
+  for mention in mentions {
+    if not @services.has(mention.service) { @gaps.add(:unlisted(mention)) }
   }
 }
 

@@ -129,3 +129,35 @@ test "an elsewhere line is ignored if the host lists the service too" {
   expect inventory_of(accounts, "elsewhere website a.org checked 2020-01-01")
     == inventory_of(accounts)
 }
+
+test "a declared need counts like any other, even in a circle" {
+  plan = Plan { name: "Web", websites: ["a.org", "w.a.org"] }
+  inventory = inventory_of(
+    [domain("a.org", late), domain("b.org", early), hosting(plan, late)],
+    """
+      website a.org needs website w.a.org
+      website w.a.org needs website a.org
+      website w.a.org needs website shop.example
+      website shop.example needs website shop.example
+      website shop.example needs domain b.org
+      elsewhere website shop.example checked 2027-01-05
+      """,
+  )
+  expect chain(inventory, :website, "a.org") == ["b.org", "shop.example", "w.a.org", "a.org"]
+  expect inventory.gaps == Set.of(reminder_gaps)
+}
+
+test "a line that names what isn't listed is ignored, and each such name is a gap" {
+  accounts: List<Subscription> = [domain("b.org", early)]
+  inventory = inventory_of(
+    accounts,
+    "website c.org needs domain b.org\n\nwebsite c.org needs plan Web\ndrop domain C.org",
+  )
+  expect inventory.stops() == inventory_of(accounts).stops()
+  expect inventory.gaps.keys()[1..] == [
+    Gap.unlisted(Mention { line: 1, service: named(:website, "c.org") }),
+    Gap.unlisted(Mention { line: 3, service: named(:website, "c.org") }),
+    Gap.unlisted(Mention { line: 3, service: Service { kind: :plan, name: "Web" } }),
+    Gap.unlisted(Mention { line: 4, service: named(:domain, "c.org") }),
+  ]
+}

@@ -110,6 +110,19 @@ spec fn reminders_need(
     and mail_needs(listed, mail, mail.name, needed)
 }
 
+// A needs line only counts if both of its services are listed.
+spec fn is_declared(
+  listed: Set<Service>,
+  lines: [Need],
+  service: Service,
+  needed: Service,
+) -> Bool {
+  lines.has(Need { service, needed })
+    and service != needed
+    and listed.has(service)
+    and listed.has(needed)
+}
+
 // Nobody is known to renew the domain of a hosted service, unless it's in a listed one.
 spec fn is_domain_gap(listed: Set<Service>, service: Service, gap: Gap) -> Bool {
   gap == :domain_of(service) and every domain in listed {
@@ -161,4 +174,8 @@ spec fn is_overdue_check(
     and elsewhere.has(service)
     and decisions.elsewhere.get(service) == checked
     and checked + 365 < today
+}
+
+spec fn is_unlisted_name(listed: Set<Service>, mentions: [Mention], gap: Gap) -> Bool {
+  gap is :unlisted(mention) and mentions.has(mention) and not listed.has(mention.service)
 }

@@ -784,3 +784,14 @@ test "a mailbox elsewhere never has an age, though the mail to it may" with Peer
     expect report.ends_with("\n  mailbox it@a.org: you last checked it on 2026-01-09\n")
   })
 }
+
+test "a name that isn't listed has no age, and doesn't change the exit code" with Peers = Lists {} {
+  unchecked = "\n  line 2 of your decisions names domain c.org, which isn't listed\n"
+  lines: [Str] = ["# The shop", "website a.org needs domain C.org"]
+  in_january(() => {
+    run = run_with(lines)
+    expect run.exit_code == 0 and run.stdout == run_command("").stdout + unchecked[1..]
+    set_peer("registrar", :down)
+    expect run_with(lines).stdout.ends_with(unchecked)
+  })
+}

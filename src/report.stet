@@ -4,7 +4,7 @@ import ./accounts { Snapshot }
 import ./actions { Action, LostReminders, Rescue, Savers }
 import ./billing { Card, Lapse }
 import ./days { Day }
-import ./decisions { Decisions }
+import ./decisions { Decisions, Mention }
 import ./dependencies { Stop, Stops }
 import ./entries { Unreadable }
 import ./inventory { Gap, Inventory }
@@ -353,6 +353,7 @@ fn Report.gap_line(self, gap: Gap) -> Text {
       result.starts_with("  " + @name(service) + ": " + address + " isn't")
     :no_address(provider) => result.starts_with("  the " + provider.name + " has no address")
     :checked_long_ago(service, _) => result.starts_with("  " + @name(service) + ": you last")
+    :unlisted(mention) => result.ends_with(mention.service.name + ", which isn't listed")
   }
 
   match gap {
@@ -364,5 +365,9 @@ fn Report.gap_line(self, gap: Gap) -> Text {
     :no_address(provider) => "  the {provider.name} has no address for reminders, so set one"
     :checked_long_ago(service, checked) =>
       "  {@name(service)}: you last checked it on {days.text(checked)}"
+    :unlisted(Mention { line, service }) => {
+      name = "{service.kind.label} {service.name}"  // It's nobody's entry, so it has no age.
+      "  line {line} of your decisions names {name}, which isn't listed"
+    }
   }
 }
