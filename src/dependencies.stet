@@ -29,6 +29,13 @@ pub fn Dependencies.add(edit self, service: Service, needs: Service) {
   @dependents.get_or_insert(needs, []).push(service)
 }
 
+// Returns the services that need this one directly. One may be there twice.
+pub fn Dependencies.dependents_of(self, needed: Service) -> List<Service> {
+  claim every service: Service { result.has(service) == @needs(service, needed) }
+
+  @dependents.get(needed) else []
+}
+
 // A lapse of one subscription.
 pub data Threat { service: Service, lapse: Lapse }
 
