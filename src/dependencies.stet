@@ -29,6 +29,20 @@ pub fn Dependencies.add(edit self, service: Service, needs: Service) {
   @dependents.get_or_insert(needs, []).push(service)
 }
 
+// Returns what every service needs, apart from these.
+pub fn Dependencies.without(self, gone: Set<Service>) -> Dependencies {
+  claim every a: Service {
+    every b: Service { result.needs(a, b) == (@needs(a, b) and not gone.has(a)) }
+  }
+
+  var remaining = Map<Service, List<Service>>()
+  for needed, dependents in @dependents {
+    remaining[needed] = dependents.filter(service => not gone.has(service))
+  }
+
+  Dependencies { dependents: remaining }
+}
+
 // Returns the services that need this one directly. One may be there twice.
 pub fn Dependencies.dependents_of(self, needed: Service) -> List<Service> {
   claim every service: Service { result.has(service) == @needs(service, needed) }

@@ -7,15 +7,24 @@ import ./days { Day }
 import ./decisions { Decisions, Mention, Need }
 import ./dependencies { Dependencies, Stops, Threat, stops_by }
 import ./names
-import ./services { Kind, Provider, Service }
+import ./services { Kind, Service }
 
 // Something that a service needs and that neither account has, so its future is unknown.
 pub type Gap =
   | domain_of(Service)
   | mailbox(address: Text, needed_by: Service)
-  | no_address(Provider)
+  | no_address(for_reminders_of: Service)
   | checked_long_ago(Service, Day)
   | unlisted(Mention)
+
+// The service whose future it leaves unknown. A name that isn't listed is about no service.
+fn Gap.service(self) -> Service? {
+  match self {
+    :domain_of(service) | :mailbox(_, service) | :no_address(service) => service
+    :checked_long_ago(service, _) => service
+    :unlisted(_) => none
+  }
+}
 
 pub type Inventory {
   pub readonly dependencies: Dependencies = Dependencies.new(),
@@ -121,6 +130,44 @@ pub fn Inventory.of(snapshots: [Snapshot], decisions: Decisions, today: Day) -> 
 // What stops if nothing is done.
 pub fn Inventory.stops(self) -> Stops { @dependencies.stops(@threats) }
 
+// Returns the inventory of all the other services.
+pub fn Inventory.without(self, gone: Set<Service>) -> Inventory {
+  claim every threat: Threat {
+    result.threats.has(threat) == (@threats.has(threat) and not gone.has(threat.service))
+  }
+
+  claim every a: Service {
+    every b: Service {
+      result.dependencies.needs(a, b) == (@dependencies.needs(a, b) and not gone.has(a))
+    }
+  }
+
+  claim every mail: Service {
+    every about: Service {
+      result.reminds(mail, about)
+        == (@reminds(mail, about) and not gone.has(mail) and not gone.has(about))
+    }
+  }
+
+  claim every gap: Gap {
+    result.gaps.has(gap) == (@gaps.has(gap) and not is_about(gap, gone))
+  }
+
+  var reminders = Map<Service, Set<Service>>()
+  for mail, about in @reminders {
+    if not gone.has(mail) { reminders[mail] = about.difference(gone) }
+  }
+
+  Inventory {
+    dependencies: @dependencies.without(gone),
+    threats: @threats.filter(threat => not gone.has(threat.service)),
+    gaps: @gaps.filter(gap => not (gap.service() is some(service) and gone.has(service))),
+    reminders,
+    services: @services.difference(gone),
+    elsewhere: @elsewhere.difference(gone),
+  }
+}
+
 pub spec fn Inventory.reminds(self, mail: Service, about: Service) -> Bool {
   @reminders.get(mail) is some(subscriptions) and subscriptions.has(about)
 }
@@ -185,7 +232,7 @@ fn missing_addresses(subscriptions: [Subscription]) -> Set<Gap> {
   }
 
   unwarned = subscriptions.filter(subscription => subscription.reminders() is none)
-  Set.of(unwarned.map(subscription => Gap.no_address(subscription.service().kind.provider)))
+  Set.of(unwarned.map(subscription => Gap.no_address(subscription.service())))
 }
 
 fn threats_to(subscription: Subscription, read_at: Moment) -> List<Threat> {

@@ -161,3 +161,19 @@ test "a line that names what isn't listed is ignored, and each such name is a ga
     Gap.unlisted(Mention { line: 4, service: named(:domain, "c.org") }),
   ]
 }
+
+test "an inventory without some services is the one that the others would have" {
+  kept = domain("a.org", early)
+  gone: List<Service> = [
+    named(:domain, "b.org"),
+    Service { kind: :plan, name: "Web" },
+    named(:website, "a.org"),
+    named(:website, "c.org"),
+  ]
+  web = hosting(Plan { name: "Web", websites: ["a.org", "c.org"] }, late, reminders_to: "")
+  rest = inventory_of([kept, domain("b.org", early), web]).without(Set.of(gone))
+  alone = inventory_of([kept])
+  expect rest.stops() == alone.stops() and rest.threats == alone.threats
+  expect rest.gaps == alone.gaps and rest.reminders == alone.reminders
+  expect rest.services == alone.services
+}

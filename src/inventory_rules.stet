@@ -141,8 +141,9 @@ spec fn is_reminder_gap(listed: Set<Service>, subscription: Subscription, gap: G
 
 spec fn is_address_gap(subscription: Subscription, gap: Gap) -> Bool {
   subscription.reminders_to.is_blank()
-    and gap is :no_address(provider)
-    and (provider is :registrar) == (subscription.product is :domain(_))
+    and gap is :no_address(service)
+    and service == subscription.service()
+    and (service.kind.provider is :registrar) == (subscription.product is :domain(_))
 }
 
 spec fn is_forwarding_gap(listed: Set<Service>, box: Mailbox, gap: Gap) -> Bool {
@@ -178,4 +179,9 @@ spec fn is_overdue_check(
 
 spec fn is_unlisted_name(listed: Set<Service>, mentions: [Mention], gap: Gap) -> Bool {
   gap is :unlisted(mention) and mentions.has(mention) and not listed.has(mention.service)
+}
+
+pub spec fn is_about(gap: Gap, services: Set<Service>) -> Bool {
+  gap is :domain_of(it) | :mailbox(_, it) | :no_address(it) | :checked_long_ago(it, _)
+    and services.has(it)
 }

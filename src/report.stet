@@ -323,7 +323,9 @@ fn Report.gap_lines(self, gaps: [Gap]) -> List<Text> {
   claim every gap in gaps { result.has(@gap_line(gap)) }
   claim every source in @sources { names_unreadable(source, result) }
 
-  lines = @sources.flat_map(source => unreadable_lines(source)) + gaps.map(gap => @gap_line(gap))
+  // All of a provider's subscriptions that have no address share one line.
+  distinct = Set.of(gaps.map(gap => @gap_line(gap))).into_list()
+  lines = @sources.flat_map(source => unreadable_lines(source)) + distinct
   if lines.is_empty() { return [] }
   heading("WHAT COULDN'T BE CHECKED") + lines
 }
@@ -351,7 +353,8 @@ fn Report.gap_line(self, gap: Gap) -> Text {
     :domain_of(service) => result.starts_with("  " + @name(service) + ": its domain isn't")
     :mailbox(address, service) =>
       result.starts_with("  " + @name(service) + ": " + address + " isn't")
-    :no_address(provider) => result.starts_with("  the " + provider.name + " has no address")
+    :no_address(service) =>
+      result.starts_with("  the " + service.kind.provider.name + " has no address")
     :checked_long_ago(service, _) => result.starts_with("  " + @name(service) + ": you last")
     :unlisted(mention) => result.ends_with(mention.service.name + ", which isn't listed")
   }
@@ -362,7 +365,8 @@ fn Report.gap_line(self, gap: Gap) -> Text {
     :mailbox(address, service) => {
       "  {@name(service)}: {address} isn't a mailbox on this list, so check that someone reads it"
     }
-    :no_address(provider) => "  the {provider.name} has no address for reminders, so set one"
+    :no_address(service) =>
+      "  the {service.kind.provider.name} has no address for reminders, so set one"
     :checked_long_ago(service, checked) =>
       "  {@name(service)}: you last checked it on {days.text(checked)}"
     :unlisted(Mention { line, service }) => {
