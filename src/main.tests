@@ -702,9 +702,9 @@ test "a blank address isn't taken for a real one" with Peers = Lists {} {
 // ## The file of decisions
 // These tests begin on 2027-01-07 too. One card, which expires that month, pays for both domains.
 
-fn two_domains() -> Lists {
+fn two_domains(take hosted: List<Text> = []) -> Lists {
   b_org = domain_entry("b.org").replace("2027-07-26", "2027-03-01")
-  Lists { domains: [domain_entry("a.org"), b_org], plans: [], card_month: 1 }
+  Lists { domains: [domain_entry("a.org"), b_org], plans: hosted, card_month: 1 }
 }
 
 fn run_with(lines: [Str]) -> CommandResult {
@@ -793,5 +793,218 @@ test "a name that isn't listed has no age, and doesn't change the exit code" wit
     expect run.exit_code == 0 and run.stdout == run_command("").stdout + unchecked[1..]
     set_peer("registrar", :down)
     expect run_with(lines).stdout.ends_with(unchecked)
+  })
+}
+
+const stopping = "WHAT STOPS IF NOTHING IS DONE"
+const to_do = "WHAT TO DO"
+const letting_go = "WHAT YOU'RE LETTING GO"
+const not_checked = "WHAT COULDN'T BE CHECKED"
+
+// The lines under this heading.
+fn section(run: CommandResult, heading: Str) -> List<Text> {
+  var rest = run.stdout.cut_text("\n\n{heading}\n").1 else ""
+  rest = rest.cut_text("\n\nWHAT ").0
+  rest.lines().map(line => "{line}")
+}
+
+// The first line of each action.
+fn actions_in(run: CommandResult) -> List<Text> {
+  section(run, to_do).filter(line => line.get(0)?.is_digit() == true)
+}
+
+fn yearly_plan(name: Str, id: Str, renews_on: Str, website: Str) -> Text {
+  plan_entry(name)
+    .replace(`"id": "1"`, "\"id\": \"{id}\"")
+    .replace("2027-01-12", renews_on)
+    .replace(`"cycle_months": 1`, `"cycle_months": 12`)
+    .replace("a.org", website)
+}
+
+fn with_gala() -> Lists {
+  two_domains([yearly_plan("Gala", "3", "2027-04-01", "b.org")])
+}
+
+const drop_gala: [Str] = [drop_b, "drop plan Gala #3", "drop website b.org"]
+const visa = "Visa 4242 (expiry 2027-01)"
+const b_stops = "  domain b.org: {visa} isn't valid for the charge on 2027-02-15"
+const card_in_february = "1. Before 2027-02-15 (in 39 days): replace {visa} at the registrar."
+
+const ann_unchecked = "  registrar's reminder mail to ann@mail.example: "
+  + "ann@mail.example isn't a mailbox on this list, so check that someone reads it"
+
+const actions_without_b: List<Text> = [
+  "1. Before 2027-07-12 (in 186 days): replace {visa} at the registrar.",
+  "   This saves, from stopping on:",
+  "     2027-08-05  domain a.org",
+]
+
+test "a dropped domain is let go, and the card's deadline moves later" with Peers = two_domains() {
+  in_january(() => {
+    report = [
+      "What will lapse first, as of 2027-01-07",
+      "The registrar lists 2 subscriptions.",
+      "The host lists 0 subscriptions.\n",
+      stopping,
+      "2027-08-05 (in 210 days)",
+      "  domain a.org: {visa} isn't valid for the charge on 2027-07-12\n",
+      to_do,
+      "{actions_without_b.join("\n")}\n",
+      letting_go,
+      "2027-03-11 (in 63 days)",
+      "{b_stops}\n",
+      not_checked,
+      "{ann_unchecked}\n",
+    ]
+    expect run_with([drop_b]) == CommandResult { stdout: report.join("\n") }
+    expect actions_in(run_command("")) == [card_in_february]
+  })
+}
+
+test "a website keeps its dropped domain and plan, until it's dropped too"
+    with Peers = with_gala() {
+  in_january(() => {
+    kept = run_with(drop_gala[..2])
+    for heading in [stopping, to_do, not_checked] {
+      expect section(kept, heading) == section(run_command(""), heading)
+    }
+
+    expect section(kept, letting_go) == [
+      "  domain b.org is kept, since website b.org needs it",
+      "  plan Gala #3 is kept, since website b.org needs it",
+    ]
+
+    gone = run_with(drop_gala)
+    expect section(gone, letting_go) == [
+      "2027-03-11 (in 63 days)",
+      b_stops,
+      "  website b.org: needs domain b.org",
+      "2027-04-08 (in 91 days)",
+      "  plan Gala #3: it's due on 2027-04-01, and doesn't renew automatically",
+    ]
+    expect section(gone, to_do) == actions_without_b
+      and section(gone, not_checked) == [ann_unchecked]
+  })
+}
+
+test "a kept domain's reminders keep the domain that they go to" with Peers = two_domains() {
+  mail = "registrar's reminder mail to it@b.org"
+  in_january(() => {
+    Peers.registrar_address = "it@b.org"
+    kept = run_with([drop_b])
+    expect section(kept, letting_go) == ["  domain b.org is kept, since {mail} needs it"]
+    expect actions_in(kept) == [
+      card_in_february,
+      "2. Before 2027-03-01 (in 53 days): find a safer address for the {mail}.",
+    ]
+
+    Peers.domains[0] = Peers.domains[0].replace("\{", `{"contact_email": "ann@mail.example", `)
+    gone = run_with([drop_b])
+    expect section(gone, letting_go)
+      == ["2027-03-11 (in 63 days)", b_stops, "  {mail}: needs domain b.org"]
+    expect section(gone, to_do) == actions_without_b
+      and section(gone, not_checked) == [ann_unchecked]
+  })
+}
+
+test "a mailbox elsewhere keeps its domain, and is checked for 365 days"
+    with Peers = two_domains() {
+  (checked, unchecked) = each(
+    ("2026-01-07", ""),
+    ("2026-01-06", "  mailbox ann@mail.example: you last checked it on 2026-01-06"),
+  )
+  in_january(() => {
+    run = run_with([
+      drop_b,
+      "elsewhere mailbox it@b.org checked 2027-01-05",
+      "elsewhere mailbox ann@mail.example checked {checked}",
+    ])
+    expect section(run, stopping)[..3]
+      == ["2027-03-11 (in 63 days)", b_stops, "  mailbox it@b.org: needs domain b.org"]
+    expect actions_in(run) == [card_in_february]
+    expect section(run, to_do).has("     2027-03-11  mailbox it@b.org")
+    expect section(run, letting_go) == ["  domain b.org is kept, since mailbox it@b.org needs it"]
+    expect section(run, not_checked).join("\n") == unchecked
+  })
+}
+
+test "a declared need keeps a domain, unless it names another" with Peers = two_domains() {
+  in_january(() => {
+    Peers.plans = [yearly_plan("Web", "1", "2028-03-01", "a.org")]
+    kept = run_with([drop_b, "website a.org needs domain b.org"])
+    expect section(kept, stopping)[..3]
+      == ["2027-03-11 (in 63 days)", b_stops, "  website a.org: needs domain b.org"]
+    expect section(kept, letting_go) == ["  domain b.org is kept, since website a.org needs it"]
+
+    gone = run_with([drop_b, "website a.org needs domain c.org"])
+    expect gone.exit_code == 0 and section(gone, stopping)[0] == "2027-08-05 (in 210 days)"
+    expect section(gone, stopping)[2] == "  website a.org: needs domain a.org"
+    expect section(gone, letting_go) == ["2027-03-11 (in 63 days)", b_stops]
+    expect section(gone, not_checked)
+      .has("  line 2 of your decisions names domain c.org, which isn't listed")
+  })
+}
+
+test "nothing is let go while a provider is missing" with Peers = with_gala() {
+  in_january(() => {
+    set_peer("host", :down)
+    run = run_with(drop_gala)
+    expect run.exit_code == 1
+    expect section(run, letting_go) == ["Nothing is let go until both accounts can be read."]
+    expect section(run, stopping)[..2] == ["2027-03-11 (in 63 days)", b_stops]
+    expect actions_in(run) == [card_in_february]
+    expect section(run, not_checked) == [
+      ann_unchecked,
+      "  line 2 of your decisions names plan Gala #3, which isn't listed",
+      "  line 3 of your decisions names website b.org, which isn't listed",
+    ]
+  })
+}
+
+test "nor while one is only partly read" with Peers = with_gala() {
+  in_january(() => {
+    Peers.domains.push(without_date(domain_entry("c.org")))
+    run = run_with(drop_gala)
+    expect section(run, letting_go) == ["Nothing is let go until both accounts can be read."]
+    expect section(run, to_do) == section(run_command(""), to_do)
+    expect not run_with(["website b.org needs domain a.org"]).stdout.contains(letting_go)
+  })
+}
+
+test "last known entries are enough to let go, and keep their ages" with Peers = with_gala() {
+  in_january(() => {
+    move_clock(-72h)
+    _ = run_with(drop_gala)
+    move_clock(72h)
+    set_peer("host", :down)
+    run = run_with(drop_gala)
+    expect run.exit_code == 1
+      and section(run, letting_go) == [
+        "2027-03-11 (in 63 days)",
+        b_stops,
+        "  website b.org [3 days old]: needs domain b.org",
+        "2027-04-08 (in 91 days)",
+        "  plan Gala #3 [3 days old]: it's due on 2027-04-01, and doesn't renew automatically",
+      ]
+  })
+}
+
+// Each provider's file, without the time at which it was read.
+fn saved_entries() -> List<Text> {
+  ["registrar", "host"].map(provider => {
+    saved = read_file("saved/{provider}.json") else panic("nothing was saved")
+    "{saved.cut_text(`"subscriptions"`).1 else panic("they follow the time")}"
+  })
+}
+
+test "the decisions change no saved entry, and no run changes their file" with Peers = with_gala() {
+  lines = (copy drop_gala) + ["elsewhere website c.org checked 2027-01-05"]
+  in_january(() => {
+    _ = run_command("")
+    before = saved_entries()
+    expect run_with(lines).exit_code == 0
+    _ = simulate(() => run_command("--decisions decisions.txt"))
+    expect saved_entries() == before
+    expect read_file("decisions.txt") == lines.join("\n")
   })
 }

@@ -7,11 +7,18 @@ import ./days { Day }
 import ./decisions { Decisions, Mention }
 import ./dependencies { Stop, Stops }
 import ./entries { Unreadable }
-import ./inventory { Gap, Inventory }
+import ./inventory { Gap, Inventory, is_about }
+import ./keeping { Kept }
 import ./services { Provider, Service }
 import ./sources { Source }
 
-type Report { sources: [Source], now: Moment, inventory: Inventory }
+type Report {
+  sources: [Source],
+  now: Moment,
+  inventory: Inventory,
+  drops: Set<Service>,
+  let_go: Set<Service>,
+}
   claim has_each_provider_once(@sources)
 
 pub spec fn has_each_provider_once(sources: [Source]) -> Bool {
@@ -57,7 +64,21 @@ fn Report.of(sources: [Source], now: Moment, decisions: Decisions) -> Report {
   claim result.sources == sources and result.now == now
   claim identical(result.inventory, Inventory.of(snapshots_in(sources), decisions, days.of(now)))
 
-  Report { sources, now, inventory: Inventory.of(snapshots_in(sources), decisions, days.of(now)) }
+  // What's missing may need anything, so nothing is let go without all of both accounts.
+  claim result.drops == decisions.drops
+  claim if any source in sources { source.knowledge is :nothing(_, _) | :partial(_, _, _) } {
+    result.let_go.is_empty()
+  } else {
+    result.let_go == keeping.let_go(result.inventory, decisions.drops)
+  }
+
+  inventory = Inventory.of(snapshots_in(sources), decisions, days.of(now))
+  let_go = if are_whole(sources) { keeping.let_go(inventory, decisions.drops) } else { Set() }
+  Report { sources, now, inventory, drops: decisions.drops, let_go }
+}
+
+fn are_whole(sources: [Source]) -> Bool {
+  sources.all(source => source.knowledge is :current(_, _) | :last_known(_, _))
 }
 
 fn snapshots_in(sources: [Source]) -> List<Snapshot> {
@@ -73,10 +94,11 @@ fn snapshots_in(sources: [Source]) -> List<Snapshot> {
 }
 
 fn Report.lines(self) -> List<Text> {
-  // Every service that stops has a line, and so does everything that couldn't be checked.
+  // Every service that stops has a line, and so does everything that couldn't be checked and
+  // isn't let go.
   claim every service, stop in @inventory.stops() { result.has(@stop_line(service, stop)) }
 
-  claim every gap in @inventory.gaps { result.has(@gap_line(gap)) }
+  claim every gap in @inventory.gaps { is_about(gap, @let_go) or result.has(@gap_line(gap)) }
   claim every source in @sources { is_accounted_for(source, result) }
   claim every source in @sources { names_unreadable(source, result) }
 
@@ -87,9 +109,13 @@ fn Report.lines(self) -> List<Text> {
     lines += @source_lines(source)
   }
 
-  lines += @stop_lines(@inventory.stops())
-  lines += @action_lines(actions.needed(@inventory))
-  lines + @gap_lines(@inventory.gaps.keys())
+  // The stops are worked out from everything, so a drop only moves a line to another section.
+  stops = @inventory.stops()
+  kept = @inventory.without(@let_go)
+  lines += @stop_lines(stops.filter((service, _) => not @let_go.has(service)))
+  lines += @action_lines(actions.needed(kept))
+  lines += @letting_go_lines(stops.filter((service, _) => @let_go.has(service)))
+  lines + @gap_lines(kept.gaps.keys())
 }
 
 fn heading(title: Str) -> List<Text> { ["", title] }
@@ -204,8 +230,34 @@ fn Report.stop_lines(self, stops: Stops) -> List<Text> {
 
   var lines = heading("WHAT STOPS IF NOTHING IS DONE")
   if stops.is_empty() { lines.push("Nothing that's listed is due to stop.") }
+  lines + @dated_lines(stops)
+}
 
-  var previous: Day? = none
+const undecided = "Nothing is let go until both accounts can be read."
+
+fn Report.letting_go_lines(self, stops: Stops) -> List<Text> {
+  claim every service, stop in stops { result.has(@stop_line(service, stop)) }
+
+  var lines = List<Text>()
+  if are_whole(@sources) {
+    lines = keeping.kept_anyway(@inventory, @drops, @let_go).map(kept => @kept_line(kept))
+  } else if not @drops.is_empty() {
+    lines.push(undecided)
+  }
+
+  lines += @dated_lines(stops)
+  if lines.is_empty() { return [] }
+  heading("WHAT YOU'RE LETTING GO") + lines
+}
+
+fn Report.kept_line(self, kept: Kept) -> Text {
+  "  {@name(kept.service)} is kept, since {@name(kept.needed_by)} needs it"
+}
+
+fn Report.dated_lines(self, stops: Stops) -> List<Text> {
+  claim every service, stop in stops { result.has(@stop_line(service, stop)) }
+
+  var lines = List<Text>(), previous: Day? = none
   for (service, stop) in in_order(stops) {
     if previous != stop.day() { lines.push(@date(stop.day())) }
     previous = stop.day()
