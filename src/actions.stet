@@ -2,7 +2,7 @@
 import ./billing { Card, Repeat }
 import ./days { Day }
 import ./dependencies { Stop, Stops, Threat, stops_by }
-import ./inventory { Inventory, is_sound }
+import ./inventory { Charge, Inventory, is_sound }
 import ./services { Provider, Service }
 
 // A card that both providers hold has to be replaced at each.
@@ -20,7 +20,7 @@ pub fn Rescue.repeats(self) -> List<Repeat> {
   if @remedy is :renew(_) { @threats.filter_map(threat => threat.lapse.repeat) } else { [] }
 }
 
-pub type Task = rescue(Rescue) | move(LostReminders)
+pub type Task = rescue(Rescue) | move(LostReminders) | turn_off(Service)
 
 pub data Action { deadline: Day, task: Task }
 
@@ -92,8 +92,11 @@ spec fn is_exact_move(action: Action, inventory: Inventory, stops: Stops) -> Boo
 
 spec fn Action.moves(self, mail: Service) -> Bool { @task is :move(lost) and lost.mail == mail }
 
-// Returns every action, in date order.
-pub fn needed(inventory: Inventory) -> List<Action> {
+spec fn Action.turns_off(self, service: Service) -> Bool { @task == :turn_off(service) }
+
+// Returns every action, in date order. The inventory is of what's kept, and `unwanted` has the
+// charges for what's let go.
+pub fn needed(inventory: Inventory, unwanted: [Charge] = []) -> List<Action> {
   claim every i in 1..result.size { result[i - 1].deadline <= result[i].deadline }
 
   // Every lapse has an action, which is due in time and lists all that the lapse would stop.
@@ -109,7 +112,7 @@ pub fn needed(inventory: Inventory) -> List<Action> {
 
   // No action takes credit for a lapse that it doesn't mend, and none is listed twice.
   claim every action in result {
-    action.task is :move(_) or is_exact_rescue(action, inventory.threats)
+    action.task is not :rescue(_) or is_exact_rescue(action, inventory.threats)
   }
 
   claim every remedy: Remedy { result.count(action => action.has_remedy(remedy)) <= 1 }
@@ -129,10 +132,21 @@ pub fn needed(inventory: Inventory) -> List<Action> {
   }
 
   claim every action in result {
-    action.task is :rescue(_) or is_exact_move(action, inventory, inventory.stops())
+    action.task is not :move(_) or is_exact_move(action, inventory, inventory.stops())
   }
 
-  var actions = rescues(inventory) + moves(inventory, inventory.stops())
+  // Every unwanted charge is turned off in time, and no other is.
+  claim every charge in unwanted {
+    any action in result {
+      action.turns_off(charge.service) and action.deadline <= charge.day
+    }
+  }
+
+  claim every action in result {
+    if action.task is :turn_off(service) { unwanted.has(Charge { service, day: action.deadline }) }
+  }
+
+  var actions = rescues(inventory) + moves(inventory, inventory.stops()) + turn_offs(unwanted)
   actions.sort_by(action => action.deadline)
   actions
 }
@@ -216,6 +230,27 @@ fn moves(inventory: Inventory, stops: Stops) -> List<Action> {
       earliest = without_grace.get(mail) else panic("the same services stop, with or without grace")
       actions.push(Action { deadline: earliest.day(), task: :move(lost) })
     }
+  }
+
+  actions
+}
+
+// A plan only has two charges if the host lists it twice.
+fn turn_offs(unwanted: [Charge]) -> List<Action> {
+  claim every charge in unwanted {
+    any action in result {
+      action.turns_off(charge.service) and action.deadline <= charge.day
+    }
+  }
+
+  claim every action in result {
+    action.task is :turn_off(service) and unwanted.has(Charge { service, day: action.deadline })
+  }
+
+  var actions = List<Action>()
+  for service, charges in unwanted.group_by(charge => charge.service) {
+    first = charges.min_by(charge => charge.day) else panic("a group isn't empty")
+    actions.push(Action { deadline: first.day, task: :turn_off(service) })
   }
 
   actions

@@ -26,9 +26,13 @@ fn Gap.service(self) -> Service? {
   }
 }
 
+// When a subscription that's automatic is next charged to its card.
+pub data Charge { service: Service, day: Day }
+
 pub type Inventory {
   pub readonly dependencies: Dependencies = Dependencies.new(),
   pub readonly threats: List<Threat> = [],
+  pub readonly charges: List<Charge> = [],
   pub readonly gaps: Set<Gap> = Set(),
   // For the reminder mail to each address, the subscriptions that it's about.
   pub readonly reminders: Map<Service, Set<Service>> = Map(),
@@ -41,6 +45,11 @@ pub type Inventory {
 pub fn Inventory.of(snapshots: [Snapshot], decisions: Decisions, today: Day) -> Inventory {
   // Every lapse of every subscription is collected, and none is made up.
   claim every threat: Threat { result.threats.has(threat) == has_threat(snapshots, threat) }
+
+  claim every charge: Charge {
+    result.charges.has(charge)
+      == any subscription in subscriptions_in(snapshots) { is_next_charge(subscription, charge) }
+  }
 
   // Every service is listed, and so is the address that gets each subscription's reminders.
   claim every service: Service {
@@ -97,6 +106,7 @@ pub fn Inventory.of(snapshots: [Snapshot], decisions: Decisions, today: Day) -> 
   // Every service is listed before any name is looked up, so the order of entries doesn't matter.
   var inventory = Inventory {
     threats: threats_in(snapshots),
+    charges: charges_in(subscriptions),
     gaps: missing_addresses(subscriptions),
     reminders: reminders_in(subscriptions),
     services: in_accounts.union(elsewhere),
@@ -161,6 +171,7 @@ pub fn Inventory.without(self, gone: Set<Service>) -> Inventory {
   Inventory {
     dependencies: @dependencies.without(gone),
     threats: @threats.filter(threat => not gone.has(threat.service)),
+    charges: @charges.filter(charge => not gone.has(charge.service)),
     gaps: @gaps.filter(gap => not (gap.service() is some(service) and gone.has(service))),
     reminders,
     services: @services.difference(gone),
@@ -233,6 +244,17 @@ fn missing_addresses(subscriptions: [Subscription]) -> Set<Gap> {
 
   unwarned = subscriptions.filter(subscription => subscription.reminders() is none)
   Set.of(unwarned.map(subscription => Gap.no_address(subscription.service())))
+}
+
+fn charges_in(subscriptions: [Subscription]) -> List<Charge> {
+  claim every charge: Charge {
+    result.has(charge) == any subscription in subscriptions { is_next_charge(subscription, charge) }
+  }
+
+  subscriptions.filter_map(subscription => {
+    day = try subscription.terms.next_charge()
+    Charge { service: subscription.service(), day }
+  })
 }
 
 fn threats_to(subscription: Subscription, read_at: Moment) -> List<Threat> {

@@ -15,6 +15,10 @@ spec fn is_threat_to(subscription: Subscription, read_at: Moment, threat: Threat
     and subscription.terms.lapses(days.of(read_at)).has(threat.lapse)
 }
 
+spec fn is_next_charge(subscription: Subscription, charge: Charge) -> Bool {
+  charge.service == subscription.service() and subscription.terms.next_charge() == charge.day
+}
+
 // Only a subscription lapses, and its deadline is no later than its renewal or its stop.
 pub spec fn is_sound(threat: Threat) -> Bool {
   threat.service.kind is :domain | :plan

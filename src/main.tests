@@ -834,7 +834,9 @@ const ann_unchecked = "  registrar's reminder mail to ann@mail.example: "
   + "ann@mail.example isn't a mailbox on this list, so check that someone reads it"
 
 const actions_without_b: List<Text> = [
-  "1. Before 2027-07-12 (in 186 days): replace {visa} at the registrar.",
+  "1. Before 2027-02-15 (in 39 days): turn off automatic renewal of domain b.org.",
+  "",
+  "2. Before 2027-07-12 (in 186 days): replace {visa} at the registrar.",
   "   This saves, from stopping on:",
   "     2027-08-05  domain a.org",
 ]

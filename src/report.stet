@@ -112,8 +112,9 @@ fn Report.lines(self) -> List<Text> {
   // The stops are worked out from everything, so a drop only moves a line to another section.
   stops = @inventory.stops()
   kept = @inventory.without(@let_go)
+  unwanted = @inventory.charges.filter(charge => @let_go.has(charge.service))
   lines += @stop_lines(stops.filter((service, _) => not @let_go.has(service)))
-  lines += @action_lines(actions.needed(kept))
+  lines += @action_lines(actions.needed(kept, unwanted))
   lines += @letting_go_lines(stops.filter((service, _) => @let_go.has(service)))
   lines + @gap_lines(kept.gaps.keys())
 }
@@ -306,6 +307,7 @@ fn Report.action_lines(self, needed: [Action]) -> List<Text> {
         lines += @saves_lines(at, rescue.saves, needed, savers)
       }
       :move(lost) => lines += @move_lines(start, lost)
+      :turn_off(service) => lines.push("{start}: turn off automatic renewal of {@name(service)}.")
     }
   }
 

@@ -1,6 +1,7 @@
 import ./accounts { Mailbox, Plan, Subscription }
 import ./billing { Payment, Terms }
-import ./samples { card, date, domain, hosting, yearly }
+import ./decisions
+import ./samples { card, date, day, domain, hosting, yearly }
 import ./services { Provider }
 
 const now = date("2027-01-07").start_of_day() + 9h
@@ -126,6 +127,36 @@ test "reminders have to move by the first renewal that their address needs, in a
     "Before 2027-03-01 (in 53 days): find a safer address for the registrar's reminder mail to "
       + "it@a.org.\n   That address stops on 2027-04-30 if "
   )
+}
+
+// The report on a host that lists one plan with each of these terms, once that plan is dropped.
+fn report_dropping_plan(listed: [Terms]) -> Text {
+  plans = listed.map(terms => hosting(Plan { name: "Old #1" }, terms))
+  decided = decisions.parse("drop plan Old #1", day("2027-01-07"))
+  text([current(:registrar, []), current(:host, plans)], now, decided)
+}
+
+test "what's let go is to be turned off before its next charge, whatever its card's expiry" {
+  (renews_on, when) = each(
+    ("2027-03-01", "Before 2027-02-15 (in 39 days)"),
+    ("2027-01-20", "NOW, since it was needed before 2027-01-06 (1 day ago)"),
+  )
+  paid = yearly(renews_on, :automatic(card(each("2020-01", "2031-01", "9999-12"))))
+  report = report_dropping_plan([Terms { ..paid, charge_days_before: 14 }])
+  expect report.contains("\nWHAT TO DO\n1. {when}: turn off automatic renewal of plan Old #1.\n")
+  expect not report.contains("\n2. ") and not report.contains("This saves")
+}
+
+test "what's let go needs no action if it has no card to charge" {
+  report = report_dropping_plan([yearly("2027-03-01", each(Payment.manual, Payment.no_card))])
+  expect not report.contains("WHAT TO DO")
+  expect report.contains("\nWHAT YOU'RE LETTING GO\n2027-03-11 (in 63 days)\n  plan Old #1: ")
+}
+
+test "a plan that's listed twice is turned off once, before the earlier charge" {
+  dates = each(["2027-03-01", "2027-02-01"], ["2027-02-01", "2027-03-01"])
+  report = report_dropping_plan(dates.map(due => yearly(due, :automatic(card("2030-01")))))
+  expect report.count("turn off") == 1 and report.contains("1. Before 2027-02-01 ")
 }
 
 test "a provider's text can't forge a line or control the terminal" {
