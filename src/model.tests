@@ -1,9 +1,11 @@
-// Compares the printed report with a plain model of NOTES.md, on drawn accounts. The model uses
-// none of the program's logic, and knows each service only by the words that are printed for it.
+// Compares the printed report with a plain model of NOTES.md, on drawn accounts and decisions. The
+// model uses none of the program's logic, and knows each service only by the words that are printed
+// for it.
 import random
 import time
 import ./accounts { Mailbox, Plan, Snapshot, Subscription }
 import ./billing { Card, Payment, Terms }
+import ./decisions
 import ./report
 import ./samples { card, date }
 import ./services { Provider }
@@ -65,9 +67,30 @@ table Reading | ago: Duration | age: Str {
 
 type Domains = List<Domain> where it.size <= 3
 type Hostings = List<Hosting> where it.size <= 3
-data World { domains: Domains, plans: Hostings, registrar: Reading, host: Reading }
+
+// A mailbox with this address, or a website with its host name, that a third company hosts.
+type DaysAgo = Int where 364 <= it <= 367
+data Outside { at: Address, is_website: Bool, checked: DaysAgo }
+type Outsides = List<Outside> where it.size <= 3
+
+// A pick chooses one of the services that are listed, or a website that isn't.
+type Pick = Int where 0 <= it <= 23
+type Picks = List<Pick> where it.size <= 4
+type Links = List<(Pick, Pick)> where it.size <= 3
+
+// A service is only let go with all that needs it, so sometimes all but the picks are dropped.
+data Choices { elsewhere: Outsides, needs: Links, picks: Picks, drops_others: Bool }
+
+data World {
+  domains: Domains,
+  plans: Hostings,
+  registrar: Reading,
+  host: Reading,
+  choices: Choices,
+}
 
 const now = date("2027-01-07").start_of_day() + 9h
+const today: Int = date("2027-01-07").day_number()
 
 fn Bill.terms(self) -> Terms {
   Terms {
@@ -97,7 +120,9 @@ fn Reading.source(self, provider: Provider, subscriptions: List<Subscription>) -
 }
 
 // With a seed, each provider lists its entries in some other order.
-fn World.report(self, seed: u64? = none) -> Text {
+fn World.report(self, seed: u64? = none) -> Text { @report_with(Model.of(self).file, seed) }
+
+fn World.report_with(self, file: [Text], seed: u64? = none) -> Text {
   var domains = List<Subscription>(), plans = List<Subscription>()
   for Domain { host, bill, reminders_to } in @domains {
     domains.push(Subscription {
@@ -131,7 +156,8 @@ fn World.report(self, seed: u64? = none) -> Text {
     rng.shuffle(edit plans)
   }
 
-  report.text([@registrar.source(:registrar, domains), @host.source(:host, plans)], now)
+  decided = decisions.parse(file.join("\n"), today)
+  report.text([@registrar.source(:registrar, domains), @host.source(:host, plans)], now, decided)
 }
 
 // ## The model
@@ -145,7 +171,14 @@ data Model {
   repeats: List<Failure> = [],
   needs: List<(Text, Text)> = [],
   reminders: List<(Text, Text)> = [],
-  unchecked: Set<Text> = Set(),
+  // Each line, with the service that it's about, if there is one.
+  unchecked: List<(Text, Text)> = [],
+  // The next charge of each subscription that's automatic.
+  charges: List<(Text, Int)> = [],
+  listed: Set<Text> = Set(),
+  file: List<Text> = [],
+  dropped: Set<Text> = Set(),
+  is_whole: Bool = true,
 }
 
 fn written(day: Int) -> Text {
@@ -153,6 +186,7 @@ fn written(day: Int) -> Text {
 }
 
 fn Model.add_bill(edit self, service: Str, bill: Bill, provider: Str, reading: Reading) {
+  @listed.add(service)
   terms = bill.terms()
   for number in 0..12 {
     due: Int =
@@ -179,6 +213,7 @@ fn Model.add_bill(edit self, service: Str, bill: Bill, provider: Str, reading: R
       return @failures.push(Failure { ..by_hand, why: "it's due on {written(due)}, and {problem}" })
     }
 
+    if number == 0 { @charges.push((service, charged)) }
     visa = "{card.label} (expiry {card.expires})"
     if number == 0 and written(charged) < "{time.date(now - reading.ago)}" {
       why = "the charge to {visa} on {written(charged)} hasn't renewed it"
@@ -208,10 +243,11 @@ fn Model.add_host(edit self, world: World, service: Str, host: Host) {
 }
 
 fn Model.add_hosted(edit self, world: World, plan: Str, service: Str, host: Host) {
+  @listed.add(service)
   @needs.push((service, plan))
   @add_host(world, service, host)
   if not world.domains.any(domain => is_in(host, domain.host)) {
-    @unchecked.add("  {service}: its domain isn't on this list, so check who renews it")
+    @unchecked.push((service, "  {service}: its domain isn't on this list, so check who renews it"))
   }
 }
 
@@ -221,9 +257,13 @@ fn Model.add_mail(edit self, world: World, service: Str, to: Address) {
     return @needs.push((service, "mailbox {address}{world.host.age}"))
   }
 
+  if world.choices.elsewhere.any(outside => outside.printed() == "mailbox {address}") {
+    return @needs.push((service, "mailbox {address}"))
+  }
+
   @add_host(world, service, to.host)
-  @unchecked.add(
-    "  {service}: {address} isn't a mailbox on this list, so check that someone reads it"
+  @unchecked.push(
+    (service, "  {service}: {address} isn't a mailbox on this list, so check that someone reads it")
   )
 }
 
@@ -236,13 +276,71 @@ fn Model.add_reminders(
   reading: Reading,
 ) {
   to = contact.address() else {
-    @unchecked.add("  the {provider} has no address for reminders, so set one")
+    @unchecked.push((service, "  the {provider} has no address for reminders, so set one"))
     return
   }
 
   mail = "{provider}'s reminder mail to {to.printed()}{reading.age}"
   @reminders.push((mail, service))
   @add_mail(world, mail, to)
+}
+
+fn Outside.printed(self) -> Text {
+  if @is_website { "website {@at.host.printed}" } else { "mailbox {@at.printed()}" }
+}
+
+fn Model.add_elsewhere(edit self, world: World) {
+  hosted = copy @listed
+  for outside in world.choices.elsewhere {
+    spelled = if outside.is_website {
+      "website {outside.at.host.listed}"
+    } else {
+      "mailbox {outside.at.listed()}"
+    }
+
+    @file.push("elsewhere {spelled} checked {written(today - outside.checked)}")
+    service = outside.printed()
+    if hosted.has(service + world.host.age) { continue }
+
+    @listed.add(service)
+    @add_host(world, service, outside.at.host)
+    repeats = world.choices.elsewhere.filter(other => other.printed() == service)
+    if outside.checked > 365 and repeats.all(other => other.checked >= outside.checked) {
+      checked = written(today - outside.checked)
+      @unchecked.push((service, "  {service}: you last checked it on {checked}"))
+    }
+  }
+}
+
+const unlisted = "website nowhere.org"
+
+// Adds a drop or needs line to the file. Returns whether it counts.
+fn Model.write(edit self, line: Str) -> Bool {
+  @file.push(line)
+  if not line.contains(unlisted) { return true }
+  @unchecked.push(
+    ("", "  line {@file.size} of your decisions names {unlisted}, which isn't listed")
+  )
+  false
+}
+
+fn without_age(service: Str) -> Str { service.cut_text(" [").0 }
+
+fn Model.add_needs_and_drops(edit self, choices: Choices) {
+  all = @listed.keys() + [unlisted]
+  hosted =
+    all.filter(service => not service.starts_with("domain") and not service.starts_with("plan"))
+  for (from, to) in choices.needs {
+    (service, needed) = (hosted[from % hosted.size], all[to % all.size])
+    if @write("{without_age(service)} needs {without_age(needed)}") {
+      @needs.push((service, needed))
+    }
+  }
+
+  for at, service in all {
+    if choices.picks.any(pick => pick % all.size == at) == choices.drops_others { continue }
+    if @write("drop {without_age(service)}") { @dropped.add(service) }
+  }
 }
 
 fn Model.of(drawn: World) -> Model {
@@ -276,7 +374,34 @@ fn Model.of(drawn: World) -> Model {
     }
   }
 
+  model.add_elsewhere(world)
+  model.add_needs_and_drops(world.choices)
+  model.is_whole = world.registrar is not :missing and world.host is not :missing
   model
+}
+
+// Starts from what isn't dropped, and adds one service at a time.
+fn Model.let_go(self) -> Set<Text> {
+  if not @is_whole { return Set() }
+  links = (copy @needs) + @reminders.map(((mail, about)) => (about, mail))
+  var kept = @listed.difference(@dropped)
+  while links.first_where(((a, b)) => kept.has(a) and not kept.has(b)) is some(link) {
+    kept.add(link.1)
+  }
+
+  Set.of(@listed.keys() + @reminders.map(link => link.0)).difference(kept)
+}
+
+// The model from which the actions are worked out. Its charges are those of what's let go.
+fn Model.of_kept(self) -> Model {
+  gone = @let_go()
+  Model {
+    failures: @failures.filter(failure => not gone.has(failure.service)),
+    repeats: @repeats.filter(failure => not gone.has(failure.service)),
+    needs: @needs.filter(link => not gone.has(link.0)),
+    reminders: @reminders.filter(link => not gone.has(link.1)),
+    charges: @charges.filter(charge => gone.has(charge.0)),
+  }
 }
 
 // Lets the failures happen one by one, each switching off all that needs it.
@@ -294,10 +419,8 @@ fn Model.stops(self, failures: [Failure]) -> Map<Text, Int> {
 
 // ## Reading the report
 
-fn section(text: Str, heading: Str, next: [Str]) -> Str {
-  var rest = text.cut_text("\n\n{heading}\n").1 else ""
-  for later in next { rest = rest.cut_text("\n\n{later}\n").0 }
-  rest
+fn section(text: Str, heading: Str) -> Str {
+  (text.cut_text("\n\n{heading}\n").1 else "").cut_text("\n\nWHAT ").0
 }
 
 fn dated(day: Int) -> Text {
@@ -327,14 +450,43 @@ test "every service is listed once, under the day that it stops, with its age an
   world: World,
 ) {
   model = Model.of(world)
-  stops = model.stops(model.failures)
-  text = world.report()
-  lines = section(text, "WHAT STOPS IF NOTHING IS DONE", ["WHAT TO DO"]).lines()
+  gone = model.let_go()
+  stops = model.stops(model.failures).filter((service, _) => not gone.has(service))
+  lines = section(world.report(), "WHAT STOPS IF NOTHING IS DONE").lines()
   if stops.is_empty() {
     expect lines == ["Nothing that's listed is due to stop."]
     return
   }
 
+  model.expect_stops(lines, stops)
+}
+
+test "what's let go is listed in the same way, after what has to be kept" (world: World) {
+  model = Model.of(world)
+  gone = model.let_go()
+  var first = Set<Text>()
+  for (service, needed) in model.needs {
+    if model.is_whole
+        and model.dropped.has(needed)
+        and service != needed
+        and not gone.has(service) {
+      first.add("  {needed} is kept, since {service} needs it")
+    }
+  }
+
+  if not model.is_whole and model.file.any(line => line.starts_with("drop")) {
+    first.add("Nothing is let go until both accounts can be read.")
+  }
+
+  text = world.report()
+  lines = section(text, "WHAT YOU'RE LETTING GO").lines()
+  expect text.contains("LETTING GO") == not lines.is_empty()
+  expect lines.first_items(first.size).map(line => "{line}").sorted() == first.keys().sorted()
+  stops = model.stops(model.failures).filter((service, _) => gone.has(service))
+  model.expect_stops(lines[first.size..], stops)
+}
+
+fn Model.expect_stops(self, lines: [Str], stops: Map<Text, Int>) {
   var headings = List<Text>(), listed = List<Text>()
   for line in lines {
     (service, some(reason)) = line.trim().cut_text(": ") else {
@@ -344,7 +496,7 @@ test "every service is listed once, under the day that it stops, with its age an
 
     listed.push(service)
     expect stops.has(service) and headings.last() == dated(stops[service])
-    model.expect_reason(service, reason, stops[service])
+    @expect_reason(service, reason, stops[service])
   }
 
   expect listed.sorted() == stops.keys().sorted()
@@ -353,8 +505,11 @@ test "every service is listed once, under the day that it stops, with its age an
 
 test "all that couldn't be read or checked is named, and nothing else" (world: World) {
   text = world.report()
-  expect section(text, "WHAT COULDN'T BE CHECKED", []).lines().map(line => "{line}").sorted()
-    == Model.of(world).unchecked.keys().sorted()
+  model = Model.of(world)
+  gone = model.let_go()
+  unchecked = Set.of(model.unchecked.filter(it => not gone.has(it.0)).map(it => it.1))
+  expect section(text, "WHAT COULDN'T BE CHECKED").lines().map(line => "{line}").sorted()
+    == unchecked.keys().sorted()
 
   var header: List<Text> = ["What will lapse first, as of 2027-01-07"]
   for (provider, reading, count) in [
@@ -386,7 +541,7 @@ data Printed { when: Text, task: Text, details: List<Text> }
 
 fn printed_actions(text: Str) -> List<Printed> {
   var printed = List<Printed>()
-  for line in section(text, "WHAT TO DO", ["WHAT COULDN'T BE CHECKED"]).lines() {
+  for line in section(text, "WHAT TO DO").lines() {
     if line.strip_prefix("{printed.size + 1}. ") is some(rest) {
       (when, task) = rest.cut_text(": ")
       printed.push(Printed { when, task: task else "", details: [] })
@@ -462,12 +617,15 @@ fn Model.expect_move(self, action: Printed, mail: Text) -> Int {
   stoppers.map(failure => failure.due).min() else panic("its cause is one")
 }
 
+fn turn_off_task(service: Str) -> Text { "turn off automatic renewal of {service}." }
+
 test "each action is listed once, in date order, with all that it saves and nothing else" (
   world: World,
 ) {
-  model = Model.of(world)
+  model = Model.of(world).of_kept()
   stops = model.stops(model.failures)
   var tasks = Set.of(model.failures.map(failure => failure.remedy))
+  tasks.extend(model.charges.map(charge => turn_off_task(charge.0)))
   for (mail, service) in model.reminders {
     day = stops.get(mail) else continue
     if model.failures.any(failure => failure.service == service and failure.stops >= day) {
@@ -479,6 +637,12 @@ test "each action is listed once, in date order, with all that it saves and noth
   expect printed.map(action => action.task).sorted() == tasks.keys().sorted()
 
   deadlines = printed.map(action => {
+    charges = model.charges.filter(charge => turn_off_task(charge.0) == action.task)
+    if charges.map(charge => charge.1).min() is some(first) {
+      expect action.details.is_empty()
+      return first
+    }
+
     match model.reminders.first_where(link => move_task(link.0) == action.task) {
       some(link) => model.expect_move(action, link.0)
       none => model.expect_rescue(action, printed)
@@ -495,4 +659,34 @@ test "no action's date depends on the order of a provider's list" (world: World,
   })
 
   expect dates[0] == dates[1]
+}
+
+// ## What the decisions mustn't change
+
+// Each line that says what stops and why, from either section, with its date.
+fn stop_lines(text: Str) -> List<(Text, Text)> {
+  var found = List<(Text, Text)>(), when = ""
+  for heading in ["WHAT STOPS IF NOTHING IS DONE", "WHAT YOU'RE LETTING GO"] {
+    for line in section(text, heading).lines() {
+      if line.contains(": ") { found.push((when, line)) } else { when = line }
+    }
+  }
+
+  found.sorted()
+}
+
+test "no drop changes when or why anything stops" (world: World) {
+  undropped = Model.of(world).file.filter(line => not line.starts_with("drop"))
+  expect stop_lines(world.report()) == stop_lines(world.report_with(undropped))
+}
+
+test "the order of the decisions, and repeats, only change line numbers" (world: World, seed: u64) {
+  file = Model.of(world).file
+  var shuffled = (copy file) + file, rng = random.new(seed)
+  rng.shuffle(edit shuffled)
+  reports = [file, shuffled].map(lines => {
+    world.report_with(lines).lines().filter(line => not line.contains(unlisted)).join("\n")
+  })
+
+  expect reports[0] == reports[1]
 }
