@@ -60,7 +60,8 @@ class Provider:
         self.server.server_close()
 
 
-def run(program, registrar, host, folder):
+def run(program, registrar, host, folder, *options):
     settings = dict(REGISTRAR_URL=registrar.url, REGISTRAR_TOKEN="placeholder", HOST_URL=host.url,
                     HOST_TOKEN="placeholder", LAPSE_DATA=folder)
-    return subprocess.run([program], env={**os.environ, **settings}, stdout=subprocess.PIPE, text=True)
+    return subprocess.run([program, *options], env={**os.environ, **settings},
+                          stdout=subprocess.PIPE, text=True)

@@ -44,6 +44,18 @@ test "the latest checked date counts, and may be tomorrow" {
   expect parse(file, today).elsewhere.values() == [today + 1]
 }
 
+test "needs and services elsewhere come out in one order, whatever the order of their lines" {
+  lines: List<Str> = [
+    "website b.org needs domain b.org",
+    "website a.org needs domain b.org",
+    "website a.org needs domain a.org",
+    "elsewhere website b.org checked 2027-01-05",
+    "elsewhere website a.org checked 2027-01-05",
+  ]
+  (forward, backward) = (parse(lines.join("\n"), today), parse(lines.reversed().join("\n"), today))
+  expect forward.needs == backward.needs and forward.elsewhere.keys() == backward.elsewhere.keys()
+}
+
 test "a line in none of the forms is refused" {
   line = each(
     "dorp domain a.org",

@@ -1,6 +1,6 @@
 #!/usr/bin/env python3
-# Runs the built program over real sockets, on accounts far larger than a nonprofit's, then with many
-# of the domains malformed, and then with both providers gone.
+# Runs the built program over real sockets, on accounts far larger than a nonprofit's, then with a
+# large file of decisions, then with many of the domains malformed, and then with both providers gone.
 import os
 import pathlib
 import re
@@ -44,6 +44,24 @@ assert stops.startswith(str(day(30)))
 deadlines = re.findall(r"^\d+\. Before (\S+)", actions, re.MULTILINE)
 assert len(deadlines) == COUNT // 2 + 2 + COUNT + 1 and deadlines == sorted(deadlines)
 assert os.stat("saved/host.json").st_mode & 0o077 == 0
+
+# Everything is dropped but one shop elsewhere, which keeps half of the domains and plans through
+# their websites.
+lines = [f"elsewhere website shop.test checked {day(0)}"]
+for n, name in enumerate(names):
+    lines += [f"drop {kind} {name}" for kind in ["domain", "DNS zone", "website"]]
+    lines += [f"drop plan Shared #{n}", f"drop mailbox a@{name}", f"drop mailbox b@{name}"]
+    if n < COUNT // 2:
+        lines.append(f"website shop.test needs website {name}")
+decisions = pathlib.Path("decisions.txt")
+decisions.write_text("\n".join(lines))
+decided = run(os.environ["PROGRAM"], registrar, host, "saved", "--decisions", decisions)
+assert decided.returncode == 0 and decisions.read_text() == "\n".join(lines)
+kept, let_go = decided.stdout.split("WHAT YOU'RE LETTING GO\n")
+assert set(re.findall(r"^  domain (\S+):", let_go, re.MULTILINE)) == set(names[COUNT // 2:])
+assert set(re.findall(r"^  domain (\S+):", kept, re.MULTILINE)) == set(names[:COUNT // 2])
+assert let_go.count("is kept, since website shop.test needs it") == COUNT // 2
+assert kept.count("turn off automatic renewal") == COUNT // 4 + COUNT // 2
 
 for entry in domains[1::2]:
     entry["expires_on"] = None
