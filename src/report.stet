@@ -109,14 +109,35 @@ fn Report.lines(self) -> List<Text> {
     lines += @source_lines(source)
   }
 
-  // The stops are worked out from everything, so a drop only moves a line to another section.
-  stops = @inventory.stops()
-  kept = @inventory.without(@let_go)
+  (stopping, letting_go) = @stop_sections()
+  (to_do, unchecked) = if @let_go.is_empty() {
+    @kept_sections(@inventory)  // This saves copying it.
+  } else {
+    @kept_sections(@inventory.without(@let_go))
+  }
+
+  lines + stopping + to_do + letting_go + unchecked
+}
+
+// The stops are worked out from everything, so a drop only moves a line to the second section.
+fn Report.stop_sections(self) -> (List<Text>, List<Text>) {
+  claim every service, stop in @inventory.stops() {
+    (if @let_go.has(service) { result.1 } else { result.0 }).has(@stop_line(service, stop))
+  }
+
+  var stops = @inventory.stops()
+  let_go = stops.filter((service, _) => @let_go.has(service))
+  stops.retain((service, _) => not @let_go.has(service))
+  (@stop_lines(stops), @letting_go_lines(let_go))
+}
+
+// What to do, and what couldn't be checked.
+fn Report.kept_sections(self, kept: Inventory) -> (List<Text>, List<Text>) {
+  claim every gap in kept.gaps { result.1.has(@gap_line(gap)) }
+  claim every source in @sources { names_unreadable(source, result.1) }
+
   unwanted = @inventory.charges.filter(charge => @let_go.has(charge.service))
-  lines += @stop_lines(stops.filter((service, _) => not @let_go.has(service)))
-  lines += @action_lines(actions.needed(kept, unwanted))
-  lines += @letting_go_lines(stops.filter((service, _) => @let_go.has(service)))
-  lines + @gap_lines(kept.gaps.keys())
+  (@action_lines(actions.needed(kept, unwanted)), @gap_lines(kept.gaps.keys()))
 }
 
 fn heading(title: Str) -> List<Text> { ["", title] }
