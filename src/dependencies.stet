@@ -37,6 +37,13 @@ pub fn Dependencies.without(self, gone: Set<Service>) -> Dependencies {
 
   var remaining = Map<Service, List<Service>>()
   for needed, dependents in @dependents {
+    invariant every a: Service {
+      every b: Service {
+        (remaining.get(b) is some(left) and left.has(a))
+          == (not _rest.has(b) and @needs(a, b) and not gone.has(a))
+      }
+    }
+
     remaining[needed] = dependents.filter(service => not gone.has(service))
   }
 
@@ -174,5 +181,36 @@ proof fn spreads_along(dependencies: Dependencies, stops: Stops, chain: [Service
 
   if chain.size > 1 {
     spreads_along(dependencies, stops, chain[..chain.size - 1], day)
+  }
+}
+
+// If a chain leads to a service that isn't gone, and nothing that stays needs what is, then none of
+// the chain is gone.
+pub proof fn chain_stays(dependencies: Dependencies, gone: Set<Service>, chain: [Service]) {
+  require every a: Service {
+    every b: Service {
+      if dependencies.needs(a, b) and gone.has(b) { gone.has(a) }
+    }
+  }
+
+  require chain.size > 0 and not gone.has(chain[chain.size - 1])
+  require every i in 1..chain.size { dependencies.needs(chain[i], chain[i - 1]) }
+  claim every i in 0..chain.size { not gone.has(chain[i]) }
+
+  if chain.size > 1 { chain_stays(dependencies, gone, chain[..chain.size - 1]) }
+}
+
+// Whatever explains a stop makes the service stop by then.
+pub proof fn explained_stop_happens(
+  dependencies: Dependencies,
+  threats: [Threat],
+  service: Service,
+  stop: Stop,
+) {
+  require threats.has(stop.threat) and dependencies.explains(stop, service)
+  claim if dependencies.stops(threats) returns stops { stops_by(stops, service, stop.day()) }
+
+  if dependencies.stops(threats) returns stops {
+    spreads_along(dependencies, stops, stop.chain, stop.day())
   }
 }

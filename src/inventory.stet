@@ -165,6 +165,13 @@ pub fn Inventory.without(self, gone: Set<Service>) -> Inventory {
 
   var reminders = Map<Service, Set<Service>>()
   for mail, about in @reminders {
+    invariant every a: Service {
+      every b: Service {
+        (reminders.get(a) is some(left) and left.has(b))
+          == (not _rest.has(a) and @reminds(a, b) and not gone.has(a) and not gone.has(b))
+      }
+    }
+
     if not gone.has(mail) { reminders[mail] = about.difference(gone) }
   }
 
@@ -460,6 +467,25 @@ fn Inventory.link_elsewhere(edit self, decisions: Decisions, today: Day) {
   }
 
   for service, checked in decisions.elsewhere {
+    invariant every a: Service {
+      every b: Service {
+        @dependencies.needs(a, b)
+          == ((old self).dependencies.needs(a, b)
+            or (decisions.elsewhere.has(a)
+              and not _rest.has(a)
+              and @elsewhere.has(a)
+              and name_needs(@services, a, b)))
+      }
+    }
+
+    invariant every gap: Gap {
+      @gaps.has(gap)
+        == ((old self).gaps.has(gap)
+          or (is_overdue_check(@elsewhere, decisions, today, gap)
+            and gap is :checked_long_ago(done, _)
+            and not _rest.has(done)))
+    }
+
     if not @elsewhere.has(service) { continue }
     @link_host(service, host_of(service))
     if today - checked > days_between_checks { @gaps.add(:checked_long_ago(service, checked)) }

@@ -68,3 +68,38 @@ pub proof fn nothing_hosted_outlasts_its_plan_or_domain(
     }
   }
 }
+
+// Whatever is dropped, each service stops on the same day. Swapping the two sets of decisions gives
+// the other half of that.
+pub proof fn no_drop_puts_off_a_stop(
+  snapshots: [Snapshot],
+  first: Decisions,
+  second: Decisions,
+  today: Day,
+) {
+  require first.elsewhere == second.elsewhere and first.needs == second.needs
+
+  claim if Inventory.of(snapshots, first, today) returns one
+      and Inventory.of(snapshots, second, today) returns other
+      and one.stops() returns stops
+      and other.stops() returns other_stops {
+    every service, stop in stops { stops_by(other_stops, service, stop.day()) }
+  }
+
+  if Inventory.of(snapshots, first, today) returns one
+      and Inventory.of(snapshots, second, today) returns other
+      and one.stops() returns stops
+      and other.stops() returns other_stops {
+    prove every service: Service { one.services.has(service) == other.services.has(service) }
+    prove every service: Service { one.elsewhere.has(service) == other.elsewhere.has(service) }
+    prove every a: Service {
+      every b: Service {
+        if one.dependencies.needs(a, b) { other.dependencies.needs(a, b) }
+      }
+    }
+
+    prove every service, stop in stops { stops_by(other_stops, service, stop.day()) } by {
+      dependencies.explained_stop_happens(other.dependencies, other.threats, service, stop)
+    }
+  }
+}

@@ -1,5 +1,12 @@
 // Works out which of the dropped services can really be let go.
-import ./inventory { Inventory }
+part keeping_harms
+
+import ./accounts { Snapshot, Subscription }
+import ./days { Day }
+import ./decisions { Decisions }
+import ./dependencies { Stop }
+import ./inventory { Inventory, host_name, hosts, subscriptions_in }
+import ./names
 import ./services { Service }
 
 // A kept service keeps what it needs, and a kept domain or plan keeps its reminder mail.
@@ -19,23 +26,51 @@ pub spec fn can_let_go(inventory: Inventory, drops: Set<Service>, services: Set<
     }
 }
 
+spec fn has_all_that_can_go(inventory: Inventory, drops: Set<Service>, gone: Set<Service>) -> Bool {
+  every others: Set<Service> {
+    if can_let_go(inventory, drops, others) {
+      every service in others { gone.has(service) }
+    }
+  }
+}
+
 pub fn let_go(inventory: Inventory, drops: Set<Service>) -> Set<Service> {
   // Nothing is let go that has to be kept, and nothing is kept that could be let go.
   claim can_let_go(inventory, drops, result)
-  claim every others: Set<Service> {
-    if can_let_go(inventory, drops, others) {
-      every service in others { result.has(service) }
-    }
-  }
+  claim has_all_that_can_go(inventory, drops, result)
 
   var unwanted = drops.intersection(inventory.services)
   unwanted.extend(inventory.reminders.keys())
-  holds = by_keeper(inventory, unwanted.keys())
+  candidates = unwanted.keys()
+  holds = by_keeper(inventory, candidates)
 
   var pending = holds.keys().filter(keeper => not unwanted.has(keeper))
   while pending.pop() is some(kept) {
+    invariant every keeper in pending { not unwanted.has(keeper) }
+    invariant every service in unwanted { candidates.has(service) }
+    invariant every service in unwanted {
+      every keeper: Service {
+        if keeps(inventory, keeper, service) { unwanted.has(keeper) or pending.has(keeper) }
+      }
+    }
+
+    invariant has_all_that_can_go(inventory, drops, unwanted)
+
     held = holds.get(kept) else continue
-    for service in held {
+    for at, service in held {
+      invariant not unwanted.has(kept) and every keeper in pending { not unwanted.has(keeper) }
+      invariant every other in unwanted { candidates.has(other) }
+      invariant every done in held[..at] { not unwanted.has(done) }
+      invariant every other in unwanted {
+        every keeper: Service {
+          if keeps(inventory, keeper, other) {
+            keeper == kept or unwanted.has(keeper) or pending.has(keeper)
+          }
+        }
+      }
+
+      invariant has_all_that_can_go(inventory, drops, unwanted)
+
       if unwanted.swap_remove(service) { pending.push(service) }
     }
   }
@@ -53,8 +88,26 @@ fn by_keeper(inventory: Inventory, services: [Service]) -> Map<Service, List<Ser
   }
 
   var holds = Map<Service, List<Service>>()
-  for service in services {
-    for keeper in keepers_of(inventory, service) { holds.get_or_insert(keeper, []).push(service) }
+  for at, service in services {
+    invariant every a: Service {
+      every b: Service {
+        (holds.get(a) is some(held) and held.has(b))
+          == (services[..at].has(b) and keeps(inventory, a, b))
+      }
+    }
+
+    keepers = keepers_of(inventory, service)
+    for done, keeper in keepers {
+      invariant every a: Service {
+        every b: Service {
+          (holds.get(a) is some(held) and held.has(b))
+            == ((services[..at].has(b) and keeps(inventory, a, b))
+              or (b == service and keepers[..done].has(a)))
+        }
+      }
+
+      holds.get_or_insert(keeper, []).push(service)
+    }
   }
 
   holds
@@ -80,12 +133,26 @@ pub fn kept_anyway(inventory: Inventory, drops: Set<Service>, gone: Set<Service>
         and not gone.has(kept.needed_by))
   }
 
-  var found = Set<Kept>()
-  for service in drops {
-    for needed_by in inventory.dependencies.dependents_of(service) {
-      if needed_by != service and not gone.has(needed_by) { found.add(Kept { service, needed_by }) }
-    }
+  needs = drops.keys().flat_map(service => dependents_on(inventory, service))
+  prove every it: Kept {
+    needs.has(it)
+      == (drops.has(it.service) and inventory.dependencies.needs(it.needed_by, it.service))
   }
 
-  found.keys().sorted_by(kept => (kept.service.order(), kept.needed_by.order()))
+  once_each(needs.filter(it => it.needed_by != it.service and not gone.has(it.needed_by)))
+}
+
+fn once_each(found: [Kept]) -> List<Kept> {
+  claim every kept: Kept { result.has(kept) == found.has(kept) }
+
+  Set.of(found).keys().sorted_by(kept => (kept.service.order(), kept.needed_by.order()))
+}
+
+fn dependents_on(inventory: Inventory, service: Service) -> List<Kept> {
+  claim every kept: Kept {
+    result.has(kept)
+      == (kept.service == service and inventory.dependencies.needs(kept.needed_by, service))
+  }
+
+  inventory.dependencies.dependents_of(service).map(needed_by => Kept { service, needed_by })
 }

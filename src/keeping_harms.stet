@@ -1,0 +1,47 @@
+// What letting go must never cost the nonprofit, stated with no word of how it's worked out.
+part of keeping
+
+// A website, DNS zone or mailbox that wasn't dropped is never let go, and nor is its plan, or a
+// domain or DNS zone that it's in.
+pub proof fn nothing_hosted_loses_its_plan_or_domain(
+  snapshots: [Snapshot],
+  decided: Decisions,
+  today: Day,
+  hosting: Subscription,
+  service: Service,
+) {
+  require subscriptions_in(snapshots).has(hosting)
+  require hosting.product is :plan(plan) and hosts(plan, service)
+  require not decided.drops.has(service)
+
+  claim if Inventory.of(snapshots, decided, today) returns all
+      and let_go(all, decided.drops) returns gone {
+    every other in gone {
+      other != service
+        and other != hosting.service()
+        and not (other.kind is :domain | :dns_zone
+          and names.is_within(host_name(service), other.name))
+    }
+  }
+}
+
+// The actions are worked out without what's let go. That never hides a lapse that would stop a kept
+// service, or the chain by which it would.
+pub proof fn no_kept_service_stops_unnoticed(
+  all: Inventory,
+  drops: Set<Service>,
+  service: Service,
+  stop: Stop,
+) {
+  require all.threats.has(stop.threat) and all.dependencies.explains(stop, service)
+
+  claim if let_go(all, drops) returns gone
+      and not gone.has(service)
+      and all.without(gone) returns kept {
+    kept.threats.has(stop.threat) and kept.dependencies.explains(stop, service)
+  }
+
+  if let_go(all, drops) returns gone and not gone.has(service) {
+    dependencies.chain_stays(all.dependencies, gone, stop.chain)
+  }
+}
