@@ -39,7 +39,40 @@ good ones are, and each bad one is named under WHAT COULDN'T BE CHECKED, by its 
 list. Either way nothing is saved for that provider, and the exit code is 1.
 
 The exit code is 0 if both providers were read and their entries saved, 1 if the report was printed
-without that, 2 for a wrong setting, and 3 if the report couldn't be printed.
+without that, 2 for a wrong setting or file of decisions, and 3 if the report couldn't be printed.
+
+## Telling it what the providers don't know
+Write a text file, and run `out/lapse --decisions FILE`. The command never changes the file, and
+nothing in it changes the saved entries. Its lines have three forms:
+
+    # Blank lines, and lines like this one, are skipped. Order and repeats don't matter.
+    elsewhere mailbox it@a.org checked 2027-01-05
+    website a.org needs domain b.org
+    drop plan Old gala #3
+
+Write each service as the report names it, without an age. Case and a final dot don't matter in a host
+name or an address, but a plan's name has to be exact.
+
+- **elsewhere** adds a mailbox or website that a third company hosts. It needs the listed domains and
+  DNS zones that it's in, and reminders and forwarders to it need it. Neither it nor mail to it is named
+  as unchecked. Once its latest checked date is more than 365 days ago, it gets one line that says so.
+  If the host lists it too, your line is ignored.
+- **needs** gives a website, mailbox or DNS zone one more dependency, on a domain, plan, website,
+  mailbox or DNS zone. Circles are allowed.
+- **drop** says that you can do without a service of those five kinds. It doesn't drop what needs it.
+
+All that you haven't dropped is *kept*. So is whatever a kept service needs, and the reminder mail for a
+kept domain or plan, through any chain. The rest is *let go*. It moves to WHAT YOU'RE LETTING GO, with
+the same dates, and has no unchecked lines. That section begins with why any dropped service is kept, as
+in `domain b.org is kept, since website b.org needs it`.
+
+The actions are for what's kept, so a card's deadline may move later. A domain or plan that's let go, but
+would still be charged to a card, gets an action to turn off its automatic renewal. Nothing is let go
+while a provider's services are missing or only partly read. Last known entries are enough.
+
+A drop or needs line that names a service which isn't listed is ignored, and that name is given under
+WHAT COULDN'T BE CHECKED. If the file can't be read, a line is in none of the forms, or a checked date
+is later than tomorrow, the command says so and exits with 2, before it calls any provider.
 
 ## What the providers have to answer
 These two APIs are this project's own, and haven't been tried against a real company. To use another
@@ -88,17 +121,27 @@ Each of these holds for any accounts, provided that the run finishes without a p
   true. The lapse of something that never renews by itself records the following renewal too.
 - **Dependencies.** Every lapse of every subscription is collected. A website, DNS zone or mailbox
   needs its plan, and each listed domain and zone that it's in. Forwarded mail and reminders need
-  their mailbox, or else its domain and zone, unless the address is blank. No other lapse or
-  dependency is recorded. A service never outlasts its own lapse or something it depends on, and only
-  stops if a chain of dependencies leads to it from a lapse. How names are spelled for comparing
-  (case, spaces, accents, `xn--` forms and a final dot) is only tested.
+  their mailbox, or else its domain and zone, unless the address is blank. What's elsewhere, and isn't
+  the host's, needs its domains and zones, and a declared need counts if both services are listed.
+  No other lapse or dependency is recorded. A service never outlasts its own lapse or something it
+  depends on, and only stops if a chain of dependencies leads to it from a lapse. How names are spelled
+  for comparing (case, spaces, accents, `xn--` forms and a final dot) is only tested.
+- **Letting go.** Only dropped services and reminder mail are let go. Nothing is that a kept service
+  needs, nor the reminder mail for a kept domain or plan, and all else that could be is. Nothing is let
+  go if a provider is missing or partly read. No drop changes the day on which anything stops, and
+  taking out what's let go hides no lapse that would stop a kept service. No provider is called until
+  the decisions are accepted, and the code that reads them changes no file. What each line of the file
+  is taken to mean, which files are refused, that the saved entries don't depend on it, and the lines
+  that say why something is kept are only tested.
 - **Actions.** They're in date order, and none is due after a stop that it's meant to prevent. Every
-  lapse has one. A new card covers just the lapses that the old one's expiry causes at that provider,
-  and a renewal by hand just that subscription's other lapses. Each is listed once, is due on its
-  first lapse's deadline, and saves just the services that those lapses would stop. Reminders are to
-  be moved exactly if their address stops no later than a lapse that they'd warn of, and by the
-  earliest renewal date of any lapse that would stop the address. How the actions are printed, with
-  "due again", "if you also do" and "every time", is only tested.
+  lapse that they're worked out from has one. A new card covers just the lapses that the old one's
+  expiry causes at that provider, and a renewal by hand just that subscription's other lapses. Each is
+  listed once, is due on its first lapse's deadline, and saves just the services that those lapses
+  would stop. Reminders are to be moved exactly if their address stops no later than a lapse that
+  they'd warn of, and by the earliest renewal date of any lapse that would stop the address. Each
+  unwanted subscription is to be turned off by its next charge, and no other. That the actions are
+  worked out from just what's kept, that the unwanted subscriptions are those let go, and how the
+  actions are printed, with "due again", "if you also do" and "every time", are only tested.
 - **Last known entries.** Entries are called current only if that provider has just answered with
   them. An empty list is saved only if the file was just found to be missing, damaged or without
   entries. Any other whole answer is saved, or the failure is recorded, and nothing else ever is.
@@ -106,25 +149,29 @@ Each of these holds for any accounts, provided that the run finishes without a p
   entries, those are used. Otherwise a partly read answer's good entries are. A file reads back just
   as it was saved. That the two providers' files differ, that the time of reading is right, that the
   files survive crashes, and that runs which overlap keep the latest answer are only tested.
-- **The report.** It's made from both providers' entries, current, partly read or last known. It has
-  a line for every service that stops, and for every domain or address that's needed and isn't listed.
-  Those lines give the age of a service whose provider's entries are the last known. Each bad entry of
-  a partly read answer that's used has a line too, and so does a provider whose reminders would go to
-  a blank address. A provider that couldn't be read is named, and is called missing if it has no
-  entries. A run that consults the providers only exits with 0 if both were read and saved. The
-  printed dates, counts and reasons, the order of the lines, the wording of an age, and which provider
-  each kind of service belongs to are only tested.
+- **The report.** It's made from both providers' entries, current, partly read or last known. It has a
+  line for every service that stops, and for every domain or address that isn't listed and that a kept
+  service needs, other than the domain of what's elsewhere. Those lines give the age of a service whose
+  provider's entries are the last known, and none for what's elsewhere. Each bad entry of a partly read
+  answer that's used has a line too. So does a provider that would send a kept subscription's reminders
+  to a blank address, a kept service elsewhere that was last checked over 365 days ago, and each name
+  in a drop or needs line that isn't listed. A provider that couldn't be read is named, and is called
+  missing if it has no entries. A run that consults the providers only exits with 0 if both were read
+  and saved. The printed dates, counts and reasons, the order of the lines and sections, the wording of
+  an age, and which provider each kind of service belongs to are only tested.
 
 The claims and the code share three small helpers, which are only tested: `Subscription.service` and
 `Subscription.reminders`, which name a service, and `Stop.day`, which picks out its date.
 
 ## What's tested, or checked as it runs
-- src/model.tests compares the printed report with a plain model, on drawn accounts that are current,
-  last known or missing. It covers every stop, reason, age, action and unchecked name. It also
-  shuffles the providers' lists, and checks that no action's date changes.
+- src/model.tests compares the printed report with a plain model, on drawn decisions and accounts that
+  are current, last known or missing. It covers every stop, reason, age, action and unchecked name, and
+  what's let go. It also shuffles the providers' lists, and checks that no action's date changes, and
+  shuffles and repeats the decisions, and checks that only line numbers do.
 - src/main.tests runs the command against fake providers, with failed calls, half answers, empty lists,
   malformed entries, damaged files, a full disk, crashes, power cuts, simultaneous runs and accounts
-  that change as they're read.
+  that change as they're read. It also runs it with good and bad files of decisions.
 - src/names.tests draws host names in several alphabets, and compares their spellings.
-- test/large_accounts.py runs the built program on 2,000 domains and 2,000 plans.
+- test/large_accounts.py runs the built program on 2,000 domains and 2,000 plans, with and without
+  13,000 decisions.
 - Dates and numbers from a provider or a saved file are checked as they're read.
