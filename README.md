@@ -138,10 +138,11 @@ Each of these holds for any accounts, provided that the run finishes without a p
   expiry causes at that provider, and a renewal by hand just that subscription's other lapses. Each is
   listed once, is due on its first lapse's deadline, and saves just the services that those lapses
   would stop. Reminders are to be moved exactly if their address stops no later than a lapse that
-  they'd warn of, and by the earliest renewal date of any lapse that would stop the address. Each
-  unwanted subscription is to be turned off by its next charge, and no other. That the actions are
-  worked out from just what's kept, that the unwanted subscriptions are those let go, and how the
-  actions are printed, with "due again", "if you also do" and "every time", are only tested.
+  they'd warn of, and by the earliest renewal date of any lapse that would stop the address. Automatic
+  renewal is to be turned off by the day of each unwanted charge, and for nothing else. That the
+  actions are worked out from just what's kept, that the unwanted charges are the next ones for what's
+  let go, and how the actions are printed, with "due again", "if you also do" and "every time", are
+  only tested.
 - **Last known entries.** Entries are called current only if that provider has just answered with
   them. An empty list is saved only if the file was just found to be missing, damaged or without
   entries. Any other whole answer is saved, or the failure is recorded, and nothing else ever is.
