@@ -1,10 +1,10 @@
 # Notes
 
 ## Open questions
-- Should the decisions name a plan without regard to case? Plans have always been told apart by their
-  exact names, so `drop plan gala #3` doesn't drop `Gala #3`, and is named as not listed.
-- If everything that stops is let go, WHAT STOPS IF NOTHING IS DONE has its usual line for an empty
-  list, "Nothing that's listed is due to stop." Should that line mention what's let go?
+- With `--within`, should an action that's shown still list what it saves after the last day? Later
+  stops are to be left out, but rule 5 says that it lists everything, so it does.
+- With `--within`, "if you also do 3" can name an action that's left out. It's kept, with its number in
+  the whole report, since without it the service would look saved. Should it be worded differently?
 
 ## Rules that must always hold
 1. An automatic renewal is trusted only if its card is valid on the charging date.
@@ -20,6 +20,8 @@
 10. Nothing that a kept service needs is ever let go.
 11. Dropping something never changes the day that any service stops if nothing is done.
 12. The decisions never change the saved entries, and the command never changes their file.
+13. `--within` leaves out no stop or action that's dated on or before the last day.
+14. `--within` never changes the date of a stop or an action, or the saved entries.
 
 ## Other rules
 - The command reads one domain registrar and one hosting company, through this project's own APIs.
@@ -36,7 +38,8 @@
 - A card that both providers hold has to be replaced at each, before the first charge it would miss.
 - Only the next renewal by hand is an action, even if later ones are overdue too. If it isn't
   automatic, or has no card, the action gives the following renewal's date as well.
-- There's no horizon. Every card expires, so every service is listed, unless it's paid past 9999.
+- Without `--within` there's no horizon. Every card expires, so every service is listed, unless it's
+  paid past 9999.
 - What's overdue, or has already stopped, stays on the list for as long as its provider lists it.
 - A website, mailbox or DNS zone needs every plan that lists it, and every domain and DNS zone that
   its name is in. A forwarder also needs its target. Mailboxes that forward to each other in a circle
@@ -80,3 +83,10 @@
 - Any drop, even one that's ignored, gets "Nothing is let go until both accounts can be read."
 - What's let go and never stops, such as a mailbox elsewhere in nobody's listed domain, has no line.
 - A plan that's let go and is listed twice gets one action to turn it off, by the earlier charge.
+- An empty first section says "that you're keeping" if anything is let go, even something that never
+  stops. A drop that's ignored, or whose service has to be kept, lets nothing go.
+- `--within` treats last known entries as it does current ones. Their later stops are left out and
+  counted, and the top of the report still gives their age.
+- Reminder mail counts as a service in the number of stops that `--within` leaves out.
+- `--within` leaves out no line about a provider, about what couldn't be checked, or about why a
+  dropped service is kept. None of those is an action, so none makes the exit code 4.
