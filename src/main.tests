@@ -429,6 +429,7 @@ shared type Lists {
   registrar_address: Text = "ann@mail.example",
   host_address: Text = "ann@mail.example",
   card_month: Int = 6,
+  other_cards: List<Text> = [],
 }
 
 fn domain_entry(name: Str) -> Text {
@@ -449,7 +450,7 @@ Lists is Peers {
     body: Text = match request.route[1][..] {
       "account" => "\{\"contact_email\": \"{@registrar_address}\", \"cards\": ["
         + `{"id": "v", "brand": "Visa", "last4": "4242", "exp_year": 2027, "exp_month": `
-        + "{@card_month}\}]\}"
+        + "{@card_month}\}{@other_cards.map(card => ", {card}").join("")}]\}"
       "billing" => "\{\"billing_email\": \"{@host_address}\", \"payment_methods\": []\}"
       "domains" => {
         page = request.query["page"].to_int() else panic("a page has a number")
@@ -1008,5 +1009,45 @@ test "the decisions change no saved entry, and no run changes their file" with P
     _ = simulate(() => run_command("--decisions decisions.txt"))
     expect saved_entries() == before
     expect read_file("decisions.txt") == lines.join("\n")
+  })
+}
+
+// ## What's coming up
+// These tests begin on 2027-01-07 too. a.org's card lasts through June, and b.org's has expired.
+
+fn two_cards(b_expires_on: Str = "2027-02-01") -> Lists {
+  b_org = domain_entry("b.org").replace("2027-07-26", b_expires_on)
+  Lists {
+    domains: [domain_entry("a.org").replace(`"v"`, `"2"`), b_org.replace(`"v"`, `"1"`)],
+    plans: [],
+    other_cards: [
+      `{"id": "1", "brand": "Visa", "last4": "1111", "exp_year": 2026, "exp_month": 12}`,
+      `{"id": "2", "brand": "Visa", "last4": "2222", "exp_year": 2027, "exp_month": 6}`,
+    ],
+  }
+}
+
+const b_in_february: List<Text> = [
+  "2027-02-11 (in 35 days)",
+  "  domain b.org: Visa 1111 (expiry 2026-12) isn't valid for the charge on 2027-01-18",
+]
+
+const turn_off_b = "1. Before 2027-01-18 (in 11 days): turn off automatic renewal of domain b.org."
+
+test "if all that stops is let go, the first section speaks of what's kept"
+    with Peers = two_cards() {
+  in_january(() => {
+    run = run_with(["drop domain a.org", drop_b])
+    expect run.exit_code == 0
+    expect section(run, stopping) == ["Nothing that you're keeping is due to stop."]
+    expect actions_in(run) == [
+      turn_off_b,
+      "2. Before 2027-07-12 (in 186 days): turn off automatic renewal of domain a.org.",
+    ]
+    expect section(run, letting_go)
+      == b_in_february + [
+        "2027-08-05 (in 210 days)",
+        "  domain a.org: Visa 2222 (expiry 2027-06) isn't valid for the charge on 2027-07-12",
+      ]
   })
 }

@@ -454,7 +454,8 @@ test "every service is listed once, under the day that it stops, with its age an
   stops = model.stops(model.failures).filter((service, _) => not gone.has(service))
   lines = section(world.report(), "WHAT STOPS IF NOTHING IS DONE").lines()
   if stops.is_empty() {
-    expect lines == ["Nothing that's listed is due to stop."]
+    which = if gone.is_empty() { "that's listed" } else { "that you're keeping" }
+    expect lines == ["Nothing {which} is due to stop."]
     return
   }
 

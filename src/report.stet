@@ -251,8 +251,13 @@ fn Report.stop_lines(self, stops: Stops) -> List<Text> {
   claim every service, stop in stops { result.has(@stop_line(service, stop)) }
 
   var lines = heading("WHAT STOPS IF NOTHING IS DONE")
-  if stops.is_empty() { lines.push("Nothing that's listed is due to stop.") }
+  if stops.is_empty() { lines.push(@nothing_stops_line()) }
   lines + @dated_lines(stops)
+}
+
+fn Report.nothing_stops_line(self) -> Text {
+  which = if @let_go.is_empty() { "that's listed" } else { "that you're keeping" }
+  "Nothing {which} is due to stop."
 }
 
 const undecided = "Nothing is let go until both accounts can be read."
