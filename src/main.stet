@@ -26,11 +26,17 @@ import ./sources { consult }
 // "drop" lets any of those five go, unless something that you keep needs it.
 // Name services as the report does, without an age. Blank lines, and those that begin with #, are
 // skipped. The command never changes the file.
+//
+// With --within, the last day is DAYS after today. Later stops, and actions that are due later, are
+// left out and counted. What's overdue stays, and an action that's shown lists all that it saves.
 data Options {
-  decisions: cli.File?,  // read your decisions from FILE
+  decisions: cli.File?,           // read your decisions from FILE
+  days_ahead: report.DaysAhead?,  // show only what's due within DAYS of today, from 0 to 3650
 }
 
-Options is cli.Cli { decisions as "--decisions FILE" }
+Options is cli.Cli {
+  decisions as "--decisions FILE", days_ahead as "--within DAYS"
+}
 
 // The saved entries are only read and written by `consult`, whose claims say when.
 claim never uses files except [Memory.wait_for_turn, Memory.save, Memory.load, read_decisions]
@@ -75,14 +81,16 @@ fn report_bad_lines(bad: BadLines) -> u8 {
 fn main() -> u8 {
   // Unless it can't start, it prints a whole report, made from what's known of both providers.
   claim result == 2 or cli.read<Options> failed _ or report.text called
-  claim before report.text(found, _, decided) {
+  claim before report.text(found, _, decided, _) {
     found is [first, second]
       and read_decisions returned decided
       and consult(:registrar) returned first
       and consult(:host) returned second
   }
 
-  claim after report.text(_, _, _) returned text { result == 3 or io.write_stdout(text) returned _ }
+  claim after report.text(_, _, _, _) returned text {
+    result == 3 or io.write_stdout(text) returned _
+  }
 
   // The exit code is only 0 if both were read and saved.
   claim every consult(_, _, _) returned source {
@@ -114,7 +122,7 @@ fn main() -> u8 {
 
   found = [from_registrar, from_host]
 
-  io.write_stdout(report.text(found, Clock.now(), decided)) catch e {
+  io.write_stdout(report.text(found, Clock.now(), decided, options.days_ahead)) catch e {
     return io.report(3, "lapse: the report wasn't printed: {e}")
   }
 

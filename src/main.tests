@@ -708,9 +708,9 @@ fn two_domains(take hosted: List<Text> = []) -> Lists {
   Lists { domains: [domain_entry("a.org"), b_org], plans: hosted, card_month: 1 }
 }
 
-fn run_with(lines: [Str]) -> CommandResult {
+fn run_with(lines: [Str], options: Str = "") -> CommandResult {
   write_file("decisions.txt", lines.join("\n"))
-  run_command("--decisions decisions.txt")
+  run_command("--decisions decisions.txt {options}")
 }
 
 const drop_b = "drop domain B.org."
@@ -1049,5 +1049,116 @@ test "if all that stops is let go, the first section speaks of what's kept"
         "2027-08-05 (in 210 days)",
         "  domain a.org: Visa 2222 (expiry 2027-06) isn't valid for the charge on 2027-07-12",
       ]
+  })
+}
+
+fn second_line(run: CommandResult) -> Text { "{run.stdout.lines()[1]}" }
+
+const replace_b_card: List<Text> = [
+  "1. Before 2027-01-18 (in 11 days): replace Visa 1111 (expiry 2026-12) at the registrar.",
+  "   This saves, from stopping on:",
+  "     2027-02-11  domain b.org",
+]
+
+test "a stop on the last day is shown, and what's later is counted" with Peers = two_cards() {
+  is_disk_full = each(false, true)
+  in_january(() => {
+    if is_disk_full { set_disk_fault(:full) }
+    run = run_command("--within 35")
+    expect second_line(run) == "Showing up to 2027-02-11, which leaves out 1 stop and 1 action."
+    expect section(run, stopping) == b_in_february and section(run, to_do) == replace_b_card
+  })
+}
+
+test "with nothing coming up, only what couldn't be checked is left" with Peers = two_cards() {
+  in_january(() => {
+    report = [
+      "What will lapse first, as of 2027-01-07",
+      "Showing up to 2027-01-17, which leaves out 2 stops and 2 actions.",
+      "The registrar lists 2 subscriptions.",
+      "The host lists 0 subscriptions.\n",
+      stopping,
+      "Nothing that's listed is due to stop by 2027-01-17.\n",
+      not_checked,
+      "{ann_unchecked}\n",
+    ]
+    expect run_command("--within 10") == CommandResult { stdout: report.join("\n") }
+  })
+}
+
+test "an action on the last day is shown, with the later stop that it prevents"
+    with Peers = two_cards() {
+  in_january(() => {
+    run = run_command("--within 11")
+    expect second_line(run) == "Showing up to 2027-01-18, which leaves out 2 stops and 1 action."
+    expect section(run, stopping) == ["Nothing that's listed is due to stop by 2027-01-18."]
+    expect section(run, to_do) == replace_b_card
+  })
+}
+
+test "if nothing is later, only the second line is new" with Peers = two_cards() {
+  showing = "Showing up to 2037-01-04, which leaves out 0 stops and 0 actions."
+  in_january(() => {
+    (run, whole) = (run_command("--within 3650"), run_command(""))
+    expect second_line(run) == showing and run.stdout.replace("{showing}\n", "") == whole.stdout
+  })
+}
+
+test "what's overdue or has stopped is always shown" with Peers = two_cards("2026-12-20") {
+  in_january(() => {
+    run = run_command("--within 0")
+    expect second_line(run) == "Showing up to 2027-01-07, which leaves out 1 stop and 2 actions."
+    expect section(run, stopping) == [
+      "2026-12-30 (8 days ago)",
+      "  domain b.org: the charge to Visa 1111 (expiry 2026-12) on 2026-12-06 hasn't renewed it",
+    ]
+    expect actions_in(run) == [
+      "1. NOW, since it was needed before 2026-12-20 (18 days ago): renew domain b.org by hand.",
+    ]
+  })
+}
+
+test "a later stop is left out even if it's let go" with Peers = two_cards() {
+  in_january(() => {
+    run = run_with([drop_b], "--within 11")
+    expect second_line(run) == "Showing up to 2027-01-18, which leaves out 2 stops and 1 action."
+    expect section(run, stopping) == ["Nothing that you're keeping is due to stop by 2027-01-18."]
+    expect section(run, to_do) == [turn_off_b] and not run.stdout.contains(letting_go)
+    expect section(run_with([drop_b], "--within 35"), letting_go) == b_in_february
+  })
+}
+
+test "last known entries that are coming up are shown, with their age" with Peers = two_cards() {
+  in_january(() => {
+    _ = run_command("--within 0")
+    set_peer("registrar", :down)
+    run = run_command("--within 35")
+    expect second_line(run) == "Showing up to 2027-02-11, which leaves out 1 stop and 1 action."
+    expect run.stdout.contains("Its entries are the last known, from 2027-01-07 [0 minutes old].")
+    expect section(run, stopping)
+      == b_in_february.map(line => line.replace("b.org", "b.org [0 minutes old]"))
+  })
+}
+
+test "a bad number of days is refused before any provider is called" with Peers = two_cards() {
+  value = each("-1", "3651", "1.5", "soon", "", "1e3", "0x10", "18446744073709551616")
+  in_january(() => {
+    expect refusal(() => run_command("--within {value}")).contains("--within")
+  })
+}
+
+test "the last day changes no saved entry" with Peers = two_cards() {
+  in_january(() => {
+    _ = run_command("--within {each(0, 35, 3650)}")
+    first = saved_entries()
+    _ = run_command("")
+    expect saved_entries() == first
+  })
+}
+
+test "the help explains the last day" {
+  with_providers(() => {
+    help = run_command("--help").stdout
+    for words in ["--within DAYS", "0 to 3650", "the last day"] { expect help.contains(words) }
   })
 }

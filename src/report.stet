@@ -12,9 +12,13 @@ import ./keeping { Kept }
 import ./services { Provider, Service }
 import ./sources { Source }
 
+pub type DaysAhead = Int where 0 <= it <= 3650
+
+// With no last day, the report looks ahead without a limit.
 type Report {
   sources: [Source],
   now: Moment,
+  last_day: Day?,
   inventory: Inventory,
   drops: Set<Service>,
   let_go: Set<Service>,
@@ -27,15 +31,20 @@ pub spec fn has_each_provider_once(sources: [Source]) -> Bool {
   }
 }
 
-pub fn text(sources: [Source], now: Moment, decisions: Decisions = Decisions {}) -> Text {
+pub fn text(
+  sources: [Source],
+  now: Moment,
+  decisions: Decisions = Decisions {},
+  days_ahead: DaysAhead? = none,
+) -> Text {
   proved require has_each_provider_once(sources)
 
   // No line is left out.
-  claim every line in Report.of(sources, now, decisions).lines() {
+  claim every line in Report.of(sources, now, decisions, days_ahead).lines() {
     result.contains(printable(line))
   }
 
-  printable_lines(Report.of(sources, now, decisions).lines())
+  printable_lines(Report.of(sources, now, decisions, days_ahead).lines())
 }
 
 fn printable_lines(lines: [Text]) -> Text {
@@ -58,7 +67,12 @@ fn printable(line: Str) -> Text {
 
 const missing = "  Its services are MISSING from this list."
 
-fn Report.of(sources: [Source], now: Moment, decisions: Decisions) -> Report {
+fn Report.of(
+  sources: [Source],
+  now: Moment,
+  decisions: Decisions,
+  days_ahead: DaysAhead?,
+) -> Report {
   proved require has_each_provider_once(sources)
 
   claim result.sources == sources and result.now == now
@@ -74,7 +88,13 @@ fn Report.of(sources: [Source], now: Moment, decisions: Decisions) -> Report {
 
   inventory = Inventory.of(snapshots_in(sources), decisions, days.of(now))
   let_go = if are_whole(sources) { keeping.let_go(inventory, decisions.drops) } else { Set() }
-  Report { sources, now, inventory, drops: decisions.drops, let_go }
+  last_day = days_ahead.map(ahead => days.of(now) + ahead)
+  Report { sources, now, last_day, inventory, drops: decisions.drops, let_go }
+}
+
+fn Report.shows(self, day: Day) -> Bool {
+  last = @last_day else return true
+  day <= last
 }
 
 fn are_whole(sources: [Source]) -> Bool {
@@ -94,50 +114,74 @@ fn snapshots_in(sources: [Source]) -> List<Snapshot> {
 }
 
 fn Report.lines(self) -> List<Text> {
-  // Every service that stops has a line, and so does everything that couldn't be checked and
-  // isn't let go.
-  claim every service, stop in @inventory.stops() { result.has(@stop_line(service, stop)) }
+  // Every service that stops by the last day has a line, and so does everything that couldn't be
+  // checked and isn't let go.
+  claim every service, stop in @inventory.stops() {
+    if @shows(stop.day()) { result.has(@stop_line(service, stop)) }
+  }
 
   claim every gap in @inventory.gaps { is_about(gap, @let_go) or result.has(@gap_line(gap)) }
   claim every source in @sources { is_accounted_for(source, result) }
   claim every source in @sources { names_unreadable(source, result) }
 
+  stops = @stop_sections()
+  kept = if @let_go.is_empty() {
+    @kept_sections(@inventory)  // This saves copying it.
+  } else {
+    @kept_sections(@inventory.without(@let_go))
+  }
+
   var lines: List<Text> = ["What will lapse first, as of {days.text(days.of(@now))}"]
+  if @last_day is some(last) {
+    lines.push(showing_line(last, stops.left_out, kept.left_out))
+  }
+
   for at, source in @sources {
     invariant every done in @sources[..at] { is_accounted_for(done, lines) }
 
     lines += @source_lines(source)
   }
 
-  (stopping, letting_go) = @stop_sections()
-  (to_do, unchecked) = if @let_go.is_empty() {
-    @kept_sections(@inventory)  // This saves copying it.
-  } else {
-    @kept_sections(@inventory.without(@let_go))
-  }
-
-  lines + stopping + to_do + letting_go + unchecked
+  lines + stops.stopping + kept.to_do + stops.letting_go + kept.unchecked
 }
 
+fn showing_line(last_day: Day, later_stops: Int, later_actions: Int) -> Text {
+  left_out = "{later_stops.with_noun("stop")} and {later_actions.with_noun("action")}"
+  "Showing up to {days.text(last_day)}, which leaves out {left_out}."
+}
+
+// `left_out` counts the services that stop after the last day.
+data StopSections { stopping: List<Text>, letting_go: List<Text>, left_out: Int }
+
 // The stops are worked out from everything, so a drop only moves a line to the second section.
-fn Report.stop_sections(self) -> (List<Text>, List<Text>) {
+fn Report.stop_sections(self) -> StopSections {
   claim every service, stop in @inventory.stops() {
-    (if @let_go.has(service) { result.1 } else { result.0 }).has(@stop_line(service, stop))
+    section = if @let_go.has(service) { result.letting_go } else { result.stopping }
+    if @shows(stop.day()) { section.has(@stop_line(service, stop)) }
   }
 
   var stops = @inventory.stops()
+  left_out = stops.count((_, stop) => not @shows(stop.day()))
+  stops.retain((_, stop) => @shows(stop.day()))
   let_go = stops.filter((service, _) => @let_go.has(service))
   stops.retain((service, _) => not @let_go.has(service))
-  (@stop_lines(stops), @letting_go_lines(let_go))
+  StopSections { stopping: @stop_lines(stops), letting_go: @letting_go_lines(let_go), left_out }
 }
 
-// What to do, and what couldn't be checked.
-fn Report.kept_sections(self, kept: Inventory) -> (List<Text>, List<Text>) {
-  claim every gap in kept.gaps { result.1.has(@gap_line(gap)) }
-  claim every source in @sources { names_unreadable(source, result.1) }
+// What to do, and what couldn't be checked. `left_out` counts the actions due after the last day.
+data KeptSections { to_do: List<Text>, unchecked: List<Text>, left_out: Int }
+
+fn Report.kept_sections(self, kept: Inventory) -> KeptSections {
+  claim every gap in kept.gaps { result.unchecked.has(@gap_line(gap)) }
+  claim every source in @sources { names_unreadable(source, result.unchecked) }
 
   unwanted = @inventory.charges.filter(charge => @let_go.has(charge.service))
-  (@action_lines(actions.needed(kept, unwanted)), @gap_lines(kept.gaps.keys()))
+  needed = actions.needed(kept, unwanted)
+  KeptSections {
+    to_do: @action_lines(needed),
+    unchecked: @gap_lines(kept.gaps.keys()),
+    left_out: needed.count(action => not @shows(action.deadline)),
+  }
 }
 
 fn heading(title: Str) -> List<Text> { ["", title] }
@@ -257,7 +301,8 @@ fn Report.stop_lines(self, stops: Stops) -> List<Text> {
 
 fn Report.nothing_stops_line(self) -> Text {
   which = if @let_go.is_empty() { "that's listed" } else { "that you're keeping" }
-  "Nothing {which} is due to stop."
+  when = if @last_day is some(last) { " by {days.text(last)}" } else { "" }
+  "Nothing {which} is due to stop{when}."
 }
 
 const undecided = "Nothing is let go until both accounts can be read."
@@ -318,11 +363,14 @@ fn lapse_reason(lapse: Lapse) -> Text {
 
 fn described(card: Card) -> Text { "{card.label} (expiry {card.expires})" }
 
+// An action that's shown is printed as it is in the whole report. So it lists all that it saves,
+// however late, and says so if that also takes an action that's left out.
 fn Report.action_lines(self, needed: [Action]) -> List<Text> {
-  if needed.is_empty() { return [] }
+  if not needed.any(action => @shows(action.deadline)) { return [] }
   var lines = heading("WHAT TO DO")
   savers = Savers.of(needed)
   for at, action in needed {
+    if not @shows(action.deadline) { continue }
     if at > 0 { lines.push("") }
     is_late = action.deadline <= days.of(@now)
     urgency = if is_late { "NOW, since it was needed before" } else { "Before" }

@@ -129,6 +129,15 @@ test "reminders have to move by the first renewal that their address needs, in a
   )
 }
 
+test "an action that's shown still says when it isn't enough without one that's left out" {
+  by_card = Terms { ..yearly("2027-03-01", :automatic(card("2026-12"))), charge_days_before: 40 }
+  plan = hosting(Plan { name: "Web #1", websites: ["a.org"] }, yearly("2027-02-01", :manual))
+  sources = [current(:registrar, [domain("a.org", by_card)]), current(:host, [plan])]
+  report = text(sources, now, days_ahead: 13)
+  expect report.contains("\nShowing up to 2027-01-20, which leaves out 3 stops and 1 action.\n")
+  expect report.contains("  2027-03-11  website a.org (if you also do 2)\n\nWHAT COULDN'T")
+}
+
 // The report on a host that lists one plan with each of these terms, once that plan is dropped.
 fn report_dropping_plan(listed: [Terms]) -> Text {
   plans = listed.map(terms => hosting(Plan { name: "Old #1" }, terms))
