@@ -29,6 +29,7 @@ import ./sources { consult }
 //
 // With --within, the last day is DAYS after today. Later stops, and actions that are due later, are
 // left out and counted. What's overdue stays, and an action that's shown lists all that it saves.
+// If an action is shown, and the exit code would otherwise be 0, it's 4.
 data Options {
   decisions: cli.File?,           // read your decisions from FILE
   days_ahead: report.DaysAhead?,  // show only what's due within DAYS of today, from 0 to 3650
@@ -80,21 +81,21 @@ fn report_bad_lines(bad: BadLines) -> u8 {
 
 fn main() -> u8 {
   // Unless it can't start, it prints a whole report, made from what's known of both providers.
-  claim result == 2 or cli.read<Options> failed _ or report.text called
-  claim before report.text(found, _, decided, _) {
+  claim result == 2 or cli.read<Options> failed _ or report.printout called
+  claim before report.printout(found, _, decided, _) {
     found is [first, second]
       and read_decisions returned decided
       and consult(:registrar) returned first
       and consult(:host) returned second
   }
 
-  claim after report.text(_, _, _, _) returned text {
-    result == 3 or io.write_stdout(text) returned _
+  claim after report.printout(_, _, _, _) returned printout {
+    result == 3 or io.write_stdout(printout.text) returned _
   }
 
-  // The exit code is only 0 if both were read and saved.
+  // The exit code is only 0 or 4 if both were read and saved.
   claim every consult(_, _, _) returned source {
-    result != 0 or source.knowledge is :current(_, none)
+    result is not 0 | 4 or source.knowledge is :current(_, none)
   }
 
   // No provider is called until the decisions have been read and accepted.
@@ -122,9 +123,11 @@ fn main() -> u8 {
 
   found = [from_registrar, from_host]
 
-  io.write_stdout(report.text(found, Clock.now(), decided, options.days_ahead)) catch e {
+  printout = report.printout(found, Clock.now(), decided, options.days_ahead)
+  io.write_stdout(printout.text) catch e {
     return io.report(3, "lapse: the report wasn't printed: {e}")
   }
 
-  if found.all(source => source.knowledge is :current(_, none)) { 0 } else { 1 }
+  if not found.all(source => source.knowledge is :current(_, none)) { return 1 }
+  if options.days_ahead is not none and printout.shows_action { 4 } else { 0 }
 }

@@ -1061,12 +1061,13 @@ const replace_b_card: List<Text> = [
 ]
 
 test "a stop on the last day is shown, and what's later is counted" with Peers = two_cards() {
-  is_disk_full = each(false, true)
+  (is_disk_full, exit_code) = each((false, 4), (true, 1))
   in_january(() => {
     if is_disk_full { set_disk_fault(:full) }
     run = run_command("--within 35")
     expect second_line(run) == "Showing up to 2027-02-11, which leaves out 1 stop and 1 action."
     expect section(run, stopping) == b_in_february and section(run, to_do) == replace_b_card
+    expect run.exit_code == exit_code
   })
 }
 
@@ -1092,7 +1093,7 @@ test "an action on the last day is shown, with the later stop that it prevents"
     run = run_command("--within 11")
     expect second_line(run) == "Showing up to 2027-01-18, which leaves out 2 stops and 1 action."
     expect section(run, stopping) == ["Nothing that's listed is due to stop by 2027-01-18."]
-    expect section(run, to_do) == replace_b_card
+    expect section(run, to_do) == replace_b_card and run.exit_code == 4
   })
 }
 
@@ -1101,12 +1102,14 @@ test "if nothing is later, only the second line is new" with Peers = two_cards()
   in_january(() => {
     (run, whole) = (run_command("--within 3650"), run_command(""))
     expect second_line(run) == showing and run.stdout.replace("{showing}\n", "") == whole.stdout
+    expect run.exit_code == 4 and whole.exit_code == 0
   })
 }
 
 test "what's overdue or has stopped is always shown" with Peers = two_cards("2026-12-20") {
   in_january(() => {
     run = run_command("--within 0")
+    expect run.exit_code == 4
     expect second_line(run) == "Showing up to 2027-01-07, which leaves out 1 stop and 2 actions."
     expect section(run, stopping) == [
       "2026-12-30 (8 days ago)",
@@ -1121,10 +1124,19 @@ test "what's overdue or has stopped is always shown" with Peers = two_cards("202
 test "a later stop is left out even if it's let go" with Peers = two_cards() {
   in_january(() => {
     run = run_with([drop_b], "--within 11")
+    expect run.exit_code == 4
     expect second_line(run) == "Showing up to 2027-01-18, which leaves out 2 stops and 1 action."
     expect section(run, stopping) == ["Nothing that you're keeping is due to stop by 2027-01-18."]
     expect section(run, to_do) == [turn_off_b] and not run.stdout.contains(letting_go)
     expect section(run_with([drop_b], "--within 35"), letting_go) == b_in_february
+  })
+}
+
+test "a stop that needs no action leaves the exit code at 0" with Peers = two_cards() {
+  in_january(() => {
+    Peers.domains[1] = Peers.domains[1].replace("true", "false")
+    run = run_with([drop_b], "--within 35")
+    expect run.exit_code == 0 and section(run, letting_go)[0] == b_in_february[0]
   })
 }
 
@@ -1133,6 +1145,7 @@ test "last known entries that are coming up are shown, with their age" with Peer
     _ = run_command("--within 0")
     set_peer("registrar", :down)
     run = run_command("--within 35")
+    expect run.exit_code == 1 and run_command("--within 0").exit_code == 1
     expect second_line(run) == "Showing up to 2027-02-11, which leaves out 1 stop and 1 action."
     expect run.stdout.contains("Its entries are the last known, from 2027-01-07 [0 minutes old].")
     expect section(run, stopping)
@@ -1159,6 +1172,8 @@ test "the last day changes no saved entry" with Peers = two_cards() {
 test "the help explains the last day" {
   with_providers(() => {
     help = run_command("--help").stdout
-    for words in ["--within DAYS", "0 to 3650", "the last day"] { expect help.contains(words) }
+    for words in ["--within DAYS", "0 to 3650", "the last day", "it's 4"] {
+      expect help.contains(words)
+    }
   })
 }

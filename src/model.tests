@@ -157,7 +157,8 @@ fn World.report_with(self, file: [Text], seed: u64? = none) -> Text {
   }
 
   decided = decisions.parse(file.join("\n"), today)
-  report.text([@registrar.source(:registrar, domains), @host.source(:host, plans)], now, decided)
+  sources = [@registrar.source(:registrar, domains), @host.source(:host, plans)]
+  report.printout(sources, now, decided).text
 }
 
 // ## The model

@@ -31,20 +31,23 @@ pub spec fn has_each_provider_once(sources: [Source]) -> Bool {
   }
 }
 
-pub fn text(
+pub data Printout { text: Text, shows_action: Bool }
+
+pub fn printout(
   sources: [Source],
   now: Moment,
   decisions: Decisions = Decisions {},
   days_ahead: DaysAhead? = none,
-) -> Text {
+) -> Printout {
   proved require has_each_provider_once(sources)
 
   // No line is left out.
-  claim every line in Report.of(sources, now, decisions, days_ahead).lines() {
-    result.contains(printable(line))
+  claim every line in Report.of(sources, now, decisions, days_ahead).page().lines {
+    result.text.contains(printable(line))
   }
 
-  printable_lines(Report.of(sources, now, decisions, days_ahead).lines())
+  page = Report.of(sources, now, decisions, days_ahead).page()
+  Printout { text: printable_lines(page.lines), shows_action: page.shows_action }
 }
 
 fn printable_lines(lines: [Text]) -> Text {
@@ -113,16 +116,18 @@ fn snapshots_in(sources: [Source]) -> List<Snapshot> {
   sources.filter_map(source => source.snapshot())
 }
 
-fn Report.lines(self) -> List<Text> {
+data Page { lines: List<Text>, shows_action: Bool }
+
+fn Report.page(self) -> Page {
   // Every service that stops by the last day has a line, and so does everything that couldn't be
   // checked and isn't let go.
   claim every service, stop in @inventory.stops() {
-    if @shows(stop.day()) { result.has(@stop_line(service, stop)) }
+    if @shows(stop.day()) { result.lines.has(@stop_line(service, stop)) }
   }
 
-  claim every gap in @inventory.gaps { is_about(gap, @let_go) or result.has(@gap_line(gap)) }
-  claim every source in @sources { is_accounted_for(source, result) }
-  claim every source in @sources { names_unreadable(source, result) }
+  claim every gap in @inventory.gaps { is_about(gap, @let_go) or result.lines.has(@gap_line(gap)) }
+  claim every source in @sources { is_accounted_for(source, result.lines) }
+  claim every source in @sources { names_unreadable(source, result.lines) }
 
   stops = @stop_sections()
   kept = if @let_go.is_empty() {
@@ -142,7 +147,10 @@ fn Report.lines(self) -> List<Text> {
     lines += @source_lines(source)
   }
 
-  lines + stops.stopping + kept.to_do + stops.letting_go + kept.unchecked
+  Page {
+    lines: lines + stops.stopping + kept.to_do + stops.letting_go + kept.unchecked,
+    shows_action: not kept.to_do.is_empty(),
+  }
 }
 
 fn showing_line(last_day: Day, later_stops: Int, later_actions: Int) -> Text {

@@ -10,6 +10,8 @@ fn current(provider: Provider, subscriptions: List<Subscription>) -> Source {
   Source { provider, knowledge: :current(Snapshot { read_at: now, subscriptions }, none) }
 }
 
+fn text(sources: [Source], at: Moment) -> Text { printout(sources, at).text }
+
 test "the report says what stops, why, what to do and what's unknown" {
   plan = Plan { name: "Mail", websites: ["b.org"], mailboxes: [Mailbox { address: "ann@a.org" }] }
   sources = [
@@ -133,7 +135,7 @@ test "an action that's shown still says when it isn't enough without one that's 
   by_card = Terms { ..yearly("2027-03-01", :automatic(card("2026-12"))), charge_days_before: 40 }
   plan = hosting(Plan { name: "Web #1", websites: ["a.org"] }, yearly("2027-02-01", :manual))
   sources = [current(:registrar, [domain("a.org", by_card)]), current(:host, [plan])]
-  report = text(sources, now, days_ahead: 13)
+  report = printout(sources, now, days_ahead: 13).text
   expect report.contains("\nShowing up to 2027-01-20, which leaves out 3 stops and 1 action.\n")
   expect report.contains("  2027-03-11  website a.org (if you also do 2)\n\nWHAT COULDN'T")
 }
@@ -142,7 +144,7 @@ test "an action that's shown still says when it isn't enough without one that's 
 fn report_dropping_plan(listed: [Terms]) -> Text {
   plans = listed.map(terms => hosting(Plan { name: "Old #1" }, terms))
   decided = decisions.parse("drop plan Old #1", day("2027-01-07"))
-  text([current(:registrar, []), current(:host, plans)], now, decided)
+  printout([current(:registrar, []), current(:host, plans)], now, decided).text
 }
 
 test "what's let go is to be turned off before its next charge, whatever its card's expiry" {
