@@ -123,6 +123,15 @@ fn Reading.source(self, provider: Provider, subscriptions: List<Subscription>) -
 fn World.report(self, seed: u64? = none) -> Text { @report_with(Model.of(self).file, seed) }
 
 fn World.report_with(self, file: [Text], seed: u64? = none) -> Text {
+  report.printout(@sources(seed), now, decisions.parse(file.join("\n"), today)).text
+}
+
+fn World.report_within(self, days_ahead: report.DaysAhead) -> report.Printout {
+  decided = decisions.parse(Model.of(self).file.join("\n"), today)
+  report.printout(@sources(seed: none), now, decided, days_ahead)
+}
+
+fn World.sources(self, seed: u64?) -> List<Source> {
   var domains = List<Subscription>(), plans = List<Subscription>()
   for Domain { host, bill, reminders_to } in @domains {
     domains.push(Subscription {
@@ -156,9 +165,7 @@ fn World.report_with(self, file: [Text], seed: u64? = none) -> Text {
     rng.shuffle(edit plans)
   }
 
-  decided = decisions.parse(file.join("\n"), today)
-  sources = [@registrar.source(:registrar, domains), @host.source(:host, plans)]
-  report.printout(sources, now, decided).text
+  [@registrar.source(:registrar, domains), @host.source(:host, plans)]
 }
 
 // ## The model
@@ -691,4 +698,65 @@ test "the order of the decisions, and repeats, only change line numbers" (world:
   })
 
   expect reports[0] == reports[1]
+}
+
+// ## Only what's coming up
+// The tests above check the whole report, so this one cuts it down as text.
+
+// The date in a heading such as "2027-02-11 (in 35 days)", or in an action's first line.
+fn date_in(line: Str) -> Int { date(line.cut_text(" (").0.last_bytes(10)).day_number() }
+
+// A section of stops, up to its first heading that's after the last day.
+fn stops_up_to(lines: Str, last_day: Int) -> Text {
+  all = lines.lines()
+  later = all.find_where(line => line[0].is_digit() and date_in(line) > last_day)
+  all[..later else all.size].join("\n")
+}
+
+fn counted(count: Int, noun: Str) -> Text { "{count} {noun}{if count == 1 { "" } else { "s" }}" }
+
+fn Model.cut_down(self, whole: Str, last_day: Int) -> report.Printout {
+  all_actions =
+    section(whole, "WHAT TO DO").split_text("\n\n").filter(action => not action.is_empty())
+  to_do = all_actions.filter(action => date_in(action) <= last_day)
+  later_stops = @stops(@failures).count((_, day) => day > last_day)
+
+  var header = whole.cut_text("\n\n").0.lines().map(line => "{line}")
+  left_out = "{counted(later_stops, "stop")} and {counted(all_actions.size - to_do.size, "action")}"
+  header.insert(1, "Showing up to {written(last_day)}, which leaves out {left_out}.")
+
+  var stopping = stops_up_to(section(whole, "WHAT STOPS IF NOTHING IS DONE"), last_day)
+  if not stopping.contains(": ") {
+    which = if @let_go().is_empty() { "that's listed" } else { "that you're keeping" }
+    stopping = "Nothing {which} is due to stop by {written(last_day)}."
+  }
+
+  var text = header.join("\n")
+  for (heading, lines) in [
+    ("WHAT STOPS IF NOTHING IS DONE", stopping),
+    ("WHAT TO DO", to_do.join("\n\n")),
+    ("WHAT YOU'RE LETTING GO", stops_up_to(section(whole, "WHAT YOU'RE LETTING GO"), last_day)),
+    ("WHAT COULDN'T BE CHECKED", "{section(whole, "WHAT COULDN'T BE CHECKED")}"),
+  ] {
+    if not lines.is_empty() { text.add("\n\n{heading}\n{lines}") }
+  }
+
+  report.Printout { text: "{text}\n", shows_action: not to_do.is_empty() }
+}
+
+test "with a last day, just the later stops and actions go, and they're counted" (
+  world: World,
+  pick: Pick,
+) {
+  model = Model.of(world)
+  whole = world.report()
+  dates = model.failures.flat_map(failure => [failure.act_by, failure.due, failure.stops])
+    + model.charges.map(charge => charge.1)
+  choices = dates.filter(day => day > today) + [today + 1, today + 3650]
+
+  // The last day is a date on which something may happen, and then the day before.
+  chosen = choices[pick % choices.size]
+  for last_day in [chosen, chosen - 1] {
+    expect world.report_within(last_day - today) == model.cut_down(whole.trim_end(), last_day)
+  }
 }
