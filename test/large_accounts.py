@@ -1,6 +1,7 @@
 #!/usr/bin/env python3
 # Runs the built program over real sockets, on accounts far larger than a nonprofit's, then with a
-# large file of decisions, then with many of the domains malformed, and then with both providers gone.
+# last day, then with a large file of decisions, then with many of the domains malformed, and then
+# with both providers gone.
 import os
 import pathlib
 import re
@@ -44,6 +45,23 @@ assert stops.startswith(str(day(30)))
 deadlines = re.findall(r"^\d+\. Before (\S+)", actions, re.MULTILINE)
 assert len(deadlines) == COUNT // 2 + 2 + COUNT + 1 and deadlines == sorted(deadlines)
 assert os.stat("saved/host.json").st_mode & 0o077 == 0
+
+# The last day is read from the report, in case the runs straddle midnight.
+soon = run(os.environ["PROGRAM"], registrar, host, "saved", "--within", "100")
+showing = soon.stdout.splitlines()[1]
+last_day = showing.removeprefix("Showing up to ")[:10]
+assert soon.returncode == 4 and last_day in [str(day(100)), str(day(101))]
+shown = [deadline for deadline in deadlines if deadline <= last_day]
+assert re.findall(r"^\d+\. Before (\S+)", soon.stdout, re.MULTILINE) == shown
+
+
+def stops_by_day(report):
+    return re.findall(r"^([\d-]{10}) .*\n((?:  .*\n)+)", report, re.MULTILINE)
+
+
+assert stops_by_day(soon.stdout) == [group for group in stops_by_day(stops) if group[0] <= last_day]
+later = sum(lines.count("\n") for date, lines in stops_by_day(stops) if date > last_day)
+assert showing.endswith(f"leaves out {later:,} stops and {len(deadlines) - len(shown):,} actions.")
 
 # Everything is dropped but one shop elsewhere, which keeps half of the domains and plans through
 # their websites.
