@@ -32,7 +32,7 @@ import ./sources { consult }
 // If an action is shown, and the exit code would otherwise be 0, it's 4.
 data Options {
   decisions: cli.File?,           // read your decisions from FILE
-  days_ahead: report.DaysAhead?,  // show only what's due within DAYS of today, from 0 to 3650
+  days_ahead: report.DaysAhead?,  // show only what's due within DAYS of today
 }
 
 Options is cli.Cli {
@@ -96,6 +96,15 @@ fn main() -> u8 {
   // The exit code is only 0 or 4 if both were read and saved.
   claim every consult(_, _, _) returned source {
     result is not 0 | 4 or source.knowledge is :current(_, none)
+  }
+
+  // Of those two, it's 4 just if a last day was given and an action is shown.
+  claim every report.printout(_, _, _, days_ahead) returned printout {
+    result is not 0 | 4 or (result == 4) == (days_ahead is not none and printout.shows_action)
+  }
+
+  claim before report.printout(_, _, _, days_ahead) {
+    any cli.read<Options>(_) returned given { given.days_ahead == days_ahead }
   }
 
   // No provider is called until the decisions have been read and accepted.

@@ -46,6 +46,8 @@ pub fn printout(
     result.text.contains(printable(line))
   }
 
+  claim result.shows_action == Report.of(sources, now, decisions, days_ahead).page().shows_action
+
   page = Report.of(sources, now, decisions, days_ahead).page()
   Printout { text: printable_lines(page.lines), shows_action: page.shows_action }
 }
@@ -79,6 +81,11 @@ fn Report.of(
   proved require has_each_provider_once(sources)
 
   claim result.sources == sources and result.now == now
+  claim match days_ahead {
+    some(ahead) => result.last_day is some(last) and last - days.of(now) == ahead
+    none => result.last_day is none
+  }
+
   claim identical(result.inventory, Inventory.of(snapshots_in(sources), decisions, days.of(now)))
 
   // What's missing may need anything, so nothing is let go without all of both accounts.
@@ -95,7 +102,11 @@ fn Report.of(
   Report { sources, now, last_day, inventory, drops: decisions.drops, let_go }
 }
 
+spec fn Report.is_later(self, day: Day) -> Bool { @last_day is some(last) and day > last }
+
 fn Report.shows(self, day: Day) -> Bool {
+  claim result == not @is_later(day)
+
   last = @last_day else return true
   day <= last
 }
@@ -122,12 +133,19 @@ fn Report.page(self) -> Page {
   // Every service that stops by the last day has a line, and so does everything that couldn't be
   // checked and isn't let go.
   claim every service, stop in @inventory.stops() {
-    if @shows(stop.day()) { result.lines.has(@stop_line(service, stop)) }
+    @is_later(stop.day()) or result.lines.has(@stop_line(service, stop))
   }
 
   claim every gap in @inventory.gaps { is_about(gap, @let_go) or result.lines.has(@gap_line(gap)) }
   claim every source in @sources { is_accounted_for(source, result.lines) }
   claim every source in @sources { names_unreadable(source, result.lines) }
+
+  // So does every action that's due by then.
+  claim if @let_go.is_empty() {
+    @shows_what_is_due(@needed(@inventory), result)
+  } else {
+    @shows_what_is_due(@needed(@inventory.without(@let_go)), result)
+  }
 
   stops = @stop_sections()
   kept = if @let_go.is_empty() {
@@ -153,6 +171,11 @@ fn Report.page(self) -> Page {
   }
 }
 
+spec fn Report.shows_what_is_due(self, needed: [Action], page: Page) -> Bool {
+  @lists_what_is_due(needed, page.lines)
+    and page.shows_action == any action in needed { not @is_later(action.deadline) }
+}
+
 fn showing_line(last_day: Day, later_stops: Int, later_actions: Int) -> Text {
   left_out = "{later_stops.with_noun("stop")} and {later_actions.with_noun("action")}"
   "Showing up to {days.text(last_day)}, which leaves out {left_out}."
@@ -165,8 +188,10 @@ data StopSections { stopping: List<Text>, letting_go: List<Text>, left_out: Int 
 fn Report.stop_sections(self) -> StopSections {
   claim every service, stop in @inventory.stops() {
     section = if @let_go.has(service) { result.letting_go } else { result.stopping }
-    if @shows(stop.day()) { section.has(@stop_line(service, stop)) }
+    @is_later(stop.day()) or section.has(@stop_line(service, stop))
   }
+
+  claim result.left_out == @inventory.stops().count((_, stop) => @is_later(stop.day()))
 
   var stops = @inventory.stops()
   left_out = stops.count((_, stop) => not @shows(stop.day()))
@@ -183,13 +208,20 @@ fn Report.kept_sections(self, kept: Inventory) -> KeptSections {
   claim every gap in kept.gaps { result.unchecked.has(@gap_line(gap)) }
   claim every source in @sources { names_unreadable(source, result.unchecked) }
 
-  unwanted = @inventory.charges.filter(charge => @let_go.has(charge.service))
-  needed = actions.needed(kept, unwanted)
+  claim @lists_what_is_due(@needed(kept), result.to_do)
+  claim result.to_do.is_empty() == every action in @needed(kept) { @is_later(action.deadline) }
+  claim result.left_out == @needed(kept).count(action => @is_later(action.deadline))
+
+  needed = @needed(kept)
   KeptSections {
     to_do: @action_lines(needed),
     unchecked: @gap_lines(kept.gaps.keys()),
     left_out: needed.count(action => not @shows(action.deadline)),
   }
+}
+
+fn Report.needed(self, kept: Inventory) -> List<Action> {
+  actions.needed(kept, @inventory.charges.filter(charge => @let_go.has(charge.service)))
 }
 
 fn heading(title: Str) -> List<Text> { ["", title] }
@@ -371,21 +403,32 @@ fn lapse_reason(lapse: Lapse) -> Text {
 
 fn described(card: Card) -> Text { "{card.label} (expiry {card.expires})" }
 
+// Whether each action that's due by the last day has a line with its number and its date.
+spec fn Report.lists_what_is_due(self, needed: [Action], lines: [Text]) -> Bool {
+  every at, action in needed {
+    @is_later(action.deadline)
+      or any line in lines { line.starts_with(@action_start(at, action.deadline)) }
+  }
+}
+
 // An action that's shown is printed as it is in the whole report. So it lists all that it saves,
 // however late, and says so if that also takes an action that's left out.
 fn Report.action_lines(self, needed: [Action]) -> List<Text> {
+  claim @lists_what_is_due(needed, result)
+  claim result.is_empty() == every action in needed { @is_later(action.deadline) }
+
   if not needed.any(action => @shows(action.deadline)) { return [] }
   var lines = heading("WHAT TO DO")
   savers = Savers.of(needed)
   for at, action in needed {
+    invariant @lists_what_is_due(needed[..at], lines)
+
     if not @shows(action.deadline) { continue }
     if at > 0 { lines.push("") }
-    is_late = action.deadline <= days.of(@now)
-    urgency = if is_late { "NOW, since it was needed before" } else { "Before" }
-    start = "{at + 1}. {urgency} {@date(action.deadline)}"
+    start = @action_start(at, action.deadline)
     match action.task {
       :rescue(rescue) => {
-        lines += @remedy_lines(start, rescue, is_late)
+        lines += @remedy_lines(start, rescue, @is_late(action.deadline))
         lines += @saves_lines(at, rescue.saves, needed, savers)
       }
       :move(lost) => lines += @move_lines(start, lost)
@@ -396,7 +439,16 @@ fn Report.action_lines(self, needed: [Action]) -> List<Text> {
   lines
 }
 
+fn Report.is_late(self, deadline: Day) -> Bool { deadline <= days.of(@now) }
+
+fn Report.action_start(self, at: Size, deadline: Day) -> Text {
+  urgency = if @is_late(deadline) { "NOW, since it was needed before" } else { "Before" }
+  "{at + 1}. {urgency} {@date(deadline)}"
+}
+
 fn Report.remedy_lines(self, start: Str, rescue: Rescue, is_late: Bool) -> List<Text> {
+  claim result.size > 0 and result[0].starts_with(start)
+
   match rescue.remedy {
     :renew(service) => {
       var lines: List<Text> = ["{start}: renew {@name(service)} by hand."]
@@ -442,6 +494,8 @@ fn Report.saves_lines(
 }
 
 fn Report.move_lines(self, start: Str, lost: LostReminders) -> List<Text> {
+  claim result.size > 0 and result[0].starts_with(start)
+
   cause = lost.stop.threat.service
   var lines: List<Text> = [
     "{start}: find a safer address for the {@name(lost.mail)}.",
