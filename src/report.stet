@@ -24,6 +24,7 @@ type Report {
   let_go: Set<Service>,
 }
   claim has_each_provider_once(@sources)
+  claim keeping.can_let_go(@inventory, @drops, @let_go)
 
 pub spec fn has_each_provider_once(sources: [Source]) -> Bool {
   every i in 0..sources.size {
@@ -147,6 +148,22 @@ fn Report.page(self) -> Page {
     @shows_what_is_due(@needed(@inventory.without(@let_go)), result)
   }
 
+  // Nobody is left thinking that there's nothing to do, if a kept service stops by then.
+  claim every service, stop in @inventory.stops() {
+    @let_go.has(service) or @is_later(stop.day()) or result.shows_action
+  }
+
+  // Whatever lapse stops a kept service is a kept subscription's, and so has an action.
+  prove every stop: Stop {
+    every service: Service {
+      if @inventory.dependencies.explains(stop, service) and not @let_go.has(service) {
+        not @let_go.has(stop.threat.service)
+      }
+    }
+  } by {
+    dependencies.chain_stays(@inventory.dependencies, @let_go, stop.chain)
+  }
+
   stops = @stop_sections()
   kept = if @let_go.is_empty() {
     @kept_sections(@inventory)  // This saves copying it.
@@ -211,6 +228,9 @@ fn Report.kept_sections(self, kept: Inventory) -> KeptSections {
   claim @lists_what_is_due(@needed(kept), result.to_do)
   claim result.to_do.is_empty() == every action in @needed(kept) { @is_later(action.deadline) }
   claim result.left_out == @needed(kept).count(action => @is_later(action.deadline))
+  claim if result.to_do.is_empty() {
+    every threat in kept.threats { @is_later(threat.lapse.renewal.stops) }
+  }
 
   needed = @needed(kept)
   KeptSections {
