@@ -103,10 +103,11 @@ fn Report.of(
   Report { sources, now, last_day, inventory, drops: decisions.drops, let_go }
 }
 
-spec fn Report.is_later(self, day: Day) -> Bool { @last_day is some(last) and day > last }
+// Whether the day is after the last one that the report is to show.
+spec fn Report.is_beyond(self, day: Day) -> Bool { @last_day is some(last) and day > last }
 
 fn Report.shows(self, day: Day) -> Bool {
-  claim result == not @is_later(day)
+  claim result == not @is_beyond(day)
 
   last = @last_day else return true
   day <= last
@@ -134,7 +135,7 @@ fn Report.page(self) -> Page {
   // Every service that stops by the last day has a line, and so does everything that couldn't be
   // checked and isn't let go.
   claim every service, stop in @inventory.stops() {
-    @is_later(stop.day()) or result.lines.has(@stop_line(service, stop))
+    @is_beyond(stop.day()) or result.lines.has(@stop_line(service, stop))
   }
 
   claim every gap in @inventory.gaps { is_about(gap, @let_go) or result.lines.has(@gap_line(gap)) }
@@ -150,7 +151,7 @@ fn Report.page(self) -> Page {
 
   // Nobody is left thinking that there's nothing to do, if a kept service stops by then.
   claim every service, stop in @inventory.stops() {
-    @let_go.has(service) or @is_later(stop.day()) or result.shows_action
+    @let_go.has(service) or @is_beyond(stop.day()) or result.shows_action
   }
 
   // Whatever lapse stops a kept service is a kept subscription's, and so has an action.
@@ -190,7 +191,7 @@ fn Report.page(self) -> Page {
 
 spec fn Report.shows_what_is_due(self, needed: [Action], page: Page) -> Bool {
   @lists_what_is_due(needed, page.lines)
-    and page.shows_action == any action in needed { not @is_later(action.deadline) }
+    and page.shows_action == any action in needed { not @is_beyond(action.deadline) }
 }
 
 fn showing_line(last_day: Day, later_stops: Int, later_actions: Int) -> Text {
@@ -205,10 +206,10 @@ data StopSections { stopping: List<Text>, letting_go: List<Text>, left_out: Int 
 fn Report.stop_sections(self) -> StopSections {
   claim every service, stop in @inventory.stops() {
     section = if @let_go.has(service) { result.letting_go } else { result.stopping }
-    @is_later(stop.day()) or section.has(@stop_line(service, stop))
+    @is_beyond(stop.day()) or section.has(@stop_line(service, stop))
   }
 
-  claim result.left_out == @inventory.stops().count((_, stop) => @is_later(stop.day()))
+  claim result.left_out == @inventory.stops().count((_, stop) => @is_beyond(stop.day()))
 
   var stops = @inventory.stops()
   left_out = stops.count((_, stop) => not @shows(stop.day()))
@@ -226,10 +227,10 @@ fn Report.kept_sections(self, kept: Inventory) -> KeptSections {
   claim every source in @sources { names_unreadable(source, result.unchecked) }
 
   claim @lists_what_is_due(@needed(kept), result.to_do)
-  claim result.to_do.is_empty() == every action in @needed(kept) { @is_later(action.deadline) }
-  claim result.left_out == @needed(kept).count(action => @is_later(action.deadline))
+  claim result.to_do.is_empty() == every action in @needed(kept) { @is_beyond(action.deadline) }
+  claim result.left_out == @needed(kept).count(action => @is_beyond(action.deadline))
   claim if result.to_do.is_empty() {
-    every threat in kept.threats { @is_later(threat.lapse.renewal.stops) }
+    every threat in kept.threats { @is_beyond(threat.lapse.renewal.stops) }
   }
 
   needed = @needed(kept)
@@ -426,7 +427,7 @@ fn described(card: Card) -> Text { "{card.label} (expiry {card.expires})" }
 // Whether each action that's due by the last day has a line with its number and its date.
 spec fn Report.lists_what_is_due(self, needed: [Action], lines: [Text]) -> Bool {
   every at, action in needed {
-    @is_later(action.deadline)
+    @is_beyond(action.deadline)
       or any line in lines { line.starts_with(@action_start(at, action.deadline)) }
   }
 }
@@ -435,7 +436,7 @@ spec fn Report.lists_what_is_due(self, needed: [Action], lines: [Text]) -> Bool 
 // however late, and says so if that also takes an action that's left out.
 fn Report.action_lines(self, needed: [Action]) -> List<Text> {
   claim @lists_what_is_due(needed, result)
-  claim result.is_empty() == every action in needed { @is_later(action.deadline) }
+  claim result.is_empty() == every action in needed { @is_beyond(action.deadline) }
 
   if not needed.any(action => @shows(action.deadline)) { return [] }
   var lines = heading("WHAT TO DO")
