@@ -40,6 +40,24 @@ list. Either way nothing is saved for that provider, and the exit code is 1.
 
 The exit code is 0 if both providers were read and their entries saved, 1 if the report was printed
 without that, 2 for a wrong setting or file of decisions, and 3 if the report couldn't be printed.
+With `--within`, it's 4 in place of 0 if an action is shown.
+
+## Showing only what's coming up
+For a run on a schedule, use `out/lapse --within DAYS`, with or without `--decisions`. DAYS is a whole
+number from 0 to 3650, and any other value exits with 2 before any provider is called. The *last day*
+is that many days after today. Stops after it are left out, whether kept or let go, and so are actions
+that are due after it. What's overdue, or has already stopped, stays. The second line counts the
+services whose stops are left out, and the actions:
+
+    Showing up to 2027-02-11, which leaves out 1 stop and 2 actions.
+
+The exit code is 4 if an action is shown, and 0 if none is. A run that would exit with 1, 2 or 3 still
+does, so a run that exits with 1 may show actions too.
+
+An action that's shown reads just as it does in the whole report. So it lists all that it saves, even
+from stopping after the last day, and "if you also do 3" may name an action that's left out. Run without
+the option to see that one. What couldn't be checked is always shown. If the first section is left
+empty it says so, and any other empty section goes. The option changes no date and no saved entry.
 
 ## Telling it what the providers don't know
 Write a text file, and run `out/lapse --decisions FILE`. The command never changes the file, and
@@ -151,15 +169,22 @@ Each of these holds for any accounts, provided that the run finishes without a p
   as it was saved. That the two providers' files differ, that the time of reading is right, that the
   files survive crashes, and that runs which overlap keep the latest answer are only tested.
 - **The report.** It's made from both providers' entries, current, partly read or last known. It has a
-  line for every service that stops, and for every domain or address that isn't listed and that a kept
-  service needs, other than the domain of what's elsewhere. Those lines give the age of a service whose
-  provider's entries are the last known, and none for what's elsewhere. Each bad entry of a partly read
-  answer that's used has a line too. So does a provider that would send a kept subscription's reminders
-  to a blank address, a kept service elsewhere that was last checked over 365 days ago, and each name
-  in a drop or needs line that isn't listed. A provider that couldn't be read is named, and is called
-  missing if it has no entries. A run that consults the providers only exits with 0 if both were read
-  and saved. The printed dates, counts and reasons, the order of the lines and sections, the wording of
-  an age, and which provider each kind of service belongs to are only tested.
+  line for every service that stops (by the last day, if there is one), and for every domain or address
+  that isn't listed and that a kept service needs, other than the domain of what's elsewhere. Those
+  lines give the age of a service whose provider's entries are the last known, and none for what's
+  elsewhere. Each bad entry of a partly read answer that's used has a line too. So does a provider that
+  would send a kept subscription's reminders to a blank address, a kept service elsewhere that was last
+  checked over 365 days ago, and each name in a drop or needs line that isn't listed. A provider that
+  couldn't be read is named, and is called missing if it has no entries. A run that consults the
+  providers only exits with 0 or 4 if both were read and saved. The printed dates, counts and reasons,
+  the order of the lines and sections, the wording of an age, and which provider each kind of service
+  belongs to are only tested.
+- **What's coming up.** The last day is DAYS after today. Every stop on or before it has its line, and
+  every action that's due by then has a line with its number. If a kept service stops by the last day,
+  an action is shown. A run that would exit with 0 exits with 4 exactly if `--within` was given and an
+  action is due by the last day. That later stops and actions are left out, the second line, that what's
+  shown reads as it does in the whole report, which values are refused, and that the saved entries don't
+  depend on the option are only tested.
 
 The claims and the code share three small helpers, which are only tested: `Subscription.service` and
 `Subscription.reminders`, which name a service, and `Stop.day`, which picks out its date.
@@ -168,11 +193,13 @@ The claims and the code share three small helpers, which are only tested: `Subsc
 - src/model.tests compares the printed report with a plain model, on drawn decisions and accounts that
   are current, last known or missing. It covers every stop, reason, age, action and unchecked name, and
   what's let go. It also shuffles the providers' lists, and checks that no action's date changes, and
-  shuffles and repeats the decisions, and checks that only line numbers do.
+  shuffles and repeats the decisions, and checks that only line numbers do. With a drawn last day, it
+  checks that the report is the whole one with just the later stops and actions cut out.
 - src/main.tests runs the command against fake providers, with failed calls, half answers, empty lists,
   malformed entries, damaged files, a full disk, crashes, power cuts, simultaneous runs and accounts
-  that change as they're read. It also runs it with good and bad files of decisions.
+  that change as they're read. It also runs it with good and bad files of decisions, and values
+  of `--within`.
 - src/names.tests draws host names in several alphabets, and compares their spellings.
 - test/large_accounts.py runs the built program on 2,000 domains and 2,000 plans, with and without
-  13,000 decisions.
+  13,000 decisions, and with `--within`.
 - Dates and numbers from a provider or a saved file are checked as they're read.

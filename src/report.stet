@@ -463,6 +463,8 @@ fn Report.action_lines(self, needed: [Action]) -> List<Text> {
 fn Report.is_late(self, deadline: Day) -> Bool { deadline <= days.of(@now) }
 
 fn Report.action_start(self, at: Size, deadline: Day) -> Text {
+  claim result.starts_with("{at + 1}. ") and result.ends_with(@date(deadline))
+
   urgency = if @is_late(deadline) { "NOW, since it was needed before" } else { "Before" }
   "{at + 1}. {urgency} {@date(deadline)}"
 }
