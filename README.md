@@ -125,69 +125,95 @@ The host:
                 "mailboxes": [{"address": "info@harbor.example", "forwards_to": "ann@mail.example"}]}]}
 
 ## What's proved
-Each of these holds for any accounts, provided that the run finishes without a panic.
+These hold for any accounts, provided that the run finishes without a panic. A *subscription* is a domain
+or a plan, and a *lapse* is a renewal that won't happen unless someone acts.
 
-- **Reading the accounts.** If a provider is read, every well-formed domain or plan in its replies
-  becomes a subscription, the others are counted as unreadable, and none is made up. Each has its own
-  dates, reminder address and hosted names, and is charged to the card that it names. There are as
-  many domains, good and bad, as each page's `total` says. That none is missed if the list changes
-  between pages, that a good reply is accepted, a bad entry's number, name and reason, which paths
-  are asked for, and the JSON's field names are only tested.
-- **Renewals.** An automatic renewal is trusted only if its card is valid on the charging date, and
-  a card is valid through its expiry month. If a charge was already past when its account was read,
-  the next renewal is a lapse. No other renewal is called one, and the cause that a lapse records is
-  true. The lapse of something that never renews by itself records the following renewal too.
-- **Dependencies.** Every lapse of every subscription is collected. A website, DNS zone or mailbox
-  needs its plan, and each listed domain and zone that it's in. Forwarded mail and reminders need
-  their mailbox, or else its domain and zone, unless the address is blank. What's elsewhere, and isn't
-  the host's, needs its domains and zones, and a declared need counts if both services are listed.
-  No other lapse or dependency is recorded. A service never outlasts its own lapse or something it
-  depends on, and only stops if a chain of dependencies leads to it from a lapse. How names are spelled
-  for comparing (case, spaces, accents, `xn--` forms and a final dot) is only tested.
-- **Letting go.** Only dropped services and reminder mail are let go. Nothing is that a kept service
-  needs, nor the reminder mail for a kept domain or plan, and all else that could be is. Nothing is let
-  go if a provider is missing or partly read. No drop changes the day on which anything stops, and
-  taking out what's let go hides no lapse that would stop a kept service. No provider is called until
-  the decisions are accepted, and the code that reads them changes no file. What each line of the file
-  is taken to mean, which files are refused, that the saved entries don't depend on it, and the lines
-  that say why something is kept are only tested.
-- **Actions.** They're in date order, and none is due after a stop that it's meant to prevent. Every
-  lapse that they're worked out from has one. A new card covers just the lapses that the old one's
-  expiry causes at that provider, and a renewal by hand just that subscription's other lapses. Each is
-  listed once, is due on its first lapse's deadline, and saves just the services that those lapses
-  would stop. Reminders are to be moved exactly if their address stops no later than a lapse that
-  they'd warn of, and by the earliest renewal date of any lapse that would stop the address. Automatic
-  renewal is to be turned off by the day of each unwanted charge, and for nothing else. That the
-  actions are worked out from just what's kept, that the unwanted charges are the next ones for what's
-  let go, and how the actions are printed, with "due again", "if you also do" and "every time", are
-  only tested.
-- **Last known entries.** Entries are called current only if that provider has just answered with
-  them. An empty list is saved only if the file was just found to be missing, damaged or without
-  entries. Any other whole answer is saved, or the failure is recorded, and nothing else ever is.
-  If a provider can't be read, or lists nothing or a malformed entry, and its file is found to have
-  entries, those are used. Otherwise a partly read answer's good entries are. A file reads back just
-  as it was saved. That the two providers' files differ, that the time of reading is right, that the
-  files survive crashes, and that runs which overlap keep the latest answer are only tested.
-- **The report.** It's made from both providers' entries, current, partly read or last known. It has a
-  line for every service that stops (by the last day, if there is one), and for every domain or address
-  that isn't listed and that a kept service needs, other than the domain of what's elsewhere. Those
-  lines give the age of a service whose provider's entries are the last known, and none for what's
-  elsewhere. Each bad entry of a partly read answer that's used has a line too. So does a provider that
-  would send a kept subscription's reminders to a blank address, a kept service elsewhere that was last
-  checked over 365 days ago, and each name in a drop or needs line that isn't listed. A provider that
-  couldn't be read is named, and is called missing if it has no entries. A run that consults the
-  providers only exits with 0 or 4 if both were read and saved. The printed dates, counts and reasons,
-  the order of the lines and sections, the wording of an age, and which provider each kind of service
-  belongs to are only tested.
-- **What's coming up.** The last day is DAYS after today. Every stop on or before it has its line, and
-  every action that's due by then has a line with its number. If a kept service stops by the last day,
-  an action is shown. A run that would exit with 0 exits with 4 exactly if `--within` was given and an
-  action is due by the last day. That later stops and actions are left out, the second line, that what's
-  shown reads as it does in the whole report, which values are refused, and that the saved entries don't
-  depend on the option are only tested.
+Three things that the rules below rely on are only tested:
+- **The report's words and numbers.** The proofs cover what's worked out, and that the lines named below are
+  there. They don't cover where a line goes, or the dates, ages, counts, reasons, cards and advice in it.
+- **Today.** That the report's date, and the time saved with the entries, come from the clock.
+- **Names.** Which spellings count as the same name (case, spaces, accents, `xn--` forms, a final dot), what
+  each subscription and its reminder mail are called, and which provider each kind of service belongs to.
 
-The claims and the code share three small helpers, which are only tested: `Subscription.service` and
-`Subscription.reminders`, which name a service, and `Stop.day`, which picks out its date.
+**Reading the accounts**
+- If a provider is read, each well-formed domain or plan in its replies is taken in, with its own dates,
+  card, reminder address and hosted names. The rest are counted as unreadable, and none is made up.
+- The domains, good and bad, add up to each page's `total`.
+- *Only tested:* that a good reply is accepted, that the right URLs and fields are read, and that no domain
+  is missed if the list changes between pages.
+
+**Renewals**
+- An automatic renewal is trusted only if its card is valid on the charging date. A card is valid through
+  its expiry month.
+- If a charge was already past when the account was read, the next renewal is a lapse.
+- Nothing else that's on a valid card is called a lapse, and the cause found for each lapse is true.
+- For something that never renews by itself, the date of the following renewal is right too.
+
+**Dependencies**
+- A service never outlasts its own lapse, or something that it needs. It stops only if it has a lapse, or
+  needs something that does, through any chain.
+- A website, DNS zone or mailbox needs its plan, if it has one, and each listed domain and zone that it's in.
+- Forwarded mail and reminders need the mailbox that they go to. If that isn't listed, they need its domain
+  and zone. A blank address needs nothing.
+- A needs line counts if both of its services are listed. There are no other dependencies.
+- *Only tested:* that a stop is dated at the end of the grace period, and no earlier.
+
+**Letting go**
+- Only dropped services and reminder mail are let go. What a kept service needs is never let go, and nor is
+  a kept subscription's reminder mail. All else that could be let go is.
+- Nothing is let go while a provider is missing or partly read.
+- A drop never changes the day on which anything stops, or hides a lapse that would stop a kept service.
+- No provider is called until the decisions are accepted, and reading them changes no file.
+- *Only tested:* what each line of the file is taken to mean, which files are refused, that the saved
+  entries don't depend on the decisions, and the lines that say why something is kept.
+
+**Actions**
+- The actions are in date order, and none is due after a stop that it's meant to prevent.
+- Each lapse gets an action. A new card covers the lapses that the old one's expiry causes at that provider,
+  and a renewal by hand covers that subscription's other lapses.
+- Each new card or renewal is listed once, is due when its first lapse needs it, and saves just the services
+  that its lapses would stop.
+- Reminders are to be moved if, and only if, their address stops no later than a lapse that they'd warn of.
+  That's due by the earliest renewal date of any lapse that would stop the address.
+- An action to turn off an automatic renewal is due by the day of the charge.
+- *Only tested:* that every action that's worked out reaches the report, that cards, renewals and moves are
+  just for what's kept, and that what's turned off is just the next charge for each thing that's let go. So
+  are the remarks "due again", "if you also do" and "every time".
+
+**Last known entries**
+- Entries are called current only if the provider has just answered with them.
+- Only a whole answer is ever saved. An empty one is saved only if the file was just found to be missing,
+  damaged or empty. Any other is saved, or the run doesn't exit with 0 or 4.
+- If a provider can't be read, lists nothing or lists a malformed entry, its saved entries are used, provided
+  that there are some and they can be read. Failing that, a partly read answer's good entries are used.
+- A file reads back just as it was saved.
+- *Only tested:* that each provider has its own file, that the files survive crashes, and that runs which
+  overlap keep the latest answer.
+
+**The report**
+- It's made from both providers' entries, whether current, partly read or last known.
+- Every service that stops has a line, unless it stops after the last day of `--within`.
+- A provider that couldn't be read is named, and is called missing if it has no entries.
+- Each of these has a line too:
+  - a kept website, DNS zone or mailbox of the host's whose domain isn't listed
+  - an address that kept mail goes to, and that isn't a listed mailbox
+  - a provider that would send a kept subscription's reminders to a blank address
+  - a kept service elsewhere that was last checked over 365 days ago
+  - a name in a drop or needs line that isn't listed
+  - a bad entry in a partly read answer that's used
+- A line about a service's stop, or about what couldn't be checked for it, is marked with an age if the
+  service is from last known entries. What's elsewhere is never marked.
+
+**What's coming up**
+- The last day is DAYS after today, and no action is left out for its date if it's due by then.
+- If a kept service stops by the last day, an action is shown.
+- *Only tested:* that later stops and actions are left out, that what's shown reads as it does in the whole
+  report, which values are refused, and that the saved entries don't depend on the option.
+
+**The exit code**
+- A run that prints the report exits with 0 or 4 only if both providers were read and saved.
+- Of those two, it's 4 if `--within` was given and an action is shown, and 0 otherwise.
+- *Only tested:* that a run in which all goes well does exit with 0 or 4, and not with 1, 2 or 3.
 
 ## What's tested, or checked as it runs
 - src/model.tests compares the printed report with a plain model, on drawn decisions and accounts that
