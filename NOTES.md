@@ -1,10 +1,7 @@
 # Notes
 
 ## Open questions
-- With `--within`, should an action that's shown still list what it saves after the last day? Later
-  stops are to be left out, but rule 5 says that it lists everything, so it does.
-- With `--within`, "if you also do 3" can name an action that's left out. It's kept, with its number in
-  the whole report, since without it the service would look saved. Should it be worded differently?
+None.
 
 ## Rules that must always hold
 1. An automatic renewal is trusted only if its card is valid on the charging date.
