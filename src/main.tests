@@ -1177,3 +1177,66 @@ test "the help explains the last day" {
     }
   })
 }
+
+// ## Slips and surprises that could cost a domain or a warning
+// These tests begin on 2027-01-07 too. Both domains are on a card that lasts until June 2030.
+
+fn lasting_card(b_expires_on: Str = "2027-02-16") -> Lists {
+  b_org = domain_entry("b.org").replace("2027-07-26", b_expires_on)
+  Lists {
+    domains: [domain_entry("a.org"), b_org].map(entry => entry.replace(`"v"`, `"2"`)),
+    plans: [],
+    other_cards: [
+      `{"id": "2", "brand": "Visa", "last4": "2222", "exp_year": 2030, "exp_month": 6}`,
+    ],
+  }
+}
+
+fn elsewhere(service: Str) -> Text { "elsewhere {service} checked 2027-01-05" }
+
+test "an elsewhere line is refused unless it has a host name or an address"
+    with Peers = lasting_card() {
+  service = each(
+    "website https://give.b.org/",
+    "website b.org/shop",
+    "website b.org:8443",
+    "website ann@b.org",
+    "mailbox it.b.org",
+    "mailbox @b.org",
+    "mailbox <it@b.org>",
+  )
+  wanted = if service.starts_with("website") { "a host name" } else { "an address" }
+  in_january(() => {
+    message = refusal(() => run_with([drop_b, elsewhere(service)]))
+    expect message.starts_with("lapse: line 2 of your decisions ") and message.contains(wanted)
+  })
+}
+
+test "an unusual host name or address is accepted, and keeps its domain"
+    with Peers = lasting_card() {
+  service = each("website *.b.org", "website bücher.b.org.", "mailbox o'neil+x@b.org")
+  in_january(() => {
+    run = run_with([drop_b, elsewhere(service)])
+    expect run.exit_code == 0
+    expect section(run, letting_go)
+      == ["  domain b.org is kept, since {service.trim_suffix(".")} needs it"]
+  })
+}
+
+test "what's elsewhere and tied to nothing is named, but holds back no drop"
+    with Peers = lasting_card() {
+  lines: List<Text> = [
+    drop_b,
+    elsewhere("website give.b.og"),
+    elsewhere("mailbox ann@mail.example"),
+  ]
+  in_january(() => {
+    run = run_with(lines)
+    expect run.exit_code == 0 and section(run, letting_go)[1].starts_with("  domain b.org: ")
+    expect section(run, not_checked)
+      == ["  website give.b.og: it's tied to nothing on this list, so check its spelling"]
+
+    tied = run_with(lines + ["website give.b.og needs domain a.org"])
+    expect tied.exit_code == 0 and not tied.stdout.contains(not_checked)
+  })
+}
