@@ -87,6 +87,29 @@ test "a line in none of the forms is refused" {
   }
 }
 
+fn is_accepted(line: Str) -> Bool {
+  _ = parse(line, today) catch _ { return false }
+  true
+}
+
+test "a host name elsewhere may have any character but most of ASCII's punctuation" {
+  char = Char(u8(each(33..127)))
+  is_allowed = char is 'a'..='z' | 'A'..='Z' | '0'..='9' | '.' | '-' | '_' | '*'
+  for host in ["{char}b.org", "é{char}b.org", "b.org{char}"] {
+    for service in ["website {host}", "mailbox it@{host}"] {
+      expect is_accepted("elsewhere {service} checked 2027-01-05") == is_allowed
+      expect is_accepted("drop {service}") and is_accepted("{service} needs {service}")
+    }
+  }
+
+  expect is_accepted("elsewhere mailbox i{char}t@b.org checked 2027-01-05") == (char != '@')
+}
+
+test "nothing elsewhere has an empty host name" {
+  service = each("website .", "mailbox it@", "mailbox it@.", "mailbox @", "mailbox .")
+  expect not is_accepted("elsewhere {service} checked 2027-01-05")
+}
+
 test "every bad line is named" {
   file = concat(["x\n\nelsewhere website a.org checked 2027-01-09\ndrop domain a.org\n", [0xff]])
   expect parse(file, today) fails BadLines {

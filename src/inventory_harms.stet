@@ -103,3 +103,20 @@ pub proof fn no_drop_puts_off_a_stop(
     }
   }
 }
+
+// A service elsewhere is never passed over in silence. If its name ties it to no other service, as
+// a misspelled one's doesn't, it's among what couldn't be checked.
+pub proof fn nothing_elsewhere_is_overlooked(
+  snapshots: [Snapshot],
+  decisions: Decisions,
+  today: Day,
+  service: Service,
+) {
+  claim if Inventory.of(snapshots, decisions, today) returns inventory
+      and inventory.elsewhere.has(service) {
+    (any other: Service {
+      inventory.dependencies.needs(service, other) or inventory.dependencies.needs(other, service)
+    })
+      or any gap in inventory.gaps { gap.service() == service }
+  }
+}

@@ -320,6 +320,17 @@ fn Model.add_elsewhere(edit self, world: World) {
   }
 }
 
+fn Model.add_untied(edit self, world: World) {
+  for service in world.choices.elsewhere.map(outside => outside.printed()) {
+    is_tied = @needs.any(((a, b)) => a != b and (a == service or b == service))
+    if @listed.has(service) and not is_tied {
+      @unchecked.push(
+        (service, "  {service}: it's tied to nothing on this list, so check its spelling")
+      )
+    }
+  }
+}
+
 const unlisted = "website nowhere.org"
 
 // Adds a drop or needs line to the file. Returns whether it counts.
@@ -384,6 +395,7 @@ fn Model.of(drawn: World) -> Model {
 
   model.add_elsewhere(world)
   model.add_needs_and_drops(world.choices)
+  model.add_untied(world)
   model.is_whole = world.registrar is not :missing and world.host is not :missing
   model
 }
