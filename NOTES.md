@@ -73,7 +73,8 @@ None.
   allowed. A host name or an address is one word, and a plan's name is all that follows `plan `. So a
   comment can't follow a decision on its line.
 - Every bad line of the decisions is named, and not just the first. A checked date later than tomorrow
-  is refused even on a line that would be ignored.
+  is refused even on a line that would be ignored, and so is an `elsewhere` name in the wrong form.
+  A dot by itself isn't a host name.
 - A file of decisions that's also a provider's file of saved entries is refused, with exit code 2.
 - A name that isn't listed is unchecked once for each line that has it, even if the line's other
   service is let go.

@@ -90,7 +90,9 @@ while a provider's services are missing or only partly read. Last known entries 
 
 A drop or needs line that names a service which isn't listed is ignored, and that name is given under
 WHAT COULDN'T BE CHECKED. If the file can't be read, a line is in none of the forms, or a checked date
-is later than tomorrow, the command says so and exits with 2, before it calls any provider.
+is later than tomorrow, the command says so and exits with 2, before it calls any provider. It does the
+same unless an `elsewhere` line's website is a host name, or its mailbox has one `@`, with something
+before it and a host name after. A host name has no ASCII punctuation except `.`, `-`, `_` and `*`.
 
 ## What the providers have to answer
 These two APIs are this project's own, and haven't been tried against a real company. To use another

@@ -21,6 +21,8 @@ pub table Problem | message: LogLine {
   not_utf8        | "isn't UTF-8"
   unknown_form    | "isn't an elsewhere, needs or drop line, as --help describes them"
   checked_later   | "has a checked date that's later than tomorrow"
+  not_a_host_name | "has a website that isn't a host name, such as give.a.org"
+  not_an_address  | "has a mailbox that isn't an address, such as it@a.org"
 }
 
 pub data BadLine { number: Int, problem: Problem }
@@ -78,8 +80,19 @@ fn decision_on(line: [u8], today: Day) -> Decision? {
   var words = Words { rest: text }
   decision = words.decision() else fail Problem.unknown_form
   if not words.rest.is_empty() { fail Problem.unknown_form }
-  if decision is :elsewhere(_, checked) and checked > today + 1 { fail Problem.checked_later }
+  if decision is :elsewhere(service, checked) { check_elsewhere(service, checked, today) }
   decision
+}
+
+// No provider lists these names, so nothing else would show that one is in the wrong form.
+fn check_elsewhere(service: Service, checked: Day, today: Day) {
+  if service.kind is :mailbox {
+    if not names.is_address(service.name) { fail Problem.not_an_address }
+  } else if not names.is_host_name(service.name) {
+    fail Problem.not_a_host_name
+  }
+
+  if checked > today + 1 { fail Problem.checked_later }
 }
 
 // What's left of a line. Each method reads one thing from its start, or returns none.

@@ -32,6 +32,18 @@ pub fn mail_host(address: Str) -> Str {
   address.cut_last('@').1 else ""
 }
 
+const foreign_punctuation = ascii_set("!\"#$%&'()+,/:;<=>?@[\\]^`\{|\}~")
+
+// A wildcard counts, and so does a name in any alphabet. A URL or a name with a port doesn't.
+pub fn is_host_name(name: Str) -> Bool {
+  not name.is_empty() and name.bytes.find_in(foreign_punctuation) is none
+}
+
+pub fn is_address(address: Str) -> Bool {
+  (user, some(host)) = address.cut('@') else return false
+  not user.is_empty() and is_host_name(host)
+}
+
 // Whether the host has this name, or ends in a dot and this name.
 pub spec fn is_within(host: [u8], name: [u8]) -> Bool {
   start = host.size - name.size
