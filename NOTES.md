@@ -78,6 +78,8 @@ None.
 - A file of decisions that's also a provider's file of saved entries is refused, with exit code 2.
 - A name that isn't listed is unchecked once for each line that has it, even if the line's other
   service is let go.
+- A service elsewhere isn't "tied to nothing" if what needs it is let go, since that's still on the
+  list. Needing itself doesn't count. One that's also due for a check gets both lines.
 - Any drop, even one that's ignored, gets "Nothing is let go until both accounts can be read."
 - What's let go and never stops, such as a mailbox elsewhere in nobody's listed domain, has no line.
 - A plan that's let go and is listed twice gets one action to turn it off, by the earlier charge.

@@ -74,7 +74,9 @@ name or an address, but a plan's name has to be exact.
 - **elsewhere** adds a mailbox or website that a third company hosts. It needs the listed domains and
   DNS zones that it's in, and reminders and forwarders to it need it. Neither it nor mail to it is named
   as unchecked. Once its latest checked date is more than 365 days ago, it gets one line that says so.
-  If the host lists it too, your line is ignored.
+  If the host lists it too, your line is ignored. If it's kept, needs nothing and nothing needs it, it
+  gets a line that says to check its spelling. **That line holds back no drop:** with `give.b.og` for
+  `give.b.org`, b.org can still be let go.
 - **needs** gives a website, mailbox or DNS zone one more dependency, on a domain, plan, website,
   mailbox or DNS zone. Circles are allowed.
 - **drop** says that you can do without a service of those five kinds. It doesn't drop what needs it.
@@ -201,6 +203,7 @@ Three things that the rules below rely on are only tested:
   - an address that kept mail goes to, and that isn't a listed mailbox
   - a provider that would send a kept subscription's reminders to a blank address
   - a kept service elsewhere that was last checked over 365 days ago
+  - a kept service elsewhere that needs nothing, and that nothing needs
   - a name in a drop or needs line that isn't listed
   - a bad entry in a partly read answer that's used
 - A line about a service's stop, or about what couldn't be checked for it, is marked with an age if the

@@ -57,6 +57,38 @@ pub fn Dependencies.dependents_of(self, needed: Service) -> List<Service> {
   @dependents.get(needed) else []
 }
 
+pub spec fn Dependencies.ties(self, service: Service) -> Bool {
+  any other: Service { @needs(service, other) or @needs(other, service) }
+}
+
+// Returns those of these services that need nothing, and that nothing needs.
+pub fn Dependencies.untied(self, services: Set<Service>) -> Set<Service> {
+  claim every service: Service {
+    result.has(service) == (services.has(service) and not @ties(service))
+  }
+
+  var tied = Set<Service>()
+  for needed, dependents in @dependents {
+    invariant every service in tied { @ties(service) }
+    invariant every a: Service {
+      every b: Service {
+        if @needs(a, b) and not _rest.has(b) {
+          tied.has(a) == services.has(a) and tied.has(b) == services.has(b)
+        }
+      }
+    }
+
+    invariant every service in tied { services.has(service) }
+
+    prove if dependents.first() is some(first) { @needs(first, needed) }
+    prove every service in dependents { @needs(service, needed) }
+    if services.has(needed) and not dependents.is_empty() { tied.add(needed) }
+    tied.extend(dependents.filter(service => services.has(service)))
+  }
+
+  services.difference(tied)
+}
+
 // A lapse of one subscription.
 pub data Threat { service: Service, lapse: Lapse }
 

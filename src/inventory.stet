@@ -15,13 +15,14 @@ pub type Gap =
   | mailbox(address: Text, needed_by: Service)
   | no_address(for_reminders_of: Service)
   | checked_long_ago(Service, Day)
+  | untied(Service)
   | unlisted(Mention)
 
 // The service whose future it leaves unknown. A name that isn't listed is about no service.
 fn Gap.service(self) -> Service? {
   match self {
     :domain_of(service) | :mailbox(_, service) | :no_address(service) => service
-    :checked_long_ago(service, _) => service
+    :checked_long_ago(service, _) | :untied(service) => service
     :unlisted(_) => none
   }
 }
@@ -86,8 +87,8 @@ pub fn Inventory.of(snapshots: [Snapshot], decisions: Decisions, today: Day) -> 
   }
 
   // Every domain and every address that's needed and isn't listed is a gap, and so is a blank
-  // address for reminders, a service elsewhere that's due for a check, and a name in the decisions
-  // that isn't listed. Nothing else is.
+  // address for reminders, a service elsewhere that's due for a check or is tied to nothing, and a
+  // name in the decisions that isn't listed. Nothing else is.
   claim every gap: Gap {
     result.gaps.has(gap)
       == ((any subscription in subscriptions_in(snapshots) {
@@ -96,6 +97,7 @@ pub fn Inventory.of(snapshots: [Snapshot], decisions: Decisions, today: Day) -> 
           or is_reminder_gap(result.services, subscription, gap)
       })
         or is_overdue_check(result.elsewhere, decisions, today, gap)
+        or is_untied(result.elsewhere, result.dependencies, gap)
         or is_unlisted_name(result.services, decisions.mentions, gap))
   }
 
@@ -133,6 +135,7 @@ pub fn Inventory.of(snapshots: [Snapshot], decisions: Decisions, today: Day) -> 
   inventory.link_reminders()
   inventory.link_elsewhere(decisions, today)
   inventory.link_declared(decisions.needs)
+  inventory.check_ties()
   inventory.check_names(decisions.mentions)
   inventory
 }
@@ -503,6 +506,15 @@ fn Inventory.link_declared(edit self, declared: [Need]) {
   for need in declared {
     if @services.has(need.service) { @link_if_listed(need.service, need.needed) }
   }
+}
+
+// This has to follow all the links.
+fn Inventory.check_ties(edit self) {
+  claim every gap: Gap {
+    @gaps.has(gap) == ((old self).gaps.has(gap) or is_untied(@elsewhere, @dependencies, gap))
+  }
+
+  @gaps.extend(@dependencies.untied(@elsewhere).map(service => Gap.untied(service)))
 }
 
 fn Inventory.check_names(edit self, mentions: [Mention]) {

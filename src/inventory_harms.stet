@@ -116,7 +116,11 @@ pub proof fn nothing_elsewhere_is_overlooked(
       and inventory.elsewhere.has(service) {
     (any other: Service {
       inventory.dependencies.needs(service, other) or inventory.dependencies.needs(other, service)
-    })
-      or any gap in inventory.gaps { gap.service() == service }
+    }) or any gap in inventory.gaps { gap.service() == service }
+  }
+
+  if Inventory.of(snapshots, decisions, today) returns inventory
+      and inventory.elsewhere.has(service) {
+    prove inventory.dependencies.ties(service) or inventory.gaps.has(:untied(service))
   }
 }

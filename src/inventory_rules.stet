@@ -181,11 +181,15 @@ spec fn is_overdue_check(
     and checked + 365 < today
 }
 
+spec fn is_untied(elsewhere: Set<Service>, links: Dependencies, gap: Gap) -> Bool {
+  gap is :untied(service) and elsewhere.has(service) and not links.ties(service)
+}
+
 spec fn is_unlisted_name(listed: Set<Service>, mentions: [Mention], gap: Gap) -> Bool {
   gap is :unlisted(mention) and mentions.has(mention) and not listed.has(mention.service)
 }
 
 pub spec fn is_about(gap: Gap, services: Set<Service>) -> Bool {
-  gap is :domain_of(it) | :mailbox(_, it) | :no_address(it) | :checked_long_ago(it, _)
+  gap is :domain_of(it) | :mailbox(_, it) | :no_address(it) | :checked_long_ago(it, _) | :untied(it)
     and services.has(it)
 }

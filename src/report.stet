@@ -569,6 +569,7 @@ fn Report.gap_line(self, gap: Gap) -> Text {
     :no_address(service) =>
       result.starts_with("  the " + service.kind.provider.name + " has no address")
     :checked_long_ago(service, _) => result.starts_with("  " + @name(service) + ": you last")
+    :untied(service) => result.starts_with("  " + @name(service) + ": it's tied to nothing")
     :unlisted(mention) => result.ends_with(mention.service.name + ", which isn't listed")
   }
 
@@ -582,6 +583,8 @@ fn Report.gap_line(self, gap: Gap) -> Text {
       "  the {service.kind.provider.name} has no address for reminders, so set one"
     :checked_long_ago(service, checked) =>
       "  {@name(service)}: you last checked it on {days.text(checked)}"
+    :untied(service) =>
+      "  {@name(service)}: it's tied to nothing on this list, so check its spelling"
     :unlisted(Mention { line, service }) => {
       name = "{service.kind.label} {service.name}"  // It's nobody's entry, so it has no age.
       "  line {line} of your decisions names {name}, which isn't listed"
