@@ -1181,14 +1181,17 @@ test "the help explains the last day" {
 // ## Slips and surprises that could cost a domain or a warning
 // These tests begin on 2027-01-07 too. Both domains are on a card that lasts until June 2030.
 
+const visa_2222 = `{"id": "2", "brand": "Visa", "last4": "2222", "exp_year": 2030, "exp_month": 6}`
+
+fn on_visa_2222(name: Str, expires_on: Str) -> Text {
+  domain_entry(name).replace("2027-07-26", expires_on).replace(`"v"`, `"2"`)
+}
+
 fn lasting_card(b_expires_on: Str = "2027-02-16") -> Lists {
-  b_org = domain_entry("b.org").replace("2027-07-26", b_expires_on)
   Lists {
-    domains: [domain_entry("a.org"), b_org].map(entry => entry.replace(`"v"`, `"2"`)),
+    domains: [on_visa_2222("a.org", "2027-07-26"), on_visa_2222("b.org", b_expires_on)],
     plans: [],
-    other_cards: [
-      `{"id": "2", "brand": "Visa", "last4": "2222", "exp_year": 2030, "exp_month": 6}`,
-    ],
+    other_cards: [visa_2222],
   }
 }
 
@@ -1238,5 +1241,70 @@ test "what's elsewhere and tied to nothing is named, but holds back no drop"
 
     tied = run_with(lines + ["website give.b.og needs domain a.org"])
     expect tied.exit_code == 0 and not tied.stdout.contains(not_checked)
+  })
+}
+
+// The account's address is in b.org, and neither domain's reminders go there.
+fn with_own_contacts() -> Lists {
+  entries = [on_visa_2222("a.org", "2027-07-26"), on_visa_2222("b.org", "2027-02-16")]
+  Lists {
+    domains: entries.map(entry => entry.replace("\{", `{"contact_email": "ann@mail.example", `)),
+    plans: [],
+    registrar_address: "admin@b.org",
+    other_cards: [visa_2222],
+  }
+}
+
+const admin_mail = "registrar's reminder mail to admin@b.org"
+const lasting_visa = "Visa 2222 (expiry 2030-06)"
+
+test "the account's own address keeps its domain, while any domain is kept"
+    with Peers = with_own_contacts() {
+  in_january(() => {
+    kept = run_with([drop_b])
+    expect section(kept, letting_go) == ["  domain b.org is kept, since {admin_mail} needs it"]
+    expect section(kept, stopping)[2..] == [
+      "2031-02-26 (in 1,511 days)",
+      "  domain b.org: {lasting_visa} isn't valid for the charge on 2031-02-02",
+      "  {admin_mail}: needs domain b.org",
+    ]
+    expect section(kept, not_checked).has(
+      "  {admin_mail}: admin@b.org isn't a mailbox on this list, so check that someone reads it"
+    )
+    expect section(kept, to_do) == [
+      "1. Before 2030-07-12 (in 1,282 days): replace {lasting_visa} at the registrar.",
+      "   This saves, from stopping on:",
+      "     2030-08-05  domain a.org",
+      "     2031-02-26  domain b.org",
+      "     2031-02-26  {admin_mail}",
+    ]
+
+    gone = run_with([drop_b, "drop domain a.org"])
+    expect section(gone, stopping) == ["Nothing that you're keeping is due to stop."]
+    expect section(gone, letting_go).last() == "  {admin_mail}: needs domain b.org"
+    expect actions_in(gone) == [
+      "1. Before 2027-02-02 (in 26 days): turn off automatic renewal of domain b.org.",
+      "2. Before 2027-07-12 (in 186 days): turn off automatic renewal of domain a.org.",
+    ]
+  })
+}
+
+test "so does the last known address" with Peers = with_own_contacts() {
+  in_january(() => {
+    _ = run_command("")
+    set_peer("registrar", :down)
+    age = "[0 minutes old]"
+    expect section(run_with([drop_b]), letting_go)
+      == ["  domain b.org {age} is kept, since {admin_mail} {age} needs it"]
+  })
+}
+
+test "the account's address isn't listed if it's blank, or if there are no domains"
+    with Peers = with_own_contacts() {
+  in_january(() => {
+    if each(true, false) { Peers.registrar_address = " " } else { Peers.domains = [] }
+    run = run_with([drop_b])
+    expect run.exit_code == 0 and not run.stdout.contains("is kept")
+    expect not run.stdout.contains("admin@") and not run.stdout.contains("no address")
   })
 }
