@@ -1308,3 +1308,49 @@ test "the account's address isn't listed if it's blank, or if there are no domai
     expect not run.stdout.contains("admin@") and not run.stdout.contains("no address")
   })
 }
+
+type OfThree = Int where 0 <= it <= 2
+
+// Domain n is dn.org, and may have a contact address in any of the three.
+data DrawnDomain { contact_in: OfThree?, is_dropped: Bool }
+
+test "while any domain is kept, nothing that the account's address needs is let go" (
+  drawn: [DrawnDomain; 3],
+  account_in: OfThree,
+  is_hosted: Bool,
+  is_down: Bool,
+) with Peers = Lists {} {
+  set_time_limit(120s)
+  address = "admin@d{account_in}.org"
+  var needed: List<Text> = ["domain d{account_in}.org", "registrar's reminder mail to {address}"]
+  var lines: List<Text> = ["drop plan Mail #1", "drop mailbox {address}"]
+  in_january(() => {
+    Peers.registrar_address = address
+    Peers.domains = []
+    for at, domain in drawn {
+      contact = domain.contact_in.map(other => "it@d{other}.org") else ""
+      own = "\{\"contact_email\": \"{contact}\", "
+      Peers.domains.push(domain_entry("d{at}.org").replace("\{", own))
+      if domain.is_dropped { lines.push("drop domain d{at}.org") }
+    }
+
+    Peers.plans = []
+    if is_hosted {
+      mailboxes = "\"mailboxes\": [\{\"address\": \"{address}\"\}]"
+      Peers.plans = [
+        plan_entry("Mail").replace(`"mailboxes": []`, mailboxes).replace(`"a.org"`, ""),
+      ]
+      needed += ["plan Mail #1", "mailbox {address}"]
+    }
+
+    if is_down {
+      _ = run_command("")
+      set_peer("registrar", :down)
+    }
+
+    run = run_with(lines)
+    heading = if drawn.all(domain => domain.is_dropped) { letting_go } else { stopping }
+    listed = section(run, heading).map(line => "{line.cut(':').0.cut_text(" [").0.trim()}")
+    for service in needed { expect listed.has(service) }
+  })
+}
