@@ -19,6 +19,7 @@ None.
 12. The decisions never change the saved entries, and the command never changes their file.
 13. `--within` leaves out no stop or action that's dated on or before the last day.
 14. `--within` never changes the date of a stop or an action, or the saved entries.
+15. While any domain is kept, nothing that the registrar account's address needs is let go.
 
 ## Other rules
 - The command reads one domain registrar and one hosting company, through this project's own APIs.
@@ -50,6 +51,8 @@ None.
 - A provider's missing address for reminders is named once, and only if some kept subscription's
   reminders would go to it. It doesn't change the exit code. A domain that was saved with a blank address
   counts as having none, until the registrar is read again.
+- The mail to the registrar account's address is listed if there's a well-formed domain. It only needs a
+  safer address for the kept domains whose reminders go to it, even one that's kept just for its sake.
 - Losing the address that gets a service's reminders stops the warnings, and not the service.
 - Reminders need a safer address if theirs stops no later than a kept subscription that they're about.
   That's due by the earliest renewal date of any lapse that would stop the address.

@@ -82,9 +82,10 @@ name or an address, but a plan's name has to be exact.
 - **drop** says that you can do without a service of those five kinds. It doesn't drop what needs it.
 
 All that you haven't dropped is *kept*. So is whatever a kept service needs, and the reminder mail for a
-kept domain or plan, through any chain. The rest is *let go*. It moves to WHAT YOU'RE LETTING GO, with
-the same dates, and has no unchecked lines. That section begins with why any dropped service is kept, as
-in `domain b.org is kept, since website b.org needs it`.
+kept domain or plan, through any chain. The mail to the registrar account's own address counts as reminder
+mail, even if each domain has another contact address, and is kept while any domain is. The rest is *let
+go*. It moves to WHAT YOU'RE LETTING GO, with the same dates, and has no unchecked lines. That section
+begins with why any dropped service is kept, as in `domain b.org is kept, since website b.org needs it`.
 
 The actions are for what's kept, so a card's deadline may move later. A domain or plan that's let go, but
 would still be charged to a card, gets an action to turn off its automatic renewal. Nothing is let go
@@ -141,7 +142,8 @@ Three things that the rules below rely on are only tested:
 
 **Reading the accounts**
 - If a provider is read, each well-formed domain or plan in its replies is taken in, with its own dates,
-  card, reminder address and hosted names. The rest are counted as unreadable, and none is made up.
+  card, reminder address and hosted names, and a domain with the account's address too. The rest are
+  counted as unreadable, and none is made up.
 - The domains, good and bad, add up to each page's `total`.
 - *Only tested:* that a good reply is accepted, that the right URLs and fields are read, and that no domain
   is missed if the list changes between pages.
@@ -164,7 +166,8 @@ Three things that the rules below rely on are only tested:
 
 **Letting go**
 - Only dropped services and reminder mail are let go. What a kept service needs is never let go, and nor is
-  a kept subscription's reminder mail. All else that could be let go is.
+  a kept subscription's reminder mail. While any domain is kept, nor is the mail to the registrar
+  account's address, or anything that it needs. All else that could be let go is.
 - Nothing is let go while a provider is missing or partly read.
 - A drop never changes the day on which anything stops, or hides a lapse that would stop a kept service.
 - No provider is called until the decisions are accepted, and reading them changes no file.

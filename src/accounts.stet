@@ -15,7 +15,14 @@ pub data Plan {
 
 pub type Product = domain(Text) | plan(Plan)
 
-pub data Subscription { product: Product, terms: Terms, reminders_to: Text }
+// `account_address` is the registrar account's own, which can reset its password. It's none for a
+// plan, whose reminders go to its account's address anyway, and in what earlier releases saved.
+pub data Subscription {
+  product: Product,
+  terms: Terms,
+  reminders_to: Text,
+  account_address: Text? = none,
+}
 
 pub fn Subscription.service(self) -> Service {
   match @product {
@@ -33,6 +40,13 @@ pub fn Subscription.reminders(self) -> Service? {
   }
 
   Service { kind, name: names.canonical(try names.unless_blank(@reminders_to)) }
+}
+
+pub fn Subscription.account_mail(self) -> Service? {
+  claim (result is not none) == (@account_address is some(address) and not address.is_blank())
+
+  address = try names.unless_blank(@account_address)
+  Service { kind: :registrar_reminders, name: names.canonical(address) }
 }
 
 // A whole account, as it was when it was read.

@@ -37,6 +37,8 @@ pub type Inventory {
   pub readonly gaps: Set<Gap> = Set(),
   // For the reminder mail to each address, the subscriptions that it's about.
   pub readonly reminders: Map<Service, Set<Service>> = Map(),
+  // Of that mail, what goes to the registrar account's own address. It may be about no domain.
+  pub readonly account_mail: Set<Service> = Set(),
   pub readonly services: Set<Service> = Set(),
   // The services that a third company hosts.
   pub readonly elsewhere: Set<Service> = Set(),
@@ -64,6 +66,16 @@ pub fn Inventory.of(snapshots: [Snapshot], decisions: Decisions, today: Day) -> 
         mail == subscription.reminders() and service == subscription.service()
       }
     }
+  }
+
+  claim every mail: Service {
+    result.account_mail.has(mail)
+      == any subscription in subscriptions_in(snapshots) { mail == subscription.account_mail() }
+  }
+
+  claim every mail: Service {
+    result.reminders.has(mail)
+      == any subscription in subscriptions_in(snapshots) { is_mail_for(subscription, mail) }
   }
 
   // A service is only taken to be elsewhere if the host doesn't list it.
@@ -104,18 +116,25 @@ pub fn Inventory.of(snapshots: [Snapshot], decisions: Decisions, today: Day) -> 
   subscriptions = snapshots.flat_map(snapshot => snapshot.subscriptions)
   in_accounts = services_in(subscriptions)
   elsewhere = Set.of(decisions.elsewhere.keys()).difference(in_accounts)
+  account_mail = account_mail_in(subscriptions)
 
   // Every service is listed before any name is looked up, so the order of entries doesn't matter.
   var inventory = Inventory {
     threats: threats_in(snapshots),
     charges: charges_in(subscriptions),
     gaps: missing_addresses(subscriptions),
-    reminders: reminders_in(subscriptions),
+    reminders: reminders_in(subscriptions, account_mail),
+    account_mail,
     services: in_accounts.union(elsewhere),
     elsewhere,
   }
 
   inventory.link_plans(subscriptions)
+  prove every mail: Service {
+    inventory.reminders.has(mail)
+      == any subscription in subscriptions { is_mail_for(subscription, mail) }
+  }
+
   prove every a: Service {
     every b: Service {
       (inventory.reminders.has(a) and mail_needs(inventory.services, a, a.name, b))
@@ -130,6 +149,8 @@ pub fn Inventory.of(snapshots: [Snapshot], decisions: Decisions, today: Day) -> 
       == any subscription in subscriptions {
         is_reminder_gap(inventory.services, subscription, gap)
       }
+  } by {
+    cases gap
   }
 
   inventory.link_reminders()
@@ -184,6 +205,7 @@ pub fn Inventory.without(self, gone: Set<Service>) -> Inventory {
     charges: @charges.filter(charge => not gone.has(charge.service)),
     gaps: @gaps.filter(gap => not (gap.service() is some(service) and gone.has(service))),
     reminders,
+    account_mail: @account_mail.difference(gone),
     services: @services.difference(gone),
     elsewhere: @elsewhere.difference(gone),
   }
@@ -211,9 +233,22 @@ fn services_in(subscriptions: [Subscription]) -> Set<Service> {
   services
 }
 
-fn reminders_in(subscriptions: [Subscription]) -> Map<Service, Set<Service>> {
+fn account_mail_in(subscriptions: [Subscription]) -> Set<Service> {
   claim every mail: Service {
-    result.has(mail) == any subscription in subscriptions { mail == subscription.reminders() }
+    result.has(mail) == any subscription in subscriptions { mail == subscription.account_mail() }
+  }
+
+  Set.of(subscriptions.filter_map(subscription => subscription.account_mail()))
+}
+
+fn reminders_in(
+  subscriptions: [Subscription],
+  account_mail: Set<Service>,
+) -> Map<Service, Set<Service>> {
+  claim every mail: Service {
+    result.has(mail)
+      == (account_mail.has(mail)
+        or any subscription in subscriptions { mail == subscription.reminders() })
   }
 
   claim every mail: Service {
@@ -242,6 +277,10 @@ fn reminders_in(subscriptions: [Subscription]) -> Map<Service, Set<Service>> {
 
     mail = subscription.reminders() else continue
     reminders.get_or_insert(mail, Set()).add(subscription.service())
+  }
+
+  for mail in account_mail {
+    if not reminders.has(mail) { reminders[mail] = Set() }
   }
 
   reminders

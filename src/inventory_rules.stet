@@ -92,7 +92,7 @@ spec fn forwarding_needs(
     and mail_needs(listed, service, names.canonical(target), needed)
 }
 
-spec fn plan_needs(
+pub spec fn plan_needs(
   listed: Set<Service>,
   subscription: Subscription,
   service: Service,
@@ -103,15 +103,17 @@ spec fn plan_needs(
       or any box in plan.mailboxes { forwarding_needs(listed, box, service, needed) })
 }
 
+spec fn is_mail_for(subscription: Subscription, mail: Service) -> Bool {
+  mail == subscription.reminders() or mail == subscription.account_mail()
+}
+
 spec fn reminders_need(
   listed: Set<Service>,
   subscription: Subscription,
   service: Service,
   needed: Service,
 ) -> Bool {
-  subscription.reminders() is some(mail)
-    and service == mail
-    and mail_needs(listed, mail, mail.name, needed)
+  is_mail_for(subscription, service) and mail_needs(listed, service, service.name, needed)
 }
 
 // A needs line only counts if both of its services are listed.
@@ -140,7 +142,9 @@ spec fn is_mail_gap(listed: Set<Service>, service: Service, address: Text, gap: 
 }
 
 spec fn is_reminder_gap(listed: Set<Service>, subscription: Subscription, gap: Gap) -> Bool {
-  subscription.reminders() is some(mail) and is_mail_gap(listed, mail, mail.name, gap)
+  gap is :mailbox(_, mail)
+    and is_mail_for(subscription, mail)
+    and is_mail_gap(listed, mail, mail.name, gap)
 }
 
 spec fn is_address_gap(subscription: Subscription, gap: Gap) -> Bool {

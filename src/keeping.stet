@@ -9,9 +9,14 @@ import ./inventory { Inventory, host_name, hosts, subscriptions_in }
 import ./names
 import ./services { Service }
 
-// A kept service keeps what it needs, and a kept domain or plan keeps its reminder mail.
+// A kept service keeps what it needs, and a kept domain or plan keeps its reminder mail. Any kept
+// domain keeps the mail to the registrar account's own address.
 pub spec fn keeps(inventory: Inventory, keeper: Service, service: Service) -> Bool {
-  inventory.dependencies.needs(keeper, service) or inventory.reminds(service, keeper)
+  inventory.dependencies.needs(keeper, service)
+    or inventory.reminds(service, keeper)
+    or (inventory.account_mail.has(service)
+      and inventory.services.has(keeper)
+      and keeper.kind is :domain)
 }
 
 // Whether each of these was dropped or is reminder mail, and nothing else keeps any of them.
@@ -116,9 +121,13 @@ fn by_keeper(inventory: Inventory, services: [Service]) -> Map<Service, List<Ser
 fn keepers_of(inventory: Inventory, service: Service) -> List<Service> {
   claim every keeper: Service { result.has(keeper) == keeps(inventory, keeper, service) }
 
-  dependents = inventory.dependencies.dependents_of(service)
-  about = inventory.reminders.get(service) else return dependents
-  dependents + about.keys()
+  var keepers = inventory.dependencies.dependents_of(service)
+  if inventory.reminders.get(service) is some(about) { keepers += about.keys() }
+  if inventory.account_mail.has(service) {
+    keepers += inventory.services.filter(listed => listed.kind is :domain).keys()
+  }
+
+  keepers
 }
 
 // A dropped service that's kept, and another kept service that needs it directly.

@@ -901,7 +901,8 @@ test "a kept domain's reminders keep the domain that they go to" with Peers = tw
       "2. Before 2027-03-01 (in 53 days): find a safer address for the {mail}.",
     ]
 
-    Peers.domains[0] = Peers.domains[0].replace("\{", `{"contact_email": "ann@mail.example", `)
+    Peers.registrar_address = "ann@mail.example"
+    Peers.domains[1] = Peers.domains[1].replace("\{", `{"contact_email": "it@b.org", `)
     gone = run_with([drop_b])
     expect section(gone, letting_go)
       == ["2027-03-11 (in 63 days)", b_stops, "  {mail}: needs domain b.org"]

@@ -82,6 +82,7 @@ type Links = List<(Pick, Pick)> where it.size <= 3
 data Choices { elsewhere: Outsides, needs: Links, picks: Picks, drops_others: Bool }
 
 data World {
+  account: Contact,
   domains: Domains,
   plans: Hostings,
   registrar: Reading,
@@ -138,6 +139,7 @@ fn World.sources(self, seed: u64?) -> List<Source> {
       product: :domain(host.listed),
       terms: bill.terms(),
       reminders_to: reminders_to.listed(),
+      account_address: @account.listed(),
     })
   }
 
@@ -179,6 +181,8 @@ data Model {
   repeats: List<Failure> = [],
   needs: List<(Text, Text)> = [],
   reminders: List<(Text, Text)> = [],
+  // The mail to the registrar account's own address, with each domain.
+  account_mail: List<(Text, Text)> = [],
   // Each line, with the service that it's about, if there is one.
   unchecked: List<(Text, Text)> = [],
   // The next charge of each subscription that's automatic.
@@ -371,6 +375,11 @@ fn Model.of(drawn: World) -> Model {
     service = "domain {domain.host.printed}{world.registrar.age}"
     model.add_bill(service, domain.bill, "registrar", world.registrar)
     model.add_reminders(world, service, domain.reminders_to, "registrar", world.registrar)
+    if world.account.address() is some(to) {
+      mail = "registrar's reminder mail to {to.printed()}{world.registrar.age}"
+      model.account_mail.push((mail, service))
+      model.add_mail(world, mail, to)
+    }
   }
 
   age = world.host.age
@@ -403,13 +412,14 @@ fn Model.of(drawn: World) -> Model {
 // Starts from what isn't dropped, and adds one service at a time.
 fn Model.let_go(self) -> Set<Text> {
   if not @is_whole { return Set() }
-  links = (copy @needs) + @reminders.map(((mail, about)) => (about, mail))
+  mails = (copy @reminders) + @account_mail
+  links = (copy @needs) + mails.map(((mail, about)) => (about, mail))
   var kept = @listed.difference(@dropped)
   while links.first_where(((a, b)) => kept.has(a) and not kept.has(b)) is some(link) {
     kept.add(link.1)
   }
 
-  Set.of(@listed.keys() + @reminders.map(link => link.0)).difference(kept)
+  Set.of(@listed.keys() + mails.map(link => link.0)).difference(kept)
 }
 
 // The model from which the actions are worked out. Its charges are those of what's let go.

@@ -44,7 +44,8 @@ fn StoredCard.card(self) -> Card {
   Card { id: @id, label: "{@brand} {@last4}", expires }
 }
 
-// The subscription has this domain's own dates, card and contact address.
+// The subscription has this domain's own dates, card and contact address, and the account's
+// address.
 spec fn Domain.is_read_as(self, entry: Subscription, account: Account) -> Bool {
   entry.product == :domain(@name)
     and entry.terms.renews_on == @expires_on
@@ -57,6 +58,7 @@ spec fn Domain.is_read_as(self, entry: Subscription, account: Account) -> Bool {
       @card_id,
       account.cards.map(stored => stored.card()),
     )
+    and entry.account_address == account.contact_email
     and entry.reminders_to
       == if @contact_email is some(own) and not own.is_blank() {
         own
@@ -75,7 +77,7 @@ fn Domain.subscription(self, cards: [Card], account_email: Str) -> Subscription 
   }
 
   reminders_to = names.unless_blank(@contact_email) else account_email
-  Subscription { product: :domain(@name), terms, reminders_to }
+  Subscription { product: :domain(@name), terms, reminders_to, account_address: account_email }
 }
 
 type Found = Map<Service, Subscription>
