@@ -1,7 +1,9 @@
 # Notes
 
 ## Open questions
-None.
+- Domains that an earlier release saved don't have the registrar account's address, so rule 15 can't be
+  checked on them. While they're the last known entries, nothing is let go. One whole reading of the
+  registrar ends that. Would you rather have drops go ahead in the meantime?
 
 ## Rules that must always hold
 1. An automatic renewal is trusted only if its card is valid on the charging date.

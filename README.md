@@ -89,7 +89,8 @@ begins with why any dropped service is kept, as in `domain b.org is kept, since 
 
 The actions are for what's kept, so a card's deadline may move later. A domain or plan that's let go, but
 would still be charged to a card, gets an action to turn off its automatic renewal. Nothing is let go
-while a provider's services are missing or only partly read. Last known entries are enough.
+while a provider's services are missing or only partly read. Last known entries are enough, unless
+they're domains that an earlier release saved without the account's address.
 
 A drop or needs line that names a service which isn't listed is ignored, and that name is given under
 WHAT COULDN'T BE CHECKED. If the file can't be read, a line is in none of the forms, or a checked date
@@ -168,7 +169,8 @@ Three things that the rules below rely on are only tested:
 - Only dropped services and reminder mail are let go. What a kept service needs is never let go, and nor is
   a kept subscription's reminder mail. While any domain is kept, nor is the mail to the registrar
   account's address, or anything that it needs. All else that could be let go is.
-- Nothing is let go while a provider is missing or partly read.
+- Nothing is let go while a provider is missing or partly read, or its last known domains lack the
+  account's address.
 - A drop never changes the day on which anything stops, or hides a lapse that would stop a kept service.
 - No provider is called until the decisions are accepted, and reading them changes no file.
 - *Only tested:* what each line of the file is taken to mean, which files are refused, that the saved

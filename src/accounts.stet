@@ -52,3 +52,8 @@ pub fn Subscription.account_mail(self) -> Service? {
 // A whole account, as it was when it was read.
 pub data Snapshot { read_at: Moment, subscriptions: List<Subscription> }
 pub Snapshot is Json { is_saved = true }
+
+// This is only true of the domains that an earlier release saved.
+pub fn Snapshot.lacks_account_address(self) -> Bool {
+  @subscriptions.any(entry => entry.product is :domain(_) and entry.account_address is none)
+}

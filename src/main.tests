@@ -1300,6 +1300,28 @@ test "so does the last known address" with Peers = with_own_contacts() {
   })
 }
 
+// As it was saved before the account's address was.
+const earlier_entries = `{"read_at":"2027-01-04T09:00:00Z","subscriptions":[{"product":`
+  + `{"domain":"b.org"},"terms":{"renews_on":"2027-02-16","months":12,"charge_days_before":14,`
+  + `"grace_days":10,"payment":"manual"},"reminders_to":"ann@mail.example"}]}`
+
+test "entries that were saved without the account's address are used, but let nothing go"
+    with Peers = lasting_card() {
+  in_january(() => {
+    write_file("saved/registrar.json", earlier_entries)
+    set_peer("registrar", :down)
+    run = run_with([drop_b])
+    expect section(run, stopping) == [
+      "2027-02-26 (in 50 days)",
+      "  domain b.org [3 days old]: it's due on 2027-02-16, and doesn't renew automatically",
+    ]
+    expect section(run, letting_go) == ["Nothing is let go until both accounts can be read."]
+
+    set_peer("registrar", :ok)
+    expect section(run_with([drop_b]), letting_go)[1].starts_with("  domain b.org: ")
+  })
+}
+
 test "the account's address isn't listed if it's blank, or if there are no domains"
     with Peers = with_own_contacts() {
   in_january(() => {

@@ -91,7 +91,12 @@ fn Report.of(
 
   // What's missing may need anything, so nothing is let go without all of both accounts.
   claim result.drops == decisions.drops
-  claim if any source in sources { source.knowledge is :nothing(_, _) | :partial(_, _, _) } {
+  claim if any source in sources {
+    source.knowledge is :nothing(_, _) | :partial(_, _, _)
+      or (source.knowledge is :last_known(saved, _) and any entry in saved.subscriptions {
+        entry.product is :domain(_) and entry.account_address is none
+      })
+  } {
     result.let_go.is_empty()
   } else {
     result.let_go == keeping.let_go(result.inventory, decisions.drops)
@@ -114,7 +119,11 @@ fn Report.shows(self, day: Day) -> Bool {
 }
 
 fn are_whole(sources: [Source]) -> Bool {
-  sources.all(source => source.knowledge is :current(_, _) | :last_known(_, _))
+  sources.all(source => match source.knowledge {
+    :current(_, _) => true
+    :last_known(saved, _) => not saved.lacks_account_address()
+    :partial(_, _, _) | :nothing(_, _) => false
+  })
 }
 
 fn snapshots_in(sources: [Source]) -> List<Snapshot> {
