@@ -1377,3 +1377,29 @@ test "while any domain is kept, nothing that the account's address needs is let 
     for service in needed { expect listed.has(service) }
   })
 }
+
+test "a renewal whose charge has failed is due now, with or without a last day"
+    with Peers = lasting_card("2027-01-20") {
+  renew_b: List<Text> = [
+    "1. NOW, since it was needed before 2027-01-06 (1 day ago): renew domain b.org by hand.",
+    "   This saves, from stopping on:",
+    "     2027-01-30  domain b.org",
+  ]
+  in_january(() => {
+    run = run_command("--within 7")
+    expect section(run, to_do) == renew_b and run.exit_code == 4
+    expect second_line(run) == "Showing up to 2027-01-14, which leaves out 2 stops and 1 action."
+    expect section(run_command(""), to_do)[..3] == renew_b
+  })
+}
+
+test "a renewal that was never to be charged is due on its own date"
+    with Peers = lasting_card("2027-01-20") {
+  (automatic, by_hand) = each(("true", "false"), (`"2"`, "null"))
+  in_january(() => {
+    Peers.domains[1] = Peers.domains[1].replace(automatic, by_hand)
+    expect actions_in(run_command(""))[0]
+      == "1. Before 2027-01-20 (in 13 days): renew domain b.org by hand."
+    expect run_command("--within 7").exit_code == 0
+  })
+}
