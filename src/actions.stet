@@ -1,5 +1,5 @@
 // Turns the lapses into a list of things to do.
-import ./billing { Card, Repeat }
+import ./billing { Card, Repeat, Terms }
 import ./days { Day }
 import ./dependencies { Stop, Stops, Threat, stops_by }
 import ./inventory { Charge, Inventory, is_sound }
@@ -149,6 +149,24 @@ pub fn needed(inventory: Inventory, unwanted: [Charge] = []) -> List<Action> {
   var actions = rescues(inventory) + moves(inventory, inventory.stops()) + turn_offs(unwanted)
   actions.sort_by(action => action.deadline)
   actions
+}
+
+// Once a charge has failed, the renewal is due before the day on which that was found out. So it's
+// overdue, and no last day can hide it.
+pub proof fn a_failed_charge_is_overdue(
+  kept: Inventory,
+  unwanted: [Charge],
+  service: Service,
+  terms: Terms,
+  read_on: Day,
+) {
+  require terms.payment is :automatic(_)
+  require terms.renewal(0) is some(next) and next.charged < read_on
+  require every lapse in terms.lapses(read_on) { kept.threats.has(Threat { service, lapse }) }
+
+  claim any action in needed(kept, unwanted) {
+    action.has_remedy(:renew(service)) and action.deadline < read_on
+  }
 }
 
 fn rescue_by(remedy: Remedy, threats: List<Threat>, inventory: Inventory) -> Action {

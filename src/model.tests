@@ -43,6 +43,7 @@ fn Contact.listed(self) -> Text {
 table Due | day: Str {
   overdue | "2026-12-31"
   today   | "2027-01-07"
+  near    | "2027-01-14"  // An early charge for this one is past.
   soon    | "2027-01-31"
   later   | "2027-02-10"
 }
@@ -229,7 +230,7 @@ fn Model.add_bill(edit self, service: Str, bill: Bill, provider: Str, reading: R
     visa = "{card.label} (expiry {card.expires})"
     if number == 0 and written(charged) < "{time.date(now - reading.ago)}" {
       why = "the charge to {visa} on {written(charged)} hasn't renewed it"
-      @failures.push(Failure { ..by_hand, why })
+      @failures.push(Failure { ..by_hand, why, act_by: charged })
     } else if written(charged)[..7] > "{card.expires}" {
       why = "{visa} isn't valid for the charge on {written(charged)}"
       remedy = "replace {visa} at the {provider}."
@@ -780,5 +781,14 @@ test "with a last day, just the later stops and actions go, and they're counted"
   chosen = choices[pick % choices.size]
   for last_day in [chosen, chosen - 1] {
     expect world.report_within(last_day - today) == model.cut_down(whole.trim_end(), last_day)
+  }
+}
+
+test "no last day hides the renewal of what's kept, once its charge has failed" (world: World) {
+  shown = printed_actions(world.report_within(0).text)
+  for line in section(world.report(), "WHAT STOPS IF NOTHING IS DONE").lines() {
+    (service, some(reason)) = line.trim().cut_text(": ") else continue
+    if not reason.ends_with("hasn't renewed it") { continue }
+    expect shown.any(it => it.task == "renew {service} by hand." and it.when.starts_with("NOW"))
   }
 }
