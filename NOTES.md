@@ -22,6 +22,7 @@
 13. `--within` leaves out no stop or action that's dated on or before the last day.
 14. `--within` never changes the date of a stop or an action, or the saved entries.
 15. While any domain is kept, nothing that the registrar account's address needs is let go.
+16. `--within` never hides the renewal of a kept domain or plan whose charge has failed.
 
 ## Other rules
 - The command reads one domain registrar and one hosting company, through this project's own APIs.
@@ -31,7 +32,8 @@
   off sooner, so no action's date counts on a grace period.
 - Later renewals are counted from the next one, so January 31 is followed by February 28 and March 31.
 - A charge that was already past when the account was read, and hasn't moved the renewal date, is
-  taken to have failed. It needs a renewal by hand, even if the card is valid.
+  taken to have failed. It needs a renewal by hand, even if the card is valid, and that's due on the
+  day of the charge.
 - A charge that falls after the account was last read is trusted if its card is valid, even once
   its day has passed.
 - A card that the account doesn't list counts as no card. Of two with one id, the earlier expiry counts.

@@ -46,8 +46,9 @@ With `--within`, it's 4 in place of 0 if an action is shown.
 For a run on a schedule, use `out/lapse --within DAYS`, with or without `--decisions`. DAYS is a whole
 number from 0 to 3650, and any other value exits with 2 before any provider is called. The *last day*
 is that many days after today. Stops after it are left out, whether kept or let go, and so are actions
-that are due after it. What's overdue, or has already stopped, stays. The second line counts the
-services whose stops are left out, and the actions:
+that are due after it. What's overdue, or has already stopped, stays. If a charge hasn't renewed something
+that's kept, its renewal by hand was due on the day of that charge, so it stays too. The second line
+counts the services whose stops are left out, and the actions:
 
     Showing up to 2027-02-11, which leaves out 1 stop and 2 actions.
 
@@ -217,6 +218,8 @@ Three things that the rules below rely on are only tested:
 **What's coming up**
 - The last day is DAYS after today, and no action is left out for its date if it's due by then.
 - If a kept service stops by the last day, an action is shown.
+- If a kept subscription's charge has failed, its renewal by hand is due before the day on which the
+  account was read. So it's shown, unless the clock has since gone back.
 - *Only tested:* that later stops and actions are left out, that what's shown reads as it does in the whole
   report, which values are refused, and that the saved entries don't depend on the option.
 

@@ -164,8 +164,10 @@ pub proof fn a_failed_charge_is_overdue(
   require terms.renewal(0) is some(next) and next.charged < read_on
   require every lapse in terms.lapses(read_on) { kept.threats.has(Threat { service, lapse }) }
 
-  claim any action in needed(kept, unwanted) {
-    action.has_remedy(:renew(service)) and action.deadline < read_on
+  claim if needed(kept, unwanted) returns actions {
+    any action in actions {
+      action.has_remedy(:renew(service)) and action.deadline < read_on
+    }
   }
 }
 

@@ -211,12 +211,12 @@ pub fn Terms.lapses(self, read_on: Day) -> List<Lapse> {
 
 // The first day on which it's too late to prevent this in the ordinary way.
 pub fn Lapse.deadline(self) -> Day {
-  // A new card has to be there for the charge, while a payment by hand can wait for the renewal.
-  claim result == if @cause is :card_expired(_) { @renewal.charged } else { @renewal.due }
+  // What's on a card is due when it's charged. Anything else can wait for the renewal.
+  claim result == if @cause is :not_automatic | :no_card { @renewal.due } else { @renewal.charged }
 
   match @cause {
-    :card_expired(_) => @renewal.charged
-    :not_automatic | :no_card | :charge_missed(_) => @renewal.due
+    :card_expired(_) | :charge_missed(_) => @renewal.charged
+    :not_automatic | :no_card => @renewal.due
   }
 }
 

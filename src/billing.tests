@@ -42,7 +42,7 @@ test "dates at the ends of the calendar" {
   expect dates(Terms { ..yearly("2027-02-01", :automatic(card("9999-12"))), months: 1 }).is_empty()
   expect dates(yearly("9999-12-31", :manual)) == ["9999-12-31 a day after 9999"]
   ancient = Terms { ..yearly("0000-01-01", :automatic(card("0000-01"))), charge_days_before: 30 }
-  expect dates(ancient)[0] == "0000-01-01 0000-01-11"
+  expect dates(ancient)[0] == "a day before year 0 0000-01-11"
 }
 
 test "only a card that's in the account can be charged" {

@@ -1117,7 +1117,7 @@ test "what's overdue or has stopped is always shown" with Peers = two_cards("202
       "  domain b.org: the charge to Visa 1111 (expiry 2026-12) on 2026-12-06 hasn't renewed it",
     ]
     expect actions_in(run) == [
-      "1. NOW, since it was needed before 2026-12-20 (18 days ago): renew domain b.org by hand.",
+      "1. NOW, since it was needed before 2026-12-06 (32 days ago): renew domain b.org by hand.",
     ]
   })
 }
