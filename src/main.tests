@@ -1403,3 +1403,26 @@ test "a renewal that was never to be charged is due on its own date"
     expect run_command("--within 7").exit_code == 0
   })
 }
+
+test "an action to turn off a renewal says when the service will then stop"
+    with Peers = lasting_card() {
+  (expires_on, when, then, if_left_on) = each(
+    ("2027-02-16", "Before 2027-02-02 (in 26 days)", "2027-02-26", "2031-02-26"),
+    (
+      "2027-01-20",
+      "NOW, since it was needed before 2027-01-06 (1 day ago)",
+      "2027-01-30",
+      "2027-01-30",
+    ),
+  )
+  in_january(() => {
+    Peers.domains[1] = on_visa_2222("b.org", expires_on)
+    run = run_with([drop_b])
+    expect section(run, to_do)[..3] == [
+      "1. {when}: turn off automatic renewal of domain b.org.",
+      "   It will then stop on {then}.",
+      "",
+    ]
+    expect section(run, letting_go)[0].starts_with(if_left_on)
+  })
+}
