@@ -186,8 +186,8 @@ data Model {
   account_mail: List<(Text, Text)> = [],
   // Each line, with the service that it's about, if there is one.
   unchecked: List<(Text, Text)> = [],
-  // The next charge of each subscription that's automatic.
-  charges: List<(Text, Int)> = [],
+  // The next charge of each subscription that's automatic, and when it would stop without it.
+  charges: List<(Text, Int, Int)> = [],
   listed: Set<Text> = Set(),
   file: List<Text> = [],
   dropped: Set<Text> = Set(),
@@ -226,7 +226,7 @@ fn Model.add_bill(edit self, service: Str, bill: Bill, provider: Str, reading: R
       return @failures.push(Failure { ..by_hand, why: "it's due on {written(due)}, and {problem}" })
     }
 
-    if number == 0 { @charges.push((service, charged)) }
+    if number == 0 { @charges.push((service, charged, by_hand.stops)) }
     visa = "{card.label} (expiry {card.expires})"
     if number == 0 and written(charged) < "{time.date(now - reading.ago)}" {
       why = "the charge to {visa} on {written(charged)} hasn't renewed it"
@@ -671,7 +671,8 @@ test "each action is listed once, in date order, with all that it saves and noth
   deadlines = printed.map(action => {
     charges = model.charges.filter(charge => turn_off_task(charge.0) == action.task)
     if charges.map(charge => charge.1).min() is some(first) {
-      expect action.details.is_empty()
+      stop = charges.map(charge => charge.2).min() else panic("there's a charge")
+      expect action.details == ["It will then stop on {written(stop)}."]
       return first
     }
 
@@ -683,6 +684,24 @@ test "each action is listed once, in date order, with all that it saves and noth
 
   expect deadlines.is_sorted()
   expect printed.map(action => action.when) == deadlines.map(deadline => due_by(deadline))
+}
+
+test "what's turned off stops on the day that its action gave" (world: World) {
+  before = Model.of(world)
+  var by_hand = copy world
+  for edit domain in by_hand.domains { domain.bill.pays = :manual }
+  for edit plan in by_hand.plans { plan.bill.pays = :manual }
+  after = Model.of(by_hand)
+
+  for action in printed_actions(world.report()) {
+    service =
+      action.task.strip_prefix("turn off automatic renewal of ")?.trim_suffix(".") else continue
+    line = action.details.first() else panic("it doesn't say when")
+    said: Int = date(line.trim_suffix(".").last_bytes(10)).day_number()
+
+    // What's listed twice may already stop sooner, by a listing that isn't automatic.
+    expect after.stops(after.failures)[service] == min(said, before.stops(before.failures)[service])
+  }
 }
 
 test "no action's date depends on the order of a provider's list" (world: World, seed: u64) {
