@@ -89,7 +89,8 @@
   list. Needing itself doesn't count. One that's also due for a check gets both lines.
 - Any drop, even one that's ignored, gets "Nothing is let go until both accounts can be read."
 - What's let go and never stops, such as a mailbox elsewhere in nobody's listed domain, has no line.
-- A plan that's let go and is listed twice gets one action to turn it off, by the earlier charge.
+- A plan that's let go and is listed twice gets one action to turn it off, by the earlier charge. It's
+  said to stop when the first of those two renewals' grace periods ends.
 - An empty first section says "that you're keeping" if anything is let go, even something that never
   stops. A drop that's ignored, or whose service has to be kept, lets nothing go.
 - `--within` treats last known entries as it does current ones. Their later stops are left out and

@@ -89,8 +89,11 @@ go*. It moves to WHAT YOU'RE LETTING GO, with the same dates, and has no uncheck
 begins with why any dropped service is kept, as in `domain b.org is kept, since website b.org needs it`.
 
 The actions are for what's kept, so a card's deadline may move later. A domain or plan that's let go, but
-would still be charged to a card, gets an action to turn off its automatic renewal. Nothing is let go
-while a provider's services are missing or only partly read. Last known entries are enough, unless
+would still be charged to a card, gets an action to turn off its automatic renewal. That action says
+when it will then stop, which is the end of that renewal's grace period. This may be years before its
+date under WHAT YOU'RE LETTING GO, which is for if nothing is done.
+
+Nothing is let go while a provider's services are missing or only partly read. Last known entries are enough, unless
 they're domains that an earlier release saved without the account's address.
 
 A drop or needs line that names a service which isn't listed is ignored, and that name is given under
@@ -185,7 +188,8 @@ Three things that the rules below rely on are only tested:
   that its lapses would stop.
 - Reminders are to be moved if, and only if, their address stops no later than a lapse that they'd warn of.
   That's due by the earliest renewal date of any lapse that would stop the address.
-- An action to turn off an automatic renewal is due by the day of the charge.
+- An action to turn off an automatic renewal is due by the day of the charge, and the stop that it gives
+  is the end of that renewal's grace period.
 - *Only tested:* that every action that's worked out reaches the report, that cards, renewals and moves are
   just for what's kept, and that what's turned off is just the next charge for each thing that's let go. So
   are the remarks "due again", "if you also do" and "every time".

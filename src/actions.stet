@@ -20,7 +20,7 @@ pub fn Rescue.repeats(self) -> List<Repeat> {
   if @remedy is :renew(_) { @threats.filter_map(threat => threat.lapse.repeat) } else { [] }
 }
 
-pub type Task = rescue(Rescue) | move(LostReminders) | turn_off(Service)
+pub type Task = rescue(Rescue) | move(LostReminders) | turn_off(Service, then_stops: Day)
 
 pub data Action { deadline: Day, task: Task }
 
@@ -92,7 +92,20 @@ spec fn is_exact_move(action: Action, inventory: Inventory, stops: Stops) -> Boo
 
 spec fn Action.moves(self, mail: Service) -> Bool { @task is :move(lost) and lost.mail == mail }
 
-spec fn Action.turns_off(self, service: Service) -> Bool { @task == :turn_off(service) }
+// It's due by the charge, and promises no day of service that this renewal would have paid for.
+spec fn Action.turns_off(self, charge: Charge) -> Bool {
+  @task is :turn_off(service, then_stops)
+    and service == charge.service
+    and @deadline <= charge.day
+    and then_stops <= charge.stops
+}
+
+// Both of its dates are those of an unwanted charge for its service.
+spec fn is_exact_turn_off(action: Action, unwanted: [Charge]) -> Bool {
+  action.task is :turn_off(service, then_stops)
+    and (any charge in unwanted { charge.service == service and charge.day == action.deadline })
+    and any charge in unwanted { charge.service == service and charge.stops == then_stops }
+}
 
 // Returns every action, in date order. The inventory is of what's kept, and `unwanted` has the
 // charges for what's let go.
@@ -137,13 +150,11 @@ pub fn needed(inventory: Inventory, unwanted: [Charge] = []) -> List<Action> {
 
   // Every unwanted charge is turned off in time, and no other is.
   claim every charge in unwanted {
-    any action in result {
-      action.turns_off(charge.service) and action.deadline <= charge.day
-    }
+    any action in result { action.turns_off(charge) }
   }
 
   claim every action in result {
-    if action.task is :turn_off(service) { unwanted.has(Charge { service, day: action.deadline }) }
+    action.task is not :turn_off(_, _) or is_exact_turn_off(action, unwanted)
   }
 
   var actions = rescues(inventory) + moves(inventory, inventory.stops()) + turn_offs(unwanted)
@@ -258,19 +269,16 @@ fn moves(inventory: Inventory, stops: Stops) -> List<Action> {
 // A plan only has two charges if the host lists it twice.
 fn turn_offs(unwanted: [Charge]) -> List<Action> {
   claim every charge in unwanted {
-    any action in result {
-      action.turns_off(charge.service) and action.deadline <= charge.day
-    }
+    any action in result { action.turns_off(charge) }
   }
 
-  claim every action in result {
-    action.task is :turn_off(service) and unwanted.has(Charge { service, day: action.deadline })
-  }
+  claim every action in result { is_exact_turn_off(action, unwanted) }
 
   var actions = List<Action>()
   for service, charges in unwanted.group_by(charge => charge.service) {
     first = charges.min_by(charge => charge.day) else panic("a group isn't empty")
-    actions.push(Action { deadline: first.day, task: :turn_off(service) })
+    shortest = charges.min_by(charge => charge.stops) else panic("a group isn't empty")
+    actions.push(Action { deadline: first.day, task: :turn_off(service, shortest.stops) })
   }
 
   actions

@@ -82,13 +82,16 @@ pub fn Terms.renewal(self, number: Size) -> Renewal? {
   Renewal { number, charged: due - @charge_days_before, due, stops: due + @grace_days }
 }
 
-// The day on which the next renewal is charged, or none if there's no card to charge by itself.
-pub fn Terms.next_charge(self) -> Day? {
+// The renewal that's next to be charged, or none if there's no card to charge by itself.
+pub fn Terms.next_charge(self) -> Renewal? {
   claim (result is not none) == (@payment is :automatic(_))
-  claim if result is some(day) { day + @charge_days_before == time.epoch_day(@renews_on) }
+  claim if result is some(next) {
+    next.charged + @charge_days_before == time.epoch_day(@renews_on)
+      and next.stops - @grace_days == time.epoch_day(@renews_on)
+  }
 
   if @payment is not :automatic(_) { return none }
-  (@renewal(0) else panic("the next renewal is on `renews_on`")).charged
+  @renewal(0) else panic("the next renewal is on `renews_on`")
 }
 
 // A renewal after 9999 has no date, but still has to be paid.

@@ -27,8 +27,8 @@ fn Gap.service(self) -> Service? {
   }
 }
 
-// When a subscription that's automatic is next charged to its card.
-pub data Charge { service: Service, day: Day }
+// When a subscription that's automatic is next charged to its card, and would stop if it weren't.
+pub data Charge { service: Service, day: Day, stops: Day }
 
 pub type Inventory {
   pub readonly dependencies: Dependencies = Dependencies.new(),
@@ -301,8 +301,8 @@ fn charges_in(subscriptions: [Subscription]) -> List<Charge> {
   }
 
   subscriptions.filter_map(subscription => {
-    day = try subscription.terms.next_charge()
-    Charge { service: subscription.service(), day }
+    next = try subscription.terms.next_charge()
+    Charge { service: subscription.service(), day: next.charged, stops: next.stops }
   })
 }
 

@@ -16,7 +16,10 @@ spec fn is_threat_to(subscription: Subscription, read_at: Moment, threat: Threat
 }
 
 spec fn is_next_charge(subscription: Subscription, charge: Charge) -> Bool {
-  charge.service == subscription.service() and subscription.terms.next_charge() == charge.day
+  charge.service == subscription.service()
+    and subscription.terms.next_charge() is some(next)
+    and charge.day == next.charged
+    and charge.stops == next.stops
 }
 
 // Only a subscription lapses, and its deadline is no later than its renewal or its stop.

@@ -836,6 +836,7 @@ const ann_unchecked = "  registrar's reminder mail to ann@mail.example: "
 
 const actions_without_b: List<Text> = [
   "1. Before 2027-02-15 (in 39 days): turn off automatic renewal of domain b.org.",
+  "   It will then stop on 2027-03-11.",
   "",
   "2. Before 2027-07-12 (in 186 days): replace {visa} at the registrar.",
   "   This saves, from stopping on:",
@@ -1128,7 +1129,8 @@ test "a later stop is left out even if it's let go" with Peers = two_cards() {
     expect run.exit_code == 4
     expect second_line(run) == "Showing up to 2027-01-18, which leaves out 2 stops and 1 action."
     expect section(run, stopping) == ["Nothing that you're keeping is due to stop by 2027-01-18."]
-    expect section(run, to_do) == [turn_off_b] and not run.stdout.contains(letting_go)
+    expect section(run, to_do) == [turn_off_b, "   It will then stop on 2027-02-11."]
+    expect not run.stdout.contains(letting_go)
     expect section(run_with([drop_b], "--within 35"), letting_go) == b_in_february
   })
 }

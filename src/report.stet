@@ -462,7 +462,7 @@ fn Report.action_lines(self, needed: [Action]) -> List<Text> {
         lines += @saves_lines(at, rescue.saves, needed, savers)
       }
       :move(lost) => lines += @move_lines(start, lost)
-      :turn_off(service) => lines.push("{start}: turn off automatic renewal of {@name(service)}.")
+      :turn_off(service, then_stops) => lines += @turn_off_lines(start, service, then_stops)
     }
   }
 
@@ -539,6 +539,15 @@ fn Report.move_lines(self, start: Str, lost: LostReminders) -> List<Text> {
 
   lines.push("   An address outside these accounts saves the reminders for:")
   lines + lost.about.map(service => "     {@name(service)}")
+}
+
+fn Report.turn_off_lines(self, start: Str, service: Service, then_stops: Day) -> List<Text> {
+  claim result.size > 0 and result[0].starts_with(start)
+
+  [
+    "{start}: turn off automatic renewal of {@name(service)}.",
+    "   It will then stop on {days.text(then_stops)}.",
+  ]
 }
 
 fn Report.gap_lines(self, gaps: [Gap]) -> List<Text> {

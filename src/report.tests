@@ -170,6 +170,14 @@ test "a plan that's listed twice is turned off once, before the earlier charge" 
   expect report.count("turn off") == 1 and report.contains("1. Before 2027-02-01 ")
 }
 
+test "and is said to stop when the first of its grace periods ends" {
+  by_card = Payment.automatic(card("2030-01"))
+  (long, short) =
+    (Terms { ..yearly("2027-02-01", by_card), grace_days: 90 }, yearly("2027-03-01", by_card))
+  report = report_dropping_plan(each([long, short], [short, long]))
+  expect report.contains("1. Before 2027-02-01 ") and report.contains("then stop on 2027-03-11.\n")
+}
+
 test "a provider's text can't forge a line or control the terminal" {
   plan = Plan { name: "x\nWHAT TO DO\u{1b}[2J" }
   report = text([current(:host, [hosting(plan, yearly("2027-02-01", :manual))])], now)
