@@ -430,6 +430,7 @@ shared type Lists {
   host_address: Text = "ann@mail.example",
   card_month: Int = 6,
   other_cards: List<Text> = [],
+  host_card: Text = "",
 }
 
 fn domain_entry(name: Str) -> Text {
@@ -451,7 +452,7 @@ Lists is Peers {
       "account" => "\{\"contact_email\": \"{@registrar_address}\", \"cards\": ["
         + `{"id": "v", "brand": "Visa", "last4": "4242", "exp_year": 2027, "exp_month": `
         + "{@card_month}\}{@other_cards.map(card => ", {card}").join("")}]\}"
-      "billing" => "\{\"billing_email\": \"{@host_address}\", \"payment_methods\": []\}"
+      "billing" => "\{\"billing_email\": \"{@host_address}\", \"payment_methods\": [{@host_card}]\}"
       "domains" => {
         page = request.query["page"].to_int() else panic("a page has a number")
         entries = @domains[min(2 * page - 2, @domains.size)..].first_items(2)
@@ -1426,5 +1427,30 @@ test "an action to turn off a renewal says when the service will then stop"
       "",
     ]
     expect section(run, letting_go)[0].starts_with(if_left_on)
+  })
+}
+
+test "a plan whose name can't be printed is named as the report names it"
+    with Peers = lasting_card() {
+  (in_json, exact) = each((`Gala\t`, "Gala\t"), ("Gala\u{200e}", "Gala\u{200e}"))
+  gala = plan_entry(in_json).replace(`"1"`, `"3"`).replace("01-12", "01-17").replace(`"a.org"`, "")
+  web = plan_entry("Web").replace(`"1"`, `"4"`).replace("01-12", "01-27")
+  printed = "plan Gala\u{fffd} #3"
+  name = each(printed, "plan {exact} #3")
+  gala_stops: List<Text> = [
+    "2027-01-24 (in 17 days)",
+    "  {printed}: it's due on 2027-01-17, and doesn't renew automatically",
+  ]
+  in_january(() => {
+    Peers.host_card = `{"id": "m", "label": "MC 4444", "expires": "2030-06"}`
+    Peers.plans = [gala, web.replace("false", `true, "payment_method": "m"`)]
+    needed = run_with(["website a.org needs {name}"])
+    expect section(needed, stopping)[..3] == gala_stops + ["  website a.org: needs {printed}"]
+    expect actions_in(needed)[0].ends_with("renew {printed} by hand.")
+    expect section(needed, to_do)[4] == "     2027-01-24  website a.org"
+
+    dropped = run_with(["drop {name}"])
+    expect section(dropped, letting_go) == gala_stops
+    for run in [needed, dropped] { expect not run.stdout.contains("isn't listed") }
   })
 }
