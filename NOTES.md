@@ -23,6 +23,7 @@
 14. `--within` never changes the date of a stop or an action, or the saved entries.
 15. While any domain is kept, nothing that the registrar account's address needs is let go.
 16. `--within` never hides the renewal of a kept domain or plan whose charge has failed.
+17. A service can always be named as the report names it.
 
 ## Other rules
 - The command reads one domain registrar and one hosting company, through this project's own APIs.
@@ -79,6 +80,8 @@
 - The decisions are UTF-8. A byte-order mark, CR LF, and spaces around a line or between its words are
   allowed. A host name or an address is one word, and a plan's name is all that follows `plan `. So a
   comment can't follow a decision on its line.
+- If the report gives several services one name, apart from a host name's case or final dot, a drop or
+  needs line with that name is about all of them. Reminder mail can't be named in the decisions.
 - Every bad line of the decisions is named, and not just the first. A checked date later than tomorrow
   is refused even on a line that would be ignored, and so is an `elsewhere` name in the wrong form.
   A dot by itself isn't a host name.

@@ -70,7 +70,9 @@ nothing in it changes the saved entries. Its lines have three forms:
     drop plan Old gala #3
 
 Write each service as the report names it, without an age. Case and a final dot don't matter in a host
-name or an address, but a plan's name has to be exact.
+name or an address, but a plan's name has to be exact. The report prints `�` for a character that isn't
+safe to print, and for a space in the name of a domain, DNS zone, website or mailbox, or for such a name
+that's empty. A name that's copied from the report works in needs and drop lines, `�` and all.
 
 - **elsewhere** adds a mailbox or website that a third company hosts. It needs the listed domains and
   DNS zones that it's in, and reminders and forwarders to it need it. Neither it nor mail to it is named
@@ -143,7 +145,8 @@ Three things that the rules below rely on are only tested:
   there. They don't cover where a line goes, or the dates, ages, counts, reasons, cards and advice in it.
 - **Today.** That the report's date, and the time saved with the entries, come from the clock.
 - **Names.** Which spellings count as the same name (case, spaces, accents, `xn--` forms, a final dot), what
-  each subscription and its reminder mail are called, and which provider each kind of service belongs to.
+  each subscription and its reminder mail are called, that a name works when it's copied from the report,
+  and which provider each kind of service belongs to.
 
 **Reading the accounts**
 - If a provider is read, each well-formed domain or plan in its replies is taken in, with its own dates,
@@ -243,6 +246,8 @@ Three things that the rules below rely on are only tested:
   that change as they're read. It also runs it with good and bad files of decisions, and values
   of `--within`.
 - src/names.tests draws host names in several alphabets, and compares their spellings.
+- src/report.tests draws odd names for each kind of service, and copies them from the report into needs
+  and drop lines.
 - test/large_accounts.py runs the built program on 2,000 domains and 2,000 plans, with and without
   13,000 decisions, and with `--within`.
 - Dates and numbers from a provider or a saved file are checked as they're read.

@@ -1,4 +1,5 @@
 // Reads the administrator's own file, which says what the providers don't know.
+import printf
 import time
 import unicode
 import ./days { Day }
@@ -68,6 +69,100 @@ fn Decisions.add(edit self, decision: Decision, line: Int) {
       @mentions.push(Mention { line, service })
     }
   }
+}
+
+// What a line is read as naming, if this service's name is copied into it from the report.
+fn as_copied(service: Service) -> Service? {
+  printed = printf.replace_control_chars(service.title())
+  var words = Words { rest: unicode.trim(printed) }
+  words.service()
+}
+
+// A name means itself, and each listed service that the report calls by it.
+spec fn means(listed: Set<Service>, name: Service, service: Service) -> Bool {
+  service == name or (listed.has(service) and as_copied(service) == name)
+}
+
+// Returns the same decisions, about the services that their drop and needs lines mean.
+pub fn Decisions.resolved(self, listed: Set<Service>) -> Decisions {
+  claim result.elsewhere == @elsewhere
+  claim every service: Service {
+    result.drops.has(service) == any name in @drops { means(listed, name, service) }
+  }
+
+  claim every need: Need {
+    result.needs.has(need) == any line in @needs {
+      means(listed, line.service, need.service) and means(listed, line.needed, need.needed)
+    }
+  }
+
+  // Only a name that means a listed service is spared the check that it's listed.
+  claim every mention in result.mentions { @mentions.has(mention) }
+  claim every mention in @mentions {
+    result.mentions.has(mention)
+      or any service in listed { means(listed, mention.service, service) }
+  }
+
+  aliases = aliases_of(listed)
+  Decisions {
+    elsewhere: @elsewhere,
+    needs: @needs.flat_map(need => needs_meant(aliases, need)),
+    drops: Set.of(@drops.keys().flat_map(name => meanings(aliases, name))),
+    mentions: @mentions.filter(mention => not aliases.has(mention.service)),
+  }
+}
+
+// The services whose names change as they're copied, by what they're then read as.
+type Aliases = Map<Service, List<Service>>
+
+spec fn has_alias(aliases: Aliases, name: Service, service: Service) -> Bool {
+  aliases.get(name) is some(services) and services.has(service)
+}
+
+fn aliases_of(listed: Set<Service>) -> Aliases {
+  claim every name: Service {
+    every service: Service {
+      has_alias(result, name, service) == (service != name and means(listed, name, service))
+    }
+  }
+
+  claim every name, _ in result {
+    any service in listed { means(listed, name, service) }
+  }
+
+  var aliases = Map<Service, List<Service>>()
+  for service in listed {
+    invariant every a: Service {
+      every b: Service {
+        has_alias(aliases, a, b) == (not _rest.has(b) and b != a and means(listed, a, b))
+      }
+    }
+
+    name = as_copied(service) else continue
+    if name != service { aliases.get_or_insert(name, []).push(service) }
+  }
+
+  aliases
+}
+
+fn meanings(aliases: Aliases, name: Service) -> List<Service> {
+  claim every service: Service {
+    result.has(service) == (service == name or has_alias(aliases, name, service))
+  }
+
+  (aliases.get(name) else []) + [name]
+}
+
+fn needs_meant(aliases: Aliases, line: Need) -> List<Need> {
+  claim every need: Need {
+    result.has(need)
+      == (meanings(aliases, line.service).has(need.service)
+        and meanings(aliases, line.needed).has(need.needed))
+  }
+
+  meanings(aliases, line.service).flat_map(service => {
+    meanings(aliases, line.needed).map(needed => Need { service, needed })
+  })
 }
 
 // Returns none for a line that's skipped.

@@ -161,6 +161,14 @@ pub fn Inventory.of(snapshots: [Snapshot], decisions: Decisions, today: Day) -> 
   inventory
 }
 
+// Returns the decisions with each name in them matched to the services that it means.
+pub fn resolve(decisions: Decisions, snapshots: [Snapshot]) -> Decisions {
+  if decisions.drops.is_empty() and decisions.needs.is_empty() { return decisions }
+  var listed = services_in(snapshots.flat_map(snapshot => snapshot.subscriptions))
+  listed.extend(decisions.elsewhere.keys())
+  decisions.resolved(listed)
+}
+
 // What stops if nothing is done.
 pub fn Inventory.stops(self) -> Stops { @dependencies.stops(@threats) }
 

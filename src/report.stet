@@ -7,7 +7,7 @@ import ./days { Day }
 import ./decisions { Decisions, Mention }
 import ./dependencies { Stop, Stops }
 import ./entries { Unreadable }
-import ./inventory { Gap, Inventory, is_about }
+import ./inventory { Gap, Inventory, is_about, resolve }
 import ./keeping { Kept }
 import ./services { Provider, Service }
 import ./sources { Source }
@@ -87,10 +87,13 @@ fn Report.of(
     none => result.last_day is none
   }
 
-  claim identical(result.inventory, Inventory.of(snapshots_in(sources), decisions, days.of(now)))
+  claim identical(
+    result.inventory,
+    Inventory.of(snapshots_in(sources), resolve(decisions, snapshots_in(sources)), days.of(now)),
+  )
 
   // What's missing may need anything, so nothing is let go without all of both accounts.
-  claim result.drops == decisions.drops
+  claim result.drops == resolve(decisions, snapshots_in(sources)).drops
   claim if any source in sources {
     source.knowledge is :nothing(_, _) | :partial(_, _, _)
       or (source.knowledge is :last_known(saved, _) and any entry in saved.subscriptions {
@@ -99,13 +102,15 @@ fn Report.of(
   } {
     result.let_go.is_empty()
   } else {
-    result.let_go == keeping.let_go(result.inventory, decisions.drops)
+    result.let_go == keeping.let_go(result.inventory, result.drops)
   }
 
-  inventory = Inventory.of(snapshots_in(sources), decisions, days.of(now))
-  let_go = if are_whole(sources) { keeping.let_go(inventory, decisions.drops) } else { Set() }
+  snapshots = snapshots_in(sources)
+  meant = resolve(decisions, snapshots)
+  inventory = Inventory.of(snapshots, meant, days.of(now))
+  let_go = if are_whole(sources) { keeping.let_go(inventory, meant.drops) } else { Set() }
   last_day = days_ahead.map(ahead => days.of(now) + ahead)
-  Report { sources, now, last_day, inventory, drops: decisions.drops, let_go }
+  Report { sources, now, last_day, inventory, drops: meant.drops, let_go }
 }
 
 // Whether the day is after the last one that the report is to show.
@@ -259,7 +264,7 @@ fn heading(title: Str) -> List<Text> { ["", title] }
 // An entry that isn't current has its age beside it wherever it's named. What's hosted elsewhere
 // is no provider's entry, and has none.
 spec fn Report.is_name_of(self, name: Text, service: Service) -> Bool {
-  plain = "{service.kind.label} {service.name}"
+  plain = service.title()
   if @inventory.elsewhere.has(service) { return name == plain }
   (name == plain or any source in @sources {
     source.provider == service.kind.provider and source.knowledge is :last_known(_, _)
@@ -274,7 +279,7 @@ spec fn Report.is_name_of(self, name: Text, service: Service) -> Bool {
 fn Report.name(self, service: Service) -> Text {
   claim @is_name_of(result, service)
 
-  name = "{service.kind.label} {service.name}"
+  name = service.title()
   if @inventory.elsewhere.has(service) { return name }
   for source in @sources {
     if source.provider == service.kind.provider and source.knowledge is :last_known(snapshot, _) {

@@ -244,6 +244,22 @@ test "every service can be named as the report names it" (pieces: Pieces) {
   }
 }
 
+test "a name means all that the report calls by it, and an exact one just its own" {
+  plans =
+    ["Old\t #1", "Old\n #1"].map(name => hosting(Plan { name }, yearly("2027-03-01", :manual)))
+  (name, count) = each(("Old\u{fffd} #1", 2), ("Old\t #1", 1))
+  decided = decisions.parse("drop plan {name}", day("2027-01-07"))
+  report = printout([current(:registrar, []), current(:host, plans)], now, decided).text
+  expect report.cut_text("WHAT YOU'RE LETTING GO\n").1?.count("  plan Old") == count
+}
+
+test "what's elsewhere can be named as the report names it too" {
+  file =
+    "elsewhere website a.org\u{200e} checked 2027-01-05\nwebsite a.org\u{fffd} needs plan Web #2"
+  expect report_with_named(:plan, "", file)
+    .contains("\n  website a.org\u{fffd}: needs plan Web #2\n")
+}
+
 test "any accounts at all can be reported" (
   domains: List<Subscription>,
   plans: List<Subscription>,
