@@ -1454,3 +1454,50 @@ test "a plan whose name can't be printed is named as the report names it"
     for run in [needed, dropped] { expect not run.stdout.contains("isn't listed") }
   })
 }
+
+// ## Messages that have to point to the real cause
+
+// Runs the command with this setting in place of one provider's usual URL. Returns its message.
+fn refusal_of_url(variable: Str, url: Str) -> Text {
+  var variables: List<Text> = ["LAPSE_DATA=saved", "{variable}={url}"]
+  for provider in ["REGISTRAR", "HOST"] {
+    variables.push("{provider}_TOKEN=placeholder")
+    if variable != "{provider}_URL" { variables.push("{provider}_URL=https://fine.example") }
+  }
+
+  var message = ""
+  scenarios.run(main, autostart: false, settings: variables.map(it => it[..]), () => {
+    message = refusal(() => run_command(""))
+  })
+
+  message
+}
+
+test "an http URL on another machine is said to need https" {
+  variable = each("REGISTRAR_URL", "HOST_URL")
+  expect refusal_of_url(variable, "http://provider.example")
+    == "lapse: {variable}: it has to be https, unless it's on this machine\n"
+}
+
+test "a redirect isn't followed, and the provider's URL is to be checked" {
+  (provider, variable) = each(("registrar", "REGISTRAR_URL"), ("host", "HOST_URL"))
+  with_providers(() => {
+    set_peer_behavior(provider, Behavior { response: :status(301), headers: [("location", "/v2")] })
+    run = run_command("")
+    expect run.exit_code == 1
+    expect run.stdout.contains(
+      "\nThe {provider} couldn't be read: it answered with a redirect (301), and redirects aren't "
+        + "followed, so check {variable}\n  Its services are MISSING from this list.\n"
+    )
+  })
+}
+
+test "an empty list is believed where nothing can have been saved" with Peers = lasting_card() {
+  with_settings("LAPSE_DATA=plain/saved", () => {
+    write_file("plain", "")
+    run = run_command("")
+    expect run.stdout.contains("\nThe host lists 0 subscriptions.\n") and run.exit_code == 1
+    expect run.stdout.count("\n  Its entries couldn't be saved: ") == 2
+    expect not run.stdout.contains("MISSING") and not run.stdout.contains("remove")
+  })
+}
