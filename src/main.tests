@@ -1501,3 +1501,53 @@ test "an empty list is believed where nothing can have been saved" with Peers = 
     expect not run.stdout.contains("MISSING") and not run.stdout.contains("remove")
   })
 }
+
+// Whether it has a word like `max_redirects`, which only someone who edits the program could use.
+fn names_code(message: Str) -> Bool {
+  message.words().any(word => word.has('_') and word != word.upper_ascii())
+}
+
+test "whatever is wrong with a URL, the message names its variable and no other" {
+  variable = each("REGISTRAR_URL", "HOST_URL")
+  url = each(
+    "HTTP://Provider.example:8080/v1",
+    "http://10.0.0.1",
+    "http://localhost.example",
+    "ws://provider.example",
+    "ftp://provider.example",
+    "provider.example",
+    "https://ann@provider.example",
+    "https://provider.example/v1/../v2",
+  )
+  message = refusal_of_url(variable, url)
+  expect message.starts_with("lapse: {variable}") and not message.contains("TOKEN")
+  expect not names_code(message)
+}
+
+test "whatever status a provider answers with, its line names no code" {
+  status = each(List.filled_by(10, at => 300 + at) + [400, 401, 403, 404, 429, 500, 503])
+  with_providers(() => {
+    set_peer_behavior("host", Behavior {
+      response: :status(status),
+      headers: [("location", "/v2")],
+    })
+
+    line = run_command("").stdout.lines()[2]
+    expect line.starts_with("The host couldn't be read: ") and not names_code(line)
+    expect line.contains("HOST_URL") == (status is 301 | 302 | 303 | 307 | 308)
+  })
+}
+
+test "a file is only to be removed if it's there" with Peers = lasting_card() {
+  (written, is_there) = each(
+    ("a", false),
+    ("a/b", false),
+    ("a/b/c", false),
+    ("a/b/c/other.json", false),
+    ("a/b/c/host.json/inside", true),
+  )
+  with_settings("LAPSE_DATA=a/b/c", () => {
+    write_file(written, "")
+    expect run_command("").stdout.contains("remove a/b/c/host.json") == is_there
+  })
+}
