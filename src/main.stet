@@ -1,6 +1,7 @@
 import cli
 import client
 import io
+import settings
 import tasks
 import web
 import ./days
@@ -47,11 +48,20 @@ fn patient(api: web.Client) -> web.Client {
   web.Client { ..api, timeout: 10s, retry: web.Retry { max_attempts: 3, time_limit: 30s } }
 }
 
+fn client_from(url: Literal, bearer: Literal) -> web.Client {
+  // `from_env` refuses these URLs too, but doesn't name their variable, and may blame the token.
+  if settings.url(url) is some(address) {
+    _ = web.site(address) catch e { fail settings.invalid(url, e.reason) }
+    _ = web.origin_for_secrets(address) catch _ {
+      fail settings.invalid(url, "it has to be https, unless it's on this machine")
+    }
+  }
+
+  patient(web.from_env(url, bearer))
+}
+
 fn clients() -> (web.Client, web.Client) {
-  (
-    patient(web.from_env(url: "REGISTRAR_URL", bearer: "REGISTRAR_TOKEN")),
-    patient(web.from_env(url: "HOST_URL", bearer: "HOST_TOKEN")),
-  )
+  (client_from("REGISTRAR_URL", "REGISTRAR_TOKEN"), client_from("HOST_URL", "HOST_TOKEN"))
 }
 
 // A file of decisions that a provider's answer would be saved over.
