@@ -64,9 +64,9 @@
 - If two lapses stop a service on the same day, either may be given as the reason. Both lapses'
   actions list the service.
 - A call has 10 s, and one that may work next time is tried up to three times.
-- A refused token, a malformed reply, or pages that don't add up or that change as they're read count
-  as not reaching the provider. So does a registrar's card year that isn't four digits, a reply over
-  16 MB, or a domain that's listed twice, even if one copy is malformed.
+- A refused token, a redirect, a malformed reply, or pages that don't add up or that change as they're
+  read count as not reaching the provider. So does a registrar's card year that isn't four digits, a
+  reply over 16 MB, or a domain that's listed twice, even if one copy is malformed.
 - A domain or plan is malformed if a field is missing or of the wrong kind, its term is over 100 years,
   or its grace period or charging lead is over 3,650 days. It's named as the report would name it, so a
   plan has its id too, if that can be read. A blank name is left out.

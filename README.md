@@ -25,7 +25,7 @@ For your own accounts, set these and run `out/lapse`.
 
 | Variable | What it is |
 |-|-|
-| `REGISTRAR_URL`, `HOST_URL` | Where each provider's API is. It has to be https, unless it's on this machine |
+| `REGISTRAR_URL`, `HOST_URL` | Where each provider's API is. It has to be https, unless it's on this machine. Redirects aren't followed |
 | `REGISTRAR_TOKEN`, `HOST_TOKEN` | Each provider's bearer token |
 | `LAPSE_DATA` | The folder for the last known entries. By default it's `lapse` in `$XDG_STATE_HOME` or `~/.local/state` |
 

@@ -1,7 +1,10 @@
 // The things that can stop, and the providers that run them.
 import unicode
 
-pub type Provider = registrar | host
+pub table Provider | url_variable: Str {
+  registrar        | "REGISTRAR_URL"
+  host             | "HOST_URL"
+}
 
 // All the reminders that one provider sends to one address count as a service, named by the
 // address.

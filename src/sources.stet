@@ -1,4 +1,5 @@
 // Finds out what can be known of each provider's account.
+import error
 import io
 import json
 import web
@@ -55,6 +56,12 @@ fn fetch(provider: Provider, api: web.Client) -> Answer {
     snapshot: Snapshot { read_at, subscriptions: listed.good },
     unreadable: listed.unreadable,
   }
+}
+
+// The library's own words for a redirect are meant for a programmer.
+fn why_unread(provider: Provider, failure: error.Error) -> Text {
+  if failure.code[..] is not "301" | "302" | "303" | "307" | "308" { return failure.operator_message() }
+  "it answered with a redirect ({failure.code}), and redirects aren't followed, so check " + provider.url_variable
 }
 
 fn recall(provider: Provider, memory: Memory, why: Str) -> Knowledge {
@@ -142,7 +149,7 @@ fn learn(provider: Provider, api: web.Client, memory: Memory) -> Knowledge {
   claim before fetch(asked, _) { Memory.wait_for_turn(memory, asked) called }
 
   turn = memory.wait_for_turn(provider)
-  answer = fetch(provider, api) catch e { return recall(provider, memory, e.operator_message()) }
+  answer = fetch(provider, api) catch e { return recall(provider, memory, why_unread(provider, e)) }
   if answer.unreadable.first() is some(first) {
     return recall_or_salvage(provider, memory, answer, first.refusal)
   }
