@@ -77,6 +77,7 @@
   reads the provider and prints the report, but saves nothing for it, and says so.
 - A damaged file of entries is reported when it's needed, and replaced by the next whole answer, even
   an empty one. A file that the disk won't give may still have entries, so an empty list leaves it be.
+  If the folder is a plain file, or is under one, nothing can be saved, so an empty list is believed.
 - The decisions are UTF-8. A byte-order mark, CR LF, and spaces around a line or between its words are
   allowed. A host name or an address is one word, and a plan's name is all that follows `plan `. So a
   comment can't follow a decision on its line.

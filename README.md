@@ -200,7 +200,7 @@ Three things that the rules below rely on are only tested:
 **Last known entries**
 - Entries are called current only if the provider has just answered with them.
 - Only a whole answer is ever saved. An empty one is saved only if the file was just found to be missing,
-  damaged or empty. Any other is saved, or the run doesn't exit with 0 or 4.
+  damaged, empty or under a plain file. Any other is saved, or the run doesn't exit with 0 or 4.
 - If a provider can't be read, lists nothing or lists a malformed entry, its saved entries are used, provided
   that there are some and they can be read. Failing that, a partly read answer's good entries are used.
 - A file reads back just as it was saved.

@@ -60,8 +60,12 @@ fn fetch(provider: Provider, api: web.Client) -> Answer {
 
 // The library's own words for a redirect are meant for a programmer.
 fn why_unread(provider: Provider, failure: error.Error) -> Text {
-  if failure.code[..] is not "301" | "302" | "303" | "307" | "308" { return failure.operator_message() }
-  "it answered with a redirect ({failure.code}), and redirects aren't followed, so check " + provider.url_variable
+  if failure.code[..] is not "301" | "302" | "303" | "307" | "308" {
+    return failure.operator_message()
+  }
+
+  "it answered with a redirect ({failure.code}), and redirects aren't followed, so check "
+    + provider.url_variable
 }
 
 fn recall(provider: Provider, memory: Memory, why: Str) -> Knowledge {
@@ -74,12 +78,14 @@ spec fn has_entries(saved: Snapshot?) -> Bool {
 }
 
 // Returns none if an empty list can be believed, since it would replace no entries. A damaged file
-// has none to lose, but one that the disk won't give may have.
+// has none to lose, and there's no file under a plain file. One that the disk won't give may have
+// some.
 fn instead_of_empty(provider: Provider, memory: Memory) -> Knowledge? {
   why = "it listed nothing. If the account really is empty, remove {memory.file(provider)}"
   saved = try (memory.load(provider) catch e {
     return match e {
       json.Error(_) => none
+      io.Error(failure) if failure.reason is :not_folder => none
       io.Error(failure) => :nothing(why, load_failure: "{failure}")
     }
   })
@@ -107,6 +113,7 @@ fn learn(provider: Provider, api: web.Client, memory: Memory) -> Knowledge {
   claim before Memory.save(_, _, saved, _) {
     not saved.subscriptions.is_empty()
       or Memory.load(memory, provider) failed json.Error { .. }
+      or Memory.load(memory, provider) failed io.Error { reason: :not_folder, .. }
       or any Memory.load(_, loaded_as) returned loaded {
         loaded_as == provider and not has_entries(loaded)
       }
