@@ -249,5 +249,5 @@ Three things that the rules below rely on are only tested:
 - src/report.tests draws odd names for each kind of service, and copies them from the report into needs
   and drop lines.
 - test/large_accounts.py runs the built program on 2,000 domains and 2,000 plans, with and without
-  13,000 decisions, and with `--within`.
+  15,000 decisions, and with `--within`.
 - Dates and numbers from a provider or a saved file are checked as they're read.

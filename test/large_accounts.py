@@ -63,12 +63,13 @@ assert stops_by_day(soon.stdout) == [group for group in stops_by_day(stops) if g
 later = sum(lines.count("\n") for date, lines in stops_by_day(stops) if date > last_day)
 assert showing.endswith(f"leaves out {later:,} stops and {len(deadlines) - len(shown):,} actions.")
 
-# Everything is dropped but one shop elsewhere, which keeps half of the domains and plans through
-# their websites.
+# Everything listed is dropped. One shop elsewhere keeps half of the domains and plans through their
+# websites, and many misspelled websites elsewhere keep nothing.
 lines = [f"elsewhere website shop.test checked {day(0)}"]
 for n, name in enumerate(names):
     lines += [f"drop {kind} {name}" for kind in ["domain", "DNS zone", "website"]]
     lines += [f"drop plan Shared #{n}", f"drop mailbox a@{name}", f"drop mailbox b@{name}"]
+    lines.append(f"elsewhere website {name}x checked {day(0)}")
     if n < COUNT // 2:
         lines.append(f"website shop.test needs website {name}")
 decisions = pathlib.Path("decisions.txt")
@@ -80,6 +81,8 @@ assert set(re.findall(r"^  domain (\S+):", let_go, re.MULTILINE)) == set(names[C
 assert set(re.findall(r"^  domain (\S+):", kept, re.MULTILINE)) == set(names[:COUNT // 2])
 assert let_go.count("is kept, since website shop.test needs it") == COUNT // 2
 assert kept.count("turn off automatic renewal") == COUNT // 4 + COUNT // 2
+assert kept.count("It will then stop on") == COUNT // 4 + COUNT // 2
+assert let_go.count("it's tied to nothing on this list") == COUNT
 
 for entry in domains[1::2]:
     entry["expires_on"] = None
