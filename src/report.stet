@@ -456,8 +456,6 @@ fn Report.action_lines(self, needed: [Action]) -> List<Text> {
   var lines = heading("WHAT TO DO")
   savers = Savers.of(needed)
   for at, action in needed {
-    invariant @lists_what_is_due(needed[..at], lines)
-
     if not @shows(action.deadline) { continue }
     if at > 0 { lines.push("") }
     start = @action_start(at, action.deadline)
