@@ -83,30 +83,59 @@ spec fn means(listed: Set<Service>, name: Service, service: Service) -> Bool {
   service == name or (listed.has(service) and as_copied(service) == name)
 }
 
-// Returns the same decisions, about the services that their drop and needs lines mean.
-pub fn Decisions.resolved(self, listed: Set<Service>) -> Decisions {
-  claim result.elsewhere == @elsewhere
-  claim every service: Service {
-    result.drops.has(service) == any name in @drops { means(listed, name, service) }
+spec fn are_drops_meant(written: Decisions, meant: Decisions, listed: Set<Service>) -> Bool {
+  every service: Service {
+    meant.drops.has(service) == any name in written.drops { means(listed, name, service) }
   }
+}
 
-  claim every need: Need {
-    result.needs.has(need) == any line in @needs {
+spec fn are_needs_meant(written: Decisions, meant: Decisions, listed: Set<Service>) -> Bool {
+  every need: Need {
+    meant.needs.has(need) == any line in written.needs {
       means(listed, line.service, need.service) and means(listed, line.needed, need.needed)
     }
   }
+}
 
-  // Only a name that means a listed service is spared the check that it's listed.
-  claim every mention in result.mentions { @mentions.has(mention) }
-  claim every mention in @mentions {
-    result.mentions.has(mention)
-      or any service in listed { means(listed, mention.service, service) }
-  }
+// Only a name that means a listed service is spared the check that it's listed.
+spec fn are_mentions_kept(written: Decisions, meant: Decisions, listed: Set<Service>) -> Bool {
+  (every mention in meant.mentions { written.mentions.has(mention) })
+    and every mention in written.mentions {
+      meant.mentions.has(mention)
+        or any service in listed { means(listed, mention.service, service) }
+    }
+}
+
+// Whether `meant` has the same decisions, about the services that their drop and needs lines mean.
+pub spec fn Decisions.resolve_to(self, meant: Decisions, listed: Set<Service>) -> Bool {
+  meant.elsewhere == @elsewhere
+    and are_drops_meant(self, meant, listed)
+    and are_needs_meant(self, meant, listed)
+    and are_mentions_kept(self, meant, listed)
+}
+
+pub fn Decisions.resolved(self, listed: Set<Service>) -> Decisions {
+  claim result.elsewhere == @elsewhere
+  claim are_drops_meant(self, result, listed)
+  claim are_needs_meant(self, result, listed)
+  claim are_mentions_kept(self, result, listed)
 
   aliases = aliases_of(listed)
+  needs = @needs.flat_map(line => needs_meant(aliases, line))
+  prove every line in @needs {
+    every need: Need {
+      needs_meant(aliases, line).has(need)
+        == (means(listed, line.service, need.service) and means(listed, line.needed, need.needed))
+    }
+  }
+
+  prove every need in needs {
+    any line in @needs { needs_meant(aliases, line).has(need) }
+  }
+
   Decisions {
     elsewhere: @elsewhere,
-    needs: @needs.flat_map(need => needs_meant(aliases, need)),
+    needs,
     drops: Set.of(@drops.keys().flat_map(name => meanings(aliases, name))),
     mentions: @mentions.filter(mention => not aliases.has(mention.service)),
   }

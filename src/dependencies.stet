@@ -69,7 +69,7 @@ pub fn Dependencies.untied(self, services: Set<Service>) -> Set<Service> {
 
   var tied = Set<Service>()
   for needed, dependents in @dependents {
-    invariant every service in tied { @ties(service) }
+    invariant every service in tied { services.has(service) and @ties(service) }
     invariant every a: Service {
       every b: Service {
         if @needs(a, b) and not _rest.has(b) {
@@ -77,8 +77,6 @@ pub fn Dependencies.untied(self, services: Set<Service>) -> Set<Service> {
         }
       }
     }
-
-    invariant every service in tied { services.has(service) }
 
     prove if dependents.first() is some(first) { @needs(first, needed) }
     prove every service in dependents { @needs(service, needed) }

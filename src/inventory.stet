@@ -163,10 +163,20 @@ pub fn Inventory.of(snapshots: [Snapshot], decisions: Decisions, today: Day) -> 
 
 // Returns the decisions with each name in them matched to the services that it means.
 pub fn resolve(decisions: Decisions, snapshots: [Snapshot]) -> Decisions {
+  claim decisions.resolve_to(result, nameable(snapshots, decisions))
+
   if decisions.drops.is_empty() and decisions.needs.is_empty() { return decisions }
+  decisions.resolved(nameable(snapshots, decisions))
+}
+
+fn nameable(snapshots: [Snapshot], decisions: Decisions) -> Set<Service> {
+  claim every service: Service {
+    result.has(service) == (is_in_accounts(snapshots, service) or decisions.elsewhere.has(service))
+  }
+
   var listed = services_in(snapshots.flat_map(snapshot => snapshot.subscriptions))
   listed.extend(decisions.elsewhere.keys())
-  decisions.resolved(listed)
+  listed
 }
 
 // What stops if nothing is done.
