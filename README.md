@@ -46,9 +46,9 @@ With `--within`, it's 4 in place of 0 if an action is shown.
 For a run on a schedule, use `out/lapse --within DAYS`, with or without `--decisions`. DAYS is a whole
 number from 0 to 3650, and any other value exits with 2 before any provider is called. The *last day*
 is that many days after today. Stops after it are left out, whether kept or let go, and so are actions
-that are due after it. What's overdue, or has already stopped, stays. If a charge hasn't renewed something
-that's kept, its renewal by hand was due on the day of that charge, so it stays too. The second line
-counts the services whose stops are left out, and the actions:
+that are due after it. What's overdue, or has already stopped, stays. If a charge hasn't renewed
+something that's kept, its renewal by hand was due on the day of that charge, so it stays too. The second
+line counts the services whose stops are left out, and the actions:
 
     Showing up to 2027-02-11, which leaves out 1 stop and 2 actions.
 
@@ -95,8 +95,8 @@ would still be charged to a card, gets an action to turn off its automatic renew
 when it will then stop, which is the end of that renewal's grace period. This may be years before its
 date under WHAT YOU'RE LETTING GO, which is for if nothing is done.
 
-Nothing is let go while a provider's services are missing or only partly read. Last known entries are enough, unless
-they're domains that an earlier release saved without the account's address.
+Nothing is let go while a provider's services are missing or only partly read. Last known entries are
+enough, unless they're domains that an earlier release saved without the account's address.
 
 A drop or needs line that names a service which isn't listed is ignored, and that name is given under
 WHAT COULDN'T BE CHECKED. If the file can't be read, a line is in none of the forms, or a checked date
@@ -180,7 +180,7 @@ Three things that the rules below rely on are only tested:
   account's address.
 - A drop never changes the day on which anything stops, or hides a lapse that would stop a kept service.
 - No provider is called until the decisions are accepted, and reading them changes no file.
-- *Only tested:* what each line of the file is taken to mean, which files are refused, that the saved
+- *Only tested:* what each line of the file is taken to mean, which files and names are refused, that the saved
   entries don't depend on the decisions, and the lines that say why something is kept.
 
 **Actions**
@@ -240,11 +240,12 @@ Three things that the rules below rely on are only tested:
   are current, last known or missing. It covers every stop, reason, age, action and unchecked name, and
   what's let go. It also shuffles the providers' lists, and checks that no action's date changes, and
   shuffles and repeats the decisions, and checks that only line numbers do. With a drawn last day, it
-  checks that the report is the whole one with just the later stops and actions cut out.
+  checks that the report is the whole one with just the later stops and actions cut out. It takes the
+  actions that turn renewals off, and checks the stops that they gave.
 - src/main.tests runs the command against fake providers, with failed calls, half answers, empty lists,
   malformed entries, damaged files, a full disk, crashes, power cuts, simultaneous runs and accounts
   that change as they're read. It also runs it with good and bad files of decisions, and values
-  of `--within`.
+  of `--within`, and checks the messages for bad URLs, redirects and folders.
 - src/names.tests draws host names in several alphabets, and compares their spellings.
 - src/report.tests draws odd names for each kind of service, and copies them from the report into needs
   and drop lines.

@@ -1,4 +1,6 @@
 # Reviews
+The second review's bug, and gaps 1, 3, 4 and 14, have since been dealt with. The owner settled the other
+gaps as the program stands.
 
 ## 2027-01-07, at 5972fde
 **No bug found.**
