@@ -5,6 +5,7 @@ import server/scenarios {
   main_host, move_clock, read_file, remove_file, run_command, set_disk_fault, set_peer,
   set_peer_behavior, start_command, wait, write_file,
 }
+import ./sections { actions_in, letting_go, not_checked, section, stopping, to_do }
 
 with scenarios
 
@@ -574,10 +575,10 @@ test "one malformed entry doesn't hide the others" with Peers = Lists {} {
     expect read_file("saved/registrar.json") is none and read_file("saved/host.json") is not none
 
     // Apart from the heading and that line, it's the report that a.org alone would get.
-    unchecked = "  the registrar's entry 2 (b.org) couldn't be read: expires_on: is null\n"
-    expect run.stdout.cut_text("WHAT COULDN'T BE CHECKED\n").1?.contains(unchecked) == true
+    unchecked = "  the registrar's entry 2 (b.org) couldn't be read: expires_on: is null"
+    expect section(run.stdout, not_checked).has(unchecked)
     Peers.domains = [domain_entry("a.org")]
-    expect run.stdout.replace(unchecked, "").cut_text("\n\n").1
+    expect run.stdout.replace("{unchecked}\n", "").cut_text("\n\n").1
       == run_command("").stdout.cut_text("\n\n").1
   })
 }
@@ -668,7 +669,7 @@ test "with no entries to fall back on, each one is either used or named, and no 
     expect run.stdout.count("Nor could its saved entries: ")
       == if saved is :damaged { 2 } else { 0 }
     expect subscriptions_in(run.stdout) == good.sorted()
-    unchecked = (run.stdout.cut_text("WHAT COULDN'T BE CHECKED\n").1 else "").lines()
+    unchecked = section(run.stdout, not_checked)
     named =
       unchecked.map(line => line.cut_text(" couldn't be read: ")).filter(cut => cut.1 is not none)
     expect named.map(cut => "{cut.0}").sorted() == bad.sorted()
@@ -798,23 +799,6 @@ test "a name that isn't listed has no age, and doesn't change the exit code" wit
   })
 }
 
-const stopping = "WHAT STOPS IF NOTHING IS DONE"
-const to_do = "WHAT TO DO"
-const letting_go = "WHAT YOU'RE LETTING GO"
-const not_checked = "WHAT COULDN'T BE CHECKED"
-
-// The lines under this heading.
-fn section(run: CommandResult, heading: Str) -> List<Text> {
-  var rest = run.stdout.cut_text("\n\n{heading}\n").1 else ""
-  rest = rest.cut_text("\n\nWHAT ").0
-  rest.lines().map(line => "{line}")
-}
-
-// The first line of each action.
-fn actions_in(run: CommandResult) -> List<Text> {
-  section(run, to_do).filter(line => line.get(0)?.is_digit() == true)
-}
-
 fn yearly_plan(name: Str, id: Str, renews_on: Str, website: Str) -> Text {
   plan_entry(name)
     .replace(`"id": "1"`, "\"id\": \"{id}\"")
@@ -862,7 +846,7 @@ test "a dropped domain is let go, and the card's deadline moves later" with Peer
       "{ann_unchecked}\n",
     ]
     expect run_with([drop_b]) == CommandResult { stdout: report.join("\n") }
-    expect actions_in(run_command("")) == [card_in_february]
+    expect actions_in(run_command("").stdout) == [card_in_february]
   })
 }
 
@@ -871,24 +855,24 @@ test "a website keeps its dropped domain and plan, until it's dropped too"
   in_january(() => {
     kept = run_with(drop_gala[..2])
     for heading in [stopping, to_do, not_checked] {
-      expect section(kept, heading) == section(run_command(""), heading)
+      expect section(kept.stdout, heading) == section(run_command("").stdout, heading)
     }
 
-    expect section(kept, letting_go) == [
+    expect section(kept.stdout, letting_go) == [
       "  domain b.org is kept, since website b.org needs it",
       "  plan Gala #3 is kept, since website b.org needs it",
     ]
 
     gone = run_with(drop_gala)
-    expect section(gone, letting_go) == [
+    expect section(gone.stdout, letting_go) == [
       "2027-03-11 (in 63 days)",
       b_stops,
       "  website b.org: needs domain b.org",
       "2027-04-08 (in 91 days)",
       "  plan Gala #3: it's due on 2027-04-01, and doesn't renew automatically",
     ]
-    expect section(gone, to_do) == actions_without_b
-      and section(gone, not_checked) == [ann_unchecked]
+    expect section(gone.stdout, to_do) == actions_without_b
+      and section(gone.stdout, not_checked) == [ann_unchecked]
   })
 }
 
@@ -897,8 +881,8 @@ test "a kept domain's reminders keep the domain that they go to" with Peers = tw
   in_january(() => {
     Peers.registrar_address = "it@b.org"
     kept = run_with([drop_b])
-    expect section(kept, letting_go) == ["  domain b.org is kept, since {mail} needs it"]
-    expect actions_in(kept) == [
+    expect section(kept.stdout, letting_go) == ["  domain b.org is kept, since {mail} needs it"]
+    expect actions_in(kept.stdout) == [
       card_in_february,
       "2. Before 2027-03-01 (in 53 days): find a safer address for the {mail}.",
     ]
@@ -906,10 +890,10 @@ test "a kept domain's reminders keep the domain that they go to" with Peers = tw
     Peers.registrar_address = "ann@mail.example"
     Peers.domains[1] = Peers.domains[1].replace("\{", `{"contact_email": "it@b.org", `)
     gone = run_with([drop_b])
-    expect section(gone, letting_go)
+    expect section(gone.stdout, letting_go)
       == ["2027-03-11 (in 63 days)", b_stops, "  {mail}: needs domain b.org"]
-    expect section(gone, to_do) == actions_without_b
-      and section(gone, not_checked) == [ann_unchecked]
+    expect section(gone.stdout, to_do) == actions_without_b
+      and section(gone.stdout, not_checked) == [ann_unchecked]
   })
 }
 
@@ -925,12 +909,13 @@ test "a mailbox elsewhere keeps its domain, and is checked for 365 days"
       "elsewhere mailbox it@b.org checked 2027-01-05",
       "elsewhere mailbox ann@mail.example checked {checked}",
     ])
-    expect section(run, stopping)[..3]
+    expect section(run.stdout, stopping)[..3]
       == ["2027-03-11 (in 63 days)", b_stops, "  mailbox it@b.org: needs domain b.org"]
-    expect actions_in(run) == [card_in_february]
-    expect section(run, to_do).has("     2027-03-11  mailbox it@b.org")
-    expect section(run, letting_go) == ["  domain b.org is kept, since mailbox it@b.org needs it"]
-    expect section(run, not_checked).join("\n") == unchecked
+    expect actions_in(run.stdout) == [card_in_february]
+    expect section(run.stdout, to_do).has("     2027-03-11  mailbox it@b.org")
+    expect section(run.stdout, letting_go)
+      == ["  domain b.org is kept, since mailbox it@b.org needs it"]
+    expect section(run.stdout, not_checked).join("\n") == unchecked
   })
 }
 
@@ -938,15 +923,16 @@ test "a declared need keeps a domain, unless it names another" with Peers = two_
   in_january(() => {
     Peers.plans = [yearly_plan("Web", "1", "2028-03-01", "a.org")]
     kept = run_with([drop_b, "website a.org needs domain b.org"])
-    expect section(kept, stopping)[..3]
+    expect section(kept.stdout, stopping)[..3]
       == ["2027-03-11 (in 63 days)", b_stops, "  website a.org: needs domain b.org"]
-    expect section(kept, letting_go) == ["  domain b.org is kept, since website a.org needs it"]
+    expect section(kept.stdout, letting_go)
+      == ["  domain b.org is kept, since website a.org needs it"]
 
     gone = run_with([drop_b, "website a.org needs domain c.org"])
-    expect gone.exit_code == 0 and section(gone, stopping)[0] == "2027-08-05 (in 210 days)"
-    expect section(gone, stopping)[2] == "  website a.org: needs domain a.org"
-    expect section(gone, letting_go) == ["2027-03-11 (in 63 days)", b_stops]
-    expect section(gone, not_checked)
+    expect gone.exit_code == 0 and section(gone.stdout, stopping)[0] == "2027-08-05 (in 210 days)"
+    expect section(gone.stdout, stopping)[2] == "  website a.org: needs domain a.org"
+    expect section(gone.stdout, letting_go) == ["2027-03-11 (in 63 days)", b_stops]
+    expect section(gone.stdout, not_checked)
       .has("  line 2 of your decisions names domain c.org, which isn't listed")
   })
 }
@@ -956,10 +942,10 @@ test "nothing is let go while a provider is missing" with Peers = with_gala() {
     set_peer("host", :down)
     run = run_with(drop_gala)
     expect run.exit_code == 1
-    expect section(run, letting_go) == ["Nothing is let go until both accounts can be read."]
-    expect section(run, stopping)[..2] == ["2027-03-11 (in 63 days)", b_stops]
-    expect actions_in(run) == [card_in_february]
-    expect section(run, not_checked) == [
+    expect section(run.stdout, letting_go) == ["Nothing is let go until both accounts can be read."]
+    expect section(run.stdout, stopping)[..2] == ["2027-03-11 (in 63 days)", b_stops]
+    expect actions_in(run.stdout) == [card_in_february]
+    expect section(run.stdout, not_checked) == [
       ann_unchecked,
       "  line 2 of your decisions names plan Gala #3, which isn't listed",
       "  line 3 of your decisions names website b.org, which isn't listed",
@@ -971,8 +957,8 @@ test "nor while one is only partly read" with Peers = with_gala() {
   in_january(() => {
     Peers.domains.push(without_date(domain_entry("c.org")))
     run = run_with(drop_gala)
-    expect section(run, letting_go) == ["Nothing is let go until both accounts can be read."]
-    expect section(run, to_do) == section(run_command(""), to_do)
+    expect section(run.stdout, letting_go) == ["Nothing is let go until both accounts can be read."]
+    expect section(run.stdout, to_do) == section(run_command("").stdout, to_do)
     expect not run_with(["website b.org needs domain a.org"]).stdout.contains(letting_go)
   })
 }
@@ -985,7 +971,7 @@ test "last known entries are enough to let go, and keep their ages" with Peers =
     set_peer("host", :down)
     run = run_with(drop_gala)
     expect run.exit_code == 1
-      and section(run, letting_go) == [
+      and section(run.stdout, letting_go) == [
         "2027-03-11 (in 63 days)",
         b_stops,
         "  website b.org [3 days old]: needs domain b.org",
@@ -1042,12 +1028,12 @@ test "if all that stops is let go, the first section speaks of what's kept"
   in_january(() => {
     run = run_with(["drop domain a.org", drop_b])
     expect run.exit_code == 0
-    expect section(run, stopping) == ["Nothing that you're keeping is due to stop."]
-    expect actions_in(run) == [
+    expect section(run.stdout, stopping) == ["Nothing that you're keeping is due to stop."]
+    expect actions_in(run.stdout) == [
       turn_off_b,
       "2. Before 2027-07-12 (in 186 days): turn off automatic renewal of domain a.org.",
     ]
-    expect section(run, letting_go)
+    expect section(run.stdout, letting_go)
       == b_in_february + [
         "2027-08-05 (in 210 days)",
         "  domain a.org: Visa 2222 (expiry 2027-06) isn't valid for the charge on 2027-07-12",
@@ -1069,7 +1055,8 @@ test "a stop on the last day is shown, and what's later is counted" with Peers =
     if is_disk_full { set_disk_fault(:full) }
     run = run_command("--within 35")
     expect second_line(run) == "Showing up to 2027-02-11, which leaves out 1 stop and 1 action."
-    expect section(run, stopping) == b_in_february and section(run, to_do) == replace_b_card
+    expect section(run.stdout, stopping) == b_in_february
+      and section(run.stdout, to_do) == replace_b_card
     expect run.exit_code == exit_code
   })
 }
@@ -1095,8 +1082,8 @@ test "an action on the last day is shown, with the later stop that it prevents"
   in_january(() => {
     run = run_command("--within 11")
     expect second_line(run) == "Showing up to 2027-01-18, which leaves out 2 stops and 1 action."
-    expect section(run, stopping) == ["Nothing that's listed is due to stop by 2027-01-18."]
-    expect section(run, to_do) == replace_b_card and run.exit_code == 4
+    expect section(run.stdout, stopping) == ["Nothing that's listed is due to stop by 2027-01-18."]
+    expect section(run.stdout, to_do) == replace_b_card and run.exit_code == 4
   })
 }
 
@@ -1114,11 +1101,11 @@ test "what's overdue or has stopped is always shown" with Peers = two_cards("202
     run = run_command("--within 0")
     expect run.exit_code == 4
     expect second_line(run) == "Showing up to 2027-01-07, which leaves out 1 stop and 2 actions."
-    expect section(run, stopping) == [
+    expect section(run.stdout, stopping) == [
       "2026-12-30 (8 days ago)",
       "  domain b.org: the charge to Visa 1111 (expiry 2026-12) on 2026-12-06 hasn't renewed it",
     ]
-    expect actions_in(run) == [
+    expect actions_in(run.stdout) == [
       "1. NOW, since it was needed before 2026-12-06 (32 days ago): renew domain b.org by hand.",
     ]
   })
@@ -1129,10 +1116,11 @@ test "a later stop is left out even if it's let go" with Peers = two_cards() {
     run = run_with([drop_b], "--within 11")
     expect run.exit_code == 4
     expect second_line(run) == "Showing up to 2027-01-18, which leaves out 2 stops and 1 action."
-    expect section(run, stopping) == ["Nothing that you're keeping is due to stop by 2027-01-18."]
-    expect section(run, to_do) == [turn_off_b, "   It will then stop on 2027-02-11."]
+    expect section(run.stdout, stopping)
+      == ["Nothing that you're keeping is due to stop by 2027-01-18."]
+    expect section(run.stdout, to_do) == [turn_off_b, "   It will then stop on 2027-02-11."]
     expect not run.stdout.contains(letting_go)
-    expect section(run_with([drop_b], "--within 35"), letting_go) == b_in_february
+    expect section(run_with([drop_b], "--within 35").stdout, letting_go) == b_in_february
   })
 }
 
@@ -1140,7 +1128,7 @@ test "a stop that needs no action leaves the exit code at 0" with Peers = two_ca
   in_january(() => {
     Peers.domains[1] = Peers.domains[1].replace("true", "false")
     run = run_with([drop_b], "--within 35")
-    expect run.exit_code == 0 and section(run, letting_go)[0] == b_in_february[0]
+    expect run.exit_code == 0 and section(run.stdout, letting_go)[0] == b_in_february[0]
   })
 }
 
@@ -1152,7 +1140,7 @@ test "last known entries that are coming up are shown, with their age" with Peer
     expect run.exit_code == 1 and run_command("--within 0").exit_code == 1
     expect second_line(run) == "Showing up to 2027-02-11, which leaves out 1 stop and 1 action."
     expect run.stdout.contains("Its entries are the last known, from 2027-01-07 [0 minutes old].")
-    expect section(run, stopping)
+    expect section(run.stdout, stopping)
       == b_in_february.map(line => line.replace("b.org", "b.org [0 minutes old]"))
   })
 }
@@ -1225,7 +1213,7 @@ test "an unusual host name or address is accepted, and keeps its domain"
   in_january(() => {
     run = run_with([drop_b, elsewhere(service)])
     expect run.exit_code == 0
-    expect section(run, letting_go)
+    expect section(run.stdout, letting_go)
       == ["  domain b.org is kept, since {service.trim_suffix(".")} needs it"]
   })
 }
@@ -1239,8 +1227,8 @@ test "what's elsewhere and tied to nothing is named, but holds back no drop"
   ]
   in_january(() => {
     run = run_with(lines)
-    expect run.exit_code == 0 and section(run, letting_go)[1].starts_with("  domain b.org: ")
-    expect section(run, not_checked)
+    expect run.exit_code == 0 and section(run.stdout, letting_go)[1].starts_with("  domain b.org: ")
+    expect section(run.stdout, not_checked)
       == ["  website give.b.og: it's tied to nothing on this list, so check its spelling"]
 
     tied = run_with(lines + ["website give.b.og needs domain a.org"])
@@ -1266,16 +1254,17 @@ test "the account's own address keeps its domain, while any domain is kept"
     with Peers = with_own_contacts() {
   in_january(() => {
     kept = run_with([drop_b])
-    expect section(kept, letting_go) == ["  domain b.org is kept, since {admin_mail} needs it"]
-    expect section(kept, stopping)[2..] == [
+    expect section(kept.stdout, letting_go)
+      == ["  domain b.org is kept, since {admin_mail} needs it"]
+    expect section(kept.stdout, stopping)[2..] == [
       "2031-02-26 (in 1,511 days)",
       "  domain b.org: {lasting_visa} isn't valid for the charge on 2031-02-02",
       "  {admin_mail}: needs domain b.org",
     ]
-    expect section(kept, not_checked).has(
+    expect section(kept.stdout, not_checked).has(
       "  {admin_mail}: admin@b.org isn't a mailbox on this list, so check that someone reads it"
     )
-    expect section(kept, to_do) == [
+    expect section(kept.stdout, to_do) == [
       "1. Before 2030-07-12 (in 1,282 days): replace {lasting_visa} at the registrar.",
       "   This saves, from stopping on:",
       "     2030-08-05  domain a.org",
@@ -1284,9 +1273,9 @@ test "the account's own address keeps its domain, while any domain is kept"
     ]
 
     gone = run_with([drop_b, "drop domain a.org"])
-    expect section(gone, stopping) == ["Nothing that you're keeping is due to stop."]
-    expect section(gone, letting_go).last() == "  {admin_mail}: needs domain b.org"
-    expect actions_in(gone) == [
+    expect section(gone.stdout, stopping) == ["Nothing that you're keeping is due to stop."]
+    expect section(gone.stdout, letting_go).last() == "  {admin_mail}: needs domain b.org"
+    expect actions_in(gone.stdout) == [
       "1. Before 2027-02-02 (in 26 days): turn off automatic renewal of domain b.org.",
       "2. Before 2027-07-12 (in 186 days): turn off automatic renewal of domain a.org.",
     ]
@@ -1298,7 +1287,7 @@ test "so does the last known address" with Peers = with_own_contacts() {
     _ = run_command("")
     set_peer("registrar", :down)
     age = "[0 minutes old]"
-    expect section(run_with([drop_b]), letting_go)
+    expect section(run_with([drop_b]).stdout, letting_go)
       == ["  domain b.org {age} is kept, since {admin_mail} {age} needs it"]
   })
 }
@@ -1314,14 +1303,14 @@ test "entries that were saved without the account's address are used, but let no
     write_file("saved/registrar.json", earlier_entries)
     set_peer("registrar", :down)
     run = run_with([drop_b])
-    expect section(run, stopping) == [
+    expect section(run.stdout, stopping) == [
       "2027-02-26 (in 50 days)",
       "  domain b.org [3 days old]: it's due on 2027-02-16, and doesn't renew automatically",
     ]
-    expect section(run, letting_go) == ["Nothing is let go until both accounts can be read."]
+    expect section(run.stdout, letting_go) == ["Nothing is let go until both accounts can be read."]
 
     set_peer("registrar", :ok)
-    expect section(run_with([drop_b]), letting_go)[1].starts_with("  domain b.org: ")
+    expect section(run_with([drop_b]).stdout, letting_go)[1].starts_with("  domain b.org: ")
   })
 }
 
@@ -1376,7 +1365,7 @@ test "while any domain is kept, nothing that the account's address needs is let 
 
     run = run_with(lines)
     heading = if drawn.all(domain => domain.is_dropped) { letting_go } else { stopping }
-    listed = section(run, heading).map(line => "{line.cut(':').0.cut_text(" [").0.trim()}")
+    listed = section(run.stdout, heading).map(line => "{line.cut(':').0.cut_text(" [").0.trim()}")
     for service in needed { expect listed.has(service) }
   })
 }
@@ -1390,9 +1379,9 @@ test "a renewal whose charge has failed is due now, with or without a last day"
   ]
   in_january(() => {
     run = run_command("--within 7")
-    expect section(run, to_do) == renew_b and run.exit_code == 4
+    expect section(run.stdout, to_do) == renew_b and run.exit_code == 4
     expect second_line(run) == "Showing up to 2027-01-14, which leaves out 2 stops and 1 action."
-    expect section(run_command(""), to_do)[..3] == renew_b
+    expect section(run_command("").stdout, to_do)[..3] == renew_b
   })
 }
 
@@ -1401,7 +1390,7 @@ test "a renewal that was never to be charged is due on its own date"
   (automatic, by_hand) = each(("true", "false"), (`"2"`, "null"))
   in_january(() => {
     Peers.domains[1] = Peers.domains[1].replace(automatic, by_hand)
-    expect actions_in(run_command(""))[0]
+    expect actions_in(run_command("").stdout)[0]
       == "1. Before 2027-01-20 (in 13 days): renew domain b.org by hand."
     expect run_command("--within 7").exit_code == 0
   })
@@ -1421,12 +1410,12 @@ test "an action to turn off a renewal says when the service will then stop"
   in_january(() => {
     Peers.domains[1] = on_visa_2222("b.org", expires_on)
     run = run_with([drop_b])
-    expect section(run, to_do)[..3] == [
+    expect section(run.stdout, to_do)[..3] == [
       "1. {when}: turn off automatic renewal of domain b.org.",
       "   It will then stop on {then}.",
       "",
     ]
-    expect section(run, letting_go)[0].starts_with(if_left_on)
+    expect section(run.stdout, letting_go)[0].starts_with(if_left_on)
   })
 }
 
@@ -1445,12 +1434,13 @@ test "a plan whose name can't be printed is named as the report names it"
     Peers.host_card = `{"id": "m", "label": "MC 4444", "expires": "2030-06"}`
     Peers.plans = [gala, web.replace("false", `true, "payment_method": "m"`)]
     needed = run_with(["website a.org needs {name}"])
-    expect section(needed, stopping)[..3] == gala_stops + ["  website a.org: needs {printed}"]
-    expect actions_in(needed)[0].ends_with("renew {printed} by hand.")
-    expect section(needed, to_do)[4] == "     2027-01-24  website a.org"
+    expect section(needed.stdout, stopping)[..3]
+      == gala_stops + ["  website a.org: needs {printed}"]
+    expect actions_in(needed.stdout)[0].ends_with("renew {printed} by hand.")
+    expect section(needed.stdout, to_do)[4] == "     2027-01-24  website a.org"
 
     dropped = run_with(["drop {name}"])
-    expect section(dropped, letting_go) == gala_stops
+    expect section(dropped.stdout, letting_go) == gala_stops
     for run in [needed, dropped] { expect not run.stdout.contains("isn't listed") }
   })
 }

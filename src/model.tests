@@ -8,6 +8,7 @@ import ./billing { Card, Payment, Terms }
 import ./decisions
 import ./report
 import ./samples { card, date }
+import ./sections { letting_go, not_checked, section, stopping, to_do }
 import ./services { Provider }
 import ./sources { Knowledge, Source }
 
@@ -450,10 +451,6 @@ fn Model.stops(self, failures: [Failure]) -> Map<Text, Int> {
 
 // ## Reading the report
 
-fn section(text: Str, heading: Str) -> Str {
-  (text.cut_text("\n\n{heading}\n").1 else "").cut_text("\n\nWHAT ").0
-}
-
 fn dated(day: Int) -> Text {
   ahead = day - date("2027-01-07").day_number()
   days = if ahead.abs() == 1 { "1 day" } else { "{ahead.abs()} days" }
@@ -483,7 +480,7 @@ test "every service is listed once, under the day that it stops, with its age an
   model = Model.of(world)
   gone = model.let_go()
   stops = model.stops(model.failures).filter((service, _) => not gone.has(service))
-  lines = section(world.report(), "WHAT STOPS IF NOTHING IS DONE").lines()
+  lines = section(world.report(), stopping)
   if stops.is_empty() {
     which = if gone.is_empty() { "that's listed" } else { "that you're keeping" }
     expect lines == ["Nothing {which} is due to stop."]
@@ -511,14 +508,14 @@ test "what's let go is listed in the same way, after what has to be kept" (world
   }
 
   text = world.report()
-  lines = section(text, "WHAT YOU'RE LETTING GO").lines()
+  lines = section(text, letting_go)
   expect text.contains("LETTING GO") == not lines.is_empty()
-  expect lines.first_items(first.size).map(line => "{line}").sorted() == first.keys().sorted()
+  expect lines.first_items(first.size).sorted() == first.keys().sorted()
   stops = model.stops(model.failures).filter((service, _) => gone.has(service))
   model.expect_stops(lines[first.size..], stops)
 }
 
-fn Model.expect_stops(self, lines: [Str], stops: Map<Text, Int>) {
+fn Model.expect_stops(self, lines: [Text], stops: Map<Text, Int>) {
   var headings = List<Text>(), listed = List<Text>()
   for line in lines {
     (service, some(reason)) = line.trim().cut_text(": ") else {
@@ -540,8 +537,7 @@ test "all that couldn't be read or checked is named, and nothing else" (world: W
   model = Model.of(world)
   gone = model.let_go()
   unchecked = Set.of(model.unchecked.filter(it => not gone.has(it.0)).map(it => it.1))
-  expect section(text, "WHAT COULDN'T BE CHECKED").lines().map(line => "{line}").sorted()
-    == unchecked.keys().sorted()
+  expect section(text, not_checked).sorted() == unchecked.keys().sorted()
 
   var header: List<Text> = ["What will lapse first, as of 2027-01-07"]
   for (provider, reading, count) in [
@@ -573,7 +569,7 @@ data Printed { when: Text, task: Text, details: List<Text> }
 
 fn printed_actions(text: Str) -> List<Printed> {
   var printed = List<Printed>()
-  for line in section(text, "WHAT TO DO").lines() {
+  for line in section(text, to_do) {
     if line.strip_prefix("{printed.size + 1}. ") is some(rest) {
       (when, task) = rest.cut_text(": ")
       printed.push(Printed { when, task: task else "", details: [] })
@@ -717,8 +713,8 @@ test "no action's date depends on the order of a provider's list" (world: World,
 // Each line that says what stops and why, from either section, with its date.
 fn stop_lines(text: Str) -> List<(Text, Text)> {
   var found = List<(Text, Text)>(), when = ""
-  for heading in ["WHAT STOPS IF NOTHING IS DONE", "WHAT YOU'RE LETTING GO"] {
-    for line in section(text, heading).lines() {
+  for heading in [stopping, letting_go] {
+    for line in section(text, heading) {
       if line.contains(": ") { found.push((when, line)) } else { when = line }
     }
   }
@@ -749,41 +745,40 @@ test "the order of the decisions, and repeats, only change line numbers" (world:
 fn date_in(line: Str) -> Int { date(line.cut_text(" (").0.last_bytes(10)).day_number() }
 
 // A section of stops, up to its first heading that's after the last day.
-fn stops_up_to(lines: Str, last_day: Int) -> Text {
-  all = lines.lines()
-  later = all.find_where(line => line[0].is_digit() and date_in(line) > last_day)
-  all[..later else all.size].join("\n")
+fn stops_up_to(lines: [Text], last_day: Int) -> Text {
+  later = lines.find_where(line => line[0].is_digit() and date_in(line) > last_day)
+  lines[..later else lines.size].join("\n")
 }
 
 fn counted(count: Int, noun: Str) -> Text { "{count} {noun}{if count == 1 { "" } else { "s" }}" }
 
 fn Model.cut_down(self, whole: Str, last_day: Int) -> report.Printout {
-  all_actions =
-    section(whole, "WHAT TO DO").split_text("\n\n").filter(action => not action.is_empty())
-  to_do = all_actions.filter(action => date_in(action) <= last_day)
+  whole_to_do = section(whole, to_do).join("\n")
+  all_actions = whole_to_do.split_text("\n\n").filter(action => not action.is_empty())
+  due = all_actions.filter(action => date_in(action) <= last_day)
   later_stops = @stops(@failures).count((_, day) => day > last_day)
 
   var header = whole.cut_text("\n\n").0.lines().map(line => "{line}")
-  left_out = "{counted(later_stops, "stop")} and {counted(all_actions.size - to_do.size, "action")}"
+  left_out = "{counted(later_stops, "stop")} and {counted(all_actions.size - due.size, "action")}"
   header.insert(1, "Showing up to {written(last_day)}, which leaves out {left_out}.")
 
-  var stopping = stops_up_to(section(whole, "WHAT STOPS IF NOTHING IS DONE"), last_day)
-  if not stopping.contains(": ") {
+  var stops = stops_up_to(section(whole, stopping), last_day)
+  if not stops.contains(": ") {
     which = if @let_go().is_empty() { "that's listed" } else { "that you're keeping" }
-    stopping = "Nothing {which} is due to stop by {written(last_day)}."
+    stops = "Nothing {which} is due to stop by {written(last_day)}."
   }
 
   var text = header.join("\n")
   for (heading, lines) in [
-    ("WHAT STOPS IF NOTHING IS DONE", stopping),
-    ("WHAT TO DO", to_do.join("\n\n")),
-    ("WHAT YOU'RE LETTING GO", stops_up_to(section(whole, "WHAT YOU'RE LETTING GO"), last_day)),
-    ("WHAT COULDN'T BE CHECKED", "{section(whole, "WHAT COULDN'T BE CHECKED")}"),
+    (stopping, stops),
+    (to_do, due.join("\n\n")),
+    (letting_go, stops_up_to(section(whole, letting_go), last_day)),
+    (not_checked, section(whole, not_checked).join("\n")),
   ] {
     if not lines.is_empty() { text.add("\n\n{heading}\n{lines}") }
   }
 
-  report.Printout { text: "{text}\n", shows_action: not to_do.is_empty() }
+  report.Printout { text: "{text}\n", shows_action: not due.is_empty() }
 }
 
 test "with a last day, just the later stops and actions go, and they're counted" (
@@ -805,7 +800,7 @@ test "with a last day, just the later stops and actions go, and they're counted"
 
 test "no last day hides the renewal of what's kept, once its charge has failed" (world: World) {
   shown = printed_actions(world.report_within(0).text)
-  for line in section(world.report(), "WHAT STOPS IF NOTHING IS DONE").lines() {
+  for line in section(world.report(), stopping) {
     (service, some(reason)) = line.trim().cut_text(": ") else continue
     if not reason.ends_with("hasn't renewed it") { continue }
     expect shown.any(it => it.task == "renew {service} by hand." and it.when.starts_with("NOW"))

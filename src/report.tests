@@ -2,6 +2,7 @@ import ./accounts { Mailbox, Plan, Subscription }
 import ./billing { Payment, Terms }
 import ./decisions
 import ./samples { card, date, day, domain, hosting, yearly }
+import ./sections { letting_go, section }
 import ./services { Kind, Provider }
 
 const now = date("2027-01-07").start_of_day() + 9h
@@ -235,7 +236,7 @@ test "every service can be named as the report names it" (pieces: Pieces) {
     expect needed.contains("\n  website z.test: needs {copied}")
 
     dropped = report_with_named(kind, name, "drop {copied}")
-    expect dropped.cut_text("WHAT YOU'RE LETTING GO\n").1?.contains("\n{line}\n") == true
+    expect section(dropped, letting_go).has(line)
     expect not needed.contains("isn't listed") and not dropped.contains("isn't listed")
 
     if kind is :domain | :plan { continue }
@@ -250,7 +251,7 @@ test "a name means all that the report calls by it, and an exact one just its ow
   (name, count) = each(("Old\u{fffd} #1", 2), ("Old\t #1", 1))
   decided = decisions.parse("drop plan {name}", day("2027-01-07"))
   report = printout([current(:registrar, []), current(:host, plans)], now, decided).text
-  expect report.cut_text("WHAT YOU'RE LETTING GO\n").1?.count("  plan Old") == count
+  expect section(report, letting_go).count(line => line.starts_with("  plan Old")) == count
 }
 
 test "what's elsewhere can be named as the report names it too" {
