@@ -1,50 +1,16 @@
-// These tests run the real main against two fake providers. Each begins on 2027-03-01 at 09:00 UTC.
+// These tests run the real main against two fake providers. Each begins on 2027-01-07 at 09:00 UTC.
 import tasks
 import server/scenarios {
   Behavior, CommandResult, FakeResponse, PeerRequest, PeerResponse, Peers, checkpoint, peer_address,
   main_host, move_clock, read_file, remove_file, run_command, set_disk_fault, set_peer,
   set_peer_behavior, start_command, wait, write_file,
 }
+import ./end_to_end/providers { Domain, harbor, harbor_mail, harbor_org, reply_to }
 import ./sections { actions_in, letting_go, not_checked, section, stopping, to_do }
 
 with scenarios
 
-shared type Providers { card_year: Int = 2027 }
-
-const domains = `{"total": 1, "domains": [{"name": "harbor.org", "expires_on": "2027-06-20",`
-  + `"period_years": 1, "auto_renew": true, "card_id": "v", "charge_days_before": 15,`
-  + `"grace_days": 5}]}`
-
-const host_account = `{"billing_email": "ann@harbor.org",`
-  + `"payment_methods": [{"id": "m", "label": "Amex 0005", "expires": "2027-09"}]}`
-
-const plans = `{"plans": [{"id": "7", "name": "Mail", "renews_on": "2027-03-03", "cycle_months": 1,`
-  + `"auto_renew": true, "payment_method": "m", "charge_days_before": 0, "grace_days": 7,`
-  + `"dns_zones": [], "websites": [], "mailboxes": [{"address": "ann@harbor.org"}]}]}`
-
-fn registrar_account(card_year: Int) -> Text {
-  `{"contact_email": "ann@harbor.org",`
-    + `"cards": [{"id": "v", "brand": "Visa", "last4": "4242", "exp_month": 5,`
-    + "\"exp_year\": {card_year}\}]\}"
-}
-
-Providers is Peers {
-  fn respond(edit self, request: PeerRequest) -> FakeResponse {
-    // Each token goes only to its own provider, and nothing is ever changed.
-    expect request.header("authorization") == "Bearer {request.peer}-placeholder"
-    expect request.route[0] == "GET"
-
-    match (request.peer[..], request.route[1][..]) {
-      ("registrar", "account") => FakeResponse { body: registrar_account(@card_year) }
-      ("registrar", "domains") => FakeResponse { body: domains }
-      ("host", "billing") => FakeResponse { body: host_account }
-      ("host", "plans") => FakeResponse { body: plans }
-      else => FakeResponse { status: 404 }
-    }
-  }
-}
-
-with Peers = Providers {}
+with Peers = harbor()
 
 fn with_providers(scene: fn()) { with_settings("LAPSE_DATA=saved", scene) }
 
@@ -55,48 +21,51 @@ fn with_settings(others: Str, scene: fn()) {
     "HOST_URL={peer_address("host")}",
     "HOST_TOKEN=host-placeholder",
   ]
-  scenarios.run(main, autostart: false, settings: variables + others.words().list(), scene)
+  scenarios.run(main, autostart: false, settings: variables + others.words().list(), () => {
+    move_clock(24h * -53)  // The simulated clock starts on 2027-03-01.
+    scene()
+  })
 }
 
 const full_report = """
-  What will lapse first, as of 2027-03-01
+  What will lapse first, as of 2027-01-07
   The registrar lists 1 subscription.
   The host lists 1 subscription.
 
   WHAT STOPS IF NOTHING IS DONE
-  2027-06-25 (in 116 days)
+  2027-06-25 (in 169 days)
     domain harbor.org: Visa 4242 (expiry 2027-05) isn't valid for the charge on 2027-06-05
     mailbox ann@harbor.org: needs domain harbor.org
     registrar's reminder mail to ann@harbor.org: needs mailbox ann@harbor.org, which needs domain harbor.org
     host's reminder mail to ann@harbor.org: needs mailbox ann@harbor.org, which needs domain harbor.org
-  2027-10-10 (in 223 days)
-    plan Mail #7: Amex 0005 (expiry 2027-09) isn't valid for the charge on 2027-10-03
+  2027-10-16 (in 282 days)
+    plan Mail #7: Amex 0005 (expiry 2027-09) isn't valid for the charge on 2027-10-09
 
   WHAT TO DO
-  1. Before 2027-06-05 (in 96 days): replace Visa 4242 (expiry 2027-05) at the registrar.
+  1. Before 2027-06-05 (in 149 days): replace Visa 4242 (expiry 2027-05) at the registrar.
      This saves, from stopping on:
        2027-06-25  domain harbor.org
        2027-06-25  mailbox ann@harbor.org
        2027-06-25  registrar's reminder mail to ann@harbor.org
        2027-06-25  host's reminder mail to ann@harbor.org
 
-  2. Before 2027-06-20 (in 111 days): find a safer address for the registrar's reminder mail to ann@harbor.org.
+  2. Before 2027-06-20 (in 164 days): find a safer address for the registrar's reminder mail to ann@harbor.org.
      That address stops on 2027-06-25 if domain harbor.org lapses.
      So news of that lapse would be lost with it.
      An address outside these accounts saves the reminders for:
        domain harbor.org
 
-  3. Before 2027-06-20 (in 111 days): find a safer address for the host's reminder mail to ann@harbor.org.
+  3. Before 2027-06-20 (in 164 days): find a safer address for the host's reminder mail to ann@harbor.org.
      That address stops on 2027-06-25 if domain harbor.org lapses.
      An address outside these accounts saves the reminders for:
        plan Mail #7
 
-  4. Before 2027-10-03 (in 216 days): replace Amex 0005 (expiry 2027-09) at the host.
+  4. Before 2027-10-09 (in 275 days): replace Amex 0005 (expiry 2027-09) at the host.
      This saves, from stopping on:
-       2027-10-10  plan Mail #7
-       2027-10-10  mailbox ann@harbor.org (if you also do 1)
-       2027-10-10  registrar's reminder mail to ann@harbor.org (if you also do 1)
-       2027-10-10  host's reminder mail to ann@harbor.org (if you also do 1)
+       2027-10-16  plan Mail #7
+       2027-10-16  mailbox ann@harbor.org (if you also do 1)
+       2027-10-16  registrar's reminder mail to ann@harbor.org (if you also do 1)
+       2027-10-16  host's reminder mail to ann@harbor.org (if you also do 1)
 
   """
 
@@ -146,11 +115,11 @@ test "a provider that can't be reached keeps its entries, each with its age" {
     _ = run_command("")  // A failed read mustn't make the entries any younger.
     run = run_command("")
     expect run.exit_code == 1
-    expect run.stdout.contains("Its entries are the last known, from 2027-03-01 [3 days old].")
+    expect run.stdout.contains("Its entries are the last known, from 2027-01-07 [3 days old].")
     expect run.stdout.contains("mailbox ann@harbor.org [3 days old]: needs domain harbor.org\n")
 
-    // The charge on March 3 came after the reading, on a valid card, so it's still trusted.
-    expect run.stdout.contains("2027-10-10 (in 220 days)\n  plan Mail #7 [3 days old]: Amex")
+    // The charge on January 9 came after the reading, on a valid card, so it's still trusted.
+    expect run.stdout.contains("2027-10-16 (in 279 days)\n  plan Mail #7 [3 days old]: Amex")
   })
 }
 
@@ -169,7 +138,7 @@ test "the age counts from when the reading began" {
     expect run_command("").exit_code == 0
     move_clock(50s)
     set_peer("host", :down)
-    expect run_command("").stdout.contains("from 2027-03-01 [1 minute old].")
+    expect run_command("").stdout.contains("from 2027-01-07 [1 minute old].")
   })
 }
 
@@ -194,8 +163,9 @@ test "half an answer doesn't replace the last whole one" {
   with_providers(() => {
     _ = run_command("")
     saved = read_file("saved/registrar.json")
-    Peers.card_year = 2030
-    body = each("<html>", "\{\}", `{"total": 1, "domains": []}`, domains[..60])
+    Peers.domains = [harbor_org(card_expires: "2030-05")]
+    cut_short = `{"total": 1, "domains": [{"name": "harbor.org", "expires_on"`
+    body = each("<html>", "\{\}", `{"total": 1, "domains": []}`, cut_short)
     set_peer_behavior("registrar", Behavior { path: "/domains", body })
     run = run_command("")
     expect run.exit_code == 1 and run.stdout.contains("[0 minutes old]: Visa 4242 (expiry 2027-05)")
@@ -206,7 +176,7 @@ test "half an answer doesn't replace the last whole one" {
 test "a whole answer does" {
   with_providers(() => {
     _ = run_command("")
-    Peers.card_year = 2030
+    Peers.domains = [harbor_org(card_expires: "2030-05")]
     _ = run_command("")
     set_peer("registrar", :down)
     report = run_command("").stdout
@@ -243,7 +213,7 @@ fn expect_entries_remain() {
   report = run_command("").stdout
   expect report.count("Its entries are the last known") == 2
   expect report.contains("2027-06-25  domain harbor.org [")
-    and report.contains("2027-10-10  plan Mail #7 [")
+    and report.contains("2027-10-16  plan Mail #7 [")
 }
 
 test "no crash, power cut or failed call loses the last known entries" {
@@ -268,7 +238,7 @@ test "a slow run doesn't put back entries that a later run has replaced" {
     slow = start_command("")
     wait(1s)
     set_peer("registrar", :ok)
-    Peers.card_year = 2030
+    Peers.domains = [harbor_org(card_expires: "2030-05")]
     expect run_command("").stdout.contains("(expiry 2030-05)")
     expect slow.wait_for_exit(1m) == 0
 
@@ -313,7 +283,7 @@ type Few = Int where 0 <= it <= 7
 data Change { call: Few, drops_at: Few?, adds_at: Few? }
 type Changes = List<Change> where it.size <= 4
 
-// Serves two domains to a page. `held` has each list of domains that it has had, oldest first.
+// `held` has each list of domains that it has had, oldest first.
 shared type ChangingRegistrar {
   held: List<List<Text>> = [["a.org", "b.org", "c.org", "d.org"]],
   changes: List<Change> = [],
@@ -322,8 +292,7 @@ shared type ChangingRegistrar {
 
 ChangingRegistrar is Peers {
   fn respond(edit self, request: PeerRequest) -> FakeResponse {
-    if request.route[1] == "account" { return FakeResponse { body: registrar_account(2027) } }
-    if request.peer != "registrar" { return FakeResponse { status: 404 } }
+    if request.route[1] != "domains" { return reply_to(request, domains: [], plans: []) }
 
     var names = copy @held[@held.size - 1]
     for number, change in @changes {
@@ -334,15 +303,7 @@ ChangingRegistrar is Peers {
 
     @calls += 1
     @held.push(names)
-    page = request.query["page"].to_int() else panic("a page has a number")
-    entries = names[min(2 * page - 2, names.size)..].first_items(2).map(name => {
-      `{"name": "`
-        + name
-        + `", "expires_on": "2027-06-20", "period_years": 1,`
-        + `"auto_renew": false, "charge_days_before": 0, "grace_days": 5}`
-    })
-
-    FakeResponse { body: "\{\"total\": {names.size}, \"domains\": [{entries.join(", ")}]\}" }
+    reply_to(request, names.map(name => Domain { name, auto_renew: false, card: none }), plans: [])
   }
 }
 
@@ -388,14 +349,8 @@ SlowProviders is Peers {
     path = request.route[1]
     if path == "account" or path == "billing" { @readings.increment(request.peer) }
     year = 2030 + @readings[request.peer]
-    body: Text = match path[..] {
-      "account" => registrar_account(year)
-      "billing" => host_account.replace("2027", "{year}")
-      "domains" => domains
-      else => plans
-    }
-
-    FakeResponse { body, delay_ms: 1_000 * (@seconds.pop() else 0) }
+    reply = reply_to(request, [harbor_org("{year}-05")], [harbor_mail("{year}-09")])
+    FakeResponse { ..reply, delay_ms: 1_000 * (@seconds.pop() else 0) }
   }
 }
 
@@ -421,7 +376,6 @@ test "however runs overlap, each provider's latest answer is the one that's kept
 }
 
 // ## Lists with entries missing or malformed
-// These tests begin on 2027-01-07.
 
 // Serves these entries, each of which is JSON. The registrar has two to a page.
 shared type Lists {
@@ -466,20 +420,13 @@ Lists is Peers {
   }
 }
 
-fn in_january(scene: fn()) {
-  with_providers(() => {
-    move_clock(24h * -53)
-    scene()
-  })
-}
-
 test "an empty list doesn't erase the last known entries, until their file is removed"
     with Peers = Lists {} {
   (provider, stop) = each(
     ("registrar", "2027-08-05 (in 207 days)\n  domain a.org [3 days old]: "),
     ("host", "2027-01-19 (in 9 days)\n  plan Web #1 [3 days old]: "),
   )
-  in_january(() => {
+  with_providers(() => {
     expect run_command("").exit_code == 0
     file = "saved/{provider}.json"
     saved = read_file(file)
@@ -516,7 +463,7 @@ test "whatever the providers answer, entries only leave the report for a list th
   answers: [Answer; 4],
 ) with Peers = Lists {} {
   set_time_limit(120s)
-  in_january(() => {
+  with_providers(() => {
     var known = List<Text>()
     for round, answer in answers {
       names = List.filled_by(answer.count, at => "n{round}{at}.org")
@@ -536,7 +483,7 @@ test "whatever the providers answer, entries only leave the report for a list th
 }
 
 test "nor does a crash or a failing disk let an empty list replace them" with Peers = Lists {} {
-  in_january(() => {
+  with_providers(() => {
     _ = run_command("")
     Peers.domains = []
     Peers.plans = []
@@ -547,7 +494,7 @@ test "nor does a crash or a failing disk let an empty list replace them" with Pe
 
 test "an empty list replaces a damaged file, but not one that can't be opened"
     with Peers = Lists {} {
-  in_january(() => {
+  with_providers(() => {
     _ = run_command("")
     Peers.plans = []
     main_host().edit_disk(disk => disk.denied = ["saved/host.json"])
@@ -567,7 +514,7 @@ test "an empty list replaces a damaged file, but not one that can't be opened"
 fn without_date(domain: Str) -> Text { domain.replace(`"2027-07-26"`, "null") }
 
 test "one malformed entry doesn't hide the others" with Peers = Lists {} {
-  in_january(() => {
+  with_providers(() => {
     Peers.domains = [domain_entry("a.org"), without_date(domain_entry("b.org"))]
     run = run_command("")
     expect run.exit_code == 1
@@ -585,7 +532,7 @@ test "one malformed entry doesn't hide the others" with Peers = Lists {} {
 
 test "the last known entries are used in place of a list with a malformed one"
     with Peers = Lists {} {
-  in_january(() => {
+  with_providers(() => {
     _ = run_command("")
     saved = read_file("saved/registrar.json")
     Peers.domains = [domain_entry("c.org"), without_date(domain_entry("b.org"))]
@@ -626,7 +573,7 @@ test "with no entries to fall back on, each one is either used or named, and no 
   set_time_limit(120s)
   if flaws.all(flaw => flaw is none) { return }
   files = ["saved/registrar.json", "saved/host.json"]
-  in_january(() => {
+  with_providers(() => {
     if saved is :no_entries {
       Peers.domains = []
       Peers.plans = []
@@ -688,7 +635,7 @@ test "a blank address isn't taken for a real one" with Peers = Lists {} {
       + `"auto_renew": false, "charge_days_before": 0, "grace_days": 7, "dns_zones": [],`
       + `"websites": [], "mailboxes": [{"address": "it@a.org", "forwards_to": ""}]}`,
   ]
-  in_january(() => {
+  with_providers(() => {
     run = run_command("")
     expect run.exit_code == 0 and not run.stdout.contains("host's reminder mail")
     expect run.stdout.contains(
@@ -703,7 +650,7 @@ test "a blank address isn't taken for a real one" with Peers = Lists {} {
 }
 
 // ## The file of decisions
-// These tests begin on 2027-01-07 too. One card, which expires that month, pays for both domains.
+// One card, which expires that month, pays for both domains.
 
 fn two_domains(take hosted: List<Text> = []) -> Lists {
   b_org = domain_entry("b.org").replace("2027-07-26", "2027-03-01")
@@ -733,14 +680,14 @@ test "a bad line is named before any provider is called" with Peers = two_domain
     "elsewhere domain c.org checked 2027-01-05",
     "elsewhere mailbox it@b.org checked 2027-01-09",
   )
-  in_january(() => {
+  with_providers(() => {
     message = refusal(() => run_with([drop_b, "", line]))
     expect message.starts_with("lapse: line 3 of your decisions ") and message.lines().size == 1
   })
 }
 
 test "decisions that can't be read are refused" with Peers = two_domains() {
-  in_january(() => {
+  with_providers(() => {
     write_file("folder/locked.txt", drop_b)
     main_host().edit_disk(disk => disk.denied = ["folder/locked.txt"])
     path = each("missing.txt", "folder", "folder/locked.txt")
@@ -751,7 +698,7 @@ test "decisions that can't be read are refused" with Peers = two_domains() {
 test "decisions are refused where a provider's entries would be saved over them"
     with Peers = two_domains() {
   path = "saved/{each("registrar", "host")}.json"
-  in_january(() => {
+  with_providers(() => {
     write_file(path, drop_b)
     expect refusal(() => run_command("--decisions ./{path}")).contains("file of entries")
     expect read_file(path) == drop_b
@@ -759,7 +706,7 @@ test "decisions are refused where a provider's entries would be saved over them"
 }
 
 test "an empty file gives the same report as no option" with Peers = two_domains() {
-  in_january(() => {
+  with_providers(() => {
     expect run_with([]) == CommandResult { stdout: run_command("").stdout }
   })
 }
@@ -774,7 +721,7 @@ test "the help shows each form of decision" {
 }
 
 test "a mailbox elsewhere never has an age, though the mail to it may" with Peers = Lists {} {
-  in_january(() => {
+  with_providers(() => {
     Peers.host_address = "it@a.org"
     _ = run_command("")
     move_clock(72h)
@@ -791,7 +738,7 @@ test "a mailbox elsewhere never has an age, though the mail to it may" with Peer
 test "a name that isn't listed has no age, and doesn't change the exit code" with Peers = Lists {} {
   unchecked = "\n  line 2 of your decisions names domain c.org, which isn't listed\n"
   lines: [Str] = ["# The shop", "website a.org needs domain C.org"]
-  in_january(() => {
+  with_providers(() => {
     run = run_with(lines)
     expect run.exit_code == 0 and run.stdout == run_command("").stdout + unchecked[1..]
     set_peer("registrar", :down)
@@ -829,7 +776,7 @@ const actions_without_b: List<Text> = [
 ]
 
 test "a dropped domain is let go, and the card's deadline moves later" with Peers = two_domains() {
-  in_january(() => {
+  with_providers(() => {
     report = [
       "What will lapse first, as of 2027-01-07",
       "The registrar lists 2 subscriptions.",
@@ -852,7 +799,7 @@ test "a dropped domain is let go, and the card's deadline moves later" with Peer
 
 test "a website keeps its dropped domain and plan, until it's dropped too"
     with Peers = with_gala() {
-  in_january(() => {
+  with_providers(() => {
     kept = run_with(drop_gala[..2])
     for heading in [stopping, to_do, not_checked] {
       expect section(kept.stdout, heading) == section(run_command("").stdout, heading)
@@ -878,7 +825,7 @@ test "a website keeps its dropped domain and plan, until it's dropped too"
 
 test "a kept domain's reminders keep the domain that they go to" with Peers = two_domains() {
   mail = "registrar's reminder mail to it@b.org"
-  in_january(() => {
+  with_providers(() => {
     Peers.registrar_address = "it@b.org"
     kept = run_with([drop_b])
     expect section(kept.stdout, letting_go) == ["  domain b.org is kept, since {mail} needs it"]
@@ -903,7 +850,7 @@ test "a mailbox elsewhere keeps its domain, and is checked for 365 days"
     ("2026-01-07", ""),
     ("2026-01-06", "  mailbox ann@mail.example: you last checked it on 2026-01-06"),
   )
-  in_january(() => {
+  with_providers(() => {
     run = run_with([
       drop_b,
       "elsewhere mailbox it@b.org checked 2027-01-05",
@@ -920,7 +867,7 @@ test "a mailbox elsewhere keeps its domain, and is checked for 365 days"
 }
 
 test "a declared need keeps a domain, unless it names another" with Peers = two_domains() {
-  in_january(() => {
+  with_providers(() => {
     Peers.plans = [yearly_plan("Web", "1", "2028-03-01", "a.org")]
     kept = run_with([drop_b, "website a.org needs domain b.org"])
     expect section(kept.stdout, stopping)[..3]
@@ -938,7 +885,7 @@ test "a declared need keeps a domain, unless it names another" with Peers = two_
 }
 
 test "nothing is let go while a provider is missing" with Peers = with_gala() {
-  in_january(() => {
+  with_providers(() => {
     set_peer("host", :down)
     run = run_with(drop_gala)
     expect run.exit_code == 1
@@ -954,7 +901,7 @@ test "nothing is let go while a provider is missing" with Peers = with_gala() {
 }
 
 test "nor while one is only partly read" with Peers = with_gala() {
-  in_january(() => {
+  with_providers(() => {
     Peers.domains.push(without_date(domain_entry("c.org")))
     run = run_with(drop_gala)
     expect section(run.stdout, letting_go) == ["Nothing is let go until both accounts can be read."]
@@ -964,7 +911,7 @@ test "nor while one is only partly read" with Peers = with_gala() {
 }
 
 test "last known entries are enough to let go, and keep their ages" with Peers = with_gala() {
-  in_january(() => {
+  with_providers(() => {
     move_clock(-72h)
     _ = run_with(drop_gala)
     move_clock(72h)
@@ -991,7 +938,7 @@ fn saved_entries() -> List<Text> {
 
 test "the decisions change no saved entry, and no run changes their file" with Peers = with_gala() {
   lines = (copy drop_gala) + ["elsewhere website c.org checked 2027-01-05"]
-  in_january(() => {
+  with_providers(() => {
     _ = run_command("")
     before = saved_entries()
     expect run_with(lines).exit_code == 0
@@ -1002,7 +949,7 @@ test "the decisions change no saved entry, and no run changes their file" with P
 }
 
 // ## What's coming up
-// These tests begin on 2027-01-07 too. a.org's card lasts through June, and b.org's has expired.
+// a.org's card lasts through June, and b.org's has expired.
 
 fn two_cards(b_expires_on: Str = "2027-02-01") -> Lists {
   b_org = domain_entry("b.org").replace("2027-07-26", b_expires_on)
@@ -1025,7 +972,7 @@ const turn_off_b = "1. Before 2027-01-18 (in 11 days): turn off automatic renewa
 
 test "if all that stops is let go, the first section speaks of what's kept"
     with Peers = two_cards() {
-  in_january(() => {
+  with_providers(() => {
     run = run_with(["drop domain a.org", drop_b])
     expect run.exit_code == 0
     expect section(run.stdout, stopping) == ["Nothing that you're keeping is due to stop."]
@@ -1051,7 +998,7 @@ const replace_b_card: List<Text> = [
 
 test "a stop on the last day is shown, and what's later is counted" with Peers = two_cards() {
   (is_disk_full, exit_code) = each((false, 4), (true, 1))
-  in_january(() => {
+  with_providers(() => {
     if is_disk_full { set_disk_fault(:full) }
     run = run_command("--within 35")
     expect second_line(run) == "Showing up to 2027-02-11, which leaves out 1 stop and 1 action."
@@ -1062,7 +1009,7 @@ test "a stop on the last day is shown, and what's later is counted" with Peers =
 }
 
 test "with nothing coming up, only what couldn't be checked is left" with Peers = two_cards() {
-  in_january(() => {
+  with_providers(() => {
     report = [
       "What will lapse first, as of 2027-01-07",
       "Showing up to 2027-01-17, which leaves out 2 stops and 2 actions.",
@@ -1079,7 +1026,7 @@ test "with nothing coming up, only what couldn't be checked is left" with Peers 
 
 test "an action on the last day is shown, with the later stop that it prevents"
     with Peers = two_cards() {
-  in_january(() => {
+  with_providers(() => {
     run = run_command("--within 11")
     expect second_line(run) == "Showing up to 2027-01-18, which leaves out 2 stops and 1 action."
     expect section(run.stdout, stopping) == ["Nothing that's listed is due to stop by 2027-01-18."]
@@ -1089,7 +1036,7 @@ test "an action on the last day is shown, with the later stop that it prevents"
 
 test "if nothing is later, only the second line is new" with Peers = two_cards() {
   showing = "Showing up to 2037-01-04, which leaves out 0 stops and 0 actions."
-  in_january(() => {
+  with_providers(() => {
     (run, whole) = (run_command("--within 3650"), run_command(""))
     expect second_line(run) == showing and run.stdout.replace("{showing}\n", "") == whole.stdout
     expect run.exit_code == 4 and whole.exit_code == 0
@@ -1097,7 +1044,7 @@ test "if nothing is later, only the second line is new" with Peers = two_cards()
 }
 
 test "what's overdue or has stopped is always shown" with Peers = two_cards("2026-12-20") {
-  in_january(() => {
+  with_providers(() => {
     run = run_command("--within 0")
     expect run.exit_code == 4
     expect second_line(run) == "Showing up to 2027-01-07, which leaves out 1 stop and 2 actions."
@@ -1112,7 +1059,7 @@ test "what's overdue or has stopped is always shown" with Peers = two_cards("202
 }
 
 test "a later stop is left out even if it's let go" with Peers = two_cards() {
-  in_january(() => {
+  with_providers(() => {
     run = run_with([drop_b], "--within 11")
     expect run.exit_code == 4
     expect second_line(run) == "Showing up to 2027-01-18, which leaves out 2 stops and 1 action."
@@ -1125,7 +1072,7 @@ test "a later stop is left out even if it's let go" with Peers = two_cards() {
 }
 
 test "a stop that needs no action leaves the exit code at 0" with Peers = two_cards() {
-  in_january(() => {
+  with_providers(() => {
     Peers.domains[1] = Peers.domains[1].replace("true", "false")
     run = run_with([drop_b], "--within 35")
     expect run.exit_code == 0 and section(run.stdout, letting_go)[0] == b_in_february[0]
@@ -1133,7 +1080,7 @@ test "a stop that needs no action leaves the exit code at 0" with Peers = two_ca
 }
 
 test "last known entries that are coming up are shown, with their age" with Peers = two_cards() {
-  in_january(() => {
+  with_providers(() => {
     _ = run_command("--within 0")
     set_peer("registrar", :down)
     run = run_command("--within 35")
@@ -1147,13 +1094,13 @@ test "last known entries that are coming up are shown, with their age" with Peer
 
 test "a bad number of days is refused before any provider is called" with Peers = two_cards() {
   value = each("-1", "3651", "1.5", "soon", "", "1e3", "0x10", "18446744073709551616")
-  in_january(() => {
+  with_providers(() => {
     expect refusal(() => run_command("--within {value}")).contains("--within")
   })
 }
 
 test "the last day changes no saved entry" with Peers = two_cards() {
-  in_january(() => {
+  with_providers(() => {
     _ = run_command("--within {each(0, 35, 3650)}")
     first = saved_entries()
     _ = run_command("")
@@ -1171,7 +1118,7 @@ test "the help explains the last day" {
 }
 
 // ## Slips and surprises that could cost a domain or a warning
-// These tests begin on 2027-01-07 too. Both domains are on a card that lasts until June 2030.
+// Both domains are on a card that lasts until June 2030.
 
 const visa_2222 = `{"id": "2", "brand": "Visa", "last4": "2222", "exp_year": 2030, "exp_month": 6}`
 
@@ -1201,7 +1148,7 @@ test "an elsewhere line is refused unless it has a host name or an address"
     "mailbox <it@b.org>",
   )
   wanted = if service.starts_with("website") { "a host name" } else { "an address" }
-  in_january(() => {
+  with_providers(() => {
     message = refusal(() => run_with([drop_b, elsewhere(service)]))
     expect message.starts_with("lapse: line 2 of your decisions ") and message.contains(wanted)
   })
@@ -1210,7 +1157,7 @@ test "an elsewhere line is refused unless it has a host name or an address"
 test "an unusual host name or address is accepted, and keeps its domain"
     with Peers = lasting_card() {
   service = each("website *.b.org", "website bücher.b.org.", "mailbox o'neil+x@b.org")
-  in_january(() => {
+  with_providers(() => {
     run = run_with([drop_b, elsewhere(service)])
     expect run.exit_code == 0
     expect section(run.stdout, letting_go)
@@ -1225,7 +1172,7 @@ test "what's elsewhere and tied to nothing is named, but holds back no drop"
     elsewhere("website give.b.og"),
     elsewhere("mailbox ann@mail.example"),
   ]
-  in_january(() => {
+  with_providers(() => {
     run = run_with(lines)
     expect run.exit_code == 0 and section(run.stdout, letting_go)[1].starts_with("  domain b.org: ")
     expect section(run.stdout, not_checked)
@@ -1252,7 +1199,7 @@ const lasting_visa = "Visa 2222 (expiry 2030-06)"
 
 test "the account's own address keeps its domain, while any domain is kept"
     with Peers = with_own_contacts() {
-  in_january(() => {
+  with_providers(() => {
     kept = run_with([drop_b])
     expect section(kept.stdout, letting_go)
       == ["  domain b.org is kept, since {admin_mail} needs it"]
@@ -1283,7 +1230,7 @@ test "the account's own address keeps its domain, while any domain is kept"
 }
 
 test "so does the last known address" with Peers = with_own_contacts() {
-  in_january(() => {
+  with_providers(() => {
     _ = run_command("")
     set_peer("registrar", :down)
     age = "[0 minutes old]"
@@ -1299,7 +1246,7 @@ const earlier_entries = `{"read_at":"2027-01-04T09:00:00Z","subscriptions":[{"pr
 
 test "entries that were saved without the account's address are used, but let nothing go"
     with Peers = lasting_card() {
-  in_january(() => {
+  with_providers(() => {
     write_file("saved/registrar.json", earlier_entries)
     set_peer("registrar", :down)
     run = run_with([drop_b])
@@ -1316,7 +1263,7 @@ test "entries that were saved without the account's address are used, but let no
 
 test "the account's address isn't listed if it's blank, or if there are no domains"
     with Peers = with_own_contacts() {
-  in_january(() => {
+  with_providers(() => {
     if each(true, false) { Peers.registrar_address = " " } else { Peers.domains = [] }
     run = run_with([drop_b])
     expect run.exit_code == 0 and not run.stdout.contains("is kept")
@@ -1339,7 +1286,7 @@ test "while any domain is kept, nothing that the account's address needs is let 
   address = "admin@d{account_in}.org"
   var needed: List<Text> = ["domain d{account_in}.org", "registrar's reminder mail to {address}"]
   var lines: List<Text> = ["drop plan Mail #1", "drop mailbox {address}"]
-  in_january(() => {
+  with_providers(() => {
     Peers.registrar_address = address
     Peers.domains = []
     for at, domain in drawn {
@@ -1377,7 +1324,7 @@ test "a renewal whose charge has failed is due now, with or without a last day"
     "   This saves, from stopping on:",
     "     2027-01-30  domain b.org",
   ]
-  in_january(() => {
+  with_providers(() => {
     run = run_command("--within 7")
     expect section(run.stdout, to_do) == renew_b and run.exit_code == 4
     expect second_line(run) == "Showing up to 2027-01-14, which leaves out 2 stops and 1 action."
@@ -1388,7 +1335,7 @@ test "a renewal whose charge has failed is due now, with or without a last day"
 test "a renewal that was never to be charged is due on its own date"
     with Peers = lasting_card("2027-01-20") {
   (automatic, by_hand) = each(("true", "false"), (`"2"`, "null"))
-  in_january(() => {
+  with_providers(() => {
     Peers.domains[1] = Peers.domains[1].replace(automatic, by_hand)
     expect actions_in(run_command("").stdout)[0]
       == "1. Before 2027-01-20 (in 13 days): renew domain b.org by hand."
@@ -1407,7 +1354,7 @@ test "an action to turn off a renewal says when the service will then stop"
       "2027-01-30",
     ),
   )
-  in_january(() => {
+  with_providers(() => {
     Peers.domains[1] = on_visa_2222("b.org", expires_on)
     run = run_with([drop_b])
     expect section(run.stdout, to_do)[..3] == [
@@ -1430,7 +1377,7 @@ test "a plan whose name can't be printed is named as the report names it"
     "2027-01-24 (in 17 days)",
     "  {printed}: it's due on 2027-01-17, and doesn't renew automatically",
   ]
-  in_january(() => {
+  with_providers(() => {
     Peers.host_card = `{"id": "m", "label": "MC 4444", "expires": "2030-06"}`
     Peers.plans = [gala, web.replace("false", `true, "payment_method": "m"`)]
     needed = run_with(["website a.org needs {name}"])
