@@ -12,9 +12,9 @@ with scenarios
 
 with Peers = harbor()
 
-fn with_providers(scene: fn()) { with_settings("LAPSE_DATA=saved", scene) }
+pub fn with_providers(scene: fn()) { with_settings("LAPSE_DATA=saved", scene) }
 
-fn with_settings(others: Str, scene: fn()) {
+pub fn with_settings(others: Str, scene: fn()) {
   variables: [Str] = [
     "REGISTRAR_URL={peer_address("registrar")}",
     "REGISTRAR_TOKEN=registrar-placeholder",
@@ -27,7 +27,7 @@ fn with_settings(others: Str, scene: fn()) {
   })
 }
 
-const full_report = """
+pub const harbor_report = """
   What will lapse first, as of 2027-01-07
   The registrar lists 1 subscription.
   The host lists 1 subscription.
@@ -71,7 +71,7 @@ const full_report = """
 
 test "a mailbox stops with a domain whose card expires" {
   with_providers(() => {
-    expect run_command("") == CommandResult { stdout: full_report }
+    expect run_command("") == CommandResult { stdout: harbor_report }
   })
 }
 
@@ -90,6 +90,16 @@ test "a provider that can't be read is named, and the other is still listed" {
   })
 }
 
+test "with nothing saved, the report says nothing of what an unread provider has" {
+  with_providers(() => {
+    set_peer("host", :down)
+    report = run_command("").stdout
+    expect report.contains("Its services are MISSING from this list.")
+    expect report.contains("ann@harbor.org isn't a mailbox on this list")
+    expect report.contains("reminder mail to ann@harbor.org: needs domain harbor.org\n")
+  })
+}
+
 test "a provider that's busy is tried three times" {
   with_providers(() => {
     set_peer("host", :status(503))
@@ -102,276 +112,6 @@ test "a missing setting is named" {
   scenarios.run(main, autostart: false, () => {
     run = run_command("")
     expect run.exit_code == 2 and run.stdout == "" and run.stderr.contains("REGISTRAR_URL")
-  })
-}
-
-// ## The last known entries
-
-test "a provider that can't be reached keeps its entries, each with its age" {
-  with_providers(() => {
-    expect run_command("").exit_code == 0
-    move_clock(73h)
-    set_peer("host", each(PeerResponse.down, :stall, :status(401), :status(503)))
-    _ = run_command("")  // A failed read mustn't make the entries any younger.
-    run = run_command("")
-    expect run.exit_code == 1
-    expect run.stdout.contains("Its entries are the last known, from 2027-01-07 [3 days old].")
-    expect run.stdout.contains("mailbox ann@harbor.org [3 days old]: needs domain harbor.org\n")
-
-    // The charge on January 9 came after the reading, on a valid card, so it's still trusted.
-    expect run.stdout.contains("2027-10-16 (in 279 days)\n  plan Mail #7 [3 days old]: Amex")
-  })
-}
-
-test "a current entry shows the age of one that it needs" {
-  with_providers(() => {
-    _ = run_command("")
-    move_clock(2h)
-    set_peer("registrar", :down)
-    expect run_command("").stdout.contains("ann@harbor.org: needs domain harbor.org [2 hours old]")
-  })
-}
-
-test "the age counts from when the reading began" {
-  with_providers(() => {
-    set_peer_behavior("host", Behavior { delay: 8s })
-    expect run_command("").exit_code == 0
-    move_clock(50s)
-    set_peer("host", :down)
-    expect run_command("").stdout.contains("from 2027-01-07 [1 minute old].")
-  })
-}
-
-test "the entries are kept in LAPSE_DATA, or else under XDG_STATE_HOME or HOME" {
-  (settings, folder) = each(
-    ("LAPSE_DATA=/a XDG_STATE_HOME=/b HOME=/c", "/a"),
-    ("XDG_STATE_HOME=/b HOME=/c", "/b/lapse"),
-    ("HOME=/c", "/c/.local/state/lapse"),
-  )
-  with_settings(settings, () => {
-    expect run_command("").exit_code == 0
-    for provider in ["registrar", "host"] {
-      saved = read_file("{folder}/{provider}.json") else panic("nothing was saved")
-      expect not saved.contains("placeholder")
-    }
-
-    expect_entries_remain()
-  })
-}
-
-test "half an answer doesn't replace the last whole one" {
-  with_providers(() => {
-    _ = run_command("")
-    saved = read_file("saved/registrar.json")
-    Peers.domains = [harbor_org(card_expires: "2030-05")]
-    cut_short = `{"total": 1, "domains": [{"name": "harbor.org", "expires_on"`
-    body = each("<html>", "\{\}", `{"total": 1, "domains": []}`, cut_short)
-    set_peer_behavior("registrar", Behavior { path: "/domains", body })
-    run = run_command("")
-    expect run.exit_code == 1 and run.stdout.contains("[0 minutes old]: Visa 4242 (expiry 2027-05)")
-    expect read_file("saved/registrar.json") == saved
-  })
-}
-
-test "a whole answer does" {
-  with_providers(() => {
-    _ = run_command("")
-    Peers.domains = [harbor_org(card_expires: "2030-05")]
-    _ = run_command("")
-    set_peer("registrar", :down)
-    report = run_command("").stdout
-    expect report.contains("(expiry 2030-05)") and not report.contains("(expiry 2027-05)")
-  })
-}
-
-test "damaged saved entries are reported, and replaced by the next answer" {
-  with_providers(() => {
-    _ = run_command("")
-    write_file("saved/host.json", `{"read_at": "2027`)
-    set_peer("host", :down)
-    run = run_command("")
-    expect run.exit_code == 1 and run.stdout.contains("Nor could its saved entries: ")
-    expect run.stdout.contains("MISSING")
-
-    set_peer("host", :ok)
-    expect run_command("").exit_code == 0
-    expect_entries_remain()
-  })
-}
-
-test "a full disk doesn't hold back the report" {
-  with_providers(() => {
-    set_disk_fault(:full)
-    run = run_command("")
-    expect run.exit_code == 1 and run.stdout.contains("Its entries couldn't be saved: ")
-    expect run.stdout.contains("mailbox ann@harbor.org: needs domain harbor.org")
-  })
-}
-
-fn expect_entries_remain() {
-  for provider in ["registrar", "host"] { set_peer(provider, :down) }
-  report = run_command("").stdout
-  expect report.count("Its entries are the last known") == 2
-  expect report.contains("2027-06-25  domain harbor.org [")
-    and report.contains("2027-10-16  plan Mail #7 [")
-}
-
-test "no crash, power cut or failed call loses the last known entries" {
-  with_providers(() => {
-    expect run_command("").exit_code == 0
-    _ = simulate(() => run_command(""))
-    expect_entries_remain()
-  })
-}
-
-test "several runs at once each print the report, and leave the entries whole" {
-  with_providers(() => {
-    runs = simulate(only: [], () => tasks.map_index(3, _ => run_command("")))
-    expect runs.all(run => run == CommandResult { stdout: full_report })
-    expect_entries_remain()
-  })
-}
-
-test "a slow run doesn't put back entries that a later run has replaced" {
-  with_providers(() => {
-    set_peer_behavior("registrar", Behavior { path: "/domains", delay: 8s })
-    slow = start_command("")
-    wait(1s)
-    set_peer("registrar", :ok)
-    Peers.domains = [harbor_org(card_expires: "2030-05")]
-    expect run_command("").stdout.contains("(expiry 2030-05)")
-    expect slow.wait_for_exit(1m) == 0
-
-    set_peer("registrar", :down)
-    expect run_command("").stdout.contains("(expiry 2030-05)")
-  })
-}
-
-test "a run that's stuck doesn't hold back another's report" {
-  with_providers(() => {
-    set_peer_behavior("host", Behavior { delay: 8s })
-    stuck = start_command("")
-    wait(1s)
-    stuck.signal(:stop)
-    set_peer("host", :ok)
-    run = run_command("")
-    expect run.exit_code == 1
-    expect run.stdout.contains("The host lists 1 subscription.\n  Its entries couldn't be saved: ")
-    expect run.stdout.contains("mailbox ann@harbor.org: needs domain harbor.org")
-
-    stuck.signal(:kill)
-    expect run_command("") == CommandResult { stdout: full_report }
-  })
-}
-
-test "with nothing saved, the report says nothing of what an unread provider has" {
-  with_providers(() => {
-    set_peer("host", :down)
-    report = run_command("").stdout
-    expect report.contains("Its services are MISSING from this list.")
-    expect report.contains("ann@harbor.org isn't a mailbox on this list")
-    expect report.contains("reminder mail to ann@harbor.org: needs domain harbor.org\n")
-  })
-}
-
-// ## Accounts that change while they're read
-
-type Few = Int where 0 <= it <= 7
-
-// Just before it serves a page for the time with this number, counting from 0, the registrar may
-// drop one domain and may add one.
-data Change { call: Few, drops_at: Few?, adds_at: Few? }
-type Changes = List<Change> where it.size <= 4
-
-// `held` has each list of domains that it has had, oldest first.
-shared type ChangingRegistrar {
-  held: List<List<Text>> = [["a.org", "b.org", "c.org", "d.org"]],
-  changes: List<Change> = [],
-  calls: Int = 0,
-}
-
-ChangingRegistrar is Peers {
-  fn respond(edit self, request: PeerRequest) -> FakeResponse {
-    if request.route[1] != "domains" { return reply_to(request, domains: [], plans: []) }
-
-    var names = copy @held[@held.size - 1]
-    for number, change in @changes {
-      if change.call != @calls { continue }
-      if change.drops_at is some(at) and at < names.size { _ = names.remove(at) }
-      if change.adds_at is some(at) { names.insert(min(at, names.size), "new{number}.org") }
-    }
-
-    @calls += 1
-    @held.push(names)
-    reply_to(request, names.map(name => Domain { name, auto_renew: false, card: none }), plans: [])
-  }
-}
-
-test "a domain isn't lost by moving to a page that has been read"
-    with Peers = ChangingRegistrar {} {
-  with_providers(() => {
-    _ = run_command("")
-    Peers.calls = 0
-    Peers.changes = [Change { call: 1, drops_at: 0, adds_at: 3 }]
-    expect run_command("").stdout.contains("renew domain c.org")
-    set_peer("registrar", :down)
-    expect run_command("").stdout.contains("renew domain c.org")
-  })
-}
-
-test "the domains that are called current are all that the registrar held at one moment" (
-  count: Few,
-  changes: Changes,
-) with Peers = ChangingRegistrar {} {
-  with_providers(() => {
-    first = List.filled_by(count, number => "old{number}.org")
-    Peers.held = [first]
-    Peers.changes = changes
-    report = run_command("").stdout
-    if report.contains("The registrar couldn't be read") {
-      expect Peers.held.any(names => names != first)
-      return
-    }
-
-    listed =
-      report.lines().filter_map(line => { "{(try line.strip_prefix("  domain ")).cut(':').0}" })
-
-    expect Peers.held.any(names => names.sorted() == listed.sorted())
-  })
-}
-
-// Each reading of an account gets a card that lasts a year longer than the one before. The calls
-// take these numbers of seconds, in turn.
-shared type SlowProviders { seconds: List<Few> = [], readings: Map<Text, Int> = Map() }
-
-SlowProviders is Peers {
-  fn respond(edit self, request: PeerRequest) -> FakeResponse {
-    path = request.route[1]
-    if path == "account" or path == "billing" { @readings.increment(request.peer) }
-    year = 2030 + @readings[request.peer]
-    reply = reply_to(request, [harbor_org("{year}-05")], [harbor_mail("{year}-09")])
-    FakeResponse { ..reply, delay_ms: 1_000 * (@seconds.pop() else 0) }
-  }
-}
-
-test "however runs overlap, each provider's latest answer is the one that's kept" (
-  pauses: [Few; 3],
-  seconds: [Few; 12],
-) with Peers = SlowProviders {} {
-  set_time_limit(120s)
-  with_providers(() => {
-    Peers.seconds = seconds.map(delay => delay)
-    runs = pauses.map(pause => {
-      wait(1s * pause)
-      start_command("")
-    })
-
-    for run in runs { expect run.wait_for_exit(2m) == 0 }
-
-    for provider in ["registrar", "host"] { set_peer(provider, :down) }
-    report = run_command("").stdout
-    expect report.contains("Visa 4242 (expiry 2033-05)")
-    expect report.contains("Amex 0005 (expiry 2033-09)")
   })
 }
 
