@@ -160,208 +160,7 @@ Lists is Peers {
   }
 }
 
-test "an empty list doesn't erase the last known entries, until their file is removed"
-    with Peers = Lists {} {
-  (provider, stop) = each(
-    ("registrar", "2027-08-05 (in 207 days)\n  domain a.org [3 days old]: "),
-    ("host", "2027-01-19 (in 9 days)\n  plan Web #1 [3 days old]: "),
-  )
-  with_providers(() => {
-    expect run_command("").exit_code == 0
-    file = "saved/{provider}.json"
-    saved = read_file(file)
-    move_clock(72h)
-    if provider == "registrar" { Peers.domains = [] } else { Peers.plans = [] }
-    run = run_command("")
-    expect run.exit_code == 1 and run.stdout.contains(stop) and read_file(file) == saved
-    expect run.stdout.contains(
-      "The {provider} couldn't be read: it listed nothing. "
-        + "If the account really is empty, remove {file}\n"
-    )
-
-    remove_file(file)
-    believed = run_command("")
-    expect believed.exit_code == 0
-    expect believed.stdout.contains("The {provider} lists 0 subscriptions.\n")
-  })
-}
-
-type EntryCount = Int where 0 <= it <= 3
-data Answer { count: EntryCount, is_down: Bool }
-
-// The names of the domains and plans that a report says will stop.
-fn subscriptions_in(report: Str) -> List<Text> {
-  report.lines()
-    .filter_map(line => {
-      rest = try (line.strip_prefix("  domain ") else line.strip_prefix("  plan "))
-      "{rest.cut(':').0.cut(' ').0}"
-    })
-    .sorted()
-}
-
-test "whatever the providers answer, entries only leave the report for a list that has others" (
-  answers: [Answer; 4],
-) with Peers = Lists {} {
-  set_time_limit(120s)
-  with_providers(() => {
-    var known = List<Text>()
-    for round, answer in answers {
-      names = List.filled_by(answer.count, at => "n{round}{at}.org")
-      Peers.domains = names.map(name => domain_entry(name))
-      Peers.plans = names.map(name => plan_entry(name))
-      for provider in ["registrar", "host"] {
-        set_peer(provider, if answer.is_down { :status(401) } else { :ok })
-      }
-
-      is_believed = not answer.is_down and (answer.count > 0 or known.is_empty())
-      if is_believed { known = names }
-      run = run_command("")
-      expect run.exit_code == if is_believed { 0 } else { 1 }
-      expect subscriptions_in(run.stdout) == (known + known).sorted()
-    }
-  })
-}
-
-test "nor does a crash or a failing disk let an empty list replace them" with Peers = Lists {} {
-  with_providers(() => {
-    _ = run_command("")
-    Peers.domains = []
-    Peers.plans = []
-    _ = simulate(() => run_command(""))
-    expect subscriptions_in(run_command("").stdout) == ["Web", "a.org"]
-  })
-}
-
-test "an empty list replaces a damaged file, but not one that can't be opened"
-    with Peers = Lists {} {
-  with_providers(() => {
-    _ = run_command("")
-    Peers.plans = []
-    main_host().edit_disk(disk => disk.denied = ["saved/host.json"])
-    run = run_command("")
-    expect run.exit_code == 1
-      and run.stdout.contains("The host couldn't be read: it listed nothing")
-    expect run.stdout.contains("Nor could its saved entries: ")
-
-    main_host().edit_disk(disk => disk.denied = [])
-    expect subscriptions_in(run_command("").stdout) == ["Web", "a.org"]
-
-    write_file("saved/host.json", `{"read_at": "2027`)
-    expect run_command("").exit_code == 0
-  })
-}
-
 fn without_date(domain: Str) -> Text { domain.replace(`"2027-07-26"`, "null") }
-
-test "one malformed entry doesn't hide the others" with Peers = Lists {} {
-  with_providers(() => {
-    Peers.domains = [domain_entry("a.org"), without_date(domain_entry("b.org"))]
-    run = run_command("")
-    expect run.exit_code == 1
-    expect run.stdout.contains("\nThe registrar lists 2 subscriptions, and 1 couldn't be read.\n")
-    expect read_file("saved/registrar.json") is none and read_file("saved/host.json") is not none
-
-    // Apart from the heading and that line, it's the report that a.org alone would get.
-    unchecked = "  the registrar's entry 2 (b.org) couldn't be read: expires_on: is null"
-    expect section(run.stdout, not_checked).has(unchecked)
-    Peers.domains = [domain_entry("a.org")]
-    expect run.stdout.replace("{unchecked}\n", "").cut_text("\n\n").1
-      == run_command("").stdout.cut_text("\n\n").1
-  })
-}
-
-test "the last known entries are used in place of a list with a malformed one"
-    with Peers = Lists {} {
-  with_providers(() => {
-    _ = run_command("")
-    saved = read_file("saved/registrar.json")
-    Peers.domains = [domain_entry("c.org"), without_date(domain_entry("b.org"))]
-    run = run_command("")
-    expect run.exit_code == 1 and read_file("saved/registrar.json") == saved
-    expect subscriptions_in(run.stdout) == ["Web", "a.org"] and not run.stdout.contains("b.org")
-    expect run.stdout.contains(
-      "The registrar couldn't be read: domains[1].expires_on: "
-        + "the response isn't the expected JSON: is null\n  Its entries are the last known"
-    )
-  })
-}
-
-table Flaw     | good: Str            | bad: Str                | hides_name: Bool {
-  bad_date     | "2027-0"             | "2027-2"                | false
-  bad_number   | `"grace_days": `     | `"grace_days": -`       | false
-  bad_type     | `"auto_renew": `     | `"auto_renew": 1, "x":` | false
-  left_out     | "charge_days_before" | "charge"                | false
-  no_name      | `"name": `           | `"name": 5, "x": `      | true
-  not_a_record | ""                   | ""                      | true
-}
-
-fn flawed(entry: Str, flaw: Flaw?) -> Text {
-  match flaw {
-    none => entry
-    some(:not_a_record) => "null"
-    some(other) => entry.replace(other.good, other.bad)
-  }
-}
-
-type Flaws = List<Flaw?> where it.size <= 5
-type Saved = nothing | damaged | no_entries | entries
-
-test "with no entries to fall back on, each one is either used or named, and no part is saved" (
-  flaws: Flaws,
-  saved: Saved,
-) with Peers = Lists {} {
-  set_time_limit(120s)
-  if flaws.all(flaw => flaw is none) { return }
-  files = ["saved/registrar.json", "saved/host.json"]
-  with_providers(() => {
-    if saved is :no_entries {
-      Peers.domains = []
-      Peers.plans = []
-    }
-
-    if saved is not :nothing { _ = run_command("") }
-    if saved is :damaged {
-      for file in files { write_file(file, "[") }
-    }
-
-    before = files.map(file => read_file(file))
-
-    Peers.domains = []
-    Peers.plans = []
-    var good = List<Text>(), bad = List<Text>()
-    for at, flaw in flaws {
-      Peers.domains.push(flawed(domain_entry("D{at}.org"), flaw))
-      Peers.plans.push(flawed(plan_entry("P{at}"), flaw))
-      found = flaw else {
-        good += ["d{at}.org", "P{at}"]
-        continue
-      }
-
-      bad.push(
-        "  the registrar's entry {at + 1}{if found.hides_name { "" } else { " (d{at}.org)" }}"
-      )
-      bad.push("  the host's entry {at + 1}{if found.hides_name { "" } else { " (P{at} #1)" }}")
-    }
-
-    run = run_command("")
-    expect run.exit_code == 1 and files.map(file => read_file(file)) == before
-    if saved is :entries {
-      expect subscriptions_in(run.stdout) == ["Web", "a.org"]
-        and not run.stdout.contains("'s entry")
-      return
-    }
-
-    counts = "{flaws.size.with_noun("subscription")}, and {bad.size / 2} couldn't be read.\n"
-    expect run.stdout.count(" lists {counts}") == 2
-    expect run.stdout.count("Nor could its saved entries: ")
-      == if saved is :damaged { 2 } else { 0 }
-    expect subscriptions_in(run.stdout) == good.sorted()
-    unchecked = section(run.stdout, not_checked)
-    named =
-      unchecked.map(line => line.cut_text(" couldn't be read: ")).filter(cut => cut.1 is not none)
-    expect named.map(cut => "{cut.0}").sorted() == bad.sorted()
-  })
-}
 
 test "a blank address isn't taken for a real one" with Peers = Lists {} {
   Peers.registrar_address = "it@a.org"
@@ -1169,16 +968,6 @@ test "a redirect isn't followed, and the provider's URL is to be checked" {
   })
 }
 
-test "an empty list is believed where nothing can have been saved" with Peers = lasting_card() {
-  with_settings("LAPSE_DATA=plain/saved", () => {
-    write_file("plain", "")
-    run = run_command("")
-    expect run.stdout.contains("\nThe host lists 0 subscriptions.\n") and run.exit_code == 1
-    expect run.stdout.count("\n  Its entries couldn't be saved: ") == 2
-    expect not run.stdout.contains("MISSING") and not run.stdout.contains("remove")
-  })
-}
-
 // Whether it has a word like `max_redirects`, which only someone who edits the program could use.
 fn names_code(message: Str) -> Bool {
   message.words().any(word => word.has('_') and word != word.upper_ascii())
@@ -1212,19 +1001,5 @@ test "whatever status a provider answers with, its line names no code" {
     line = run_command("").stdout.lines()[2]
     expect line.starts_with("The host couldn't be read: ") and not names_code(line)
     expect line.contains("HOST_URL") == (status is 301 | 302 | 303 | 307 | 308)
-  })
-}
-
-test "a file is only to be removed if it's there" with Peers = lasting_card() {
-  (written, is_there) = each(
-    ("a", false),
-    ("a/b", false),
-    ("a/b/c", false),
-    ("a/b/c/other.json", false),
-    ("a/b/c/host.json/inside", true),
-  )
-  with_settings("LAPSE_DATA=a/b/c", () => {
-    write_file(written, "")
-    expect run_command("").stdout.contains("remove a/b/c/host.json") == is_there
   })
 }

@@ -15,3 +15,13 @@ pub fn section(report: Str, heading: Str) -> List<Text> {
 pub fn actions_in(report: Str) -> List<Text> {
   section(report, to_do).filter(line => line.get(0)?.is_digit() == true)
 }
+
+// The names of the domains and plans that a report says will stop.
+pub fn subscriptions_in(report: Str) -> List<Text> {
+  report.lines()
+    .filter_map(line => {
+      rest = try (line.strip_prefix("  domain ") else line.strip_prefix("  plan "))
+      "{rest.cut(':').0.cut(' ').0}"
+    })
+    .sorted()
+}
