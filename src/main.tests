@@ -6,6 +6,7 @@ import server/scenarios {
   set_peer_behavior, start_command, wait, write_file,
 }
 import ./end_to_end/providers { Domain, harbor, harbor_mail, harbor_org, reply_to }
+import ./end_to_end/runs { ann_unchecked, drop_b, refusal, run_with, saved_entries }
 import ./sections { actions_in, letting_go, not_checked, section, stopping, to_do }
 
 with scenarios
@@ -160,8 +161,6 @@ Lists is Peers {
   }
 }
 
-fn without_date(domain: Str) -> Text { domain.replace(`"2027-07-26"`, "null") }
-
 test "a blank address isn't taken for a real one" with Peers = Lists {} {
   Peers.registrar_address = "it@a.org"
   Peers.host_address = " "
@@ -188,77 +187,6 @@ test "a blank address isn't taken for a real one" with Peers = Lists {} {
   })
 }
 
-// ## The file of decisions
-// One card, which expires that month, pays for both domains.
-
-fn two_domains(take hosted: List<Text> = []) -> Lists {
-  b_org = domain_entry("b.org").replace("2027-07-26", "2027-03-01")
-  Lists { domains: [domain_entry("a.org"), b_org], plans: hosted, card_month: 1 }
-}
-
-fn run_with(lines: [Str], options: Str = "") -> CommandResult {
-  write_file("decisions.txt", lines.join("\n"))
-  run_command("--decisions decisions.txt {options}")
-}
-
-const drop_b = "drop domain B.org."
-
-// Runs the command, which has to refuse to start. Returns its message.
-fn refusal(run: fn() -> CommandResult) -> Text {
-  since = checkpoint()
-  refused = run()
-  expect refused.exit_code == 2 and refused.stdout == ""
-  expect ["GET /account", "GET /billing"].all(call => since.outgoing_calls(call).is_empty())
-  refused.stderr
-}
-
-test "a bad line is named before any provider is called" with Peers = two_domains() {
-  line = each(
-    "dorp domain a.org",
-    "domain a.org needs domain b.org",
-    "elsewhere domain c.org checked 2027-01-05",
-    "elsewhere mailbox it@b.org checked 2027-01-09",
-  )
-  with_providers(() => {
-    message = refusal(() => run_with([drop_b, "", line]))
-    expect message.starts_with("lapse: line 3 of your decisions ") and message.lines().size == 1
-  })
-}
-
-test "decisions that can't be read are refused" with Peers = two_domains() {
-  with_providers(() => {
-    write_file("folder/locked.txt", drop_b)
-    main_host().edit_disk(disk => disk.denied = ["folder/locked.txt"])
-    path = each("missing.txt", "folder", "folder/locked.txt")
-    expect refusal(() => run_command("--decisions {path}")).contains(path)
-  })
-}
-
-test "decisions are refused where a provider's entries would be saved over them"
-    with Peers = two_domains() {
-  path = "saved/{each("registrar", "host")}.json"
-  with_providers(() => {
-    write_file(path, drop_b)
-    expect refusal(() => run_command("--decisions ./{path}")).contains("file of entries")
-    expect read_file(path) == drop_b
-  })
-}
-
-test "an empty file gives the same report as no option" with Peers = two_domains() {
-  with_providers(() => {
-    expect run_with([]) == CommandResult { stdout: run_command("").stdout }
-  })
-}
-
-test "the help shows each form of decision" {
-  with_providers(() => {
-    help = run_command("--help").stdout
-    for form in ["--decisions FILE", "elsewhere mailbox ", " needs domain ", "drop plan "] {
-      expect help.contains(form)
-    }
-  })
-}
-
 test "a mailbox elsewhere never has an age, though the mail to it may" with Peers = Lists {} {
   with_providers(() => {
     Peers.host_address = "it@a.org"
@@ -271,219 +199,6 @@ test "a mailbox elsewhere never has an age, though the mail to it may" with Peer
         + "needs mailbox it@a.org, which needs domain a.org\n"
     )
     expect report.ends_with("\n  mailbox it@a.org: you last checked it on 2026-01-09\n")
-  })
-}
-
-test "a name that isn't listed has no age, and doesn't change the exit code" with Peers = Lists {} {
-  unchecked = "\n  line 2 of your decisions names domain c.org, which isn't listed\n"
-  lines: [Str] = ["# The shop", "website a.org needs domain C.org"]
-  with_providers(() => {
-    run = run_with(lines)
-    expect run.exit_code == 0 and run.stdout == run_command("").stdout + unchecked[1..]
-    set_peer("registrar", :down)
-    expect run_with(lines).stdout.ends_with(unchecked)
-  })
-}
-
-fn yearly_plan(name: Str, id: Str, renews_on: Str, website: Str) -> Text {
-  plan_entry(name)
-    .replace(`"id": "1"`, "\"id\": \"{id}\"")
-    .replace("2027-01-12", renews_on)
-    .replace(`"cycle_months": 1`, `"cycle_months": 12`)
-    .replace("a.org", website)
-}
-
-fn with_gala() -> Lists {
-  two_domains([yearly_plan("Gala", "3", "2027-04-01", "b.org")])
-}
-
-const drop_gala: [Str] = [drop_b, "drop plan Gala #3", "drop website b.org"]
-const visa = "Visa 4242 (expiry 2027-01)"
-const b_stops = "  domain b.org: {visa} isn't valid for the charge on 2027-02-15"
-const card_in_february = "1. Before 2027-02-15 (in 39 days): replace {visa} at the registrar."
-
-const ann_unchecked = "  registrar's reminder mail to ann@mail.example: "
-  + "ann@mail.example isn't a mailbox on this list, so check that someone reads it"
-
-const actions_without_b: List<Text> = [
-  "1. Before 2027-02-15 (in 39 days): turn off automatic renewal of domain b.org.",
-  "   It will then stop on 2027-03-11.",
-  "",
-  "2. Before 2027-07-12 (in 186 days): replace {visa} at the registrar.",
-  "   This saves, from stopping on:",
-  "     2027-08-05  domain a.org",
-]
-
-test "a dropped domain is let go, and the card's deadline moves later" with Peers = two_domains() {
-  with_providers(() => {
-    report = [
-      "What will lapse first, as of 2027-01-07",
-      "The registrar lists 2 subscriptions.",
-      "The host lists 0 subscriptions.\n",
-      stopping,
-      "2027-08-05 (in 210 days)",
-      "  domain a.org: {visa} isn't valid for the charge on 2027-07-12\n",
-      to_do,
-      "{actions_without_b.join("\n")}\n",
-      letting_go,
-      "2027-03-11 (in 63 days)",
-      "{b_stops}\n",
-      not_checked,
-      "{ann_unchecked}\n",
-    ]
-    expect run_with([drop_b]) == CommandResult { stdout: report.join("\n") }
-    expect actions_in(run_command("").stdout) == [card_in_february]
-  })
-}
-
-test "a website keeps its dropped domain and plan, until it's dropped too"
-    with Peers = with_gala() {
-  with_providers(() => {
-    kept = run_with(drop_gala[..2])
-    for heading in [stopping, to_do, not_checked] {
-      expect section(kept.stdout, heading) == section(run_command("").stdout, heading)
-    }
-
-    expect section(kept.stdout, letting_go) == [
-      "  domain b.org is kept, since website b.org needs it",
-      "  plan Gala #3 is kept, since website b.org needs it",
-    ]
-
-    gone = run_with(drop_gala)
-    expect section(gone.stdout, letting_go) == [
-      "2027-03-11 (in 63 days)",
-      b_stops,
-      "  website b.org: needs domain b.org",
-      "2027-04-08 (in 91 days)",
-      "  plan Gala #3: it's due on 2027-04-01, and doesn't renew automatically",
-    ]
-    expect section(gone.stdout, to_do) == actions_without_b
-      and section(gone.stdout, not_checked) == [ann_unchecked]
-  })
-}
-
-test "a kept domain's reminders keep the domain that they go to" with Peers = two_domains() {
-  mail = "registrar's reminder mail to it@b.org"
-  with_providers(() => {
-    Peers.registrar_address = "it@b.org"
-    kept = run_with([drop_b])
-    expect section(kept.stdout, letting_go) == ["  domain b.org is kept, since {mail} needs it"]
-    expect actions_in(kept.stdout) == [
-      card_in_february,
-      "2. Before 2027-03-01 (in 53 days): find a safer address for the {mail}.",
-    ]
-
-    Peers.registrar_address = "ann@mail.example"
-    Peers.domains[1] = Peers.domains[1].replace("\{", `{"contact_email": "it@b.org", `)
-    gone = run_with([drop_b])
-    expect section(gone.stdout, letting_go)
-      == ["2027-03-11 (in 63 days)", b_stops, "  {mail}: needs domain b.org"]
-    expect section(gone.stdout, to_do) == actions_without_b
-      and section(gone.stdout, not_checked) == [ann_unchecked]
-  })
-}
-
-test "a mailbox elsewhere keeps its domain, and is checked for 365 days"
-    with Peers = two_domains() {
-  (checked, unchecked) = each(
-    ("2026-01-07", ""),
-    ("2026-01-06", "  mailbox ann@mail.example: you last checked it on 2026-01-06"),
-  )
-  with_providers(() => {
-    run = run_with([
-      drop_b,
-      "elsewhere mailbox it@b.org checked 2027-01-05",
-      "elsewhere mailbox ann@mail.example checked {checked}",
-    ])
-    expect section(run.stdout, stopping)[..3]
-      == ["2027-03-11 (in 63 days)", b_stops, "  mailbox it@b.org: needs domain b.org"]
-    expect actions_in(run.stdout) == [card_in_february]
-    expect section(run.stdout, to_do).has("     2027-03-11  mailbox it@b.org")
-    expect section(run.stdout, letting_go)
-      == ["  domain b.org is kept, since mailbox it@b.org needs it"]
-    expect section(run.stdout, not_checked).join("\n") == unchecked
-  })
-}
-
-test "a declared need keeps a domain, unless it names another" with Peers = two_domains() {
-  with_providers(() => {
-    Peers.plans = [yearly_plan("Web", "1", "2028-03-01", "a.org")]
-    kept = run_with([drop_b, "website a.org needs domain b.org"])
-    expect section(kept.stdout, stopping)[..3]
-      == ["2027-03-11 (in 63 days)", b_stops, "  website a.org: needs domain b.org"]
-    expect section(kept.stdout, letting_go)
-      == ["  domain b.org is kept, since website a.org needs it"]
-
-    gone = run_with([drop_b, "website a.org needs domain c.org"])
-    expect gone.exit_code == 0 and section(gone.stdout, stopping)[0] == "2027-08-05 (in 210 days)"
-    expect section(gone.stdout, stopping)[2] == "  website a.org: needs domain a.org"
-    expect section(gone.stdout, letting_go) == ["2027-03-11 (in 63 days)", b_stops]
-    expect section(gone.stdout, not_checked)
-      .has("  line 2 of your decisions names domain c.org, which isn't listed")
-  })
-}
-
-test "nothing is let go while a provider is missing" with Peers = with_gala() {
-  with_providers(() => {
-    set_peer("host", :down)
-    run = run_with(drop_gala)
-    expect run.exit_code == 1
-    expect section(run.stdout, letting_go) == ["Nothing is let go until both accounts can be read."]
-    expect section(run.stdout, stopping)[..2] == ["2027-03-11 (in 63 days)", b_stops]
-    expect actions_in(run.stdout) == [card_in_february]
-    expect section(run.stdout, not_checked) == [
-      ann_unchecked,
-      "  line 2 of your decisions names plan Gala #3, which isn't listed",
-      "  line 3 of your decisions names website b.org, which isn't listed",
-    ]
-  })
-}
-
-test "nor while one is only partly read" with Peers = with_gala() {
-  with_providers(() => {
-    Peers.domains.push(without_date(domain_entry("c.org")))
-    run = run_with(drop_gala)
-    expect section(run.stdout, letting_go) == ["Nothing is let go until both accounts can be read."]
-    expect section(run.stdout, to_do) == section(run_command("").stdout, to_do)
-    expect not run_with(["website b.org needs domain a.org"]).stdout.contains(letting_go)
-  })
-}
-
-test "last known entries are enough to let go, and keep their ages" with Peers = with_gala() {
-  with_providers(() => {
-    move_clock(-72h)
-    _ = run_with(drop_gala)
-    move_clock(72h)
-    set_peer("host", :down)
-    run = run_with(drop_gala)
-    expect run.exit_code == 1
-      and section(run.stdout, letting_go) == [
-        "2027-03-11 (in 63 days)",
-        b_stops,
-        "  website b.org [3 days old]: needs domain b.org",
-        "2027-04-08 (in 91 days)",
-        "  plan Gala #3 [3 days old]: it's due on 2027-04-01, and doesn't renew automatically",
-      ]
-  })
-}
-
-// Each provider's file, without the time at which it was read.
-fn saved_entries() -> List<Text> {
-  ["registrar", "host"].map(provider => {
-    saved = read_file("saved/{provider}.json") else panic("nothing was saved")
-    "{saved.cut_text(`"subscriptions"`).1 else panic("they follow the time")}"
-  })
-}
-
-test "the decisions change no saved entry, and no run changes their file" with Peers = with_gala() {
-  lines = (copy drop_gala) + ["elsewhere website c.org checked 2027-01-05"]
-  with_providers(() => {
-    _ = run_command("")
-    before = saved_entries()
-    expect run_with(lines).exit_code == 0
-    _ = simulate(() => run_command("--decisions decisions.txt"))
-    expect saved_entries() == before
-    expect read_file("decisions.txt") == lines.join("\n")
   })
 }
 
@@ -902,32 +617,6 @@ test "an action to turn off a renewal says when the service will then stop"
       "",
     ]
     expect section(run.stdout, letting_go)[0].starts_with(if_left_on)
-  })
-}
-
-test "a plan whose name can't be printed is named as the report names it"
-    with Peers = lasting_card() {
-  (in_json, exact) = each((`Gala\t`, "Gala\t"), ("Gala\u{200e}", "Gala\u{200e}"))
-  gala = plan_entry(in_json).replace(`"1"`, `"3"`).replace("01-12", "01-17").replace(`"a.org"`, "")
-  web = plan_entry("Web").replace(`"1"`, `"4"`).replace("01-12", "01-27")
-  printed = "plan Gala\u{fffd} #3"
-  name = each(printed, "plan {exact} #3")
-  gala_stops: List<Text> = [
-    "2027-01-24 (in 17 days)",
-    "  {printed}: it's due on 2027-01-17, and doesn't renew automatically",
-  ]
-  with_providers(() => {
-    Peers.host_card = `{"id": "m", "label": "MC 4444", "expires": "2030-06"}`
-    Peers.plans = [gala, web.replace("false", `true, "payment_method": "m"`)]
-    needed = run_with(["website a.org needs {name}"])
-    expect section(needed.stdout, stopping)[..3]
-      == gala_stops + ["  website a.org: needs {printed}"]
-    expect actions_in(needed.stdout)[0].ends_with("renew {printed} by hand.")
-    expect section(needed.stdout, to_do)[4] == "     2027-01-24  website a.org"
-
-    dropped = run_with(["drop {name}"])
-    expect section(dropped.stdout, letting_go) == gala_stops
-    for run in [needed, dropped] { expect not run.stdout.contains("isn't listed") }
   })
 }
 
