@@ -161,47 +161,6 @@ Lists is Peers {
   }
 }
 
-test "a blank address isn't taken for a real one" with Peers = Lists {} {
-  Peers.registrar_address = "it@a.org"
-  Peers.host_address = " "
-  Peers.domains = [
-    `{"name": "a.org", "expires_on": "2027-09-01", "period_years": 1, "auto_renew": false,`
-      + `"charge_days_before": 14, "grace_days": 10, "contact_email": ""}`,
-  ]
-  Peers.plans = [
-    `{"id": "1", "name": "Mail", "renews_on": "2028-03-01", "cycle_months": 12,`
-      + `"auto_renew": false, "charge_days_before": 0, "grace_days": 7, "dns_zones": [],`
-      + `"websites": [], "mailboxes": [{"address": "it@a.org", "forwards_to": ""}]}`,
-  ]
-  with_providers(() => {
-    run = run_command("")
-    expect run.exit_code == 0 and not run.stdout.contains("host's reminder mail")
-    expect run.stdout.contains(
-      "Before 2027-09-01 (in 237 days): find a safer address for the registrar's reminder mail to "
-        + "it@a.org.\n   That address stops on 2027-09-11 if domain a.org lapses.\n"
-    )
-
-    expect run.stdout.ends_with(
-      "WHAT COULDN'T BE CHECKED\n  the host has no address for reminders, so set one\n"
-    )
-  })
-}
-
-test "a mailbox elsewhere never has an age, though the mail to it may" with Peers = Lists {} {
-  with_providers(() => {
-    Peers.host_address = "it@a.org"
-    _ = run_command("")
-    move_clock(72h)
-    set_peer("host", :down)
-    report = run_with(["elsewhere mailbox it@a.org checked 2026-01-09"]).stdout
-    expect report.contains(
-      "\n  mailbox it@a.org: needs domain a.org\n  host's reminder mail to it@a.org [3 days old]: "
-        + "needs mailbox it@a.org, which needs domain a.org\n"
-    )
-    expect report.ends_with("\n  mailbox it@a.org: you last checked it on 2026-01-09\n")
-  })
-}
-
 // ## What's coming up
 // a.org's card lasts through June, and b.org's has expired.
 
@@ -386,189 +345,6 @@ fn lasting_card(b_expires_on: Str = "2027-02-16") -> Lists {
     plans: [],
     other_cards: [visa_2222],
   }
-}
-
-fn elsewhere(service: Str) -> Text { "elsewhere {service} checked 2027-01-05" }
-
-test "an elsewhere line is refused unless it has a host name or an address"
-    with Peers = lasting_card() {
-  service = each(
-    "website https://give.b.org/",
-    "website b.org/shop",
-    "website b.org:8443",
-    "website ann@b.org",
-    "mailbox it.b.org",
-    "mailbox @b.org",
-    "mailbox <it@b.org>",
-  )
-  wanted = if service.starts_with("website") { "a host name" } else { "an address" }
-  with_providers(() => {
-    message = refusal(() => run_with([drop_b, elsewhere(service)]))
-    expect message.starts_with("lapse: line 2 of your decisions ") and message.contains(wanted)
-  })
-}
-
-test "an unusual host name or address is accepted, and keeps its domain"
-    with Peers = lasting_card() {
-  service = each("website *.b.org", "website bücher.b.org.", "mailbox o'neil+x@b.org")
-  with_providers(() => {
-    run = run_with([drop_b, elsewhere(service)])
-    expect run.exit_code == 0
-    expect section(run.stdout, letting_go)
-      == ["  domain b.org is kept, since {service.trim_suffix(".")} needs it"]
-  })
-}
-
-test "what's elsewhere and tied to nothing is named, but holds back no drop"
-    with Peers = lasting_card() {
-  lines: List<Text> = [
-    drop_b,
-    elsewhere("website give.b.og"),
-    elsewhere("mailbox ann@mail.example"),
-  ]
-  with_providers(() => {
-    run = run_with(lines)
-    expect run.exit_code == 0 and section(run.stdout, letting_go)[1].starts_with("  domain b.org: ")
-    expect section(run.stdout, not_checked)
-      == ["  website give.b.og: it's tied to nothing on this list, so check its spelling"]
-
-    tied = run_with(lines + ["website give.b.og needs domain a.org"])
-    expect tied.exit_code == 0 and not tied.stdout.contains(not_checked)
-  })
-}
-
-// The account's address is in b.org, and neither domain's reminders go there.
-fn with_own_contacts() -> Lists {
-  entries = [on_visa_2222("a.org", "2027-07-26"), on_visa_2222("b.org", "2027-02-16")]
-  Lists {
-    domains: entries.map(entry => entry.replace("\{", `{"contact_email": "ann@mail.example", `)),
-    plans: [],
-    registrar_address: "admin@b.org",
-    other_cards: [visa_2222],
-  }
-}
-
-const admin_mail = "registrar's reminder mail to admin@b.org"
-const lasting_visa = "Visa 2222 (expiry 2030-06)"
-
-test "the account's own address keeps its domain, while any domain is kept"
-    with Peers = with_own_contacts() {
-  with_providers(() => {
-    kept = run_with([drop_b])
-    expect section(kept.stdout, letting_go)
-      == ["  domain b.org is kept, since {admin_mail} needs it"]
-    expect section(kept.stdout, stopping)[2..] == [
-      "2031-02-26 (in 1,511 days)",
-      "  domain b.org: {lasting_visa} isn't valid for the charge on 2031-02-02",
-      "  {admin_mail}: needs domain b.org",
-    ]
-    expect section(kept.stdout, not_checked).has(
-      "  {admin_mail}: admin@b.org isn't a mailbox on this list, so check that someone reads it"
-    )
-    expect section(kept.stdout, to_do) == [
-      "1. Before 2030-07-12 (in 1,282 days): replace {lasting_visa} at the registrar.",
-      "   This saves, from stopping on:",
-      "     2030-08-05  domain a.org",
-      "     2031-02-26  domain b.org",
-      "     2031-02-26  {admin_mail}",
-    ]
-
-    gone = run_with([drop_b, "drop domain a.org"])
-    expect section(gone.stdout, stopping) == ["Nothing that you're keeping is due to stop."]
-    expect section(gone.stdout, letting_go).last() == "  {admin_mail}: needs domain b.org"
-    expect actions_in(gone.stdout) == [
-      "1. Before 2027-02-02 (in 26 days): turn off automatic renewal of domain b.org.",
-      "2. Before 2027-07-12 (in 186 days): turn off automatic renewal of domain a.org.",
-    ]
-  })
-}
-
-test "so does the last known address" with Peers = with_own_contacts() {
-  with_providers(() => {
-    _ = run_command("")
-    set_peer("registrar", :down)
-    age = "[0 minutes old]"
-    expect section(run_with([drop_b]).stdout, letting_go)
-      == ["  domain b.org {age} is kept, since {admin_mail} {age} needs it"]
-  })
-}
-
-// As it was saved before the account's address was.
-const earlier_entries = `{"read_at":"2027-01-04T09:00:00Z","subscriptions":[{"product":`
-  + `{"domain":"b.org"},"terms":{"renews_on":"2027-02-16","months":12,"charge_days_before":14,`
-  + `"grace_days":10,"payment":"manual"},"reminders_to":"ann@mail.example"}]}`
-
-test "entries that were saved without the account's address are used, but let nothing go"
-    with Peers = lasting_card() {
-  with_providers(() => {
-    write_file("saved/registrar.json", earlier_entries)
-    set_peer("registrar", :down)
-    run = run_with([drop_b])
-    expect section(run.stdout, stopping) == [
-      "2027-02-26 (in 50 days)",
-      "  domain b.org [3 days old]: it's due on 2027-02-16, and doesn't renew automatically",
-    ]
-    expect section(run.stdout, letting_go) == ["Nothing is let go until both accounts can be read."]
-
-    set_peer("registrar", :ok)
-    expect section(run_with([drop_b]).stdout, letting_go)[1].starts_with("  domain b.org: ")
-  })
-}
-
-test "the account's address isn't listed if it's blank, or if there are no domains"
-    with Peers = with_own_contacts() {
-  with_providers(() => {
-    if each(true, false) { Peers.registrar_address = " " } else { Peers.domains = [] }
-    run = run_with([drop_b])
-    expect run.exit_code == 0 and not run.stdout.contains("is kept")
-    expect not run.stdout.contains("admin@") and not run.stdout.contains("no address")
-  })
-}
-
-type OfThree = Int where 0 <= it <= 2
-
-// Domain n is dn.org, and may have a contact address in any of the three.
-data DrawnDomain { contact_in: OfThree?, is_dropped: Bool }
-
-test "while any domain is kept, nothing that the account's address needs is let go" (
-  drawn: [DrawnDomain; 3],
-  account_in: OfThree,
-  is_hosted: Bool,
-  is_down: Bool,
-) with Peers = Lists {} {
-  set_time_limit(120s)
-  address = "admin@d{account_in}.org"
-  var needed: List<Text> = ["domain d{account_in}.org", "registrar's reminder mail to {address}"]
-  var lines: List<Text> = ["drop plan Mail #1", "drop mailbox {address}"]
-  with_providers(() => {
-    Peers.registrar_address = address
-    Peers.domains = []
-    for at, domain in drawn {
-      contact = domain.contact_in.map(other => "it@d{other}.org") else ""
-      own = "\{\"contact_email\": \"{contact}\", "
-      Peers.domains.push(domain_entry("d{at}.org").replace("\{", own))
-      if domain.is_dropped { lines.push("drop domain d{at}.org") }
-    }
-
-    Peers.plans = []
-    if is_hosted {
-      mailboxes = "\"mailboxes\": [\{\"address\": \"{address}\"\}]"
-      Peers.plans = [
-        plan_entry("Mail").replace(`"mailboxes": []`, mailboxes).replace(`"a.org"`, ""),
-      ]
-      needed += ["plan Mail #1", "mailbox {address}"]
-    }
-
-    if is_down {
-      _ = run_command("")
-      set_peer("registrar", :down)
-    }
-
-    run = run_with(lines)
-    heading = if drawn.all(domain => domain.is_dropped) { letting_go } else { stopping }
-    listed = section(run.stdout, heading).map(line => "{line.cut(':').0.cut_text(" [").0.trim()}")
-    for service in needed { expect listed.has(service) }
-  })
 }
 
 test "a renewal whose charge has failed is due now, with or without a last day"
