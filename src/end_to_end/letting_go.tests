@@ -192,3 +192,43 @@ test "last known entries are enough to let go, and keep their ages" {
       ]
   })
 }
+
+test "if all that stops is let go, the first section speaks of what's kept" {
+  with_providers(() => {
+    run = run_with(["drop domain a.org", drop_b])
+    expect run.exit_code == 0
+    expect section(run.stdout, stopping) == ["Nothing that you're keeping is due to stop."]
+    expect actions_in(run.stdout) == [
+      "1. Before 2027-02-15 (in 39 days): turn off automatic renewal of domain b.org.",
+      "2. Before 2027-07-12 (in 186 days): turn off automatic renewal of domain a.org.",
+    ]
+    expect section(run.stdout, letting_go) == [
+      "2027-03-11 (in 63 days)",
+      b_stops,
+      "2027-08-05 (in 210 days)",
+      "  domain a.org: {visa} isn't valid for the charge on 2027-07-12",
+    ]
+  })
+}
+
+test "an action to turn off a renewal says when the service will then stop" {
+  (expires_on, when, then, if_left_on) = each(
+    ("2027-02-16", "Before 2027-02-02 (in 26 days)", "2027-02-26", "2031-02-26"),
+    (
+      "2027-01-20",
+      "NOW, since it was needed before 2027-01-06 (1 day ago)",
+      "2027-01-30",
+      "2027-01-30",
+    ),
+  )
+  with_providers(() => {
+    Peers.domains = [a_org, Domain { ..b_org, expires_on }]
+    run = run_with([drop_b])
+    expect section(run.stdout, to_do)[..3] == [
+      "1. {when}: turn off automatic renewal of domain b.org.",
+      "   It will then stop on {then}.",
+      "",
+    ]
+    expect section(run.stdout, letting_go)[0].starts_with(if_left_on)
+  })
+}
