@@ -60,8 +60,8 @@ class Provider:
         self.server.server_close()
 
 
-def run(program, registrar, host, folder, *options):
+def run(program, registrar, host, folder, *options, stdout=subprocess.PIPE, stderr=None):
     settings = dict(REGISTRAR_URL=registrar.url, REGISTRAR_TOKEN="placeholder", HOST_URL=host.url,
                     HOST_TOKEN="placeholder", LAPSE_DATA=folder)
     return subprocess.run([program, *options], env={**os.environ, **settings},
-                          stdout=subprocess.PIPE, text=True)
+                          stdout=stdout, stderr=stderr, text=True)

@@ -114,6 +114,12 @@ test "a missing setting is named" {
   })
 }
 
+test "with no folder for the entries, no provider is called" {
+  with_settings("", () => {
+    expect refusal(() => run_command("")) == "lapse: LAPSE_DATA: neither it nor HOME is set\n"
+  })
+}
+
 // ## Messages that have to point to the real cause
 
 // Runs the command with this setting in place of one provider's usual URL. Returns its message.

@@ -153,3 +153,66 @@ test "a blank address isn't taken for a real one" {
     )
   })
 }
+
+test "the account's address only has to be safer for the domains whose reminders go to it" {
+  Peers.domains[1].contact_email = none
+  with_providers(() => {
+    report = run_with([drop_b]).stdout
+    expect section(report, letting_go) == ["  domain b.org is kept, since {admin_mail} needs it"]
+    expect section(report, to_do).last_items(5) == [
+      "2. Before 2031-02-16 (in 1,501 days): find a safer address for the {admin_mail}.",
+      "   That address stops on 2031-02-26 if domain b.org lapses.",
+      "   So news of that lapse would be lost with it.",
+      "   An address outside these accounts saves the reminders for:",
+      "     domain b.org",
+    ]
+  })
+}
+
+test "an address with a + needs its domain, and not the mailbox without it"
+    with Peers = Providers { registrar_address: "ann+x@a.org", domains: [a_org] } {
+  Peers.plans = [Plan { name: "Mail", mailboxes: [Mailbox { address: "ann@a.org" }] }]
+  mail = "registrar's reminder mail to ann+x@a.org"
+  with_providers(() => {
+    report = run_command("").stdout
+    expect section(report, stopping) == [
+      "2027-02-03 (in 27 days)",
+      "  plan Mail #1: it's due on 2027-01-27, and doesn't renew automatically",
+      "  mailbox ann@a.org: needs plan Mail #1",
+      "2030-08-05 (in 1,306 days)",
+      "  domain a.org: {lasting_visa} isn't valid for the charge on 2030-07-12",
+      "  {mail}: needs domain a.org",
+    ]
+    expect section(report, to_do)[2..6] == [
+      "   This saves, from stopping on:",
+      "     2027-02-03  plan Mail #1",
+      "     2027-02-03  mailbox ann@a.org",
+      "",
+    ]
+    expect section(report, not_checked)
+      .has("  {mail}: ann+x@a.org isn't a mailbox on this list, so check that someone reads it")
+  })
+}
+
+test "an address that's forwarded in a circle stops with its plan, and gets no warning"
+    with Peers = Providers { registrar_address: "x@a.org", host_address: "x@a.org" } {
+  mailboxes = [
+    Mailbox { address: "x@a.org", forwards_to: "y@a.org" },
+    Mailbox { address: "y@a.org", forwards_to: "x@a.org" },
+  ]
+  Peers.domains = [a_org]
+  Peers.plans = [Plan { name: "Mail", mailboxes }]
+  with_providers(() => {
+    run = run_command("")
+    expect section(run.stdout, stopping)[..7].map(line => "{line.cut(':').0}") == [
+      "2027-02-03 (in 27 days)",
+      "  plan Mail #1",
+      "  mailbox x@a.org",
+      "  registrar's reminder mail to x@a.org",
+      "  host's reminder mail to x@a.org",
+      "  mailbox y@a.org",
+      "2030-08-05 (in 1,306 days)",
+    ]
+    expect run.exit_code == 0 and not run.stdout.contains(not_checked)
+  })
+}

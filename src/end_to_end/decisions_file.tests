@@ -110,3 +110,16 @@ test "a plan whose name can't be printed is named as the report names it" {
     for run in [needed, dropped] { expect not run.stdout.contains("isn't listed") }
   })
 }
+
+test "a website with a space in its name is dropped as the report names it" {
+  Peers.domains = [a_org]
+  Peers.plans = [Plan { name: "Web", websites: ["my site.a.org"] }]
+  website = "website my\u{fffd}site.a.org"
+  with_providers(() => {
+    report = run_with(["drop {website}"]).stdout
+    expect section(report, letting_go)
+      == ["2027-02-03 (in 27 days)", "  {website}: needs plan Web #1"]
+    expect section(report, to_do)[2..5]
+      == ["   This saves, from stopping on:", "     2027-02-03  plan Web #1", ""]
+  })
+}

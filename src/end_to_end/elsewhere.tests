@@ -69,3 +69,29 @@ test "a mailbox elsewhere never has an age, though the mail to it may" {
     expect report.ends_with("\n  mailbox it@a.org: you last checked it on 2026-01-09\n")
   })
 }
+
+test "what's elsewhere gets two lines if it's due for a check and tied to nothing" {
+  Peers.domains = [a_org]
+  with_providers(() => {
+    run = run_with(["elsewhere website shop.example checked 2026-01-06"])
+    expect section(run.stdout, not_checked).last_items(2) == [
+      "  website shop.example: you last checked it on 2026-01-06",
+      "  website shop.example: it's tied to nothing on this list, so check its spelling",
+    ]
+  })
+}
+
+test "what's elsewhere is still tied if all that needs it is let go" {
+  Peers.domains = [a_org]
+  with_providers(() => {
+    run = run_with([
+      elsewhere("website shop.example"),
+      elsewhere("website a.org"),
+      "website a.org needs website shop.example",
+      "drop website a.org",
+    ])
+    expect section(run.stdout, letting_go)
+      == ["2030-08-05 (in 1,306 days)", "  website a.org: needs domain a.org"]
+    expect not run.stdout.contains("shop.example")
+  })
+}

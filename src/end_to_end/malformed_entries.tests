@@ -1,8 +1,8 @@
 // Lists in which some of the domains or plans are malformed.
 import server/scenarios { Peers, read_file, run_command, write_file }
 import ../main { with_providers }
-import ../sections { not_checked, section, subscriptions_in }
-import ./providers { Domain, Flaw, Plan, Providers, a_org }
+import ../sections { not_checked, section, stopping, subscriptions_in }
+import ./providers { Domain, Flaw, Plan, Providers, a_org, b_org }
 
 const web = Plan { name: "Web", websites: ["a.org"] }
 const undated_b_org = Domain { name: "b.org", flaw: :no_date }
@@ -101,5 +101,35 @@ test "a partly read list is never saved, and with no last known one each entry i
     })
 
     expect named.sorted() == bad.sorted()
+  })
+}
+
+test "a domain may have 3,650 days of grace, or a term of 100 years" {
+  (longest, stops) = each(
+    (Domain { ..b_org, grace_days: 3_650 }, "2041-02-13"),
+    (Domain { ..b_org, period_years: 100 }, "2127-02-26"),
+  )
+  Peers.domains = [a_org, longest]
+  Peers.plans = []
+  with_providers(() => {
+    run = run_command("")
+    stops_listed = section(run.stdout, stopping)
+    expect run.exit_code == 0 and stops_listed[2].starts_with(stops)
+    expect stops_listed[3].starts_with("  domain b.org: ")
+  })
+}
+
+test "a domain with a longer grace period or term is malformed" {
+  (too_long, reason) = each(
+    (Domain { ..b_org, grace_days: 3_651 }, "grace_days: must be 0 to 3650"),
+    (Domain { ..b_org, period_years: 101 }, "period_years: must be 1 to 100"),
+  )
+  Peers.domains = [a_org, too_long]
+  Peers.plans = []
+  with_providers(() => {
+    run = run_command("")
+    expect run.exit_code == 1 and subscriptions_in(run.stdout) == ["a.org"]
+    expect section(run.stdout, not_checked)
+      .has("  the registrar's entry 2 (b.org) couldn't be read: {reason}")
   })
 }
