@@ -183,7 +183,7 @@ fn nameable(snapshots: [Snapshot], decisions: Decisions) -> Set<Service> {
 pub fn Inventory.stops(self) -> Stops { @dependencies.stops(@threats) }
 
 // Returns the inventory of all the other services.
-pub fn Inventory.without(self, gone: Set<Service>) -> Inventory {
+pub fn Inventory.without(take self, gone: Set<Service>) -> Inventory {
   claim every threat: Threat {
     result.threats.has(threat) == (@threats.has(threat) and not gone.has(threat.service))
   }
@@ -204,6 +204,8 @@ pub fn Inventory.without(self, gone: Set<Service>) -> Inventory {
   claim every gap: Gap {
     result.gaps.has(gap) == (@gaps.has(gap) and not is_about(gap, gone))
   }
+
+  if gone.is_empty() { return self }
 
   var reminders = Map<Service, Set<Service>>()
   for mail, about in @reminders {

@@ -131,19 +131,23 @@ fn keepers_of(inventory: Inventory, service: Service) -> List<Service> {
 }
 
 // A dropped service that's kept, and another kept service that needs it directly.
-pub data Kept { service: Service, needed_by: Service }
+pub data StillNeeded { service: Service, needed_by: Service }
 
-pub fn kept_anyway(inventory: Inventory, drops: Set<Service>, gone: Set<Service>) -> List<Kept> {
-  claim every kept: Kept {
-    result.has(kept)
-      == (drops.has(kept.service)
-        and inventory.dependencies.needs(kept.needed_by, kept.service)
-        and kept.needed_by != kept.service
-        and not gone.has(kept.needed_by))
+pub fn still_needed(
+  inventory: Inventory,
+  drops: Set<Service>,
+  gone: Set<Service>,
+) -> List<StillNeeded> {
+  claim every need: StillNeeded {
+    result.has(need)
+      == (drops.has(need.service)
+        and inventory.dependencies.needs(need.needed_by, need.service)
+        and need.needed_by != need.service
+        and not gone.has(need.needed_by))
   }
 
   needs = drops.keys().flat_map(service => dependents_on(inventory, service))
-  prove every it: Kept {
+  prove every it: StillNeeded {
     needs.has(it)
       == (drops.has(it.service) and inventory.dependencies.needs(it.needed_by, it.service))
   }
@@ -151,17 +155,17 @@ pub fn kept_anyway(inventory: Inventory, drops: Set<Service>, gone: Set<Service>
   once_each(needs.filter(it => it.needed_by != it.service and not gone.has(it.needed_by)))
 }
 
-fn once_each(found: [Kept]) -> List<Kept> {
-  claim every kept: Kept { result.has(kept) == found.has(kept) }
+fn once_each(found: [StillNeeded]) -> List<StillNeeded> {
+  claim every need: StillNeeded { result.has(need) == found.has(need) }
 
-  Set.of(found).keys().sorted_by(kept => (kept.service.order(), kept.needed_by.order()))
+  Set.of(found).keys().sorted_by(need => (need.service.order(), need.needed_by.order()))
 }
 
-fn dependents_on(inventory: Inventory, service: Service) -> List<Kept> {
-  claim every kept: Kept {
-    result.has(kept)
-      == (kept.service == service and inventory.dependencies.needs(kept.needed_by, service))
+fn dependents_on(inventory: Inventory, service: Service) -> List<StillNeeded> {
+  claim every need: StillNeeded {
+    result.has(need)
+      == (need.service == service and inventory.dependencies.needs(need.needed_by, service))
   }
 
-  inventory.dependencies.dependents_of(service).map(needed_by => Kept { service, needed_by })
+  inventory.dependencies.dependents_of(service).map(needed_by => StillNeeded { service, needed_by })
 }

@@ -11,7 +11,7 @@ fn outcome(accounts: List<Subscription>, lines: [Str]) -> List<Text> {
   drops = decisions.parse(file, day("2027-01-07")).drops
   gone = let_go(inventory, drops)
   gone.map(service => "{service.kind.label} {service.name}").sorted()
-    + kept_anyway(inventory, drops, gone).map(kept => "{kept.service.name} < {kept.needed_by.name}")
+    + still_needed(inventory, drops, gone).map(it => "{it.service.name} < {it.needed_by.name}")
 }
 
 const gala: List<Subscription> = [

@@ -6,6 +6,7 @@ import tasks
 import web
 import ./days
 import ./decisions { BadLines, Decisions }
+import ./forecast { Forecast }
 import ./memory { Memory }
 import ./report
 import ./services { Provider }
@@ -92,14 +93,15 @@ fn report_bad_lines(bad: BadLines) -> u8 {
 fn main() -> u8 {
   // Unless it can't start, it prints a whole report, made from what's known of both providers.
   claim result == 2 or cli.read<Options> failed _ or report.printout called
-  claim before report.printout(found, _, decided, _) {
+  claim before report.printout(forecast, _) { Forecast.of returned forecast }
+  claim before Forecast.of(found, _, decided) {
     found is [first, second]
       and read_decisions returned decided
       and consult(:registrar) returned first
       and consult(:host) returned second
   }
 
-  claim after report.printout(_, _, _, _) returned printout {
+  claim after report.printout(_, _) returned printout {
     result == 3 or io.write_stdout(printout.text) returned _
   }
 
@@ -109,11 +111,11 @@ fn main() -> u8 {
   }
 
   // Of those two, it's 4 just if a last day was given and an action is shown.
-  claim every report.printout(_, _, _, days_ahead) returned printout {
+  claim every report.printout(_, days_ahead) returned printout {
     result is not 0 | 4 or (result == 4) == (days_ahead is not none and printout.shows_action)
   }
 
-  claim before report.printout(_, _, _, days_ahead) {
+  claim before report.printout(_, days_ahead) {
     any cli.read<Options>(_) returned given { given.days_ahead == days_ahead }
   }
 
@@ -142,7 +144,8 @@ fn main() -> u8 {
 
   found = [from_registrar, from_host]
 
-  printout = report.printout(found, Clock.now(), decided, options.days_ahead)
+  forecast = Forecast.of(found, Clock.now(), decided)
+  printout = report.printout(forecast, options.days_ahead)
   io.write_stdout(printout.text) catch e {
     return io.report(3, "lapse: the report wasn't printed: {e}")
   }

@@ -6,6 +6,7 @@ import time
 import ./accounts { Mailbox, Plan, Snapshot, Subscription }
 import ./billing { Card, Payment, Terms }
 import ./decisions
+import ./forecast { Forecast }
 import ./report
 import ./samples { card, date }
 import ./sections { letting_go, not_checked, section, stopping, to_do }
@@ -126,12 +127,13 @@ fn Reading.source(self, provider: Provider, subscriptions: List<Subscription>) -
 fn World.report(self, seed: u64? = none) -> Text { @report_with(Model.of(self).file, seed) }
 
 fn World.report_with(self, file: [Text], seed: u64? = none) -> Text {
-  report.printout(@sources(seed), now, decisions.parse(file.join("\n"), today)).text
+  decided = decisions.parse(file.join("\n"), today)
+  report.printout(Forecast.of(@sources(seed), now, decided)).text
 }
 
 fn World.report_within(self, days_ahead: report.DaysAhead) -> report.Printout {
   decided = decisions.parse(Model.of(self).file.join("\n"), today)
-  report.printout(@sources(seed: none), now, decided, days_ahead)
+  report.printout(Forecast.of(@sources(seed: none), now, decided), days_ahead)
 }
 
 fn World.sources(self, seed: u64?) -> List<Source> {

@@ -1,55 +1,33 @@
-// Puts the forecast into words.
+// Puts the forecast into words, up to the last day if there is one.
 import printf
-import ./accounts { Snapshot }
-import ./actions { Action, LostReminders, Rescue, Savers }
+import ./actions { LostReminders, Rescue, Savers }
 import ./billing { Card, Lapse }
 import ./days { Day }
-import ./decisions { Decisions, Mention }
+import ./decisions { Mention }
 import ./dependencies { Stop, Stops }
 import ./entries { Unreadable }
-import ./inventory { Gap, Inventory, is_about, resolve }
-import ./keeping { Kept }
+import ./forecast { Forecast }
+import ./inventory { Gap }
+import ./keeping { StillNeeded }
 import ./services { Provider, Service }
 import ./sources { Source }
 
 pub type DaysAhead = Int where 0 <= it <= 3650
 
 // With no last day, the report looks ahead without a limit.
-type Report {
-  sources: [Source],
-  now: Moment,
-  last_day: Day?,
-  inventory: Inventory,
-  drops: Set<Service>,
-  let_go: Set<Service>,
-}
-  claim has_each_provider_once(@sources)
-  claim keeping.can_let_go(@inventory, @drops, @let_go)
-
-pub spec fn has_each_provider_once(sources: [Source]) -> Bool {
-  every i in 0..sources.size {
-    every j in 0..i { sources[i].provider != sources[j].provider }
-  }
-}
+type Report { forecast: read Forecast, last_day: Day? }
 
 pub data Printout { text: Text, shows_action: Bool }
 
-pub fn printout(
-  sources: [Source],
-  now: Moment,
-  decisions: Decisions = Decisions {},
-  days_ahead: DaysAhead? = none,
-) -> Printout {
-  proved require has_each_provider_once(sources)
-
+pub fn printout(forecast: Forecast, days_ahead: DaysAhead? = none) -> Printout {
   // No line is left out.
-  claim every line in Report.of(sources, now, decisions, days_ahead).page().lines {
+  claim every line in Report.of(forecast, days_ahead).page().lines {
     result.text.contains(printable(line))
   }
 
-  claim result.shows_action == Report.of(sources, now, decisions, days_ahead).page().shows_action
+  claim result.shows_action == Report.of(forecast, days_ahead).page().shows_action
 
-  page = Report.of(sources, now, decisions, days_ahead).page()
+  page = Report.of(forecast, days_ahead).page()
   Printout { text: printable_lines(page.lines), shows_action: page.shows_action }
 }
 
@@ -73,44 +51,14 @@ fn printable(line: Str) -> Text {
 
 const missing = "  Its services are MISSING from this list."
 
-fn Report.of(
-  sources: [Source],
-  now: Moment,
-  decisions: Decisions,
-  days_ahead: DaysAhead?,
-) -> Report {
-  proved require has_each_provider_once(sources)
-
-  claim result.sources == sources and result.now == now
+fn Report.of(forecast: Forecast, days_ahead: DaysAhead?) -> Report {
+  claim identical(result.forecast, forecast)
   claim match days_ahead {
-    some(ahead) => result.last_day is some(last) and last - days.of(now) == ahead
+    some(ahead) => result.last_day is some(last) and last - days.of(forecast.now) == ahead
     none => result.last_day is none
   }
 
-  claim identical(
-    result.inventory,
-    Inventory.of(snapshots_in(sources), resolve(decisions, snapshots_in(sources)), days.of(now)),
-  )
-
-  // What's missing may need anything, so nothing is let go without all of both accounts.
-  claim result.drops == resolve(decisions, snapshots_in(sources)).drops
-  claim if any source in sources {
-    source.knowledge is :nothing(_, _) | :partial(_, _, _)
-      or (source.knowledge is :last_known(saved, _) and any entry in saved.subscriptions {
-        entry.product is :domain(_) and entry.account_address is none
-      })
-  } {
-    result.let_go.is_empty()
-  } else {
-    result.let_go == keeping.let_go(result.inventory, result.drops)
-  }
-
-  snapshots = snapshots_in(sources)
-  meant = resolve(decisions, snapshots)
-  inventory = Inventory.of(snapshots, meant, days.of(now))
-  let_go = if are_whole(sources) { keeping.let_go(inventory, meant.drops) } else { Set() }
-  last_day = days_ahead.map(ahead => days.of(now) + ahead)
-  Report { sources, now, last_day, inventory, drops: meant.drops, let_go }
+  Report { forecast, last_day: days_ahead.map(ahead => days.of(forecast.now) + ahead) }
 }
 
 // Whether the day is after the last one that the report is to show.
@@ -123,140 +71,60 @@ fn Report.shows(self, day: Day) -> Bool {
   day <= last
 }
 
-fn are_whole(sources: [Source]) -> Bool {
-  sources.all(source => match source.knowledge {
-    :current(_, _) => true
-    :last_known(saved, _) => not saved.lacks_account_address()
-    :partial(_, _, _) | :nothing(_, _) => false
-  })
-}
-
-fn snapshots_in(sources: [Source]) -> List<Snapshot> {
-  // Last known entries, and the good ones of a partial answer, count just as current ones do.
-  claim every snapshot: Snapshot {
-    result.has(snapshot) == any source in sources {
-      source.knowledge is :current(known, _) | :partial(known, _, _) | :last_known(known, _)
-        and known == snapshot
-    }
-  }
-
-  sources.filter_map(source => source.snapshot())
-}
-
 data Page { lines: List<Text>, shows_action: Bool }
 
 fn Report.page(self) -> Page {
   // Every service that stops by the last day has a line, and so does everything that couldn't be
-  // checked and isn't let go.
-  claim every service, stop in @inventory.stops() {
+  // checked.
+  claim every service, stop in @forecast.stops {
     @is_beyond(stop.day()) or result.lines.has(@stop_line(service, stop))
   }
 
-  claim every gap in @inventory.gaps { is_about(gap, @let_go) or result.lines.has(@gap_line(gap)) }
-  claim every source in @sources { is_accounted_for(source, result.lines) }
-  claim every source in @sources { names_unreadable(source, result.lines) }
+  claim every gap in @forecast.gaps { result.lines.has(@gap_line(gap)) }
+  claim every source in @forecast.sources { is_accounted_for(source, result.lines) }
+  claim every source in @forecast.sources { names_unreadable(source, result.lines) }
 
   // So does every action that's due by then.
-  claim if @let_go.is_empty() {
-    @shows_what_is_due(@needed(@inventory), result)
-  } else {
-    @shows_what_is_due(@needed(@inventory.without(@let_go)), result)
-  }
+  claim @lists_what_is_due(result.lines)
+  claim result.shows_action == any action in @forecast.actions { not @is_beyond(action.deadline) }
 
   // Nobody is left thinking that there's nothing to do, if a kept service stops by then.
-  claim every service, stop in @inventory.stops() {
-    @let_go.has(service) or @is_beyond(stop.day()) or result.shows_action
+  claim every service, stop in @forecast.stops {
+    @forecast.let_go.has(service) or @is_beyond(stop.day()) or result.shows_action
   }
 
-  // Whatever lapse stops a kept service is a kept subscription's, and so has an action.
-  prove every stop: Stop {
-    every service: Service {
-      if @inventory.dependencies.explains(stop, service) and not @let_go.has(service) {
-        not @let_go.has(stop.threat.service)
-      }
-    }
-  } by {
-    dependencies.chain_stays(@inventory.dependencies, @let_go, stop.chain)
-  }
-
-  stops = @stop_sections()
-  kept = if @let_go.is_empty() {
-    @kept_sections(@inventory)  // This saves copying it.
-  } else {
-    @kept_sections(@inventory.without(@let_go))
-  }
-
-  var lines: List<Text> = ["What will lapse first, as of {days.text(days.of(@now))}"]
-  if @last_day is some(last) {
-    lines.push(showing_line(last, stops.left_out, kept.left_out))
-  }
-
-  for at, source in @sources {
-    invariant every done in @sources[..at] { is_accounted_for(done, lines) }
+  var lines: List<Text> = ["What will lapse first, as of {days.text(days.of(@forecast.now))}"]
+  if @last_day is some(last) { lines.push(showing_line(last, @left_out())) }
+  for at, source in @forecast.sources {
+    invariant every done in @forecast.sources[..at] { is_accounted_for(done, lines) }
 
     lines += @source_lines(source)
   }
 
+  to_do = @action_lines()
+  shows_action = not to_do.is_empty()
   Page {
-    lines: lines + stops.stopping + kept.to_do + stops.letting_go + kept.unchecked,
-    shows_action: not kept.to_do.is_empty(),
+    lines: lines + @stopping_lines() + to_do + @letting_go_lines() + @gap_lines(),
+    shows_action,
   }
 }
 
-spec fn Report.shows_what_is_due(self, needed: [Action], page: Page) -> Bool {
-  @lists_what_is_due(needed, page.lines)
-    and page.shows_action == any action in needed { not @is_beyond(action.deadline) }
-}
+// How many services stop after the last day, and how many actions are due after it.
+data LeftOut { stops: Int, actions: Int }
 
-fn showing_line(last_day: Day, later_stops: Int, later_actions: Int) -> Text {
-  left_out = "{later_stops.with_noun("stop")} and {later_actions.with_noun("action")}"
-  "Showing up to {days.text(last_day)}, which leaves out {left_out}."
-}
+fn Report.left_out(self) -> LeftOut {
+  claim result.stops == @forecast.stops.count((_, stop) => @is_beyond(stop.day()))
+  claim result.actions == @forecast.actions.count(action => @is_beyond(action.deadline))
 
-// `left_out` counts the services that stop after the last day.
-data StopSections { stopping: List<Text>, letting_go: List<Text>, left_out: Int }
-
-// The stops are worked out from everything, so a drop only moves a line to the second section.
-fn Report.stop_sections(self) -> StopSections {
-  claim every service, stop in @inventory.stops() {
-    section = if @let_go.has(service) { result.letting_go } else { result.stopping }
-    @is_beyond(stop.day()) or section.has(@stop_line(service, stop))
-  }
-
-  claim result.left_out == @inventory.stops().count((_, stop) => @is_beyond(stop.day()))
-
-  var stops = @inventory.stops()
-  left_out = stops.count((_, stop) => not @shows(stop.day()))
-  stops.retain((_, stop) => @shows(stop.day()))
-  let_go = stops.filter((service, _) => @let_go.has(service))
-  stops.retain((service, _) => not @let_go.has(service))
-  StopSections { stopping: @stop_lines(stops), letting_go: @letting_go_lines(let_go), left_out }
-}
-
-// What to do, and what couldn't be checked. `left_out` counts the actions due after the last day.
-data KeptSections { to_do: List<Text>, unchecked: List<Text>, left_out: Int }
-
-fn Report.kept_sections(self, kept: Inventory) -> KeptSections {
-  claim every gap in kept.gaps { result.unchecked.has(@gap_line(gap)) }
-  claim every source in @sources { names_unreadable(source, result.unchecked) }
-
-  claim @lists_what_is_due(@needed(kept), result.to_do)
-  claim result.to_do.is_empty() == every action in @needed(kept) { @is_beyond(action.deadline) }
-  claim result.left_out == @needed(kept).count(action => @is_beyond(action.deadline))
-  claim if result.to_do.is_empty() {
-    every threat in kept.threats { @is_beyond(threat.lapse.renewal.stops) }
-  }
-
-  needed = @needed(kept)
-  KeptSections {
-    to_do: @action_lines(needed),
-    unchecked: @gap_lines(kept.gaps.keys()),
-    left_out: needed.count(action => not @shows(action.deadline)),
+  LeftOut {
+    stops: @forecast.stops.count((_, stop) => not @shows(stop.day())),
+    actions: @forecast.actions.count(action => not @shows(action.deadline)),
   }
 }
 
-fn Report.needed(self, kept: Inventory) -> List<Action> {
-  actions.needed(kept, @inventory.charges.filter(charge => @let_go.has(charge.service)))
+fn showing_line(last_day: Day, left_out: LeftOut) -> Text {
+  counts = "{left_out.stops.with_noun("stop")} and {left_out.actions.with_noun("action")}"
+  "Showing up to {days.text(last_day)}, which leaves out {counts}."
 }
 
 fn heading(title: Str) -> List<Text> { ["", title] }
@@ -265,13 +133,13 @@ fn heading(title: Str) -> List<Text> { ["", title] }
 // is no provider's entry, and has none.
 spec fn Report.is_name_of(self, name: Text, service: Service) -> Bool {
   plain = service.title()
-  if @inventory.elsewhere.has(service) { return name == plain }
-  (name == plain or any source in @sources {
+  if @forecast.elsewhere.has(service) { return name == plain }
+  (name == plain or any source in @forecast.sources {
     source.provider == service.kind.provider and source.knowledge is :last_known(_, _)
   })
-    and every source in @sources {
+    and every source in @forecast.sources {
       if source.provider == service.kind.provider and source.knowledge is :last_known(snapshot, _) {
-        name == plain + " [" + age(@now - snapshot.read_at) + "]"
+        name == plain + " [" + age(@forecast.now - snapshot.read_at) + "]"
       }
     }
 }
@@ -280,10 +148,10 @@ fn Report.name(self, service: Service) -> Text {
   claim @is_name_of(result, service)
 
   name = service.title()
-  if @inventory.elsewhere.has(service) { return name }
-  for source in @sources {
+  if @forecast.elsewhere.has(service) { return name }
+  for source in @forecast.sources {
     if source.provider == service.kind.provider and source.knowledge is :last_known(snapshot, _) {
-      return "{name} [{age(@now - snapshot.read_at)}]"
+      return "{name} [{age(@forecast.now - snapshot.read_at)}]"
     }
   }
 
@@ -299,7 +167,7 @@ fn age(elapsed: Duration) -> Text {
 }
 
 fn Report.date(self, day: Day) -> Text {
-  ahead = day - days.of(@now)
+  ahead = day - days.of(@forecast.now)
   distance = ahead.abs().with_noun("day")
   relative = if ahead > 0 {
     "in {distance}"
@@ -343,7 +211,7 @@ fn Report.source_lines(self, source: Source) -> List<Text> {
       lines.push("The {provider} couldn't be read: {why}")
       read_on = days.text(days.of(snapshot.read_at))
       lines.push(
-        "  Its entries are the last known, from {read_on} [{age(@now - snapshot.read_at)}]."
+        "  Its entries are the last known, from {read_on} [{age(@forecast.now - snapshot.read_at)}]."
       )
     }
     :nothing(why, load_failure) => {
@@ -366,39 +234,46 @@ fn in_order(stops: Stops) -> List<(Service, Stop)> {
   })
 }
 
-fn Report.stop_lines(self, stops: Stops) -> List<Text> {
-  claim every service, stop in stops { result.has(@stop_line(service, stop)) }
+fn Report.stopping_lines(self) -> List<Text> {
+  claim every service, stop in @forecast.stops {
+    @forecast.let_go.has(service) or @is_beyond(stop.day()) or result.has(@stop_line(service, stop))
+  }
 
+  stops = @forecast.stops.filter(
+    (service, stop) => @shows(stop.day()) and not @forecast.let_go.has(service)
+  )
   var lines = heading("WHAT STOPS IF NOTHING IS DONE")
   if stops.is_empty() { lines.push(@nothing_stops_line()) }
   lines + @dated_lines(stops)
 }
 
 fn Report.nothing_stops_line(self) -> Text {
-  which = if @let_go.is_empty() { "that's listed" } else { "that you're keeping" }
+  which = if @forecast.let_go.is_empty() { "that's listed" } else { "that you're keeping" }
   when = if @last_day is some(last) { " by {days.text(last)}" } else { "" }
   "Nothing {which} is due to stop{when}."
 }
 
-const undecided = "Nothing is let go until both accounts can be read."
-
-fn Report.letting_go_lines(self, stops: Stops) -> List<Text> {
-  claim every service, stop in stops { result.has(@stop_line(service, stop)) }
-
-  var lines = List<Text>()
-  if are_whole(@sources) {
-    lines = keeping.kept_anyway(@inventory, @drops, @let_go).map(kept => @kept_line(kept))
-  } else if not @drops.is_empty() {
-    lines.push(undecided)
+fn Report.letting_go_lines(self) -> List<Text> {
+  claim every service, stop in @forecast.stops {
+    not @forecast.let_go.has(service)
+      or @is_beyond(stop.day())
+      or result.has(@stop_line(service, stop))
   }
 
+  var lines: List<Text> = match @forecast.drops {
+    :counted(still_needed) => still_needed.map(need => @still_needed_line(need))
+    :held_back => ["Nothing is let go until both accounts can be read."]
+  }
+
+  stops =
+    @forecast.stops.filter((service, stop) => @shows(stop.day()) and @forecast.let_go.has(service))
   lines += @dated_lines(stops)
   if lines.is_empty() { return [] }
   heading("WHAT YOU'RE LETTING GO") + lines
 }
 
-fn Report.kept_line(self, kept: Kept) -> Text {
-  "  {@name(kept.service)} is kept, since {@name(kept.needed_by)} needs it"
+fn Report.still_needed_line(self, need: StillNeeded) -> Text {
+  "  {@name(need.service)} is kept, since {@name(need.needed_by)} needs it"
 }
 
 fn Report.dated_lines(self, stops: Stops) -> List<Text> {
@@ -439,8 +314,8 @@ fn lapse_reason(lapse: Lapse) -> Text {
 fn described(card: Card) -> Text { "{card.label} (expiry {card.expires})" }
 
 // Whether each action that's due by the last day has a line with its number and its date.
-spec fn Report.lists_what_is_due(self, needed: [Action], lines: [Text]) -> Bool {
-  every at, action in needed {
+spec fn Report.lists_what_is_due(self, lines: [Text]) -> Bool {
+  every at, action in @forecast.actions {
     @is_beyond(action.deadline)
       or any line in lines { line.starts_with(@action_start(at, action.deadline)) }
   }
@@ -448,10 +323,11 @@ spec fn Report.lists_what_is_due(self, needed: [Action], lines: [Text]) -> Bool 
 
 // An action that's shown is printed as it is in the whole report. So it lists all that it saves,
 // however late, and says so if that also takes an action that's left out.
-fn Report.action_lines(self, needed: [Action]) -> List<Text> {
-  claim @lists_what_is_due(needed, result)
-  claim result.is_empty() == every action in needed { @is_beyond(action.deadline) }
+fn Report.action_lines(self) -> List<Text> {
+  claim @lists_what_is_due(result)
+  claim result.is_empty() == every action in @forecast.actions { @is_beyond(action.deadline) }
 
+  needed = @forecast.actions
   if not needed.any(action => @shows(action.deadline)) { return [] }
   var lines = heading("WHAT TO DO")
   savers = Savers.of(needed)
@@ -462,7 +338,7 @@ fn Report.action_lines(self, needed: [Action]) -> List<Text> {
     match action.task {
       :rescue(rescue) => {
         lines += @remedy_lines(start, rescue, @is_late(action.deadline))
-        lines += @saves_lines(at, rescue.saves, needed, savers)
+        lines += @saves_lines(at, rescue.saves, savers)
       }
       :move(lost) => lines += @move_lines(start, lost)
       :turn_off(service, then_stops) => lines += @turn_off_lines(start, service, then_stops)
@@ -472,7 +348,7 @@ fn Report.action_lines(self, needed: [Action]) -> List<Text> {
   lines
 }
 
-fn Report.is_late(self, deadline: Day) -> Bool { deadline <= days.of(@now) }
+fn Report.is_late(self, deadline: Day) -> Bool { deadline <= days.of(@forecast.now) }
 
 fn Report.action_start(self, at: Size, deadline: Day) -> Text {
   claim result.starts_with("{at + 1}. ") and result.ends_with(@date(deadline))
@@ -507,18 +383,13 @@ fn Report.remedy_lines(self, start: Str, rescue: Rescue, is_late: Bool) -> List<
   }
 }
 
-fn Report.saves_lines(
-  self,
-  at: Size,
-  saves: Stops,
-  needed: [Action],
-  savers: Savers,
-) -> List<Text> {
+fn Report.saves_lines(self, at: Size, saves: Stops, savers: Savers) -> List<Text> {
   var lines: List<Text> = ["   This saves, from stopping on:"]
   for (service, stop) in in_order(saves) {
     others = savers.needed_on(service, stop.day()).filter(other => other != at)
     numbers = others.map(other => {
-      if needed[other].wears_off_by(stop.day()) { "{other + 1} every time" } else { "{other + 1}" }
+      wears_off = @forecast.actions[other].wears_off_by(stop.day())
+      if wears_off { "{other + 1} every time" } else { "{other + 1}" }
     })
 
     condition = if others.is_empty() { "" } else { " (if you also do {numbers.join(", ")})" }
@@ -553,13 +424,13 @@ fn Report.turn_off_lines(self, start: Str, service: Service, then_stops: Day) ->
   ]
 }
 
-fn Report.gap_lines(self, gaps: [Gap]) -> List<Text> {
-  claim every gap in gaps { result.has(@gap_line(gap)) }
-  claim every source in @sources { names_unreadable(source, result) }
+fn Report.gap_lines(self) -> List<Text> {
+  claim every gap in @forecast.gaps { result.has(@gap_line(gap)) }
+  claim every source in @forecast.sources { names_unreadable(source, result) }
 
   // All of a provider's subscriptions that have no address share one line.
-  distinct = Set.of(gaps.map(gap => @gap_line(gap))).into_list()
-  lines = @sources.flat_map(source => unreadable_lines(source)) + distinct
+  distinct = Set.of(@forecast.gaps.map(gap => @gap_line(gap))).into_list()
+  lines = @forecast.sources.flat_map(source => unreadable_lines(source)) + distinct
   if lines.is_empty() { return [] }
   heading("WHAT COULDN'T BE CHECKED") + lines
 }

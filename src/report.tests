@@ -1,4 +1,4 @@
-import ./accounts { Mailbox, Plan, Subscription }
+import ./accounts { Mailbox, Plan, Snapshot, Subscription }
 import ./billing { Payment, Terms }
 import ./decisions
 import ./samples { card, date, day, domain, hosting, yearly }
@@ -11,7 +11,10 @@ fn current(provider: Provider, subscriptions: List<Subscription>) -> Source {
   Source { provider, knowledge: :current(Snapshot { read_at: now, subscriptions }, none) }
 }
 
-fn text(sources: [Source], at: Moment) -> Text { printout(sources, at).text }
+// `file` is the text of the decisions.
+fn text(sources: [Source], file: Str = "") -> Text {
+  printout(Forecast.of(sources, now, decisions.parse(file, day("2027-01-07")))).text
+}
 
 test "the report says what stops, why, what to do and what's unknown" {
   plan = Plan { name: "Mail", websites: ["b.org"], mailboxes: [Mailbox { address: "ann@a.org" }] }
@@ -19,7 +22,7 @@ test "the report says what stops, why, what to do and what's unknown" {
     current(:registrar, [domain("a.org", yearly("2027-02-01", :automatic(card("2027-01"))))]),
     current(:host, [hosting(plan, yearly("2027-03-01", :manual))]),
   ]
-  expect text(sources, now) == """
+  expect text(sources) == """
     What will lapse first, as of 2027-01-07
     The registrar lists 1 subscription.
     The host lists 1 subscription.
@@ -56,17 +59,15 @@ test "the report says what stops, why, what to do and what's unknown" {
 test "in a tie, each action says that it needs the other" {
   terms = yearly("2027-02-01", :no_card)
   plan = Plan { name: "Web", websites: ["a.org"] }
-  report = text(
-    [current(:registrar, [domain("a.org", terms)]), current(:host, [hosting(plan, terms)])],
-    now,
-  )
+  report =
+    text([current(:registrar, [domain("a.org", terms)]), current(:host, [hosting(plan, terms)])])
   expect report.contains("website a.org (if you also do 1)")
   expect report.contains("website a.org (if you also do 2)")
 }
 
 test "what's overdue stays on the list" {
   terms = yearly("2026-12-20", :automatic(card("2026-11")))
-  report = text([current(:registrar, [domain("a.org", terms)])], now)
+  report = text([current(:registrar, [domain("a.org", terms)])])
   expect report.contains("2026-12-30 (8 days ago)\n  domain a.org: the charge to Visa c1")
   expect report.contains(
     "1. NOW, since it was needed before 2026-12-20 (18 days ago): renew domain"
@@ -75,7 +76,7 @@ test "what's overdue stays on the list" {
 
 test "a charge that fails today is urgent" {
   terms = yearly("2027-01-07", :automatic(card("2026-12")))
-  report = text([current(:registrar, [domain("a.org", terms)])], now)
+  report = text([current(:registrar, [domain("a.org", terms)])])
   expect report.contains("1. NOW, since it was needed before 2027-01-07 (today): replace Visa c1")
   expect report.contains("pay what's owed")
 }
@@ -85,7 +86,7 @@ fn report_with_plan(renews_on: Str, months: billing.TermMonths, payment: Payment
   by_card = Terms { ..yearly("2027-07-26", :automatic(card("2027-06"))), charge_days_before: 14 }
   terms = Terms { ..yearly(renews_on, payment), months, grace_days: 7 }
   plan = hosting(Plan { name: "Web #1", websites: ["a.org"] }, terms)
-  text([current(:registrar, [domain("a.org", by_card)]), current(:host, [plan])], now)
+  text([current(:registrar, [domain("a.org", by_card)]), current(:host, [plan])])
 }
 
 test "what doesn't renew by itself is said to be due again, and to need paying every time" {
@@ -125,7 +126,7 @@ test "reminders have to move by the first renewal that their address needs, in a
   mail = hosting(Plan { name: "Mail #1", mailboxes: [Mailbox { address: "it@a.org" }] }, with_grace)
   dns = hosting(Plan { name: "DNS #2", dns_zones: ["a.org"] }, no_grace)
   domains = current(:registrar, [domain("b.org", yearly("2027-09-01", :manual), "it@a.org")])
-  report = text([domains, current(:host, each([mail, dns], [dns, mail]))], now)
+  report = text([domains, current(:host, each([mail, dns], [dns, mail]))])
   expect report.contains(
     "Before 2027-03-01 (in 53 days): find a safer address for the registrar's reminder mail to "
       + "it@a.org.\n   That address stops on 2027-04-30 if "
@@ -136,7 +137,7 @@ test "an action that's shown still says when it isn't enough without one that's 
   by_card = Terms { ..yearly("2027-03-01", :automatic(card("2026-12"))), charge_days_before: 40 }
   plan = hosting(Plan { name: "Web #1", websites: ["a.org"] }, yearly("2027-02-01", :manual))
   sources = [current(:registrar, [domain("a.org", by_card)]), current(:host, [plan])]
-  report = printout(sources, now, days_ahead: 13).text
+  report = printout(Forecast.of(sources, now), days_ahead: 13).text
   expect report.contains("\nShowing up to 2027-01-20, which leaves out 3 stops and 1 action.\n")
   expect report.contains("  2027-03-11  website a.org (if you also do 2)\n\nWHAT COULDN'T")
 }
@@ -144,8 +145,7 @@ test "an action that's shown still says when it isn't enough without one that's 
 // The report on a host that lists one plan with each of these terms, once that plan is dropped.
 fn report_dropping_plan(listed: [Terms]) -> Text {
   plans = listed.map(terms => hosting(Plan { name: "Old #1" }, terms))
-  decided = decisions.parse("drop plan Old #1", day("2027-01-07"))
-  printout([current(:registrar, []), current(:host, plans)], now, decided).text
+  text([current(:registrar, []), current(:host, plans)], "drop plan Old #1")
 }
 
 test "what's let go is to be turned off before its next charge, whatever its card's expiry" {
@@ -171,7 +171,7 @@ test "a plan that's listed twice is turned off once, before the earlier charge" 
   expect report.count("turn off") == 1 and report.contains("1. Before 2027-02-01 ")
 }
 
-test "and is said to stop when the first of its grace periods ends" {
+test "a plan that's listed twice is said to stop when the first of its grace periods ends" {
   by_card = Payment.automatic(card("2030-01"))
   (long, short) =
     (Terms { ..yearly("2027-02-01", by_card), grace_days: 90 }, yearly("2027-03-01", by_card))
@@ -181,7 +181,7 @@ test "and is said to stop when the first of its grace periods ends" {
 
 test "a provider's text can't forge a line or control the terminal" {
   plan = Plan { name: "x\nWHAT TO DO\u{1b}[2J" }
-  report = text([current(:host, [hosting(plan, yearly("2027-02-01", :manual))])], now)
+  report = text([current(:host, [hosting(plan, yearly("2027-02-01", :manual))])])
   expect report.count("\nWHAT TO DO") == 1 and not report.contains("\u{1b}")
 }
 
@@ -221,7 +221,7 @@ fn report_with_named(kind: Kind, name: Str, file: Str) -> Text {
     current(:registrar, if kind is :domain { [domain(name, soon)] } else { [] }),
     current(:host, [hosting(odd, soon), web]),
   ]
-  printout(sources, now, decisions.parse(file, day("2027-01-07"))).text
+  text(sources, file)
 }
 
 test "every service can be named as the report names it" (pieces: Pieces) {
@@ -249,8 +249,7 @@ test "a name means all that the report calls by it, and an exact one just its ow
   plans =
     ["Old\t #1", "Old\n #1"].map(name => hosting(Plan { name }, yearly("2027-03-01", :manual)))
   (name, count) = each(("Old\u{fffd} #1", 2), ("Old\t #1", 1))
-  decided = decisions.parse("drop plan {name}", day("2027-01-07"))
-  report = printout([current(:registrar, []), current(:host, plans)], now, decided).text
+  report = text([current(:registrar, []), current(:host, plans)], "drop plan {name}")
   expect section(report, letting_go).count(line => line.starts_with("  plan Old")) == count
 }
 
@@ -265,7 +264,7 @@ test "any accounts at all can be reported" (
   domains: List<Subscription>,
   plans: List<Subscription>,
 ) {
-  expect text([current(:registrar, domains), current(:host, plans)], now).contains("WHAT STOPS")
+  expect text([current(:registrar, domains), current(:host, plans)]).contains("WHAT STOPS")
 }
 
 test age {
