@@ -1,5 +1,4 @@
 // Reads the administrator's own file, which says what the providers don't know.
-import printf
 import time
 import unicode
 import ./days { Day }
@@ -11,6 +10,7 @@ pub data Need { service: Service, needed: Service }
 // A service that a drop or needs line names, and the number of that line.
 pub data Mention { line: Int, service: Service }
 
+// The decisions as they're written. `Matched.of` works out which services their names mean.
 pub data Decisions {
   elsewhere: Map<Service, Day> = Map(),  // Each has the latest day on which it was checked.
   needs: List<Need> = [],
@@ -71,129 +71,6 @@ fn Decisions.add(edit self, decision: Decision, line: Int) {
   }
 }
 
-// What a line is read as naming, if this service's name is copied into it from the report.
-fn as_copied(service: Service) -> Service? {
-  printed = printf.replace_control_chars(service.title())
-  var words = Words { rest: unicode.trim(printed) }
-  words.service()
-}
-
-// A name means itself, and each listed service that the report calls by it.
-spec fn means(listed: Set<Service>, name: Service, service: Service) -> Bool {
-  service == name or (listed.has(service) and as_copied(service) == name)
-}
-
-spec fn are_drops_meant(written: Decisions, meant: Decisions, listed: Set<Service>) -> Bool {
-  every service: Service {
-    meant.drops.has(service) == any name in written.drops { means(listed, name, service) }
-  }
-}
-
-spec fn are_needs_meant(written: Decisions, meant: Decisions, listed: Set<Service>) -> Bool {
-  every need: Need {
-    meant.needs.has(need) == any line in written.needs {
-      means(listed, line.service, need.service) and means(listed, line.needed, need.needed)
-    }
-  }
-}
-
-// Only a name that means a listed service is spared the check that it's listed.
-spec fn are_mentions_kept(written: Decisions, meant: Decisions, listed: Set<Service>) -> Bool {
-  (every mention in meant.mentions { written.mentions.has(mention) })
-    and every mention in written.mentions {
-      meant.mentions.has(mention)
-        or any service in listed { means(listed, mention.service, service) }
-    }
-}
-
-// Whether `meant` has the same decisions, about the services that their drop and needs lines mean.
-pub spec fn Decisions.resolve_to(self, meant: Decisions, listed: Set<Service>) -> Bool {
-  meant.elsewhere == @elsewhere
-    and are_drops_meant(self, meant, listed)
-    and are_needs_meant(self, meant, listed)
-    and are_mentions_kept(self, meant, listed)
-}
-
-pub fn Decisions.resolved(self, listed: Set<Service>) -> Decisions {
-  claim result.elsewhere == @elsewhere
-  claim are_drops_meant(self, result, listed)
-  claim are_needs_meant(self, result, listed)
-  claim are_mentions_kept(self, result, listed)
-
-  aliases = aliases_of(listed)
-  needs = @needs.flat_map(line => needs_meant(aliases, line))
-  prove every line in @needs {
-    every need: Need {
-      needs_meant(aliases, line).has(need)
-        == (means(listed, line.service, need.service) and means(listed, line.needed, need.needed))
-    }
-  }
-
-  prove every need in needs {
-    any line in @needs { needs_meant(aliases, line).has(need) }
-  }
-
-  Decisions {
-    elsewhere: @elsewhere,
-    needs,
-    drops: Set.of(@drops.keys().flat_map(name => meanings(aliases, name))),
-    mentions: @mentions.filter(mention => not aliases.has(mention.service)),
-  }
-}
-
-// The services whose names change as they're copied, by what they're then read as.
-type Aliases = Map<Service, List<Service>>
-
-spec fn has_alias(aliases: Aliases, name: Service, service: Service) -> Bool {
-  aliases.get(name) is some(services) and services.has(service)
-}
-
-fn aliases_of(listed: Set<Service>) -> Aliases {
-  claim every name: Service {
-    every service: Service {
-      has_alias(result, name, service) == (service != name and means(listed, name, service))
-    }
-  }
-
-  claim every name, _ in result {
-    any service in listed { means(listed, name, service) }
-  }
-
-  var aliases = Map<Service, List<Service>>()
-  for service in listed {
-    invariant every a: Service {
-      every b: Service {
-        has_alias(aliases, a, b) == (not _rest.has(b) and b != a and means(listed, a, b))
-      }
-    }
-
-    name = as_copied(service) else continue
-    if name != service { aliases.get_or_insert(name, []).push(service) }
-  }
-
-  aliases
-}
-
-fn meanings(aliases: Aliases, name: Service) -> List<Service> {
-  claim every service: Service {
-    result.has(service) == (service == name or has_alias(aliases, name, service))
-  }
-
-  (aliases.get(name) else []) + [name]
-}
-
-fn needs_meant(aliases: Aliases, line: Need) -> List<Need> {
-  claim every need: Need {
-    result.has(need)
-      == (meanings(aliases, line.service).has(need.service)
-        and meanings(aliases, line.needed).has(need.needed))
-  }
-
-  meanings(aliases, line.service).flat_map(service => {
-    meanings(aliases, line.needed).map(needed => Need { service, needed })
-  })
-}
-
 // Returns none for a line that's skipped.
 fn decision_on(line: [u8], today: Day) -> Decision? {
   claim if succeeds and result is some(:elsewhere(_, checked)) { checked <= today + 1 }
@@ -217,6 +94,12 @@ fn check_elsewhere(service: Service, checked: Day, today: Day) {
   }
 
   if checked > today + 1 { fail Problem.checked_later }
+}
+
+// The service that this text names, if it ends a drop or needs line.
+pub fn service_named(text: Str) -> Service? {
+  var words = Words { rest: unicode.trim(text) }
+  words.service()
 }
 
 // What's left of a line. Each method reads one thing from its start, or returns none.

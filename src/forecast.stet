@@ -4,7 +4,7 @@ import ./actions { Action }
 import ./days
 import ./decisions { Decisions }
 import ./dependencies { Stops }
-import ./inventory { Gap, Inventory, is_about, resolve }
+import ./inventory { Gap, Inventory, is_about }
 import ./keeping { StillNeeded }
 import ./services { Service }
 import ./sources { Source }
@@ -46,14 +46,13 @@ pub fn Forecast.of(
 ) -> Forecast {
   proved require has_each_provider_once(sources)
 
-  spec meant = resolve(decisions, snapshots_in(sources))
-  spec all = Inventory.of(snapshots_in(sources), meant, days.of(now))
+  spec all = Inventory.of(snapshots_in(sources), decisions, days.of(now))
 
   claim result.sources == sources and result.now == now
   claim result.stops == all.stops() and result.elsewhere == all.elsewhere
 
   // What's missing may need anything, so nothing is let go without all of both accounts.
-  claim keeping.can_let_go(all, meant.drops, result.let_go)
+  claim keeping.can_let_go(all, result.let_go)
   claim if any source in sources {
     source.knowledge is :nothing(_, _) | :partial(_, _, _)
       or (source.knowledge is :last_known(saved, _) and any entry in saved.subscriptions {
@@ -62,7 +61,7 @@ pub fn Forecast.of(
   } {
     result.let_go.is_empty()
   } else {
-    result.let_go == keeping.let_go(all, meant.drops)
+    result.let_go == keeping.let_go(all)
   }
 
   claim result.actions == actions.needed(
@@ -71,15 +70,13 @@ pub fn Forecast.of(
   )
   claim every gap in all.gaps { is_about(gap, result.let_go) or result.gaps.has(gap) }
 
-  snapshots = snapshots_in(sources)
-  resolved = resolve(decisions, snapshots)
-  inventory = Inventory.of(snapshots, resolved, days.of(now))
+  inventory = Inventory.of(snapshots_in(sources), decisions, days.of(now))
 
   var let_go = Set<Service>(), drops = Drops.counted([])
   if sources.all(source => shows_every_need(source)) {
-    let_go = keeping.let_go(inventory, resolved.drops)
-    drops = :counted(keeping.still_needed(inventory, resolved.drops, let_go))
-  } else if not resolved.drops.is_empty() {
+    let_go = keeping.let_go(inventory)
+    drops = :counted(keeping.still_needed(inventory, let_go))
+  } else if not inventory.dropped.is_empty() {
     drops = :held_back
   }
 

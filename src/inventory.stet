@@ -6,6 +6,7 @@ import ./billing
 import ./days { Day }
 import ./decisions { Decisions, Mention, Need }
 import ./dependencies { Dependencies, Stops, Threat, stops_by }
+import ./matching { Matched }
 import ./names
 import ./services { Kind, Service }
 
@@ -42,6 +43,8 @@ pub type Inventory {
   pub readonly services: Set<Service> = Set(),
   // The services that a third company hosts.
   pub readonly elsewhere: Set<Service> = Set(),
+  // The services that the drop lines mean, even any that aren't listed.
+  pub readonly dropped: Set<Service> = Set(),
 }
   claim every threat in @threats { is_sound(threat) }
 
@@ -84,6 +87,10 @@ pub fn Inventory.of(snapshots: [Snapshot], decisions: Decisions, today: Day) -> 
       == (decisions.elsewhere.has(service) and not is_in_accounts(snapshots, service))
   }
 
+  claim every service: Service {
+    result.dropped.has(service) == matching.is_drop_meant(decisions, result.services, service)
+  }
+
   // Every dependency that the names imply is found, and each that's declared between listed
   // services, and no other.
   claim every service: Service {
@@ -94,7 +101,7 @@ pub fn Inventory.of(snapshots: [Snapshot], decisions: Decisions, today: Day) -> 
             or reminders_need(result.services, subscription, service, needed)
         })
           or (result.elsewhere.has(service) and name_needs(result.services, service, needed))
-          or is_declared(result.services, decisions.needs, service, needed))
+          or is_declared(result.services, decisions, service, needed))
     }
   }
 
@@ -110,7 +117,7 @@ pub fn Inventory.of(snapshots: [Snapshot], decisions: Decisions, today: Day) -> 
       })
         or is_overdue_check(result.elsewhere, decisions, today, gap)
         or is_untied(result.elsewhere, result.dependencies, gap)
-        or is_unlisted_name(result.services, decisions.mentions, gap))
+        or is_unlisted_name(result.services, decisions, gap))
   }
 
   subscriptions = snapshots.flat_map(snapshot => snapshot.subscriptions)
@@ -119,14 +126,17 @@ pub fn Inventory.of(snapshots: [Snapshot], decisions: Decisions, today: Day) -> 
   account_mail = account_mail_in(subscriptions)
 
   // Every service is listed before any name is looked up, so the order of entries doesn't matter.
+  services = in_accounts.union(elsewhere)
+  matched = Matched.of(decisions, services)
   var inventory = Inventory {
     threats: threats_in(snapshots),
     charges: charges_in(subscriptions),
     gaps: missing_addresses(subscriptions),
     reminders: reminders_in(subscriptions, account_mail),
     account_mail,
-    services: in_accounts.union(elsewhere),
+    services,
     elsewhere,
+    dropped: matched.drops,
   }
 
   inventory.link_plans(subscriptions)
@@ -155,28 +165,10 @@ pub fn Inventory.of(snapshots: [Snapshot], decisions: Decisions, today: Day) -> 
 
   inventory.link_reminders()
   inventory.link_elsewhere(decisions, today)
-  inventory.link_declared(decisions.needs)
+  inventory.link_declared(matched.needs)
   inventory.check_ties()
-  inventory.check_names(decisions.mentions)
+  inventory.gaps.extend(matched.unlisted.map(mention => Gap.unlisted(mention)))
   inventory
-}
-
-// Returns the decisions with each name in them matched to the services that it means.
-pub fn resolve(decisions: Decisions, snapshots: [Snapshot]) -> Decisions {
-  claim decisions.resolve_to(result, nameable(snapshots, decisions))
-
-  if decisions.drops.is_empty() and decisions.needs.is_empty() { return decisions }
-  decisions.resolved(nameable(snapshots, decisions))
-}
-
-fn nameable(snapshots: [Snapshot], decisions: Decisions) -> Set<Service> {
-  claim every service: Service {
-    result.has(service) == (is_in_accounts(snapshots, service) or decisions.elsewhere.has(service))
-  }
-
-  var listed = services_in(snapshots.flat_map(snapshot => snapshot.subscriptions))
-  listed.extend(decisions.elsewhere.keys())
-  listed
 }
 
 // What stops if nothing is done.
@@ -228,6 +220,7 @@ pub fn Inventory.without(take self, gone: Set<Service>) -> Inventory {
     account_mail: @account_mail.difference(gone),
     services: @services.difference(gone),
     elsewhere: @elsewhere.difference(gone),
+    dropped: @dropped.difference(gone),
   }
 }
 
@@ -558,7 +551,8 @@ fn Inventory.link_declared(edit self, declared: [Need]) {
   claim every a: Service {
     every b: Service {
       @dependencies.needs(a, b)
-        == ((old self).dependencies.needs(a, b) or is_declared(@services, declared, a, b))
+        == ((old self).dependencies.needs(a, b)
+          or (declared.has(Need { service: a, needed: b }) and can_link(@services, a, b)))
     }
   }
 
@@ -574,16 +568,6 @@ fn Inventory.check_ties(edit self) {
   }
 
   @gaps.extend(@dependencies.untied(@elsewhere).map(service => Gap.untied(service)))
-}
-
-fn Inventory.check_names(edit self, mentions: [Mention]) {
-  claim every gap: Gap {
-    @gaps.has(gap) == ((old self).gaps.has(gap) or is_unlisted_name(@services, mentions, gap))
-  }
-
-  for mention in mentions {
-    if not @services.has(mention.service) { @gaps.add(:unlisted(mention)) }
-  }
 }
 
 // A host name needs each domain and each DNS zone that it's in.

@@ -120,16 +120,18 @@ spec fn reminders_need(
 }
 
 // A needs line only counts if both of its services are listed.
+spec fn can_link(listed: Set<Service>, service: Service, needed: Service) -> Bool {
+  service != needed and listed.has(service) and listed.has(needed)
+}
+
 spec fn is_declared(
   listed: Set<Service>,
-  lines: [Need],
+  decisions: Decisions,
   service: Service,
   needed: Service,
 ) -> Bool {
-  lines.has(Need { service, needed })
-    and service != needed
-    and listed.has(service)
-    and listed.has(needed)
+  matching.is_need_meant(decisions, listed, Need { service, needed })
+    and can_link(listed, service, needed)
 }
 
 // Nobody is known to renew the domain of a hosted service, unless it's in a listed one.
@@ -192,8 +194,8 @@ spec fn is_untied(elsewhere: Set<Service>, links: Dependencies, gap: Gap) -> Boo
   gap is :untied(service) and elsewhere.has(service) and not links.ties(service)
 }
 
-spec fn is_unlisted_name(listed: Set<Service>, mentions: [Mention], gap: Gap) -> Bool {
-  gap is :unlisted(mention) and mentions.has(mention) and not listed.has(mention.service)
+spec fn is_unlisted_name(listed: Set<Service>, decisions: Decisions, gap: Gap) -> Bool {
+  gap is :unlisted(mention) and matching.is_unlisted(decisions, listed, mention)
 }
 
 pub spec fn is_about(gap: Gap, services: Set<Service>) -> Bool {

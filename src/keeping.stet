@@ -20,9 +20,10 @@ pub spec fn keeps(inventory: Inventory, keeper: Service, service: Service) -> Bo
 }
 
 // Whether each of these was dropped or is reminder mail, and nothing else keeps any of them.
-pub spec fn can_let_go(inventory: Inventory, drops: Set<Service>, services: Set<Service>) -> Bool {
+pub spec fn can_let_go(inventory: Inventory, services: Set<Service>) -> Bool {
   (every service in services {
-    (drops.has(service) and inventory.services.has(service)) or inventory.reminders.has(service)
+    (inventory.dropped.has(service) and inventory.services.has(service))
+      or inventory.reminders.has(service)
   })
     and every service in services {
       every keeper: Service {
@@ -31,20 +32,20 @@ pub spec fn can_let_go(inventory: Inventory, drops: Set<Service>, services: Set<
     }
 }
 
-spec fn has_all_that_can_go(inventory: Inventory, drops: Set<Service>, gone: Set<Service>) -> Bool {
+spec fn has_all_that_can_go(inventory: Inventory, gone: Set<Service>) -> Bool {
   every others: Set<Service> {
-    if can_let_go(inventory, drops, others) {
+    if can_let_go(inventory, others) {
       every service in others { gone.has(service) }
     }
   }
 }
 
-pub fn let_go(inventory: Inventory, drops: Set<Service>) -> Set<Service> {
+pub fn let_go(inventory: Inventory) -> Set<Service> {
   // Nothing is let go that has to be kept, and nothing is kept that could be let go.
-  claim can_let_go(inventory, drops, result)
-  claim has_all_that_can_go(inventory, drops, result)
+  claim can_let_go(inventory, result)
+  claim has_all_that_can_go(inventory, result)
 
-  var unwanted = drops.intersection(inventory.services)
+  var unwanted = inventory.dropped.intersection(inventory.services)
   unwanted.extend(inventory.reminders.keys())
   candidates = unwanted.keys()
   holds = by_keeper(inventory, candidates)
@@ -59,7 +60,7 @@ pub fn let_go(inventory: Inventory, drops: Set<Service>) -> Set<Service> {
       }
     }
 
-    invariant has_all_that_can_go(inventory, drops, unwanted)
+    invariant has_all_that_can_go(inventory, unwanted)
 
     held = holds.get(kept) else continue
     for at, service in held {
@@ -74,7 +75,7 @@ pub fn let_go(inventory: Inventory, drops: Set<Service>) -> Set<Service> {
         }
       }
 
-      invariant has_all_that_can_go(inventory, drops, unwanted)
+      invariant has_all_that_can_go(inventory, unwanted)
 
       if unwanted.swap_remove(service) { pending.push(service) }
     }
@@ -133,23 +134,20 @@ fn keepers_of(inventory: Inventory, service: Service) -> List<Service> {
 // A dropped service that's kept, and another kept service that needs it directly.
 pub data StillNeeded { service: Service, needed_by: Service }
 
-pub fn still_needed(
-  inventory: Inventory,
-  drops: Set<Service>,
-  gone: Set<Service>,
-) -> List<StillNeeded> {
+pub fn still_needed(inventory: Inventory, gone: Set<Service>) -> List<StillNeeded> {
   claim every need: StillNeeded {
     result.has(need)
-      == (drops.has(need.service)
+      == (inventory.dropped.has(need.service)
         and inventory.dependencies.needs(need.needed_by, need.service)
         and need.needed_by != need.service
         and not gone.has(need.needed_by))
   }
 
-  needs = drops.keys().flat_map(service => dependents_on(inventory, service))
+  needs = inventory.dropped.keys().flat_map(service => dependents_on(inventory, service))
   prove every it: StillNeeded {
     needs.has(it)
-      == (drops.has(it.service) and inventory.dependencies.needs(it.needed_by, it.service))
+      == (inventory.dropped.has(it.service)
+        and inventory.dependencies.needs(it.needed_by, it.service))
   }
 
   once_each(needs.filter(it => it.needed_by != it.service and not gone.has(it.needed_by)))

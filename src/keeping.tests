@@ -1,17 +1,14 @@
 import ./accounts { Mailbox, Plan, Subscription }
-import ./decisions
-import ./samples { day, domain, hosting, inventory_of, yearly }
+import ./samples { domain, hosting, inventory_of, yearly }
 
 const terms = yearly("2027-03-01", :manual)
 
 // What's let go, and then each dropped service that's kept, with what needs it.
 fn outcome(accounts: List<Subscription>, lines: [Str]) -> List<Text> {
-  file = lines.join("\n")
-  inventory = inventory_of(accounts, file)
-  drops = decisions.parse(file, day("2027-01-07")).drops
-  gone = let_go(inventory, drops)
+  inventory = inventory_of(accounts, lines.join("\n"))
+  gone = let_go(inventory)
   gone.map(service => "{service.kind.label} {service.name}").sorted()
-    + still_needed(inventory, drops, gone).map(it => "{it.service.name} < {it.needed_by.name}")
+    + still_needed(inventory, gone).map(it => "{it.service.name} < {it.needed_by.name}")
 }
 
 const gala: List<Subscription> = [
@@ -26,6 +23,11 @@ test "dropping a service drops neither what needs it nor what it needs" {
   expect outcome(gala, ["drop plan Gala", "drop domain b.org"])
     == ["b.org < w.b.org", "Gala < w.b.org"]
   expect outcome(gala, ["drop website w.b.org"]) == ["website w.b.org"]
+}
+
+test "a drop is matched to the service that the report prints by that name" {
+  accounts: List<Subscription> = [hosting(Plan { name: "Web", websites: ["my site"] }, terms)]
+  expect outcome(accounts, ["drop website my\u{fffd}site"]) == ["website my site"]
 }
 
 test "reminder mail is let go with the last subscription that it's about" {

@@ -12,10 +12,10 @@ pub proof fn nothing_hosted_loses_its_plan_or_domain(
 ) {
   require subscriptions_in(snapshots).has(hosting)
   require hosting.product is :plan(plan) and hosts(plan, service)
-  require not decided.drops.has(service)
 
   claim if Inventory.of(snapshots, decided, today) returns all
-      and let_go(all, decided.drops) returns gone {
+      and not all.dropped.has(service)
+      and let_go(all) returns gone {
     every other in gone {
       other != service
         and other != hosting.service()
@@ -25,7 +25,8 @@ pub proof fn nothing_hosted_loses_its_plan_or_domain(
   }
 
   if Inventory.of(snapshots, decided, today) returns all
-      and let_go(all, decided.drops) returns gone {
+      and not all.dropped.has(service)
+      and let_go(all) returns gone {
     prove every mail, _ in all.reminders { mail.kind is :registrar_reminders | :host_reminders }
     prove not gone.has(service)
     prove every other: Service {
@@ -59,14 +60,14 @@ pub proof fn the_account_address_is_never_lost(
   require chain.size > 0 and domain.account_mail() == chain[chain.size - 1]
 
   claim if Inventory.of(snapshots, decided, today) returns all
-      and let_go(all, decided.drops) returns gone
+      and let_go(all) returns gone
       and not gone.has(domain.service())
       and (every i in 1..chain.size { all.dependencies.needs(chain[i], chain[i - 1]) }) {
     every i in 0..chain.size { not gone.has(chain[i]) }
   }
 
   if Inventory.of(snapshots, decided, today) returns all
-      and let_go(all, decided.drops) returns gone
+      and let_go(all) returns gone
       and not gone.has(domain.service())
       and (every i in 1..chain.size { all.dependencies.needs(chain[i], chain[i - 1]) }) {
     prove keeps(all, domain.service(), chain[chain.size - 1])
@@ -76,21 +77,14 @@ pub proof fn the_account_address_is_never_lost(
 
 // The actions are worked out without what's let go. That never hides a lapse that would stop a kept
 // service, or the chain by which it would.
-pub proof fn no_kept_service_stops_unnoticed(
-  all: Inventory,
-  drops: Set<Service>,
-  service: Service,
-  stop: Stop,
-) {
+pub proof fn no_kept_service_stops_unnoticed(all: Inventory, service: Service, stop: Stop) {
   require all.threats.has(stop.threat) and all.dependencies.explains(stop, service)
 
-  claim if let_go(all, drops) returns gone
-      and not gone.has(service)
-      and all.without(gone) returns kept {
+  claim if let_go(all) returns gone and not gone.has(service) and all.without(gone) returns kept {
     kept.threats.has(stop.threat) and kept.dependencies.explains(stop, service)
   }
 
-  if let_go(all, drops) returns gone and not gone.has(service) {
+  if let_go(all) returns gone and not gone.has(service) {
     dependencies.chain_stays(all.dependencies, gone, stop.chain)
   }
 }

@@ -1,5 +1,4 @@
 // Puts the forecast into words, up to the last day if there is one.
-import printf
 import ./actions { LostReminders, Rescue, Savers }
 import ./billing { Card, Lapse }
 import ./days { Day }
@@ -9,6 +8,7 @@ import ./entries { Unreadable }
 import ./forecast { Forecast }
 import ./inventory { Gap }
 import ./keeping { StillNeeded }
+import ./matching { printable }
 import ./services { Provider, Service }
 import ./sources { Source }
 
@@ -38,15 +38,6 @@ fn printable_lines(lines: [Text]) -> Text {
   for line in lines { text.add(printable(line)) }
 
   text
-}
-
-// Names come from the providers, and mustn't be able to forge a line or control the terminal.
-fn printable(line: Str) -> Text {
-  claim result == line + "\n" or line.chars.remaining().any(c => c.is_unsafe_to_print())
-  claim result.bytes.last() == '\n'
-    and every i in 0..result.size - 1 { result[i] >= ' ' and result[i] != 127 }
-
-  "{printf.replace_control_chars(line)}\n"
 }
 
 const missing = "  Its services are MISSING from this list."
@@ -132,7 +123,7 @@ fn heading(title: Str) -> List<Text> { ["", title] }
 // An entry that isn't current has its age beside it wherever it's named. What's hosted elsewhere
 // is no provider's entry, and has none.
 spec fn Report.is_name_of(self, name: Text, service: Service) -> Bool {
-  plain = service.title()
+  plain = matching.title(service)
   if @forecast.elsewhere.has(service) { return name == plain }
   (name == plain or any source in @forecast.sources {
     source.provider == service.kind.provider and source.knowledge is :last_known(_, _)
@@ -147,7 +138,7 @@ spec fn Report.is_name_of(self, name: Text, service: Service) -> Bool {
 fn Report.name(self, service: Service) -> Text {
   claim @is_name_of(result, service)
 
-  name = service.title()
+  name = matching.title(service)
   if @forecast.elsewhere.has(service) { return name }
   for source in @forecast.sources {
     if source.provider == service.kind.provider and source.knowledge is :last_known(snapshot, _) {

@@ -1,5 +1,4 @@
 // The things that can stop, and the providers that run them.
-import unicode
 
 pub table Provider | url_variable: Str {
   registrar        | "REGISTRAR_URL"
@@ -22,18 +21,3 @@ pub data Service { kind: Kind, name: Text }
 
 // A key for sorting services, by kind and then by name.
 pub fn Service.order(self) -> (Int, Text) { (Int(@kind), @name) }
-
-// What the report calls it. A host name or an address has to be one word in the decisions, so any
-// space in it is shown as U+FFFD, and so is an empty one.
-pub fn Service.title(self) -> Text {
-  claim result == "{@kind.label} {@name}"
-    or (@kind is :domain | :dns_zone | :website | :mailbox
-      and (@name.has(' ') or unicode.trim(@name).is_empty()))
-
-  if @kind is :domain | :dns_zone | :website | :mailbox {
-    if unicode.trim(@name).is_empty() { return "{@kind.label} \u{fffd}" }
-    if @name.has(' ') { return "{@kind.label} {@name.replace(" ", "\u{fffd}")}" }
-  }
-
-  "{@kind.label} {@name}"
-}
