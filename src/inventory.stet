@@ -38,7 +38,7 @@ pub type Inventory {
   pub readonly gaps: Set<Gap> = Set(),
   // For the reminder mail to each address, the subscriptions that it's about.
   pub readonly reminders: Map<Service, Set<Service>> = Map(),
-  // Of that mail, what goes to the registrar account's own address. It may be about no domain.
+  // The mail to the registrar account's own address, whether or not any reminders go there.
   pub readonly account_mail: Set<Service> = Set(),
   pub readonly services: Set<Service> = Set(),
   // The services that a third company hosts.
@@ -78,7 +78,7 @@ pub fn Inventory.of(snapshots: [Snapshot], decisions: Decisions, today: Day) -> 
 
   claim every mail: Service {
     result.reminders.has(mail)
-      == any subscription in subscriptions_in(snapshots) { is_mail_for(subscription, mail) }
+      == any subscription in subscriptions_in(snapshots) { mail == subscription.reminders() }
   }
 
   // A service is only taken to be elsewhere if the host doesn't list it.
@@ -123,7 +123,6 @@ pub fn Inventory.of(snapshots: [Snapshot], decisions: Decisions, today: Day) -> 
   subscriptions = snapshots.flat_map(snapshot => snapshot.subscriptions)
   in_accounts = services_in(subscriptions)
   elsewhere = Set.of(decisions.elsewhere.keys()).difference(in_accounts)
-  account_mail = account_mail_in(subscriptions)
 
   // Every service is listed before any name is looked up, so the order of entries doesn't matter.
   services = in_accounts.union(elsewhere)
@@ -132,8 +131,8 @@ pub fn Inventory.of(snapshots: [Snapshot], decisions: Decisions, today: Day) -> 
     threats: threats_in(snapshots),
     charges: charges_in(subscriptions),
     gaps: missing_addresses(subscriptions),
-    reminders: reminders_in(subscriptions, account_mail),
-    account_mail,
+    reminders: reminders_in(subscriptions),
+    account_mail: account_mail_in(subscriptions),
     services,
     elsewhere,
     dropped: matched.drops,
@@ -141,13 +140,12 @@ pub fn Inventory.of(snapshots: [Snapshot], decisions: Decisions, today: Day) -> 
 
   inventory.link_plans(subscriptions)
   prove every mail: Service {
-    inventory.reminders.has(mail)
-      == any subscription in subscriptions { is_mail_for(subscription, mail) }
+    inventory.is_mail(mail) == any subscription in subscriptions { is_mail_for(subscription, mail) }
   }
 
   prove every a: Service {
     every b: Service {
-      (inventory.reminders.has(a) and mail_needs(inventory.services, a, a.name, b))
+      (inventory.is_mail(a) and mail_needs(inventory.services, a, a.name, b))
         == any subscription in subscriptions {
           reminders_need(inventory.services, subscription, a, b)
         }
@@ -155,7 +153,9 @@ pub fn Inventory.of(snapshots: [Snapshot], decisions: Decisions, today: Day) -> 
   }
 
   prove every gap: Gap {
-    (any mail, _ in inventory.reminders { is_mail_gap(inventory.services, mail, mail.name, gap) })
+    (any mail: Service {
+      inventory.is_mail(mail) and is_mail_gap(inventory.services, mail, mail.name, gap)
+    })
       == any subscription in subscriptions {
         is_reminder_gap(inventory.services, subscription, gap)
       }
@@ -163,7 +163,7 @@ pub fn Inventory.of(snapshots: [Snapshot], decisions: Decisions, today: Day) -> 
     cases gap
   }
 
-  inventory.link_reminders()
+  inventory.link_mail()
   inventory.link_elsewhere(decisions, today)
   inventory.link_declared(matched.needs)
   inventory.check_ties()
@@ -228,6 +228,17 @@ pub spec fn Inventory.reminds(self, mail: Service, about: Service) -> Bool {
   @reminders.get(mail) is some(subscriptions) and subscriptions.has(about)
 }
 
+pub spec fn Inventory.is_mail(self, mail: Service) -> Bool {
+  @reminders.has(mail) or @account_mail.has(mail)
+}
+
+// All that the providers send, which is the reminders and the mail to the account's own address.
+pub fn Inventory.all_mail(self) -> List<Service> {
+  claim every mail: Service { result.has(mail) == @is_mail(mail) }
+
+  @reminders.keys() + @account_mail.keys().filter(mail => not @reminders.has(mail))
+}
+
 fn services_in(subscriptions: [Subscription]) -> Set<Service> {
   claim every service: Service {
     result.has(service) == any subscription in subscriptions { pays_for(subscription, service) }
@@ -254,14 +265,9 @@ fn account_mail_in(subscriptions: [Subscription]) -> Set<Service> {
   Set.of(subscriptions.filter_map(subscription => subscription.account_mail()))
 }
 
-fn reminders_in(
-  subscriptions: [Subscription],
-  account_mail: Set<Service>,
-) -> Map<Service, Set<Service>> {
+fn reminders_in(subscriptions: [Subscription]) -> Map<Service, Set<Service>> {
   claim every mail: Service {
-    result.has(mail)
-      == (account_mail.has(mail)
-        or any subscription in subscriptions { mail == subscription.reminders() })
+    result.has(mail) == any subscription in subscriptions { mail == subscription.reminders() }
   }
 
   claim every mail: Service {
@@ -290,10 +296,6 @@ fn reminders_in(
 
     mail = subscription.reminders() else continue
     reminders.get_or_insert(mail, Set()).add(subscription.service())
-  }
-
-  for mail in account_mail {
-    if not reminders.has(mail) { reminders[mail] = Set() }
   }
 
   reminders
@@ -470,22 +472,23 @@ fn Inventory.link_forwarders(edit self, mailboxes: [Mailbox]) {
   }
 }
 
-fn Inventory.link_reminders(edit self) {
+fn Inventory.link_mail(edit self) {
   claim every a: Service {
     every b: Service {
       @dependencies.needs(a, b)
         == ((old self).dependencies.needs(a, b)
-          or (@reminders.has(a) and mail_needs(@services, a, a.name, b)))
+          or (@is_mail(a) and mail_needs(@services, a, a.name, b)))
     }
   }
 
   claim every gap: Gap {
     @gaps.has(gap)
-      == ((old self).gaps.has(gap)
-        or any mail, _ in @reminders { is_mail_gap(@services, mail, mail.name, gap) })
+      == ((old self).gaps.has(gap) or any mail: Service {
+        @is_mail(mail) and is_mail_gap(@services, mail, mail.name, gap)
+      })
   }
 
-  mails = @reminders.keys()
+  mails = @all_mail()
   for at, mail in mails {
     invariant every a: Service {
       every b: Service {

@@ -23,7 +23,7 @@ pub spec fn keeps(inventory: Inventory, keeper: Service, service: Service) -> Bo
 pub spec fn can_let_go(inventory: Inventory, services: Set<Service>) -> Bool {
   (every service in services {
     (inventory.dropped.has(service) and inventory.services.has(service))
-      or inventory.reminders.has(service)
+      or inventory.is_mail(service)
   })
     and every service in services {
       every keeper: Service {
@@ -46,7 +46,7 @@ pub fn let_go(inventory: Inventory) -> Set<Service> {
   claim has_all_that_can_go(inventory, result)
 
   var unwanted = inventory.dropped.intersection(inventory.services)
-  unwanted.extend(inventory.reminders.keys())
+  unwanted.extend(inventory.all_mail())
   candidates = unwanted.keys()
   holds = by_keeper(inventory, candidates)
 

@@ -27,7 +27,10 @@ pub proof fn nothing_hosted_loses_its_plan_or_domain(
   if Inventory.of(snapshots, decided, today) returns all
       and not all.dropped.has(service)
       and let_go(all) returns gone {
-    prove every mail, _ in all.reminders { mail.kind is :registrar_reminders | :host_reminders }
+    prove every mail: Service {
+      if all.is_mail(mail) { mail.kind is :registrar_reminders | :host_reminders }
+    }
+
     prove not gone.has(service)
     prove every other: Service {
       if inventory.plan_needs(all.services, hosting, service, other) {
