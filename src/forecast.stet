@@ -4,7 +4,8 @@ import ./actions { Action }
 import ./days
 import ./decisions { Decisions }
 import ./dependencies { Stops }
-import ./inventory { Gap, Inventory, is_about }
+import ./gaps { Gap, is_about }
+import ./inventory { Inventory }
 import ./keeping { StillNeeded }
 import ./services { Service }
 import ./sources { Source }

@@ -197,8 +197,3 @@ spec fn is_untied(elsewhere: Set<Service>, links: Dependencies, gap: Gap) -> Boo
 spec fn is_unlisted_name(listed: Set<Service>, decisions: Decisions, gap: Gap) -> Bool {
   gap is :unlisted(mention) and matching.is_unlisted(decisions, listed, mention)
 }
-
-pub spec fn is_about(gap: Gap, services: Set<Service>) -> Bool {
-  gap is :domain_of(it) | :mailbox(_, it) | :no_address(it) | :checked_long_ago(it, _) | :untied(it)
-    and services.has(it)
-}

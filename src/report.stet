@@ -6,7 +6,7 @@ import ./decisions { Mention }
 import ./dependencies { Stop, Stops }
 import ./entries { Unreadable }
 import ./forecast { Forecast }
-import ./inventory { Gap }
+import ./gaps { Gap }
 import ./keeping { StillNeeded }
 import ./matching { printable }
 import ./services { Provider, Service }
