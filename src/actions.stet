@@ -96,14 +96,16 @@ spec fn Action.moves(self, mail: Service) -> Bool { @task is :move(lost) and los
 spec fn Action.turns_off(self, charge: Charge) -> Bool {
   @task is :turn_off(service, then_stops)
     and service == charge.service
-    and @deadline <= charge.day
+    and @deadline <= charge.charged
     and then_stops <= charge.stops
 }
 
 // Both of its dates are those of an unwanted charge for its service.
 spec fn is_exact_turn_off(action: Action, unwanted: [Charge]) -> Bool {
   action.task is :turn_off(service, then_stops)
-    and (any charge in unwanted { charge.service == service and charge.day == action.deadline })
+    and (any charge in unwanted {
+      charge.service == service and charge.charged == action.deadline
+    })
     and any charge in unwanted { charge.service == service and charge.stops == then_stops }
 }
 
@@ -276,20 +278,22 @@ fn turn_offs(unwanted: [Charge]) -> List<Action> {
 
   var actions = List<Action>()
   for service, charges in unwanted.group_by(charge => charge.service) {
-    first = charges.min_by(charge => charge.day) else panic("a group isn't empty")
+    first = charges.min_by(charge => charge.charged) else panic("a group isn't empty")
     shortest = charges.min_by(charge => charge.stops) else panic("a group isn't empty")
-    actions.push(Action { deadline: first.day, task: :turn_off(service, shortest.stops) })
+    actions.push(Action { deadline: first.charged, task: :turn_off(service, shortest.stops) })
   }
 
   actions
 }
 
-// For each service, the position of each action that saves it, and the day that it would stop on.
-pub type Savers { by_service: Map<Service, List<(Int, Day)>> }
+// The position of an action that saves a service, and the day that it would otherwise stop on.
+data Saver { at: Int, stops: Day }
+
+pub type Savers { by_service: Map<Service, List<Saver>> }
 
 pub spec fn Savers.is_needed(self, at: Int, service: Service, day: Day) -> Bool {
   @by_service.get(service) is some(savers)
-    and any saver in savers { saver.0 == at and saver.1 <= day }
+    and any saver in savers { saver.at == at and saver.stops <= day }
 }
 
 // Whether the service would have stopped by this day, without the action at this position.
@@ -329,7 +333,7 @@ pub fn Savers.of(actions: [Action]) -> Savers {
         }
       }
 
-      savers.by_service.get_or_insert(service, []).push((at, stop.day()))
+      savers.by_service.get_or_insert(service, []).push(Saver { at, stops: stop.day() })
     }
   }
 
@@ -340,5 +344,6 @@ pub fn Savers.of(actions: [Action]) -> Savers {
 pub fn Savers.needed_on(self, service: Service, day: Day) -> List<Int> {
   claim every at: Int { result.has(at) == @is_needed(at, service, day) }
 
-  (@by_service.get(service) else return []).filter(saver => saver.1 <= day).map(saver => saver.0)
+  savers = @by_service.get(service) else return []
+  savers.filter(saver => saver.stops <= day).map(saver => saver.at)
 }

@@ -46,9 +46,8 @@ pub fn parse(file: [u8], today: Day) -> Decisions {
 
   // Otherwise the order of the lines could choose between two reasons that tie.
   decisions.needs.sort_by(need => (need.service.order(), need.needed.order()))
-  decisions.elsewhere = Map.of_pairs(
-    decisions.elsewhere.map((service, day) => (service, day)).sorted_by(pair => pair.0.order())
-  )
+  elsewhere = decisions.elsewhere.map((service, day) => (service, day))
+  decisions.elsewhere = Map.of_pairs(elsewhere.sorted_by(((service, _)) => service.order()))
 
   decisions
 }

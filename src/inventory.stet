@@ -14,7 +14,7 @@ import ./names
 import ./services { Kind, Service }
 
 // When a subscription that's automatic is next charged to its card, and would stop if it weren't.
-pub data Charge { service: Service, day: Day, stops: Day }
+pub data Charge { service: Service, charged: Day, stops: Day }
 
 pub type Inventory {
   pub readonly dependencies: Dependencies = Dependencies.new(),

@@ -79,7 +79,7 @@ fn charges_in(subscriptions: [Subscription]) -> List<Charge> {
 
   subscriptions.filter_map(subscription => {
     next = try subscription.terms.next_charge()
-    Charge { service: subscription.service(), day: next.charged, stops: next.stops }
+    Charge { service: subscription.service(), charged: next.charged, stops: next.stops }
   })
 }
 

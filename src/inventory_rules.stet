@@ -18,7 +18,7 @@ spec fn is_threat_to(subscription: Subscription, read_at: Moment, threat: Threat
 spec fn is_next_charge(subscription: Subscription, charge: Charge) -> Bool {
   charge.service == subscription.service()
     and subscription.terms.next_charge() is some(next)
-    and charge.day == next.charged
+    and charge.charged == next.charged
     and charge.stops == next.stops
 }
 

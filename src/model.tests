@@ -1,4 +1,4 @@
-// Compares the printed report with a plain model of NOTES.md, on drawn accounts and decisions. The
+// Compares the printed report with a plain model of the rules, on drawn accounts and decisions. The
 // model uses none of the program's logic, and knows each service only by the words that are printed
 // for it.
 import random
@@ -79,7 +79,8 @@ type Outsides = List<Outside> where it.size <= 3
 // A pick chooses one of the services that are listed, or a website that isn't.
 type Pick = Int where 0 <= it <= 23
 type Picks = List<Pick> where it.size <= 4
-type Links = List<(Pick, Pick)> where it.size <= 3
+data Link { service: Pick, needed: Pick }
+type Links = List<Link> where it.size <= 3
 
 // A service is only let go with all that needs it, so sometimes all but the picks are dropped.
 data Choices { elsewhere: Outsides, needs: Links, picks: Picks, drops_others: Bool }
@@ -179,18 +180,27 @@ fn World.sources(self, seed: u64?) -> List<Source> {
 // A renewal that won't be paid.
 data Failure { service: Text, why: Text, remedy: Text, act_by: Int, due: Int, stops: Int }
 
+data Need { service: Text, needed: Text }
+
+// What a provider sends to one address, and one domain or plan that it's about.
+data Mail { name: Text, about: Text }
+
+// A line of WHAT COULDN'T BE CHECKED. One for a name that isn't listed is about no service.
+data Unchecked { about: Text?, line: Text }
+
+// The next charge of a subscription that's automatic, and when it would stop without it.
+data Charge { service: Text, charged: Int, stops: Int }
+
 data Model {
   failures: List<Failure> = [],
   // For what never renews by itself, the failure that follows if it's paid just once.
   repeats: List<Failure> = [],
-  needs: List<(Text, Text)> = [],
-  reminders: List<(Text, Text)> = [],
-  // The mail to the registrar account's own address, with each domain.
-  account_mail: List<(Text, Text)> = [],
-  // Each line, with the service that it's about, if there is one.
-  unchecked: List<(Text, Text)> = [],
-  // The next charge of each subscription that's automatic, and when it would stop without it.
-  charges: List<(Text, Int, Int)> = [],
+  needs: List<Need> = [],
+  reminders: List<Mail> = [],
+  // The mail to the registrar account's own address, once for each domain.
+  account_mail: List<Mail> = [],
+  unchecked: List<Unchecked> = [],
+  charges: List<Charge> = [],
   listed: Set<Text> = Set(),
   file: List<Text> = [],
   dropped: Set<Text> = Set(),
@@ -229,7 +239,10 @@ fn Model.add_bill(edit self, service: Str, bill: Bill, provider: Str, reading: R
       return @failures.push(Failure { ..by_hand, why: "it's due on {written(due)}, and {problem}" })
     }
 
-    if number == 0 { @charges.push((service, charged, by_hand.stops)) }
+    if number == 0 {
+      @charges.push(Charge { service, charged, stops: by_hand.stops })
+    }
+
     visa = "{card.label} (expiry {card.expires})"
     if number == 0 and written(charged) < "{time.date(now - reading.ago)}" {
       why = "the charge to {visa} on {written(charged)} hasn't renewed it"
@@ -248,39 +261,39 @@ fn is_in(host: Host, outer: Host) -> Bool { ".{host.printed}".ends_with(".{outer
 
 fn Model.add_host(edit self, world: World, service: Str, host: Host) {
   for domain in world.domains.filter(domain => is_in(host, domain.host)) {
-    @needs.push((service, "domain {domain.host.printed}{world.registrar.age}"))
+    @needs.push(Need { service, needed: "domain {domain.host.printed}{world.registrar.age}" })
   }
 
   for plan in world.plans {
     for zone in plan.zones.filter(zone => is_in(host, zone)) {
-      @needs.push((service, "DNS zone {zone.printed}{world.host.age}"))
+      @needs.push(Need { service, needed: "DNS zone {zone.printed}{world.host.age}" })
     }
   }
 }
 
 fn Model.add_hosted(edit self, world: World, plan: Str, service: Str, host: Host) {
   @listed.add(service)
-  @needs.push((service, plan))
+  @needs.push(Need { service, needed: plan })
   @add_host(world, service, host)
   if not world.domains.any(domain => is_in(host, domain.host)) {
-    @unchecked.push((service, "  {service}: its domain isn't on this list, so check who renews it"))
+    line = "  {service}: its domain isn't on this list, so check who renews it"
+    @unchecked.push(Unchecked { about: service, line })
   }
 }
 
 fn Model.add_mail(edit self, world: World, service: Str, to: Address) {
   address = to.printed()
   if world.plans.any(plan => plan.inboxes.any(inbox => inbox.address.printed() == address)) {
-    return @needs.push((service, "mailbox {address}{world.host.age}"))
+    return @needs.push(Need { service, needed: "mailbox {address}{world.host.age}" })
   }
 
   if world.choices.elsewhere.any(outside => outside.printed() == "mailbox {address}") {
-    return @needs.push((service, "mailbox {address}"))
+    return @needs.push(Need { service, needed: "mailbox {address}" })
   }
 
   @add_host(world, service, to.host)
-  @unchecked.push(
-    (service, "  {service}: {address} isn't a mailbox on this list, so check that someone reads it")
-  )
+  line = "  {service}: {address} isn't a mailbox on this list, so check that someone reads it"
+  @unchecked.push(Unchecked { about: service, line })
 }
 
 fn Model.add_reminders(
@@ -292,12 +305,13 @@ fn Model.add_reminders(
   reading: Reading,
 ) {
   to = contact.address() else {
-    @unchecked.push((service, "  the {provider} has no address for reminders, so set one"))
+    line = "  the {provider} has no address for reminders, so set one"
+    @unchecked.push(Unchecked { about: service, line })
     return
   }
 
   mail = "{provider}'s reminder mail to {to.printed()}{reading.age}"
-  @reminders.push((mail, service))
+  @reminders.push(Mail { name: mail, about: service })
   @add_mail(world, mail, to)
 }
 
@@ -323,18 +337,21 @@ fn Model.add_elsewhere(edit self, world: World) {
     repeats = world.choices.elsewhere.filter(other => other.printed() == service)
     if outside.checked > 365 and repeats.all(other => other.checked >= outside.checked) {
       checked = written(today - outside.checked)
-      @unchecked.push((service, "  {service}: you last checked it on {checked}"))
+      line = "  {service}: you last checked it on {checked}"
+      @unchecked.push(Unchecked { about: service, line })
     }
   }
 }
 
 fn Model.add_untied(edit self, world: World) {
   for service in world.choices.elsewhere.map(outside => outside.printed()) {
-    is_tied = @needs.any(((a, b)) => a != b and (a == service or b == service))
+    is_tied = @needs.any(need => {
+      need.service != need.needed and (need.service == service or need.needed == service)
+    })
+
     if @listed.has(service) and not is_tied {
-      @unchecked.push(
-        (service, "  {service}: it's tied to nothing on this list, so check its spelling")
-      )
+      line = "  {service}: it's tied to nothing on this list, so check its spelling"
+      @unchecked.push(Unchecked { about: service, line })
     }
   }
 }
@@ -342,12 +359,11 @@ fn Model.add_untied(edit self, world: World) {
 const unlisted = "website nowhere.org"
 
 // Adds a drop or needs line to the file. Returns whether it counts.
-fn Model.write(edit self, line: Str) -> Bool {
-  @file.push(line)
-  if not line.contains(unlisted) { return true }
-  @unchecked.push(
-    ("", "  line {@file.size} of your decisions names {unlisted}, which isn't listed")
-  )
+fn Model.write(edit self, decision: Str) -> Bool {
+  @file.push(decision)
+  if not decision.contains(unlisted) { return true }
+  line = "  line {@file.size} of your decisions names {unlisted}, which isn't listed"
+  @unchecked.push(Unchecked { about: none, line })
   false
 }
 
@@ -357,10 +373,11 @@ fn Model.add_needs_and_drops(edit self, choices: Choices) {
   all = @listed.keys() + [unlisted]
   hosted =
     all.filter(service => not service.starts_with("domain") and not service.starts_with("plan"))
-  for (from, to) in choices.needs {
-    (service, needed) = (hosted[from % hosted.size], all[to % all.size])
+  for link in choices.needs {
+    service = hosted[link.service % hosted.size]
+    needed = all[link.needed % all.size]
     if @write("{without_age(service)} needs {without_age(needed)}") {
-      @needs.push((service, needed))
+      @needs.push(Need { service, needed })
     }
   }
 
@@ -381,7 +398,7 @@ fn Model.of(drawn: World) -> Model {
     model.add_reminders(world, service, domain.reminders_to, "registrar", world.registrar)
     if world.account.address() is some(to) {
       mail = "registrar's reminder mail to {to.printed()}{world.registrar.age}"
-      model.account_mail.push((mail, service))
+      model.account_mail.push(Mail { name: mail, about: service })
       model.add_mail(world, mail, to)
     }
   }
@@ -417,13 +434,13 @@ fn Model.of(drawn: World) -> Model {
 fn Model.let_go(self) -> Set<Text> {
   if not @is_whole { return Set() }
   mails = (copy @reminders) + @account_mail
-  links = (copy @needs) + mails.map(((mail, about)) => (about, mail))
+  needs = (copy @needs) + mails.map(mail => Need { service: mail.about, needed: mail.name })
   var kept = @listed.difference(@dropped)
-  while links.first_where(((a, b)) => kept.has(a) and not kept.has(b)) is some(link) {
-    kept.add(link.1)
+  while needs.first_where(it => kept.has(it.service) and not kept.has(it.needed)) is some(need) {
+    kept.add(need.needed)
   }
 
-  Set.of(@listed.keys() + mails.map(link => link.0)).difference(kept)
+  Set.of(@listed.keys() + mails.map(mail => mail.name)).difference(kept)
 }
 
 // The model from which the actions are worked out. Its charges are those of what's let go.
@@ -432,9 +449,9 @@ fn Model.of_kept(self) -> Model {
   Model {
     failures: @failures.filter(failure => not gone.has(failure.service)),
     repeats: @repeats.filter(failure => not gone.has(failure.service)),
-    needs: @needs.filter(link => not gone.has(link.0)),
-    reminders: @reminders.filter(link => not gone.has(link.1)),
-    charges: @charges.filter(charge => gone.has(charge.0)),
+    needs: @needs.filter(need => not gone.has(need.service)),
+    reminders: @reminders.filter(mail => not gone.has(mail.about)),
+    charges: @charges.filter(charge => gone.has(charge.service)),
   }
 }
 
@@ -443,8 +460,10 @@ fn Model.stops(self, failures: [Failure]) -> Map<Text, Int> {
   var stopped = Map<Text, Int>()
   for failure in failures.sorted_by(each => each.stops) {
     _ = stopped.get_or_insert(failure.service, failure.stops)
-    while @needs.first_where(((a, b)) => stopped.has(b) and not stopped.has(a)) is some(link) {
-      stopped[link.0] = failure.stops
+    loop {
+      need =
+        @needs.first_where(it => stopped.has(it.needed) and not stopped.has(it.service)) else break
+      stopped[need.service] = failure.stops
     }
   }
 
@@ -469,7 +488,7 @@ fn Model.expect_reason(self, service: Str, reason: Str, day: Int) {
 
   var last = service
   for needed in chain.split_text(", which needs ") {
-    expect @needs.any(link => link.0 == last and link.1 == needed)
+    expect @needs.has(Need { service: last, needed })
     last = needed
   }
 
@@ -496,7 +515,7 @@ test "what's let go is listed in the same way, after what has to be kept" (world
   model = Model.of(world)
   gone = model.let_go()
   var first = Set<Text>()
-  for (service, needed) in model.needs {
+  for Need { service, needed } in model.needs {
     if model.is_whole
         and model.dropped.has(needed)
         and service != needed
@@ -538,7 +557,8 @@ test "all that couldn't be read or checked is named, and nothing else" (world: W
   text = world.report()
   model = Model.of(world)
   gone = model.let_go()
-  unchecked = Set.of(model.unchecked.filter(it => not gone.has(it.0)).map(it => it.1))
+  shown = model.unchecked.filter(it => not (it.about is some(service) and gone.has(service)))
+  unchecked = Set.of(shown.map(it => it.line))
   expect section(text, not_checked).sorted() == unchecked.keys().sorted()
 
   var header: List<Text> = ["What will lapse first, as of 2027-01-07"]
@@ -639,7 +659,7 @@ fn Model.expect_move(self, action: Printed, mail: Text) -> Int {
       and action.details[0] == "That address stops on {written(day)} if {failure.service} lapses."
   }) else panic("no such lapse takes the address down")
 
-  about = Set.of(@reminders.filter(link => link.0 == mail).map(link => link.1))
+  about = Set.of(@reminders.filter(it => it.name == mail).map(it => it.about))
   var details: List<Text> = ["An address outside these accounts saves the reminders for:"]
   if about.has(cause.service) { details.push("So news of that lapse would be lost with it.") }
   expect action.details[1..].sorted() == (details + about.keys()).sorted()
@@ -655,11 +675,11 @@ test "each action is listed once, in date order, with all that it saves and noth
   model = Model.of(world).of_kept()
   stops = model.stops(model.failures)
   var tasks = Set.of(model.failures.map(failure => failure.remedy))
-  tasks.extend(model.charges.map(charge => turn_off_task(charge.0)))
-  for (mail, service) in model.reminders {
-    day = stops.get(mail) else continue
-    if model.failures.any(failure => failure.service == service and failure.stops >= day) {
-      tasks.add(move_task(mail))
+  tasks.extend(model.charges.map(charge => turn_off_task(charge.service)))
+  for mail in model.reminders {
+    day = stops.get(mail.name) else continue
+    if model.failures.any(failure => failure.service == mail.about and failure.stops >= day) {
+      tasks.add(move_task(mail.name))
     }
   }
 
@@ -667,15 +687,15 @@ test "each action is listed once, in date order, with all that it saves and noth
   expect printed.map(action => action.task).sorted() == tasks.keys().sorted()
 
   deadlines = printed.map(action => {
-    charges = model.charges.filter(charge => turn_off_task(charge.0) == action.task)
-    if charges.map(charge => charge.1).min() is some(first) {
-      stop = charges.map(charge => charge.2).min() else panic("there's a charge")
+    charges = model.charges.filter(charge => turn_off_task(charge.service) == action.task)
+    if charges.map(charge => charge.charged).min() is some(first) {
+      stop = charges.map(charge => charge.stops).min() else panic("there's a charge")
       expect action.details == ["It will then stop on {written(stop)}."]
       return first
     }
 
-    match model.reminders.first_where(link => move_task(link.0) == action.task) {
-      some(link) => model.expect_move(action, link.0)
+    match model.reminders.first_where(mail => move_task(mail.name) == action.task) {
+      some(mail) => model.expect_move(action, mail.name)
       none => model.expect_rescue(action, printed)
     }
   })
@@ -712,12 +732,12 @@ test "no action's date depends on the order of a provider's list" (world: World,
 
 // ## What the decisions mustn't change
 
-// Each line that says what stops and why, from either section, with its date.
-fn stop_lines(text: Str) -> List<(Text, Text)> {
-  var found = List<(Text, Text)>(), when = ""
+// Each line that says what stops and why, from either section, after its date.
+fn stop_lines(text: Str) -> List<Text> {
+  var found = List<Text>(), when = ""
   for heading in [stopping, letting_go] {
     for line in section(text, heading) {
-      if line.contains(": ") { found.push((when, line)) } else { when = line }
+      if line.contains(": ") { found.push(when + line) } else { when = line }
     }
   }
 
@@ -790,7 +810,7 @@ test "with a last day, just the later stops and actions go, and they're counted"
   model = Model.of(world)
   whole = world.report()
   dates = model.failures.flat_map(failure => [failure.act_by, failure.due, failure.stops])
-    + model.charges.map(charge => charge.1)
+    + model.charges.map(charge => charge.charged)
   choices = dates.filter(day => day > today) + [today + 1, today + 3650]
 
   // The last day is a date on which something may happen, and then the day before.
