@@ -68,37 +68,58 @@ fn why_unread(provider: Provider, failure: error.Error) -> Text {
     + provider.url_variable
 }
 
-fn recall(provider: Provider, memory: Memory, why: Str) -> Knowledge {
-  saved = memory.load(provider) catch e { return :nothing(why, load_failure: "{e}") }
-  :last_known(saved else return :nothing(why, load_failure: none), why)
+// What a provider's file turned out to hold. Each Text says why it couldn't be loaded.
+type Saved =
+  | entries(Snapshot)
+  | no_entries(Snapshot)
+  | missing
+  | lost(Text)  // It's damaged, or its folder is under a plain file, so it has no entries to lose.
+  | out_of_reach(Text)  // The disk won't give it, so it may have entries.
+
+fn recall(provider: Provider, memory: Memory) -> Saved {
+  loaded = memory.load(provider) catch e {
+    return match e {
+      json.Error(_) | io.Error { reason: :not_folder, .. } => :lost("{e}")
+      io.Error(_) => :out_of_reach("{e}")
+    }
+  }
+
+  snapshot = loaded else return :missing
+  if snapshot.subscriptions.is_empty() { :no_entries(snapshot) } else { :entries(snapshot) }
+}
+
+fn Saved.load_failure(self) -> Text? {
+  match self {
+    :lost(failure) | :out_of_reach(failure) => failure
+    :entries(_) | :no_entries(_) | :missing => none
+  }
+}
+
+// How a provider's answer fell short of a whole list with entries in it.
+type Shortfall = unread | empty(Snapshot) | malformed(Answer)
+
+// Chooses between what was saved and what the provider gave. The first arm that fits is the rule.
+fn choose(take shortfall: Shortfall, take saved: Saved, why: Str) -> Knowledge {
+  load_failure = saved.load_failure()
+  match (shortfall, saved) {
+    // Last known entries only ever give way to a whole list that has others.
+    (_, :entries(known)) => :last_known(known, why)
+
+    // With no answer, it's still worth knowing that the account was empty.
+    (:unread, :no_entries(known)) => :last_known(known, why)
+    (:unread, :missing | :lost(_) | :out_of_reach(_)) => :nothing(why, load_failure)
+
+    // An empty list will be saved if it's believed, so it mustn't be able to replace any entries.
+    (:empty(_), :out_of_reach(_)) => :nothing(why, load_failure)
+    (:empty(listed), :no_entries(_) | :missing | :lost(_)) => :current(listed, save_failure: none)
+
+    // A part of a list is never saved, so it can be used whatever is wrong with the file.
+    (:malformed(answer), _) => :partial(answer.snapshot, answer.unreadable, load_failure)
+  }
 }
 
 spec fn has_entries(saved: Snapshot?) -> Bool {
   saved is some(known) and not known.subscriptions.is_empty()
-}
-
-// Returns none if an empty list can be believed, since it would replace no entries. A damaged file
-// has none to lose, and there's no file under a plain file. One that the disk won't give may have
-// some.
-fn instead_of_empty(provider: Provider, memory: Memory) -> Knowledge? {
-  why = "it listed nothing. If the account really is empty, remove {memory.file(provider)}"
-  saved = try (memory.load(provider) catch e {
-    return match e {
-      json.Error(_) => none
-      io.Error(failure) if failure.reason is :not_folder => none
-      io.Error(failure) => :nothing(why, load_failure: "{failure}")
-    }
-  })
-
-  if saved.subscriptions.is_empty() { none } else { :last_known(saved, why) }
-}
-
-// Chooses between the last known entries and an answer that has malformed ones.
-fn recall_or_salvage(provider: Provider, memory: Memory, answer: Answer, why: Str) -> Knowledge {
-  Answer { snapshot, unreadable } = answer
-  saved = memory.load(provider) catch e { return :partial(snapshot, unreadable, "{e}") }
-  if saved is some(known) and not known.subscriptions.is_empty() { return :last_known(known, why) }
-  :partial(snapshot, unreadable, load_failure: none)
 }
 
 fn learn(provider: Provider, api: web.Client, memory: Memory) -> Knowledge {
@@ -156,14 +177,19 @@ fn learn(provider: Provider, api: web.Client, memory: Memory) -> Knowledge {
   claim before fetch(asked, _) { Memory.wait_for_turn(memory, asked) called }
 
   turn = memory.wait_for_turn(provider)
-  answer = fetch(provider, api) catch e { return recall(provider, memory, why_unread(provider, e)) }
+  answer = fetch(provider, api) catch e {
+    return choose(:unread, recall(provider, memory), why_unread(provider, e))
+  }
+
   if answer.unreadable.first() is some(first) {
-    return recall_or_salvage(provider, memory, answer, first.refusal)
+    return choose(:malformed(answer), recall(provider, memory), first.refusal)
   }
 
   snapshot = answer.snapshot
-  if snapshot.subscriptions.is_empty() and instead_of_empty(provider, memory) is some(kept) {
-    return kept
+  if snapshot.subscriptions.is_empty() {
+    why = "it listed nothing. If the account really is empty, remove {memory.file(provider)}"
+    chosen = choose(:empty(snapshot), recall(provider, memory), why)
+    if chosen is not :current(_, _) { return chosen }
   }
 
   memory.save(provider, snapshot, turn) catch e { return :current(snapshot, save_failure: "{e}") }
