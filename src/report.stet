@@ -215,14 +215,28 @@ fn Report.source_lines(self, source: Source) -> List<Text> {
   lines
 }
 
-// By date, and then with each subscription ahead of what it takes down.
-fn in_order(stops: Stops) -> List<(Service, Stop)> {
-  claim result.size == stops.size
-  claim every service, stop in stops { result.has((service, stop)) }
+data Stopping { service: Service, stop: Stop }
 
-  stops.map((service, stop) => (service, stop)).sorted_by(((_, stop)) => {
-    (stop.day(), stop.chain.map(link => (Int(link.kind), link.name)))
-  })
+// By date, and then with each subscription ahead of what it takes down.
+fn in_order(take stops: List<Stopping>) -> List<Stopping> {
+  claim result.size == old stops.size
+  claim every entry in old stops { result.has(entry) }
+
+  stops.sorted_by(it => (it.stop.day(), it.stop.chain.map(link => (Int(link.kind), link.name))))
+}
+
+// The stops up to the last day, of either what's let go or what's kept.
+fn Report.shown_stops(self, are_let_go: Bool) -> List<Stopping> {
+  claim every service, stop in @forecast.stops {
+    @is_beyond(stop.day())
+      or @forecast.let_go.has(service) != are_let_go
+      or result.has(Stopping { service, stop })
+  }
+
+  in_order(@forecast.stops.filter_map((service, stop) => {
+    is_shown = @shows(stop.day()) and @forecast.let_go.has(service) == are_let_go
+    if is_shown { Stopping { service, stop } } else { none }
+  }))
 }
 
 fn Report.stopping_lines(self) -> List<Text> {
@@ -230,9 +244,7 @@ fn Report.stopping_lines(self) -> List<Text> {
     @forecast.let_go.has(service) or @is_beyond(stop.day()) or result.has(@stop_line(service, stop))
   }
 
-  stops = @forecast.stops.filter(
-    (service, stop) => @shows(stop.day()) and not @forecast.let_go.has(service)
-  )
+  stops = @shown_stops(are_let_go: false)
   var lines = heading("WHAT STOPS IF NOTHING IS DONE")
   if stops.is_empty() { lines.push(@nothing_stops_line()) }
   lines + @dated_lines(stops)
@@ -256,9 +268,7 @@ fn Report.letting_go_lines(self) -> List<Text> {
     :held_back => ["Nothing is let go until both accounts can be read."]
   }
 
-  stops =
-    @forecast.stops.filter((service, stop) => @shows(stop.day()) and @forecast.let_go.has(service))
-  lines += @dated_lines(stops)
+  lines += @dated_lines(@shown_stops(are_let_go: true))
   if lines.is_empty() { return [] }
   heading("WHAT YOU'RE LETTING GO") + lines
 }
@@ -267,11 +277,11 @@ fn Report.still_needed_line(self, need: StillNeeded) -> Text {
   "  {@name(need.service)} is kept, since {@name(need.needed_by)} needs it"
 }
 
-fn Report.dated_lines(self, stops: Stops) -> List<Text> {
-  claim every service, stop in stops { result.has(@stop_line(service, stop)) }
+fn Report.dated_lines(self, stops: [Stopping]) -> List<Text> {
+  claim every it in stops { result.has(@stop_line(it.service, it.stop)) }
 
   var lines = List<Text>(), previous: Day? = none
-  for (service, stop) in in_order(stops) {
+  for Stopping { service, stop } in stops {
     if previous != stop.day() { lines.push(@date(stop.day())) }
     previous = stop.day()
     lines.push(@stop_line(service, stop))
@@ -376,7 +386,8 @@ fn Report.remedy_lines(self, start: Str, rescue: Rescue, is_late: Bool) -> List<
 
 fn Report.saves_lines(self, at: Size, saves: Stops, savers: Savers) -> List<Text> {
   var lines: List<Text> = ["   This saves, from stopping on:"]
-  for (service, stop) in in_order(saves) {
+  saved = saves.map((service, stop) => Stopping { service, stop })
+  for Stopping { service, stop } in in_order(saved) {
     others = savers.needed_on(service, stop.day()).filter(other => other != at)
     numbers = others.map(other => {
       wears_off = @forecast.actions[other].wears_off_by(stop.day())
