@@ -66,25 +66,33 @@ pub fn Matched.of(written: Decisions, listed: Set<Service>) -> Matched {
   }
 
   aliases = aliases_of(listed)
-  needs = written.needs.flat_map(line => needs_meant(aliases, line))
-  prove every line in written.needs {
-    every need: Need {
-      needs_meant(aliases, line).has(need)
-        == (means(listed, line.service, need.service) and means(listed, line.needed, need.needed))
+  Matched {
+    needs: match_needs(written.needs, aliases),
+    drops: match_drops(written.drops, aliases),
+    unlisted: written.mentions.filter(mention => {
+      not listed.has(mention.service) and not aliases.has(mention.service)
+    }),
+  }
+}
+
+fn match_drops(names: Set<Service>, aliases: Aliases) -> Set<Service> {
+  claim every service: Service {
+    result.has(service)
+      == any name in names { service == name or has_alias(aliases, name, service) }
+  }
+
+  Set.of(names.keys().flat_map(name => meanings(aliases, name)))
+}
+
+fn match_needs(lines: [Need], aliases: Aliases) -> List<Need> {
+  claim every need: Need {
+    result.has(need) == any line in lines {
+      (need.service == line.service or has_alias(aliases, line.service, need.service))
+        and (need.needed == line.needed or has_alias(aliases, line.needed, need.needed))
     }
   }
 
-  prove every need in needs {
-    any line in written.needs { needs_meant(aliases, line).has(need) }
-  }
-
-  Matched {
-    needs,
-    drops: Set.of(written.drops.keys().flat_map(name => meanings(aliases, name))),
-    unlisted: written.mentions.filter(
-      it => not listed.has(it.service) and not aliases.has(it.service)
-    ),
-  }
+  lines.flat_map(line => needs_meant(aliases, line))
 }
 
 // The services whose names change as they're copied, by what they're then read as.
