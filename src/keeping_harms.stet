@@ -44,7 +44,6 @@ pub proof fn nothing_hosted_loses_its_plan_or_domain(
     prove every other in gone {
       not (other.kind is :domain | :dns_zone and names.is_within(host_name(service), other.name))
     } by {
-      prove other.kind is not :domain | :dns_zone or all.services.has(other)
       prove not inventory.plan_needs(all.services, hosting, service, other)
     }
   }
