@@ -10,8 +10,10 @@ import ./keeping { StillNeeded }
 import ./services { Service }
 import ./sources { Source }
 
-// `held_back` is for when something is dropped, and what's known can't show that it's safe to go.
-pub type Drops = counted(List<StillNeeded>) | held_back
+// What came of the drop lines.
+pub type Drops =
+  | counted(List<StillNeeded>)  // The list says why any dropped service has to be kept.
+  | held_back                   // Something is dropped, but too little is known to let it go.
 
 pub type Forecast {
   pub readonly sources: [Source],

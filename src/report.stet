@@ -201,9 +201,8 @@ fn Report.source_lines(self, source: Source) -> List<Text> {
     :last_known(snapshot, why) => {
       lines.push("The {provider} couldn't be read: {why}")
       read_on = days.text(days.of(snapshot.read_at))
-      lines.push(
-        "  Its entries are the last known, from {read_on} [{age(@forecast.now - snapshot.read_at)}]."
-      )
+      how_old = age(@forecast.now - snapshot.read_at)
+      lines.push("  Its entries are the last known, from {read_on} [{how_old}].")
     }
     :nothing(why, load_failure) => {
       lines.push("The {provider} couldn't be read: {why}")
